@@ -1,0 +1,26 @@
+test "an amount is read as people write it" {
+  expect parse("1250") == 125_000
+  expect parse(" $1,250.5 ") == 125_050
+  expect parse("0.07") == 7
+}
+
+test "what isn't plainly an amount is refused" {
+  expect parse(each("", "$", "-5", "12,50", "1.234", "1.-2", "1e3", "lots", "9999999999")) is none
+}
+
+test "what's shown reads back" (amount: u32) { expect parse(show(amount)) == Int(amount) }
+
+test "no text makes the reader panic" (text: Text) { _ = parse(text) }
+
+test "other periods are turned into months" {
+  expect Period.week.monthly(30_000) == 130_000
+  expect Period.two_weeks.monthly(100_000) == 216_667
+  expect Period.year.monthly(1_000_000) == 83_333
+  expect Period.month.monthly(123) == 123
+}
+
+test "a range is shown by its ends" {
+  expect show_range(Range.dollars(500, 1000)) == "$500–$1,000"
+  expect show_range(Range.exactly(123_405)) == "$1,234.05"
+  expect show_range(Range.at_least(500_000)) == "$5,000 or more"
+}
