@@ -1,0 +1,59 @@
+import ./example
+import ./household { Details }
+
+fn names(program: Program, home: Household) -> Text {
+  members(program, home).map(it => it.name).join(" ")
+}
+
+test "each program draws a different household from the same people" {
+  expect names(:pantry, example.family) == "You Lily Marco Rosa"
+  expect names(:warmth, example.family) == "You Lily Marco Rosa Theo Sam"
+  expect names(:clinic, example.family) == "You Lily Marco Nina"
+  expect names(:roof, example.family) == "You Lily Marco Rosa Theo"
+  expect names(:boost, example.family) == "You Lily Marco"
+  expect names(:fare, example.family) == "You"
+}
+
+test "a spouse counts in places where an unmarried partner doesn't" {
+  var home = Household()
+  al = home.add(Details { name: "Al", relation: :partner })
+  home.set_shares_meals(al, false)
+  expect Program.all.filter(it => names(it, home) == "You Al") == [:warmth, :roof, :boost]
+  home.correct(al, Details { name: "Al", relation: :spouse })
+  expect Program.all.all(it => names(it, home) == "You Al")
+  home.correct(al, Details { name: "Al", relation: :spouse, lives_here: false })
+  expect Program.all.filter(it => names(it, home) == "You Al") == [:clinic]
+}
+
+test "only a child under 18 counts for groceries without sharing meals" {
+  var home = Household()
+  al = home.add(Details { name: "Al", relation: :child, age: :teen })
+  bo = home.add(Details { name: "Bo", relation: :child })
+  for id in [al, bo] { home.set_shares_meals(id, false) }
+  expect names(:pantry, home) == "You Al"
+}
+
+test "a partner's child counts for cash, and a housemate's doesn't" {
+  var home = Household()
+  al = home.add(Details { name: "Al", relation: :partner })
+  bo = home.add(Details { name: "Bo", relation: :unrelated })
+  cy = home.add(Details { name: "Cy", relation: :unrelated, age: :child })
+  home.set_supporter(cy, al)
+  expect names(:boost, home) == "You Al Cy"
+  home.set_supporter(cy, bo)
+  expect names(:boost, home) == "You Al"
+}
+
+test "support is followed along a chain in any order, and round a loop" {
+  var home = Household()
+  al = home.add(Details { name: "Al", relation: :relative })
+  bo = home.add(Details { name: "Bo", relation: :relative })
+  cy = home.add(Details { name: "Cy", relation: :parent, lives_here: false })
+  home.set_supporter(al, bo)
+  home.set_supporter(bo, cy)
+  home.set_supporter(cy, bo)
+  expect names(:clinic, home) == "You"
+  home.set_supporter(visitor_id, cy)
+  reasons = home.people.map(it => reason(:clinic, home, it))
+  expect reasons == [:applicant, :linked, :linked, :supporter]
+}
