@@ -1,0 +1,37 @@
+import ./example
+import ./household { Details }
+
+// The programs that count this income of someone in the example family.
+fn counted_by(name: Str, kind: Kind) -> List<Program> {
+  someone = example.family.people.first_where(it => it.name == name) else panic("no such person")
+  source = Source { person: someone.id, kind }
+  Program.all.filter(program => counted(program, example.family).has(source))
+}
+
+test "each program counts its own kinds of income" {
+  expect counted_by("You", :pay) == Program.all
+  expect counted_by("You", :pension) == [:pantry, :warmth, :clinic, :roof, :fare]
+  expect counted_by("You", :unemployment) == [:pantry, :warmth, :clinic, :boost, :fare]
+  expect counted_by("You", :support) == [:pantry, :roof, :boost]
+  expect counted_by("Marco", :pay) == [:warmth, :clinic]
+  expect counted_by("Marco", :pension) == [:pantry, :warmth, :clinic, :roof]
+}
+
+test "a program counts only its own members' income" {
+  expect counted_by("Sam", :pay) == [:warmth]
+  expect counted_by("Nina", :pay) == [:clinic]
+}
+
+test "board counts only where the payer's own income doesn't" {
+  expect counted_by("Sam", :board) == [:pantry, :clinic, :roof, :boost]
+  expect counted_by("Rosa", :board) == [:clinic, :boost]
+}
+
+test "a young child has no income, and no board comes from a partner or from far away" {
+  var home = Household()
+  child = home.add(Details { name: "Al", relation: :child, age: :child })
+  home.add(Details { name: "Bo", relation: :partner })
+  home.add(Details { name: "Cy", relation: :parent, lives_here: false })
+  expect sources(home).size == 12
+  expect sources(home).all(source => source.person != child and source.kind != :board)
+}
