@@ -1,9 +1,12 @@
 // Sums of money that are only roughly known, and how they stand against a limit.
+import json { Json }
 
 pub type Cents = Int where it >= 0
 
 // Both ends are included. A range with no `high` has no upper end.
 pub data Range { low: Cents, high: Cents? } where low <= (high else low)
+
+pub Range is Json
 
 pub table Verdict | label: Str {
   likely          | "Likely"

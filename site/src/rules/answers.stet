@@ -1,0 +1,39 @@
+// What the visitor has said about each income, as a sum a month.
+import json { Json }
+import ./income { Source }
+import ./person { PersonId }
+import ./range { Cents, Range }
+
+pub type Answer =
+  | unasked
+  | nothing    // There's no such income.
+  | something  // There is, and its size is still to be asked.
+  | unknown    // The visitor couldn't say.
+  | rough(Range)
+  | only_rough(Range)  // She was asked for the exact figure, and didn't have it.
+  | exact(Cents)
+
+pub data Answers { given: Map<Source, Answer> = Map() }
+
+pub Answer is Json
+pub Answers is Json
+
+// Every amount that the income could be. One that hasn't been measured could be anything.
+pub fn Answer.possible(self) -> Range {
+  match self {
+    :unasked | :something | :unknown => Range.at_least(0)
+    :nothing => Range.exactly(0)
+    :rough(given) | :only_rough(given) => given
+    :exact(amount) => Range.exactly(amount)
+  }
+}
+
+pub fn Answer.is_pending(self) -> Bool { self is :unasked | :something }
+
+pub fn Answer.is_measured(self) -> Bool { not @is_pending() and self is not :unknown }
+
+pub fn Answers.about(self, source: Source) -> Answer { @given.get(source) else :unasked }
+
+pub fn Answers.set(edit self, source: Source, answer: Answer) { @given[source] = answer }
+
+pub fn Answers.forget(edit self, id: PersonId) { @given.retain((source, _) => source.person != id) }

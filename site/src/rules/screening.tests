@@ -1,0 +1,45 @@
+import ./household { Details }
+import ./person { visitor_id }
+
+const own_pay = Source { person: visitor_id, kind: :pay }
+
+fn no_income(home: Household) -> Answers {
+  var said = Answers {}
+  for source in income.sources(home) { said.set(source, :nothing) }
+  said
+}
+
+test "every program is undecided before anything is said" {
+  expect screen_all(Household(), Answers {}).all(it => it.verdict == :undecided)
+}
+
+test "a rough range settles the programs whose limits are outside it" {
+  var said = no_income(Household())
+  said.set(own_pay, :rough(Range.dollars(1500, 2000)))
+  verdicts = screen_all(Household(), said).map(it => it.verdict)
+  expect verdicts == [:undecided, :undecided, :undecided, :undecided, :unlikely, :likely]
+}
+
+test "one cent over the limit is over it" {
+  var said = no_income(Household())
+  said.set(own_pay, :exact(168_000))
+  expect screen(:pantry, Household(), said).verdict == :likely
+  said.set(own_pay, :exact(168_001))
+  expect screen(:pantry, Household(), said).verdict == :unlikely
+}
+
+test "an unknown income isn't taken for none" {
+  var said = no_income(Household())
+  said.set(own_pay, :unknown)
+  expect screen_all(Household(), said).all(it => it.verdict == :undecided)
+}
+
+test "a mother's pension and the board that she pays from it are never both added" {
+  var home = Household()
+  mother = home.add(Details { name: "Rosa", relation: :parent })
+  var said = no_income(home)
+  said.set(Source { person: mother, kind: :pension }, :exact(90_000))
+  said.set(Source { person: mother, kind: :board }, :exact(30_000))
+  totals = screen_all(home, said).map(it => it.income.low / 100)
+  expect totals == [900, 900, 300, 900, 300, 0]
+}
