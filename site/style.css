@@ -44,3 +44,24 @@ h2 { font: 700 1.3rem/1.25 var(--font-heading) }
   border-radius: 30%; color: var(--tone); background: color-mix(in srgb, var(--tone) 14%, transparent);
 }
 .emblem svg { width: 58%; height: 58%; color: inherit }
+.actions button { min-height: 2.9rem; padding-inline: 1.3rem }
+
+/* The interview. */
+.desk { display: grid; grid-template-columns: minmax(0, 1fr); gap: 1.5rem 2.5rem; align-items: start }
+.interview { display: grid; grid-template-columns: minmax(0, 1fr); gap: 1rem }
+.interview > * { margin: 0 }
+.rows { display: grid; gap: 0.5rem; margin: 0; padding: 0; list-style: none; outline: none }
+.rows > * {
+  display: flex; align-items: center; gap: 0.75rem; min-height: 3.4rem; margin: 0; padding: 0.5rem 0.9rem;
+  border: 1px solid var(--border); border-radius: 0.8rem;
+}
+.who { display: grid; flex: 1; overflow-wrap: anywhere }
+.who small { color: var(--muted-foreground); font-weight: 400 }
+.add { width: 100%; min-height: 3.2rem; border: 1.5px dashed var(--input); border-radius: 0.8rem; box-shadow: none }
+.pills { display: flex; flex-flow: row wrap; gap: 0.4rem }
+.pills label { margin: 0; padding: 0.45rem 0.75rem; border: 1px solid var(--border); border-radius: 2rem; cursor: pointer }
+:is(.pills, .rows) label:has(input:checked) { border-color: var(--primary-text); background: var(--selected) }
+
+@media (min-width: 60rem) {
+  .desk { grid-template-columns: minmax(0, 8fr) minmax(0, 7fr) }
+}

@@ -1,6 +1,10 @@
 // A benefits screener. Its rules are in rules/, and its screens are in views/.
 import icons { Icon }
 import site
+import widgets/dialog
+import ./visit
+import ./views/desk { Desk }
+import ./views/people { People }
 import ./views/welcome { Welcome }
 
 const config = site.Config { base: "./" }
@@ -9,10 +13,28 @@ view Page() {
   <div class="page">
     <header class="masthead">
       <p class="wordmark"><Icon name={icons.house_heart}/>"Help My Household Could Get"</p>
+      if visit.step is not none {
+        <button class="ghost" on.click={start_over()}>"Start over"</button>
+      }
     </header>
-    <main><Welcome/></main>
+    <main>
+      match visit.step {
+        none => <Welcome/>
+        some(:people) => <Desk><People/></Desk>
+      }
+    </main>
     <footer>
       "All six programs, their limits and their amounts are made up. This isn’t advice about real benefits."
     </footer>
+    <dialog.ConfirmDialog/>
   </div>
+}
+
+action start_over() {
+  skip if running
+
+  detail = "This erases everyone that you’ve listed, and all of your answers."
+  if await dialog.confirm("Start over?", detail: detail, accept: "Erase", is_destructive: true) {
+    visit.start_over()
+  }
 }

@@ -10,7 +10,7 @@ pub table Relation | label: Str            | is_partner: Bool | must_be_adult: B
   visitor          | "You"                 | false            | true
   spouse           | "Spouse"              | true             | true
   partner          | "Unmarried partner"   | true             | true
-  child            | "Child"               | false            | false
+  child            | "Child or stepchild"  | false            | false
   parent           | "Parent"              | false            | true
   relative         | "Other relative"      | false            | false
   unrelated        | "Housemate or friend" | false            | false

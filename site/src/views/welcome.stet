@@ -3,6 +3,7 @@ import widgets/tabs
 import ../rules/example
 import ../rules/membership
 import ../rules/programs { Program }
+import ../visit
 import ./emblem { Emblem }
 import ./picture { Picture }
 import ./words
@@ -14,6 +15,9 @@ pub view Welcome() {
       <p class="lead">
         "Every program has its own idea of who is in your household, and whose money counts. Describe your home once, and see which of six could help."
       </p>
+      <div class="row actions">
+        <button class="primary" on.click={visit.go_to(:people)}>"Describe my home"</button>
+      </div>
       <ul>
         <li>
           <b>"A rough guess will do. "</b>"We ask for an exact figure only when it’s a close call."

@@ -1,0 +1,53 @@
+// The state of one visit. An advice center's computer is shared, so it's kept for this tab only.
+import json { Json }
+import storage
+import ./rules/answers { Answers }
+import ./rules/household { Household }
+import ./rules/person { PersonId }
+import ./rules/screening
+
+pub table Step | label: Str {
+  people       | "People"
+}
+
+// There's no step until the visitor has left the first screen.
+data Visit { step: Step? = none, home: Household = Household(), said: Answers = Answers {} }
+
+Step is Json
+Visit is Json
+
+live saved = storage.slot("visit", Visit {}, area: :session)
+
+pub live step = @saved.value.step
+pub live home = @saved.value.home
+pub live said = @saved.value.said
+pub live screenings = screening.screen_all(@home, @said)
+
+// Each screen and each question has one heading, where a keyboard or a screen reader starts again.
+fn turn_page() {
+  Window.focus("title")
+  Window.scroll("html", 0, 0)
+}
+
+pub fn go_to(next: Step) {
+  @saved.change(it => it.step = next)
+  turn_page()
+}
+
+pub fn start_over() {
+  @saved.set(Visit {})
+  turn_page()
+}
+
+pub fn add_person(details: household.Details) { _ = @saved.change(it => it.home.add(details)) }
+
+pub fn correct_person(id: PersonId, details: household.Details) {
+  @saved.change(it => it.home.correct(id, details))
+}
+
+pub fn remove_person(id: PersonId) {
+  @saved.change(it => {
+    it.home.remove(id)
+    it.said.forget(id)
+  })
+}
