@@ -55,6 +55,7 @@ h2 { font: 700 1.3rem/1.25 var(--font-heading) }
   display: flex; align-items: center; gap: 0.75rem; min-height: 3.4rem; margin: 0; padding: 0.5rem 0.9rem;
   border: 1px solid var(--border); border-radius: 0.8rem;
 }
+.rows select { width: min(11rem, 48%) }
 .who { display: grid; flex: 1; overflow-wrap: anywhere }
 .who small { color: var(--muted-foreground); font-weight: 400 }
 .add { width: 100%; min-height: 3.2rem; border: 1.5px dashed var(--input); border-radius: 0.8rem; box-shadow: none }

@@ -4,7 +4,6 @@ import site
 import widgets/dialog
 import ./visit
 import ./views/desk { Desk }
-import ./views/people { People }
 import ./views/welcome { Welcome }
 
 const config = site.Config { base: "./" }
@@ -20,7 +19,7 @@ view Page() {
     <main>
       match visit.step {
         none => <Welcome/>
-        some(:people) => <Desk><People/></Desk>
+        some(step) => <Desk step={step}/>
       }
     </main>
     <footer>

@@ -8,6 +8,8 @@ import ./rules/screening
 
 pub table Step | label: Str {
   people       | "People"
+  meals        | "Meals"
+  support      | "Support"
 }
 
 // There's no step until the visitor has left the first screen.
@@ -50,4 +52,12 @@ pub fn remove_person(id: PersonId) {
     it.home.remove(id)
     it.said.forget(id)
   })
+}
+
+pub fn set_shares_meals(id: PersonId, shares_meals: Bool) {
+  @saved.change(it => it.home.set_shares_meals(id, shares_meals))
+}
+
+pub fn set_supporter(id: PersonId, supporter: PersonId?) {
+  @saved.change(it => it.home.set_supporter(id, supporter))
 }

@@ -1,10 +1,43 @@
-// The interview's frame, with the current step on one side and the home so far on the other.
-import ../visit
-import ./picture { Picture }
+// The interview's frame, which has the row of steps and the one that the visitor is at.
+import ../rules/programs { Program }
+import ../visit { Step }
+import ./lens { Lens }
+import ./people { People }
+import ./ties { Meals, Support }
 
-pub view Desk(children: view()) {
+pub view Desk(step: Step) {
+  <nav class="steps" aria-label="Steps">
+    for other in Step.all {
+      <button
+        class="plain"
+        aria-current={if other == step { "step" } else { "false" }}
+        on.click={visit.go_to(other)}
+      >
+        {other.label}
+      </button>
+    }
+  </nav>
+  match step {
+    :people => <HouseholdStep step={step} lens={:warmth}><People/></HouseholdStep>
+    :meals => <HouseholdStep step={step} lens={:pantry}><Meals/></HouseholdStep>
+    :support => <HouseholdStep step={step} lens={:clinic}><Support/></HouseholdStep>
+  }
+}
+
+// The picture starts on `lens`, which is the program that this step matters most to.
+view HouseholdStep(step: Step, lens: Program, children: view()) {
   <div class="desk">
-    <section class="panel interview">children()</section>
-    <aside aria-label="Your household so far"><Picture home={visit.home}/></aside>
+    <section class="panel interview">
+      children()
+      <div class="row actions">
+        if Step.all.get(Int(step) - 1) is some(previous) {
+          <button class="ghost" on.click={visit.go_to(previous)}>"Back"</button>
+        }
+        if Step.all.get(Int(step) + 1) is some(next) {
+          <button class="primary end" on.click={visit.go_to(next)}>"Continue"</button>
+        }
+      </div>
+    </section>
+    <Lens home={visit.home} first={lens} caption="Your home, as each program sees it"/>
   </div>
 }

@@ -1,12 +1,7 @@
 // The first screen, which shows one family as each of the six programs sees it.
-import widgets/tabs
 import ../rules/example
-import ../rules/membership
-import ../rules/programs { Program }
 import ../visit
-import ./emblem { Emblem }
-import ./picture { Picture }
-import ./words
+import ./lens { Lens }
 
 pub view Welcome() {
   <div class="welcome">
@@ -26,31 +21,6 @@ pub view Welcome() {
         <li><b>"Nothing is sent anywhere. "</b>"Your answers stay in this tab."</li>
       </ul>
     </div>
-    <Demonstration/>
+    <Lens home={example.family} first={:pantry} caption="An example family. Pick a program."/>
   </div>
-}
-
-view Demonstration() {
-  var shown = Program.pantry
-  live size = membership.members(@shown, example.family).size
-
-  <section class="panel demonstration" aria-label="An example family" data-program={@shown}>
-    <tabs.Tabs
-      id="programs"
-      aria-label="Programs"
-      items={Program.all}
-      selected={@shown}
-      on.select={@shown = value}
-    >
-      view label(program) {
-        <Emblem program={program}/>
-        {program.title}
-      }
-    </tabs.Tabs>
-    <tabs.Panel id="programs">
-      <Picture home={example.family} program={@shown}/>
-      <h2>"{@shown.title} counts {words.head_count(@size)} here"</h2>
-      <p class="muted">{membership.who_counts(@shown)}</p>
-    </tabs.Panel>
-  </section>
 }

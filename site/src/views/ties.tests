@@ -1,0 +1,36 @@
+import test_tabs { css }
+import ./helpers { add, begin }
+
+with test_tabs
+
+test "ticking who shares meals lays their place, and changes who counts for groceries" {
+  tab = begin()
+  add(tab, "Rosa", "Parent")
+  add(tab, "Sam", "Housemate or friend")
+  tab.click("Continue")
+  expect tab.texts(css(".counted")) == ["You", "Rosa"]
+  tab.click("Sam shares your meals")
+  expect tab.count(css(".bowl")) == 3
+  tab.click("Rosa shares your meals")
+  expect tab.texts(css(".counted")) == ["You", "Sam"]
+  expect tab.count(css(".bowl")) == 2
+}
+
+test "saying who depends on whom draws an arrow, and changes who counts for health care" {
+  tab = begin()
+  add(tab, "Rosa", "Parent", place: "Somewhere else")
+  tab.click("Support")
+  tab.type("Rosa depends on", "You")
+  expect tab.texts(css(".counted")) == ["You", "Rosa"] and tab.count(css(".arrowhead")) == 1
+  tab.type("Rosa depends on", "Nobody listed")
+  expect tab.texts(css(".counted")) == ["You"] and tab.count(css(".arrowhead")) == 0
+}
+
+test "someone on her own is told that there's nothing to answer" {
+  tab = begin()
+  for target in ["Continue", "Continue"] { tab.click(target) }
+  expect tab.is_visible("You haven’t listed anyone else, so there’s nothing to answer here.")
+  tab.click("Back")
+  expect tab.is_visible("You live alone, so there’s nothing to answer here.")
+  expect tab.is_focused(css("h1"))
+}
