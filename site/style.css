@@ -32,13 +32,14 @@ h2 { font: 700 1.3rem/1.25 var(--font-heading) }
 .page > footer { color: var(--muted-foreground); font-size: 0.85rem; text-align: center }
 .masthead { display: flex; flex-wrap: wrap; align-items: center; gap: 0.5rem 1rem; min-height: 2.75rem }
 .wordmark {
-  display: flex; flex: 1; align-items: center; gap: 0.5rem;
+  display: flex; flex: 1; align-items: center; gap: 0.5rem; margin: 0;
   color: var(--primary-text); font: 700 1.1rem/1.15 var(--font-heading);
 }
 .wordmark svg { flex: none; width: 1.6rem; height: 1.6rem }
 
 .panel { padding: clamp(1rem, 2.5vw, 1.75rem); border: 1px solid var(--border); border-radius: 1.1rem; background: var(--card) }
 .lead { color: var(--muted-foreground) }
+.eyebrow { color: var(--muted-foreground); font-size: 0.75rem; font-weight: 600; letter-spacing: 0.06em; text-transform: uppercase }
 .emblem {
   display: inline-grid; flex: none; place-items: center; width: 2.25rem; height: 2.25rem;
   border-radius: 30%; color: var(--tone); background: color-mix(in srgb, var(--tone) 14%, transparent);
@@ -47,9 +48,9 @@ h2 { font: 700 1.3rem/1.25 var(--font-heading) }
 .actions button { min-height: 2.9rem; padding-inline: 1.3rem }
 
 /* The interview. */
-.desk { display: grid; grid-template-columns: minmax(0, 1fr); gap: 1.5rem 2.5rem; align-items: start }
+.desk { display: grid; grid-template-columns: minmax(0, 1fr); gap: 1.5rem; align-items: start }
 .interview { display: grid; grid-template-columns: minmax(0, 1fr); gap: 1rem }
-.interview > * { margin: 0 }
+.interview > :not(dialog) { margin: 0 }
 .rows { display: grid; gap: 0.5rem; margin: 0; padding: 0; list-style: none; outline: none }
 .rows > * {
   display: flex; align-items: center; gap: 0.75rem; min-height: 3.4rem; margin: 0; padding: 0.5rem 0.9rem;
@@ -58,11 +59,11 @@ h2 { font: 700 1.3rem/1.25 var(--font-heading) }
 .rows select { width: min(11rem, 48%) }
 .who { display: grid; flex: 1; overflow-wrap: anywhere }
 .who small { color: var(--muted-foreground); font-weight: 400 }
-.add { width: 100%; min-height: 3.2rem; border: 1.5px dashed var(--input); border-radius: 0.8rem; box-shadow: none }
+.add { width: 100%; min-height: 3.2rem; border: 1.5px dashed var(--input); border-radius: 0.8rem; background: none }
 .pills { display: flex; flex-flow: row wrap; gap: 0.4rem }
 .pills label { margin: 0; padding: 0.45rem 0.75rem; border: 1px solid var(--border); border-radius: 2rem; cursor: pointer }
 :is(.pills, .rows) label:has(input:checked) { border-color: var(--primary-text); background: var(--selected) }
 
 @media (min-width: 60rem) {
-  .desk { grid-template-columns: minmax(0, 8fr) minmax(0, 7fr) }
+  .desk { grid-template-columns: repeat(2, minmax(0, 1fr)) }
 }
