@@ -63,6 +63,18 @@ h2 { font: 700 1.3rem/1.25 var(--font-heading) }
 .pills { display: flex; flex-flow: row wrap; gap: 0.4rem }
 .pills label { margin: 0; padding: 0.45rem 0.75rem; border: 1px solid var(--border); border-radius: 2rem; cursor: pointer }
 :is(.pills, .rows) label:has(input:checked) { border-color: var(--primary-text); background: var(--selected) }
+.interview form { max-width: none }
+.fields { display: grid; grid-template-columns: repeat(auto-fit, minmax(8rem, 1fr)); gap: 0.75rem }
+.fields label, .fields input { min-width: 0; margin: 0 }
+.bands { display: grid; grid-template-columns: repeat(auto-fit, minmax(9.5rem, 1fr)); gap: 0.5rem }
+.bands button {
+  display: grid; gap: 0.1rem; height: auto; padding: 0.7rem 0.25rem;
+  border: 1px solid var(--input); border-radius: 0.8rem; background: none;
+}
+.bands button:hover { border-color: var(--primary-text); background: var(--selected) }
+.bands small { color: var(--muted-foreground); font-size: 0.75rem }
+.conversion { min-height: 1lh }
+.why { padding-top: 0.9rem; border-top: 1px solid var(--border); color: var(--muted-foreground); font-size: 0.9rem }
 
 @media (min-width: 60rem) {
   .desk { grid-template-columns: repeat(2, minmax(0, 1fr)) }

@@ -1,8 +1,11 @@
 // The state of one visit. An advice center's computer is shared, so it's kept for this tab only.
 import json { Json }
 import storage
-import ./rules/answers { Answers }
+import extra/undo
+import ./rules/answers { Answer, Answers }
 import ./rules/household { Household }
+import ./rules/income { Source }
+import ./rules/interview
 import ./rules/person { PersonId }
 import ./rules/screening
 
@@ -10,6 +13,7 @@ pub table Step | label: Str {
   people       | "People"
   meals        | "Meals"
   support      | "Support"
+  income       | "Income"
 }
 
 // There's no step until the visitor has left the first screen.
@@ -19,11 +23,13 @@ Step is Json
 Visit is Json
 
 live saved = storage.slot("visit", Visit {}, area: :session)
+var history = undo.History<Answers>.new()
 
 pub live step = @saved.value.step
 pub live home = @saved.value.home
 pub live said = @saved.value.said
 pub live screenings = screening.screen_all(@home, @said)
+pub live question = interview.next_question(@screenings, @said)
 
 // Each screen and each question has one heading, where a keyboard or a screen reader starts again.
 fn turn_page() {
@@ -38,6 +44,7 @@ pub fn go_to(next: Step) {
 
 pub fn start_over() {
   @saved.set(Visit {})
+  @history.clear()
   turn_page()
 }
 
@@ -48,6 +55,7 @@ pub fn correct_person(id: PersonId, details: household.Details) {
 }
 
 pub fn remove_person(id: PersonId) {
+  @history.clear()
   @saved.change(it => {
     it.home.remove(id)
     it.said.forget(id)
@@ -60,4 +68,20 @@ pub fn set_shares_meals(id: PersonId, shares_meals: Bool) {
 
 pub fn set_supporter(id: PersonId, supporter: PersonId?) {
   @saved.change(it => it.home.set_supporter(id, supporter))
+}
+
+pub fn answer(source: Source, given: Answer) { answer_all([(source, given)]) }
+
+pub fn answer_all(replies: [(Source, Answer)]) {
+  @history.record(@said)
+  @saved.change(it => for (source, given) in replies { it.said.set(source, given) })
+  turn_page()
+}
+
+// Takes back the last answer, or goes to the step before if there's none to take back.
+pub fn take_back() {
+  var earlier = copy @said
+  if not @history.undo(edit earlier) { return go_to(:support) }
+  @saved.change(it => it.said = copy earlier)
+  turn_page()
 }

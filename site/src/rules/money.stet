@@ -18,6 +18,13 @@ pub fn Period.monthly(self, amount: Cents) -> Cents {
   (amount * @times_a_year + 6) / 12
 }
 
+// Turns a range a month into one a week, to the nearest five dollars.
+pub fn by_the_week(monthly: Range) -> Range {
+  Range { low: rough_week(monthly.low), high: monthly.high.map(rough_week) }
+}
+
+fn rough_week(monthly: Cents) -> Cents { (monthly * 12 / 52 + 250) / 500 * 500 }
+
 // Reads an amount such as "1250" or "$1,250.50".
 pub fn parse(text: Str) -> Cents? {
   trimmed = text.trim()

@@ -24,3 +24,5 @@ test "a range is shown by its ends" {
   expect show_range(Range.exactly(123_405)) == "$1,234.05"
   expect show_range(Range.at_least(500_000)) == "$5,000 or more"
 }
+
+expect by_the_week(Range.dollars(250, 1500)) == Range.dollars(60, 345)

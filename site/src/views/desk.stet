@@ -3,6 +3,7 @@ import ../rules/programs { Program }
 import ../visit { Step }
 import ./lens { Lens }
 import ./people { People }
+import ./questions { Questions }
 import ./ties { Meals, Support }
 
 pub view Desk(step: Step) {
@@ -21,6 +22,7 @@ pub view Desk(step: Step) {
     :people => <HouseholdStep step={step} lens={:warmth}><People/></HouseholdStep>
     :meals => <HouseholdStep step={step} lens={:pantry}><Meals/></HouseholdStep>
     :support => <HouseholdStep step={step} lens={:clinic}><Support/></HouseholdStep>
+    :income => <div class="desk"><Questions/></div>
   }
 }
 

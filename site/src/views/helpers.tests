@@ -1,5 +1,5 @@
 // Steps that the page tests share.
-import test_tabs { BrowserTab, open_tab }
+import test_tabs { BrowserTab, css, open_tab }
 
 pub fn begin() -> BrowserTab {
   tab = open_tab("/")
@@ -17,4 +17,22 @@ pub fn add(
   tab.click("Add someone")
   tab.type("First name or nickname", name)
   for choice in [relation, age, place, "Save"] { tab.click(choice) }
+}
+
+pub fn click_all(tab: BrowserTab, targets: [Str]) {
+  for target in targets { tab.click(target) }
+}
+
+pub fn heading(tab: BrowserTab) -> Text { tab.texts(css("h1")).join("") }
+
+// A visitor who lives alone, and whose only income is pay in this band.
+pub fn alone_earning(band: Str) -> BrowserTab {
+  tab = begin()
+  click_all(tab, ["Income", "Pay from work", "Continue", "{band} a month"])
+  tab
+}
+
+pub fn give_figure(tab: BrowserTab, amount: Str) {
+  tab.type("Amount", amount)
+  tab.click("Continue")
 }

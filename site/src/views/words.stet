@@ -1,5 +1,8 @@
 // Phrases that several views share.
-import ../rules/person { Person }
+import ../rules/household { Household }
+import ../rules/income { Kind, Source }
+import ../rules/person { Person, visitor_id }
+import ../rules/screening { Screening }
 
 pub fn listed(items: [Text]) -> Text {
   last = items.last() else return ""
@@ -11,3 +14,20 @@ pub fn names(people: [Person]) -> Text {
 }
 
 pub fn head_count(size: Int) -> Text { size.with_noun("person", "people") }
+
+table noun(kind: Kind) -> Str {
+  :pay          => "pay"
+  :pension      => "pension or disability pay"
+  :unemployment => "unemployment benefit"
+  :support      => "child support"
+  :board        => "rent or board"
+}
+
+// Names an income in the middle of a sentence, as in "your pay" or "Rosa’s pay".
+pub fn income_name(home: Household, source: Source) -> Text {
+  name = home.name_of(source.person)
+  if source.kind == :board { return "the {noun(source.kind)} from {name}" }
+  "{if source.person == visitor_id { "your" } else { "{name}’s" }} {noun(source.kind)}"
+}
+
+pub fn titles(screenings: [Screening]) -> Text { listed(screenings.map(it => it.program.title)) }

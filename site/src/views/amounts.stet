@@ -1,0 +1,73 @@
+// The controls for saying how much an income is.
+import ../rules/answers { Answer }
+import ../rules/money { Period }
+import ../rules/range { Range }
+
+const bands = [
+  Range.dollars(0, 250), Range.dollars(250, 500), Range.dollars(500, 1000),
+  Range.dollars(1000, 1500), Range.dollars(1500, 2000), Range.dollars(2000, 2500),
+  Range.dollars(2500, 3500), Range.dollars(3500, 5000), Range.at_least(500_000),
+]
+
+pub view RangePicker(on.pick: Answer) {
+  <div class="bands" role="group" aria-label="Dollars a month">
+    for band in bands key band.low {
+      <button aria-label="{money.show_range(band)} a month" on.click={on.pick(:rough(band))}>
+        <b>{money.show_range(band)}</b>
+        <small>"≈ {money.show_range(money.by_the_week(band))} a week"</small>
+      </button>
+    }
+  </div>
+  <details>
+    <summary>"Give my own range"</summary>
+    <OwnRange on.pick={on.pick(value)}/>
+  </details>
+}
+
+view OwnRange(on.pick: Answer) {
+  var from = ""
+  var to = ""
+  var period = Period.month
+  var is_refused = false
+
+  fn submit() {
+    (some(first), some(second)) = (money.parse(@from), money.parse(@to)) else {
+      @is_refused = true
+      return
+    }
+
+    (low, high) = (@period.monthly(min(first, second)), @period.monthly(max(first, second)))
+    on.pick(if low == high { :exact(low) } else { :rough(Range { low, high }) })
+  }
+
+  <form on.submit={submit()} on.input={@is_refused = false}>
+    <div class="fields">
+      <Dollars label="From" text={edit @from}/>
+      <Dollars label="To" text={edit @to}/>
+      <PeriodField period={edit @period}/>
+    </div>
+    if @is_refused {
+      <p class="alert danger" role="alert">"Write both ends in dollars, such as 800 and 1,200."</p>
+    }
+    <button>"Use this range"</button>
+  </form>
+}
+
+pub view Dollars(label: Str, edit text: Text) {
+  <label>
+    {label}
+    <span class="input">
+      "$"
+      <input aria-label={label} inputmode="decimal" autocomplete="off" value={edit @text}/>
+    </span>
+  </label>
+}
+
+pub view PeriodField(edit period: Period) {
+  <label>
+    "How often"
+    <select value={edit @period}>
+      for choice in Period.all { <option value={choice.name}>{choice.label}</option> }
+    </select>
+  </label>
+}

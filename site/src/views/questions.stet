@@ -1,0 +1,157 @@
+// The step that asks about money, one question at a time.
+import ../rules/answers { Answer }
+import ../rules/income { Kind, Source }
+import ../rules/interview { Question }
+import ../rules/money { Period }
+import ../rules/person { visitor_id }
+import ../visit
+import ./amounts { Dollars, PeriodField, RangePicker }
+import ./words
+
+table hint(kind: Kind) -> Str {
+  :pay          => "Wages, tips, or profit from self-employment"
+  :pension      => "From the state, an employer or an insurer"
+  :unemployment => "Paid while looking for work"
+  :support      => "For a child in the home, from someone you haven’t listed"
+  :board        => "Money that they hand you for their keep"
+}
+
+pub view Questions() {
+  <section class="panel interview">
+    if visit.question is some(question) {
+      match question {
+        :which(sources) => <Which key={sources} sources={sources}/>
+        :rough(source) => <Rough key={source} source={source}/>
+        :exact(source) => <Exact key={source} source={source}/>
+      }
+      <p class="why">{why(question)}</p>
+    } else {
+      <h1 id="title" tabindex="-1">"That’s all we need to ask."</h1>
+      <div class="row actions"><Back/></div>
+    }
+  </section>
+}
+
+fn why(question: Question) -> Text {
+  titles = words.titles(question.asked_for(visit.screenings, visit.said))
+  match question {
+    :exact(_) => "We’re asking because it’s too close to call for {titles}."
+    :which(_) | :rough(_) => "We’re asking for {titles}."
+  }
+}
+
+view Back() {
+  <button type="button" class="ghost" on.click={visit.take_back()}>"Back"</button>
+}
+
+fn which_title(first: Source) -> Text {
+  if first.kind == :board { return "Does anyone here pay you rent or board?" }
+  if first.person == visitor_id { return "Do you get any of these?" }
+  "Does {visit.home.name_of(first.person)} get any of these?"
+}
+
+view Which(sources: List<Source>) {
+  var ticked = List<Source>()
+
+  fn tick(source: Source, is_ticked: Bool) {
+    @ticked.retain(other => other != source)
+    if is_ticked { @ticked.push(source) }
+  }
+
+  fn submit() {
+    visit.answer_all(
+      sources.map(it => (it, if @ticked.has(it) { Answer.something } else { :nothing }))
+    )
+  }
+
+  <h1 id="title" tabindex="-1">{which_title(sources[0])}</h1>
+  <p class="lead">"Tick all that apply."</p>
+  <div class="rows">
+    for source in sources key source {
+      label: Text = if source.kind == :board {
+        visit.home.name_of(source.person)
+      } else {
+        source.kind.label
+      }
+      <label>
+        <input
+          type="checkbox"
+          aria-label={label}
+          checked={@ticked.has(source)}
+          on.change={tick(source, checked)}
+        />
+        <span class="who"><b>{label}</b><small>{hint(source.kind)}</small></span>
+      </label>
+    }
+  </div>
+  <div class="row actions">
+    <Back/>
+    <button
+      class="end"
+      disabled={not @ticked.is_empty()}
+      on.click={visit.answer_all(sources.map(it => (it, Answer.unknown)))}
+    >
+      "I don’t know"
+    </button>
+    <button class="primary" on.click={submit()}>
+      if @ticked.is_empty() { "None of these" } else { "Continue" }
+    </button>
+  </div>
+}
+
+view Rough(source: Source) {
+  <h1 id="title" tabindex="-1">
+    "Roughly how much is {words.income_name(visit.home, source)} each month?"
+  </h1>
+  <p class="lead">
+    "Think of a usual month, before tax. If it’s shared, give just this person’s part."
+  </p>
+  <RangePicker on.pick={visit.answer(source, value)}/>
+  <div class="row actions">
+    <Back/>
+    <button class="end" on.click={visit.answer(source, :unknown)}>"I don’t know"</button>
+  </div>
+}
+
+view Exact(source: Source) {
+  var text = ""
+  var period = Period.month
+  var is_refused = false
+  live guess = visit.said.about(source).possible()
+  live monthly = money.parse(@text).map(amount => @period.monthly(amount))
+
+  fn submit() {
+    match @monthly {
+      some(amount) => visit.answer(source, :exact(amount))
+      none => @is_refused = true
+    }
+  }
+
+  <h1 id="title" tabindex="-1">"Exactly how much is {words.income_name(visit.home, source)}?"</h1>
+  <p class="lead">
+    "You said {money.show_range(@guess)} a month. A pay stub, a letter or a bank statement may have the figure, before tax."
+  </p>
+  <form on.submit={submit()} on.input={@is_refused = false}>
+    <div class="fields">
+      <Dollars label="Amount" text={edit @text}/>
+      <PeriodField period={edit @period}/>
+    </div>
+    <p class="conversion muted" role="status">
+      if @monthly is some(amount) {
+        "That’s {money.show(amount)} a month."
+        if not @guess.has(amount) {
+          <b class="warning">" It’s outside the range you gave, so check it."</b>
+        }
+      } else if @is_refused {
+        <b class="danger">"Write an amount in dollars, such as 1,250 or 310.50."</b>
+      }
+    </p>
+    <div class="row actions">
+      <Back/>
+      <button type="button" class="end" on.click={visit.answer(source, :only_rough(@guess))}>
+        "I don’t have it"
+      </button>
+      <button class="primary">"Continue"</button>
+    </div>
+  </form>
+}

@@ -1,0 +1,78 @@
+import test_tabs { css }
+import ./helpers { add, alone_earning, begin, click_all, give_figure, heading }
+
+with test_tabs
+
+const finished = "That’s all we need to ask."
+
+test "a range that's clear of every limit ends the interview" {
+  expect heading(alone_earning(each("$500–$1,000", "$5,000 or more"))) == finished
+}
+
+test "a range with limits inside it leads to an exact figure, which can be by the week" {
+  tab = alone_earning("$1,500–$2,000")
+  expect heading(tab) == "Exactly how much is your pay?" and tab.is_focused(css("h1"))
+  expect tab.has_text(css(".why"), "for Full Pantry, Warm Home, Clinic Card and Steady Roof.")
+  tab.type("Amount", "400")
+  expect tab.has_text(css(".conversion"), "outside the range you gave")
+  tab.type("How often", "a week")
+  expect tab.texts(css(".conversion")) == ["That’s $1,733.33 a month."]
+  tab.click("Continue")
+  expect heading(tab) == finished
+}
+
+test "a figure that can't be read isn't taken" {
+  tab = alone_earning("$1,500–$2,000")
+  give_figure(tab, each("", "-3", "about 1600"))
+  expect tab.is_visible("Write an amount in dollars, such as 1,250 or 310.50.")
+  expect heading(tab) == "Exactly how much is your pay?"
+}
+
+test "a housemate is asked only about what an undecided program counts" {
+  tab = begin()
+  add(tab, "Sam", "Housemate or friend")
+  click_all(tab, ["Income", "Pay from work", "Continue", "$500–$1,000 a month"])
+  expect heading(tab) == "Does anyone here pay you rent or board?"
+  tab.click("None of these")
+  expect heading(tab) == "Does Sam get any of these?" and not tab.is_checked("Pay from work")
+  expect tab.texts(css(".who b"))
+    == ["Pay from work", "Pension or disability", "Unemployment benefit"]
+  expect tab.is_visible("We’re asking for Warm Home.")
+  click_all(tab, ["Back", "Back", "$3,500–$5,000 a month"])
+  expect heading(tab) == finished
+}
+
+test "a range of one's own can be given either way round, and isn't left in the next question" {
+  tab = begin()
+  click_all(tab, ["Income", "Pay from work", "Child support", "Continue", "Give my own range"])
+  tab.type("From", "300")
+  tab.click("Use this range")
+  expect tab.is_visible("Write both ends in dollars, such as 800 and 1,200.")
+  tab.type("To", "150")
+  tab.type("How often", "a week")
+  click_all(tab, ["Use this range", "Give my own range"])
+  expect tab.value("From") == ""
+  tab.click("$0–$250 a month")
+  expect tab.has_text(css(".lead"), "You said $650–$1,300 a month.")
+}
+
+test "a double click answers one question" {
+  tab = begin()
+  click_all(tab, ["Income", "Pay from work", "Child support", "Continue"])
+  tab.double_click("$500–$1,000 a month")
+  expect heading(tab) == "Roughly how much is your child support each month?"
+}
+
+test "Back goes through the answers, and then to the step before" {
+  tab = alone_earning("$500–$1,000")
+  tab.click("Back")
+  expect heading(tab) == "Roughly how much is your pay each month?"
+  click_all(tab, ["Back", "Back"])
+  expect heading(tab) == "Who depends on whom?"
+}
+
+test "Back never brings up the last visitor's answers" {
+  tab = alone_earning("$500–$1,000")
+  click_all(tab, ["Start over", "Erase", "Describe my home", "Income", "Back"])
+  expect heading(tab) == "Who depends on whom?"
+}
