@@ -57,7 +57,7 @@ pub view Dollars(label: Str, edit text: Text) {
   <label>
     {label}
     <span class="input">
-      "$"
+      <span>"$"</span>
       <input aria-label={label} inputmode="decimal" autocomplete="off" value={edit @text}/>
     </span>
   </label>

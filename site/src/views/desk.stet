@@ -1,6 +1,7 @@
 // The interview's frame, which has the row of steps and the one that the visitor is at.
 import ../rules/programs { Program }
 import ../visit { Step }
+import ./board { Board }
 import ./lens { Lens }
 import ./people { People }
 import ./questions { Questions }
@@ -22,7 +23,7 @@ pub view Desk(step: Step) {
     :people => <HouseholdStep step={step} lens={:warmth}><People/></HouseholdStep>
     :meals => <HouseholdStep step={step} lens={:pantry}><Meals/></HouseholdStep>
     :support => <HouseholdStep step={step} lens={:clinic}><Support/></HouseholdStep>
-    :income => <div class="desk"><Questions/></div>
+    :income => <div class="desk"><Questions/><Board/></div>
   }
 }
 

@@ -1,0 +1,34 @@
+import test_tabs { css }
+import ./helpers { alone_earning, begin, give_figure }
+
+with test_tabs
+
+test "nothing is settled before the first answer" {
+  tab = begin()
+  tab.click("Income")
+  expect tab.is_visible("0 of 6 programs settled")
+  expect tab.count(css(".income", text: "not known yet")) == 6
+}
+
+test "the board settles programs as the income narrows" {
+  tab = alone_earning("$1,500–$2,000")
+  expect tab.is_visible("2 of 6 programs settled")
+  expect tab.texts(css(".limit")) == ["$1,680", "$1,960", "$1,790", "$1,830", "$1,120", "$2,540"]
+  expect tab.count(css(".income", text: "$1,500–$2,000")) == 6
+  give_figure(tab, "1790")
+  expect tab.texts(css(".verdict"))
+    == ["Unlikely", "Likely", "Likely", "Likely", "Unlikely", "Likely"]
+}
+
+test "a gauge draws the range to scale, across the limit's mark" {
+  tab = alone_earning("$1,500–$2,000")
+  tab.reload()  // A band that has just changed is still sliding into place.
+  track = tab.bounding_box(css("[data-program=pantry] .track"))
+  band = tab.bounding_box(css("[data-program=pantry] .band"))
+  mark = tab.bounding_box(css("[data-program=pantry] .mark"))
+
+  // The mark stands for $1,680, and the band's rounded ends add 5 pixels each.
+  per_dollar = (mark.x + mark.width / 2.0 - track.x) / 1680.0
+  expect (band.x + 5.0 - track.x - 1500.0 * per_dollar).abs() < 1.0
+  expect (band.width - 10.0 - 500.0 * per_dollar).abs() < 1.0
+}

@@ -1,0 +1,47 @@
+// A program's possible income, drawn as a band against its limit.
+import icons { Icon }
+import ../rules/money
+import ../rules/range { Range, Verdict }
+import ../rules/screening { Screening }
+
+// The limit is always halfway along, so the limits line up when gauges are stacked.
+fn percent(amount: Int, limit: Int) -> F64 { min(F64(amount) * 50.0 / F64(limit), 100.0) }
+
+pub view Gauge(found: Screening) {
+  live from = percent(found.income.low, found.limit)
+  live to = found.income.high.map(high => percent(high, found.limit)) else 100.0
+
+  <div class="gauge" data-verdict={found.verdict}>
+    <div class="track" aria-hidden="true">
+      <div
+        class="band"
+        class.open={found.income.high is none and @from < 90.0}
+        style.left="{@from}%"
+        style.width="{@to - @from}%"
+      ></div>
+      <div class="mark"></div>
+    </div>
+    <span>
+      "Income "
+      <b class="income">
+        if found.income == Range.at_least(0) {
+          "not known yet"
+        } else {
+          {money.show_range(found.income)}
+        }
+      </b>
+    </span>
+    <span>"Limit " <b class="limit">{money.show(found.limit)}</b></span>
+  </div>
+}
+
+pub view VerdictBadge(verdict: Verdict) {
+  <span class="verdict" data-verdict={verdict}>
+    match verdict {
+      :likely => <Icon name={icons.check}/>
+      :undecided => <Icon name={icons.scale}/>
+      :unlikely => <Icon name={icons.x}/>
+    }
+    {verdict.label}
+  </span>
+}
