@@ -79,3 +79,9 @@ h2 { font: 700 1.3rem/1.25 var(--font-heading) }
 @media (min-width: 60rem) {
   .desk { grid-template-columns: repeat(2, minmax(0, 1fr)) }
 }
+
+@media print {
+  body { background: none; print-color-adjust: exact }
+  .page { display: block; padding: 0 }
+  .masthead button, .screen-only { display: none }
+}

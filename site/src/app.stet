@@ -12,6 +12,7 @@ view Page() {
   <div class="page">
     <header class="masthead">
       <p class="wordmark"><Icon name={icons.house_heart}/>"Help My Household Could Get"</p>
+      if visit.is_example { <span class="badge warning">"Example"</span> }
       if visit.step is not none {
         <button class="ghost" on.click={start_over()}>"Start over"</button>
       }

@@ -3,6 +3,7 @@ import json { Json }
 import storage
 import extra/undo
 import ./rules/answers { Answer, Answers }
+import ./rules/example
 import ./rules/household { Household }
 import ./rules/income { Source }
 import ./rules/interview
@@ -14,10 +15,16 @@ pub table Step | label: Str {
   meals        | "Meals"
   support      | "Support"
   income       | "Income"
+  results      | "Results"
 }
 
 // There's no step until the visitor has left the first screen.
-data Visit { step: Step? = none, home: Household = Household(), said: Answers = Answers {} }
+data Visit {
+  step: Step? = none,
+  home: Household = Household(),
+  said: Answers = Answers {},
+  is_example: Bool = false,
+}
 
 Step is Json
 Visit is Json
@@ -28,6 +35,7 @@ var history = undo.History<Answers>.new()
 pub live step = @saved.value.step
 pub live home = @saved.value.home
 pub live said = @saved.value.said
+pub live is_example = @saved.value.is_example
 pub live screenings = screening.screen_all(@home, @said)
 pub live question = interview.next_question(@screenings, @said)
 
@@ -45,6 +53,17 @@ pub fn go_to(next: Step) {
 pub fn start_over() {
   @saved.set(Visit {})
   @history.clear()
+  turn_page()
+}
+
+pub fn show_example() {
+  @saved.set(Visit {
+    step: :results,
+    home: example.family,
+    said: example.replies(),
+    is_example: true,
+  })
+
   turn_page()
 }
 
@@ -84,4 +103,14 @@ pub fn take_back() {
   if not @history.undo(edit earlier) { return go_to(:support) }
   @saved.change(it => it.said = copy earlier)
   turn_page()
+}
+
+// Returns to the interview, to ask again about those of these incomes that went unanswered.
+pub fn reopen(sources: [Source]) {
+  passed_over = sources.filter(it => @said.about(it).reopened() != @said.about(it))
+  if not passed_over.is_empty() {
+    answer_all(passed_over.map(it => (it, @said.about(it).reopened())))
+  }
+
+  go_to(:income)
 }

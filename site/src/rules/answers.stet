@@ -32,6 +32,15 @@ pub fn Answer.is_pending(self) -> Bool { self is :unasked | :something }
 
 pub fn Answer.is_measured(self) -> Bool { not @is_pending() and self is not :unknown }
 
+// Puts back a question that the visitor couldn't answer, so that the interview can ask it again.
+pub fn Answer.reopened(self) -> Answer {
+  match self {
+    :unknown => :unasked
+    :only_rough(given) => :rough(given)
+    else => self
+  }
+}
+
 pub fn Answers.about(self, source: Source) -> Answer { @given.get(source) else :unasked }
 
 pub fn Answers.set(edit self, source: Source, answer: Answer) { @given[source] = answer }

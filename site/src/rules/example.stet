@@ -1,6 +1,9 @@
 // A made-up visitor, whose six programs draw six different households.
+import ./answers { Answer, Answers }
 import ./household { Details, Household }
+import ./income { Kind }
 import ./person { visitor_id }
+import ./range { Range }
 
 pub const family = describe_family() catch _ { panic("the example breaks a household's rules") }
 
@@ -15,4 +18,25 @@ fn describe_family() -> Household {
   home.set_shares_meals(brother, false)
   home.set_supporter(student, visitor_id)
   home
+}
+
+// Sam's own income is never asked about, since Theo's pay settles the one program that counts it.
+table reply(name: Str, kind: Kind) -> Answer {
+  "You"   | :pay     => :exact(118_000)
+  "You"   | :support => :only_rough(Range.dollars(250, 500))
+  "Marco" | :pay     => :rough(Range.dollars(0, 250))
+  "Rosa"  | :pension => :exact(109_000)
+  "Rosa"  | :board   => :exact(10_000)
+  "Theo"  | :pay     => :rough(Range.dollars(3500, 5000))
+  "Sam"   | :board   => :exact(30_000)
+  "Sam"   | _        => :unasked
+  "Nina"  | :pay     => :rough(Range.dollars(250, 500))
+  "Nina"  | :support => :unasked
+  _       | _        => :nothing
+}
+
+pub fn replies() -> Answers {
+  Answers {
+    given: Map.of(income.sources(family), it => (it, reply(family.name_of(it.person), it.kind))),
+  }
 }

@@ -109,3 +109,12 @@ pub fn Question.asked_for(self, screenings: [Screening], said: Answers) -> List<
 
   screenings.filter(it => @sources().any(source => needs(it, source)))
 }
+
+// The incomes that keep a program undecided, whether or not they've been asked about.
+pub fn missing(found: Screening, said: Answers) -> List<Source> {
+  found.counted.filter(source => {
+    answer = said.about(source)
+    if not answer.is_measured() { return needs(found, source) }
+    not answer.possible().is_exact() and needs_exactly(found, said, source)
+  })
+}

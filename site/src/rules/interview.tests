@@ -94,3 +94,5 @@ test "a rough interview ends with the verdicts that every exact figure would giv
   verdicts = screen_all(example.family, said).map(it => it.verdict)
   expect verdicts == screen_all(example.family, truth).map(it => it.verdict)
 }
+
+expect ask(example.family, example.replies()) is none

@@ -61,3 +61,7 @@ pub fn screen_all(home: Household, said: Answers) -> List<Screening> {
 }
 
 pub fn Screening.worth(self) -> Cents { programs.worth(@program).for_size(@members.size) }
+
+pub fn total_worth(screenings: [Screening], verdict: Verdict) -> Int {
+  screenings.filter(it => it.verdict == verdict).sum(it => it.worth())
+}

@@ -5,6 +5,7 @@ import ./board { Board }
 import ./lens { Lens }
 import ./people { People }
 import ./questions { Questions }
+import ./results { Results }
 import ./ties { Meals, Support }
 
 pub view Desk(step: Step) {
@@ -24,6 +25,7 @@ pub view Desk(step: Step) {
     :meals => <HouseholdStep step={step} lens={:pantry}><Meals/></HouseholdStep>
     :support => <HouseholdStep step={step} lens={:clinic}><Support/></HouseholdStep>
     :income => <div class="desk"><Questions/><Board/></div>
+    :results => <Results/>
   }
 }
 
@@ -36,9 +38,9 @@ view HouseholdStep(step: Step, lens: Program, children: view()) {
         if Step.all.get(Int(step) - 1) is some(previous) {
           <button class="ghost" on.click={visit.go_to(previous)}>"Back"</button>
         }
-        if Step.all.get(Int(step) + 1) is some(next) {
-          <button class="primary end" on.click={visit.go_to(next)}>"Continue"</button>
-        }
+        <button class="primary end" on.click={visit.go_to(Step.all[Int(step) + 1])}>
+          "Continue"
+        </button>
       </div>
     </section>
     <Lens home={visit.home} first={lens} caption="Your home, as each program sees it"/>

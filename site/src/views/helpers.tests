@@ -36,3 +36,9 @@ pub fn give_figure(tab: BrowserTab, amount: Str) {
   tab.type("Amount", amount)
   tab.click("Continue")
 }
+
+pub fn open_example() -> BrowserTab {
+  tab = open_tab("/")
+  tab.click("See this family’s results")
+  tab
+}

@@ -26,10 +26,26 @@ pub view Questions() {
       }
       <p class="why">{why(question)}</p>
     } else {
-      <h1 id="title" tabindex="-1">"That’s all we need to ask."</h1>
-      <div class="row actions"><Back/></div>
+      <Finished/>
     }
   </section>
+}
+
+view Finished() {
+  live undecided = visit.screenings.filter(it => it.verdict == :undecided)
+
+  <h1 id="title" tabindex="-1">"That’s all we need to ask."</h1>
+  <p class="lead">
+    if @undecided.is_empty() {
+      "Every program is settled."
+    } else {
+      "We can’t settle {words.titles(@undecided)} yet. Your results say what’s missing."
+    }
+  </p>
+  <div class="row actions">
+    <Back/>
+    <button class="primary end" on.click={visit.go_to(:results)}>"See my results"</button>
+  </div>
 }
 
 fn why(question: Question) -> Text {

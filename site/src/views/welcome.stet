@@ -12,6 +12,7 @@ pub view Welcome() {
       </p>
       <div class="row actions">
         <button class="primary" on.click={visit.go_to(:people)}>"Describe my home"</button>
+        <button on.click={visit.show_example()}>"See this family’s results"</button>
       </div>
       <ul>
         <li>

@@ -31,3 +31,7 @@ pub fn income_name(home: Household, source: Source) -> Text {
 }
 
 pub fn titles(screenings: [Screening]) -> Text { listed(screenings.map(it => it.program.title)) }
+
+pub fn first_few(items: [Text]) -> Text {
+  if items.size <= 4 { listed(items) } else { "{items[..3].join(", ")} and {items.size - 3} more" }
+}

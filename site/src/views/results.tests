@@ -1,0 +1,62 @@
+import test_tabs { css }
+import ./helpers { alone_earning, begin, click_all, give_figure, heading, open_example }
+
+with test_tabs
+
+test "the example's results agree with sums worked out by hand" {
+  tab = open_example()
+  expect heading(tab) == "You could get about $813 a month in help."
+  expect tab.has_text(css(".lead"), "Help worth $320 is still undecided.")
+  expect tab.texts(css("[data-group=likely] h3")) == ["Full Pantry", "Clinic Card", "Fair Fare"]
+  expect tab.texts(css("[data-group=undecided] h3")) == ["Family Boost"]
+  expect tab.texts(css("[data-group=unlikely] h3")) == ["Warm Home", "Steady Roof"]
+  expect tab.texts(css(".limit")) == ["$3,450", "$3,710", "$2,540", "$1,940", "$5,010", "$3,070"]
+  expect tab.texts(css(".income")) == [
+    "$2,820–$3,070", "$1,830–$2,330", "$1,180", "$1,830–$2,080", "$5,770 or more", "$6,320–$8,070",
+  ]
+  expect tab.is_visible("Energy bills, worth $105") and tab.is_visible("Housing costs, worth $490")
+}
+
+test "each result names and draws the people whom it counted" {
+  tab = open_example()
+  expect tab.texts(css(".members")) == [
+    "Counts 4 people: you, Lily, Marco and Rosa.",
+    "Counts 4 people: you, Lily, Marco and Nina.",
+    "Counts 1 person: you.",
+    "Counts 3 people: you, Lily and Marco.",
+    "Counts 6 people: you, Lily, Marco, Rosa, Theo and Sam.",
+    "Counts 5 people: you, Lily, Marco, Rosa and Theo.",
+  ]
+  expect tab.texts(css("article[data-program=boost] .counted")) == ["You", "Lily", "Marco"]
+}
+
+test "an undecided program says what's missing, and is settled when that's given" {
+  tab = open_example()
+  expect tab.is_visible("Still to find out: the exact figure for your child support.")
+  tab.click("Answer now for Family Boost")
+  give_figure(tab, "360")
+  tab.click("See my results")
+  expect heading(tab) == "You could get about $1,133 a month in help."
+}
+
+test "an income that wasn't known keeps its programs undecided, and can be asked again" {
+  tab = begin()
+  click_all(tab, ["Income", "Child support", "Continue", "I don’t know"])
+  expect tab.has_text(
+    css(".lead"),
+    "We can’t settle Full Pantry, Steady Roof and Family Boost yet.",
+  )
+  click_all(tab, ["See my results", "Answer now for Steady Roof"])
+  expect tab.texts(css(".rows b")) == ["Child support"]
+  tab.click("None of these")
+  expect tab.is_visible("Every program is settled.")
+}
+
+test "results promise nothing before the questions, or when the income is high" {
+  tab = begin()
+  tab.click("Results")
+  expect heading(tab) == "It’s too soon to say."
+  well_off = alone_earning("$5,000 or more")
+  well_off.click("See my results")
+  expect heading(well_off) == "None of these six programs looks likely."
+}
