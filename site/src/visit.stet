@@ -39,6 +39,8 @@ pub live is_example = @saved.value.is_example
 pub live screenings = screening.screen_all(@home, @said)
 pub live question = interview.next_question(@screenings, @said)
 
+pub fn is_needed(source: Source) -> Bool { @screenings.any(it => interview.needs(it, source)) }
+
 // Each screen and each question has one heading, where a keyboard or a screen reader starts again.
 fn turn_page() {
   Window.focus("title")

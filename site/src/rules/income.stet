@@ -68,11 +68,11 @@ pub table counts_teen_pay(program: Program) -> Bool {
 
 // What a program does with one income.
 pub table Treatment | text: Str {
-  counted           | "Counted"
-  outsider          | "Not in this household"
-  exempt_kind       | "This kind isn’t counted"
-  teen_pay          | "Earned under 18"
-  passed_within     | "Paid within this household"
+  counted           | "Yes"
+  outsider          | "No, outside this household"
+  exempt_kind       | "No, not this kind"
+  teen_pay          | "No, earned under 18"
+  passed_within     | "No, paid within this household"
 }
 
 // When a program counts both the visitor and someone who pays her board, that board is only the

@@ -10,6 +10,7 @@ h3 { font: 700 1.2rem/1.2 var(--font-heading) }
 article { display: grid; gap: 1rem 2.5rem; align-items: center; margin-top: 0.75rem; padding-block: 1.1rem; break-inside: avoid }
 article header { display: flex; align-items: center; gap: 0.75rem }
 .about { display: grid; gap: 0.65rem }
+.link { justify-self: start; font-size: 0.9rem }
 .members { overflow-wrap: anywhere }
 .missing {
   display: flex; flex-wrap: wrap; align-items: center; gap: 0.5rem 1rem; padding: 0.6rem 0.8rem;

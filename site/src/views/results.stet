@@ -9,6 +9,7 @@ import ./emblem { Emblem }
 import ./gauge { Gauge, VerdictBadge }
 import ./picture { Picture }
 import ./words
+import ./working { Working }
 
 table meaning(verdict: Verdict) -> Str {
   :likely    => "The income is within the limit, even at the top of your ranges."
@@ -59,6 +60,8 @@ view Summary() {
 }
 
 view ProgramCard(found: Screening) {
+  var is_explaining = false
+
   <article class="panel" data-program={found.program}>
     <div class="about">
       <header>
@@ -77,9 +80,19 @@ view ProgramCard(found: Screening) {
       </p>
       <Gauge found={found}/>
       if found.verdict == :undecided { <Missing found={found}/> }
+      <button
+        class="link screen-only"
+        aria-label="How we counted {found.program.title}"
+        on.click={@is_explaining = true}
+      >
+        "How we counted"
+      </button>
     </div>
     <Picture home={visit.home} program={found.program}/>
   </article>
+  if @is_explaining {
+    <Working found={found} on.close={@is_explaining = false}/>
+  }
 }
 
 view Missing(found: Screening) {

@@ -1,6 +1,8 @@
 // Phrases that several views share.
+import ../rules/answers { Answer }
 import ../rules/household { Household }
 import ../rules/income { Kind, Source }
+import ../rules/money
 import ../rules/person { Person, visitor_id }
 import ../rules/screening { Screening }
 
@@ -28,6 +30,25 @@ pub fn income_name(home: Household, source: Source) -> Text {
   name = home.name_of(source.person)
   if source.kind == :board { return "the {noun(source.kind)} from {name}" }
   "{if source.person == visitor_id { "your" } else { "{name}’s" }} {noun(source.kind)}"
+}
+
+// Names an income at the start of a line.
+pub fn income_title(home: Household, source: Source) -> Text {
+  if source.kind == :board {
+    return "{source.kind.label} from {home.name_of(source.person)}"
+  }
+
+  if source.person == visitor_id { "Your {noun(source.kind)}" } else { income_name(home, source) }
+}
+
+pub fn answer_text(answer: Answer, is_needed: Bool) -> Text {
+  match answer {
+    :unasked => if is_needed { "Not asked yet" } else { "Skipped" }
+    :something => if is_needed { "Amount not asked yet" } else { "Amount skipped" }
+    :nothing => "None"
+    :unknown => "Not known"
+    :rough(_) | :only_rough(_) | :exact(_) => money.show_range(answer.possible())
+  }
 }
 
 pub fn titles(screenings: [Screening]) -> Text { listed(screenings.map(it => it.program.title)) }

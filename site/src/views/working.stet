@@ -1,0 +1,98 @@
+// A dialog that explains one program's result: whom it counted, which money, and its limit.
+import fields
+import icons { Icon }
+import extra/data_table
+import widgets/dialog
+import ../rules/income { Source, Treatment }
+import ../rules/membership
+import ../rules/money
+import ../rules/programs
+import ../rules/screening { Screening }
+import ../visit
+import ./emblem { Emblem }
+import ./gauge { Gauge, VerdictBadge }
+import ./words
+
+pub view Working(found: Screening, on.close) {
+  <dialog.Dialog class="working" aria-label={found.program.title} on.close={on.close()}>
+    <header>
+      <Emblem program={found.program}/>
+      <h2>{found.program.title}</h2>
+      <VerdictBadge verdict={found.verdict}/>
+      <button class="ghost icon" aria-label="Close" on.click={on.close()}>
+        <Icon name={icons.x}/>
+      </button>
+    </header>
+    <h3>"Who counts"</h3>
+    <p class="muted">{membership.who_counts(found.program)}</p>
+    <Reasons found={found}/>
+    <h3>"Which money counts"</h3>
+    <Ledger found={found}/>
+    <h3>"The limit"</h3>
+    <p class="muted">{explain_limit(found)}</p>
+    <Gauge found={found}/>
+  </dialog.Dialog>
+}
+
+view Reasons(found: Screening) {
+  <ul class="reasons" data-program={found.program}>
+    for someone in visit.home.people {
+      reason = membership.reason(found.program, visit.home, someone)
+      <li class.member={reason.is_counted}>
+        if reason.is_counted {
+          <Icon name={icons.circle_check}/>
+        } else {
+          <Icon name={icons.circle_dashed}/>
+        }
+        <span class="sr-only">
+          if reason.is_counted { "Counted:" } else { "Not counted:" }
+        </span>
+        <span class="who"><b>{someone.name}</b><small>{reason.text}</small></span>
+      </li>
+    }
+  </ul>
+}
+
+data Entry { name: Text, amount: Text, treatment: Treatment }
+pub Entry is fields.Fields
+
+// An income is left off if there's none of it, or if it was neither asked about nor counted.
+fn entry(found: Screening, source: Source) -> Entry? {
+  answer = visit.said.about(source)
+  treatment = income.treatment(found.program, found.members, source)
+  if answer == :nothing or (answer == :unasked and treatment != :counted) { return none }
+  amount = words.answer_text(answer, visit.is_needed(source))
+  Entry { name: words.income_title(visit.home, source), amount, treatment }
+}
+
+view Ledger(found: Screening) {
+  live entries = income.sources(visit.home)
+    .filter_map(source => entry(found, source))
+    .sorted_by(it => it.treatment != :counted)
+  live columns = [
+    data_table.column("name", "Income", sortable: false, cell_class: "wrap"),
+    data_table.column("amount", "A month", sortable: false, numeric: true),
+    data_table.column("treatment", "Counted?", sortable: false, cell_class: "wrap"),
+  ]
+  live table = data_table.table(@entries, it => it.name, @columns, is_paged: false)
+
+  <data_table.Table table={@table} label="Incomes" empty="There’s no income to count.">
+    view cell(row, field) {
+      <span class="cell" class.muted={row.treatment != :counted}>
+        if field == "treatment" { {row.treatment.text} } else { {@table.cell_text(row, field)} }
+      </span>
+    }
+  </data_table.Table>
+  if @entries.any(it => it.treatment == :passed_within) {
+    <p class="note muted">
+      "Board from someone in this household comes out of their own income, so it isn’t added again."
+    </p>
+  }
+}
+
+fn explain_limit(found: Screening) -> Text {
+  scale = programs.income_limit(found.program)
+  first = "It’s {money.show(scale.for_size(1))} a month for one person"
+  if found.members.size == 1 { return "{first}." }
+  "{first}, and ${scale.further} for each extra person. That makes {money.show(found.limit)} for {found.members.size}."
+}

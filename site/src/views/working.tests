@@ -1,0 +1,33 @@
+import test_tabs { css }
+import ./helpers { begin, click_all, open_example }
+
+with test_tabs
+
+test "the working says why each person and each income is in or out" {
+  tab = open_example()
+  tab.click("How we counted Full Pantry")
+  expect tab.texts(css(".reasons .member b")) == ["You", "Lily", "Marco", "Rosa"]
+  expect tab.texts(css(".reasons li:not(.member) small"))
+    == ["Eats separately", "Eats separately", "Lives elsewhere"]
+  expect tab.texts(css("dialog .cell")).chunks(3).map(row => row.join(" | ")) == [
+    "Your pay | $1,180 | Yes",
+    "Your child support | $250–$500 | Yes",
+    "Rosa’s pension or disability pay | $1,090 | Yes",
+    "Rent or board from Sam | $300 | Yes",
+    "Marco’s pay | $0–$250 | No, earned under 18",
+    "Rent or board from Rosa | $100 | No, paid within this household",
+    "Theo’s pay | $3,500–$5,000 | No, outside this household",
+    "Nina’s pay | $250–$500 | No, outside this household",
+  ]
+  expect tab.is_visible(
+    "It’s $1,680 a month for one person, and $590 for each extra person. That makes $3,450 for 4."
+  )
+  tab.click("Close")
+  expect tab.is_focused("How we counted Full Pantry")
+}
+
+test "the working says so if there's no income" {
+  tab = begin()
+  click_all(tab, ["Income", "None of these", "See my results", "How we counted Fair Fare"])
+  expect tab.is_visible("There’s no income to count.")
+}
