@@ -2,6 +2,7 @@
 import icons { Icon }
 import site
 import widgets/dialog
+import widgets/toasts
 import ./visit
 import ./views/desk { Desk }
 import ./views/welcome { Welcome }
@@ -27,6 +28,7 @@ view Page() {
       "All six programs, their limits and their amounts are made up. This isn’t advice about real benefits."
     </footer>
     <dialog.ConfirmDialog/>
+    <toasts.ToastList/>
   </div>
 }
 

@@ -94,9 +94,14 @@ pub fn set_supporter(id: PersonId, supporter: PersonId?) {
 pub fn answer(source: Source, given: Answer) { answer_all([(source, given)]) }
 
 pub fn answer_all(replies: [(Source, Answer)]) {
+  record(replies)
+  turn_page()
+}
+
+// Saves these replies as one step for `take_back`.
+pub fn record(replies: [(Source, Answer)]) {
   @history.record(@said)
   @saved.change(it => for (source, given) in replies { it.said.set(source, given) })
-  turn_page()
 }
 
 // Takes back the last answer, or goes to the step before if there's none to take back.
@@ -111,7 +116,7 @@ pub fn take_back() {
 pub fn reopen(sources: [Source]) {
   passed_over = sources.filter(it => @said.about(it).reopened() != @said.about(it))
   if not passed_over.is_empty() {
-    answer_all(passed_over.map(it => (it, @said.about(it).reopened())))
+    record(passed_over.map(it => (it, @said.about(it).reopened())))
   }
 
   go_to(:income)

@@ -6,6 +6,7 @@ import ./lens { Lens }
 import ./people { People }
 import ./questions { Questions }
 import ./results { Results }
+import ./review { Review }
 import ./ties { Meals, Support }
 
 pub view Desk(step: Step) {
@@ -24,7 +25,10 @@ pub view Desk(step: Step) {
     :people => <HouseholdStep step={step} lens={:warmth}><People/></HouseholdStep>
     :meals => <HouseholdStep step={step} lens={:pantry}><Meals/></HouseholdStep>
     :support => <HouseholdStep step={step} lens={:clinic}><Support/></HouseholdStep>
-    :income => <div class="desk"><Questions/><Board/></div>
+    :income => {
+      <div class="desk"><Questions/><Board/></div>
+      <Review/>
+    }
     :results => <Results/>
   }
 }

@@ -8,6 +8,7 @@ import ../visit
 import ./emblem { Emblem }
 import ./gauge { Gauge, VerdictBadge }
 import ./picture { Picture }
+import ./review { Review }
 import ./words
 import ./working { Working }
 
@@ -30,6 +31,7 @@ pub view Results() {
         for found in group { <ProgramCard found={found}/> }
       </section>
     }
+    <Review/>
   </div>
 }
 

@@ -1,0 +1,97 @@
+// What the visitor has said about each income, and what was skipped. Any answer can be changed.
+import icons { Icon }
+import widgets/dialog
+import widgets/toasts
+import ../rules/answers { Answer }
+import ../rules/income { Source }
+import ../rules/range { Verdict }
+import ../rules/screening { Screening }
+import ../visit
+import ./amounts { RangePicker }
+import ./words
+
+pub view Review() {
+  live sources = income.sources(visit.home)
+
+  if @sources.all(it => visit.said.about(it) == :unasked) { return }
+  <section class="review">
+    <h2>"Your answers"</h2>
+    <p class="muted">
+      "We skip whatever no undecided program needs. "
+      <span class="screen-only">"Choose an answer to change it."</span>
+    </p>
+    <ul class="panel">
+      for someone in visit.home.people {
+        received = @sources.filter(it => it.receiver() == someone.id)
+        if received.is_empty() { continue }
+        <li>
+          <h3>{someone.name}</h3>
+          <div class="answers">
+            for source in received key source { <Given source={source}/> }
+          </div>
+        </li>
+      }
+    </ul>
+  </section>
+}
+
+view Given(source: Source) {
+  var is_changing = false
+  live answer = visit.said.about(source)
+  live title = words.income_title(visit.home, source)
+  live text = words.answer_text(@answer, visit.is_needed(source))
+
+  <button
+    class="plain answer"
+    class.quiet={@answer is :nothing | :unasked}
+    disabled={@answer == :unasked}
+    aria-label="{@title}: {@text}"
+    on.click={@is_changing = true}
+  >
+    <small>
+      if source.kind == :board { {@title} } else { {source.kind.label} }
+    </small>
+    <span>{@text}</span>
+  </button>
+  if @is_changing {
+    <Change source={source} title={@title} text={@text} on.close={@is_changing = false}/>
+  }
+}
+
+view Change(source: Source, title: Str, text: Str, on.close) {
+  fn choose(answer: Answer) {
+    change(source, answer)
+    on.close()
+  }
+
+  <dialog.Dialog class="change" aria-label={title} on.close={on.close()}>
+    <header>
+      <h2>{title}</h2>
+      <button class="ghost icon" aria-label="Close" on.click={on.close()}>
+        <Icon name={icons.x}/>
+      </button>
+    </header>
+    <p class="muted">"Now: {text}. Choose a new amount for a month, before tax."</p>
+    <RangePicker on.pick={choose(value)}/>
+    <div class="row">
+      <button on.click={choose(:nothing)}>"There isn’t any"</button>
+      <button on.click={choose(:unknown)}>"I don’t know"</button>
+    </div>
+  </dialog.Dialog>
+}
+
+// The verdicts are likely to be scrolled out of sight, so a toast says which of them moved.
+fn change(source: Source, answer: Answer) {
+  before = visit.screenings.map(it => (it.program, it.verdict))
+  visit.record([(source, answer)])
+  moved = visit.screenings.filter(it => not before.has((it.program, it.verdict)))
+  news = Verdict.all.filter_map(verdict => describe_move(moved, verdict))
+  toasts.show(
+    if moved.is_empty() { "Saved. No program’s result has changed." } else { news.join(" ") }
+  )
+}
+
+fn describe_move(moved: [Screening], verdict: Verdict) -> Text? {
+  group = moved.filter(it => it.verdict == verdict)
+  if group.is_empty() { none } else { "Now {verdict.name}: {words.titles(group)}." }
+}

@@ -1,0 +1,48 @@
+import test_tabs { css }
+import ./helpers { add, alone_earning, click_all, heading, open_example }
+
+with test_tabs
+
+test "a skipped question comes back when a changed answer unsettles its program" {
+  tab = open_example()
+  expect tab.is_disabled("Sam’s pay: Skipped")
+  click_all(tab, ["Theo’s pay: $3,500–$5,000", "$500–$1,000 a month"])
+  expect tab.has_text(css(".toast"), "Now undecided: Warm Home.")
+  expect tab.is_visible("Sam’s pay: Not asked yet")
+  tab.click("Answer now for Warm Home")
+  expect heading(tab) == "Does Sam get any of these?"
+}
+
+test "closing the dialog changes nothing, and an income can be taken away" {
+  tab = open_example()
+  click_all(tab, ["Your child support: $250–$500", "Close"])
+  expect heading(tab) == "You could get about $813 a month in help."
+  click_all(tab, ["Your child support: $250–$500", "There isn’t any"])
+  expect heading(tab) == "You could get about $1,133 a month in help."
+  expect tab.is_focused("Your child support: None")
+}
+
+test "changing a range can make the question that's on the screen needless" {
+  tab = alone_earning("$1,500–$2,000")
+  tab.type("Amount", "17")
+  click_all(tab, ["Your pay: $1,500–$2,000", "$500–$1,000 a month"])
+  expect heading(tab) == "That’s all we need to ask."
+}
+
+test "a lodger who joins the table has his own income counted, in place of his board" {
+  tab = open_example()
+  click_all(tab, ["Meals", "Sam shares your meals", "Income"])
+  expect tab.is_visible("We’re asking for Full Pantry.")
+  click_all(tab, ["Pay from work", "Continue", "$2,000–$2,500 a month"])
+  expect tab.texts(css("[data-program=pantry] .gauge b")) == ["$4,520–$5,270", "$4,040"]
+}
+
+test "a removed person's money goes with them, and isn't handed to the next one added" {
+  tab = open_example()
+  expect (tab.stored(:session, "visit") else "").contains("109000")
+  click_all(tab, ["People", "Remove Rosa", "Remove"])
+  expect not (tab.stored(:session, "visit") else "").contains("109000")
+  add(tab, "Rosa", "Parent")
+  tab.click("Results")
+  expect tab.is_visible("Rosa’s pension or disability pay: Not asked yet")
+}
