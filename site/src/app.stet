@@ -35,6 +35,7 @@ view Page() {
 action start_over() {
   skip if running
 
+  if visit.is_untouched_example() { return visit.start_over() }
   detail = "This erases everyone that you’ve listed, and all of your answers."
   if await dialog.confirm("Start over?", detail: detail, accept: "Erase", is_destructive: true) {
     visit.start_over()

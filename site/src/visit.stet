@@ -36,8 +36,13 @@ pub live step = @saved.value.step
 pub live home = @saved.value.home
 pub live said = @saved.value.said
 pub live is_example = @saved.value.is_example
+pub live can_take_back = @history.can_undo()
 pub live screenings = screening.screen_all(@home, @said)
 pub live question = interview.next_question(@screenings, @said)
+
+pub fn is_untouched_example() -> Bool {
+  @is_example and @home == example.family and @said == example.replies()
+}
 
 pub fn is_needed(source: Source) -> Bool { @screenings.any(it => interview.needs(it, source)) }
 
@@ -104,10 +109,9 @@ pub fn record(replies: [(Source, Answer)]) {
   @saved.change(it => for (source, given) in replies { it.said.set(source, given) })
 }
 
-// Takes back the last answer, or goes to the step before if there's none to take back.
 pub fn take_back() {
   var earlier = copy @said
-  if not @history.undo(edit earlier) { return go_to(:support) }
+  if not @history.undo(edit earlier) { return }
   @saved.change(it => it.said = copy earlier)
   turn_page()
 }

@@ -57,7 +57,11 @@ fn why(question: Question) -> Text {
 }
 
 view Back() {
-  <button type="button" class="ghost" on.click={visit.take_back()}>"Back"</button>
+  if visit.can_take_back {
+    <button type="button" class="ghost" on.click={visit.take_back()}>"Undo"</button>
+  } else {
+    <button type="button" class="ghost" on.click={visit.go_to(:support)}>"Back"</button>
+  }
 }
 
 fn which_title(first: Source) -> Text {

@@ -38,7 +38,7 @@ test "a housemate is asked only about what an undecided program counts" {
   expect tab.texts(css(".who b"))
     == ["Pay from work", "Pension or disability", "Unemployment benefit"]
   expect tab.is_visible("We’re asking for Warm Home.")
-  click_all(tab, ["Back", "Back", "$3,500–$5,000 a month"])
+  click_all(tab, ["Undo", "Undo", "$3,500–$5,000 a month"])
   expect heading(tab) == finished
 }
 
@@ -63,15 +63,15 @@ test "a double click answers one question" {
   expect heading(tab) == "Roughly how much is your child support each month?"
 }
 
-test "Back goes through the answers, and then to the step before" {
+test "Undo goes back through the answers, and then Back goes to the step before" {
   tab = alone_earning("$500–$1,000")
-  tab.click("Back")
+  tab.click("Undo")
   expect heading(tab) == "Roughly how much is your pay each month?"
-  click_all(tab, ["Back", "Back"])
+  click_all(tab, ["Undo", "Back"])
   expect heading(tab) == "Who depends on whom?"
 }
 
-test "Back never brings up the last visitor's answers" {
+test "Undo never brings up the last visitor's answers" {
   tab = alone_earning("$500–$1,000")
   click_all(tab, ["Start over", "Erase", "Describe my home", "Income", "Back"])
   expect heading(tab) == "Who depends on whom?"

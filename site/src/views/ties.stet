@@ -37,7 +37,9 @@ pub view Support() {
     <p class="lead">"You haven’t listed anyone else, so there’s nothing to answer here."</p>
     return
   }
-  <p class="lead">"A person depends on whoever pays more than half of their living costs."</p>
+  <p class="lead">
+    "A person depends on whoever pays more than half of their living costs. In the picture, an arrow leads from them to that person."
+  </p>
   <ul class="rows">
     for someone in visit.home.people { <SupportRow someone={someone}/> }
   </ul>
