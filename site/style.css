@@ -80,6 +80,15 @@ h2 { font: 700 1.3rem/1.25 var(--font-heading) }
   .desk { grid-template-columns: repeat(2, minmax(0, 1fr)) }
 }
 
+@media (max-width: 30rem) {
+  .masthead { gap: 0.25rem }
+  .wordmark { font-size: 0.9rem }
+  .actions button { padding-inline: 0.65rem; font-size: 0.94rem }
+  .pills label { gap: 0.35rem; padding-inline: 0.55rem; font-size: 0.9rem }
+  .rows li:has(select) > :first-child { display: none }
+  .rows select { width: 56% }
+}
+
 @media print {
   body { background: none; print-color-adjust: exact }
   .page { display: block; padding: 0 }

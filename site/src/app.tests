@@ -1,5 +1,5 @@
 import test_tabs { css, open_tab }
-import ./views/helpers { click_all, open_example }
+import ./views/helpers { add, click_all, open_example }
 
 with test_tabs
 
@@ -15,7 +15,20 @@ test "the first screen lights up the people whom each program counts" {
 
 test "leaving the example asks first only if it was changed" {
   tab = open_example()
-  click_all(tab, ["Start over", "See this family’s results", "Meals", "Sam shares your meals"])
+  click_all(tab, ["Start over", "See an example", "Meals", "Sam shares your meals"])
   click_all(tab, ["Start over", "Cancel"])
   expect tab.is_checked("Sam shares your meals")
+}
+
+test "every screen fits a phone, even with a long name" {
+  set_time_limit(2m)
+  tab = open_tab("/")
+  tab.resize(340, 700)
+  expect not tab.overflows_horizontally(css("html"))
+  click_all(tab, ["See an example", "People"])
+  add(tab, "Wolfeschlegelsteinhausen", "Spouse")
+  for step in ["People", "Meals", "Support", "Income", "Results"] {
+    tab.click(step)
+    expect not tab.overflows_horizontally(css("html"))
+  }
 }

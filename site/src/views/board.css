@@ -4,5 +4,5 @@ li + li { border-top: 1px solid var(--border) }
 li:last-child { padding-bottom: 0 }
 li :global(.emblem) { grid-row: span 2 }
 b { margin-right: 0.25rem }
-small { color: var(--muted-foreground); font-size: 0.82rem; overflow-wrap: anywhere }
+small { display: inline-block; color: var(--muted-foreground); font-size: 0.82rem; overflow-wrap: anywhere }
 .test { grid-column: 2 / -1 }

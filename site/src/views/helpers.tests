@@ -39,6 +39,6 @@ pub fn give_figure(tab: BrowserTab, amount: Str) {
 
 pub fn open_example() -> BrowserTab {
   tab = open_tab("/")
-  tab.click("See this family’s results")
+  tab.click("See an example")
   tab
 }
