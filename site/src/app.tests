@@ -32,3 +32,10 @@ test "every screen fits a phone, even with a long name" {
     expect not tab.overflows_horizontally(css("html"))
   }
 }
+
+test "clicking about at random breaks nothing" {
+  set_time_limit(3m)
+  tab = open_example()
+  click_all(tab, ["Meals", "Sam shares your meals", each("People", "Income", "Results")])
+  tab.run_random_steps(40)
+}

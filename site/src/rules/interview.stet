@@ -50,7 +50,7 @@ fn needed_sources(screenings: [Screening]) -> List<Source> {
 pub fn next_question(screenings: [Screening], said: Answers) -> Question? {
   // Nothing is asked about an income unless an undecided program counts it.
   claim if result is some(question) {
-    every source in question.sources() {
+    question.sources().size > 0 and every source in question.sources() {
       any found in screenings { found.verdict == :undecided and found.counted.has(source) }
     }
   }
@@ -58,7 +58,7 @@ pub fn next_question(screenings: [Screening], said: Answers) -> Question? {
   // An exact figure is asked for only to narrow a rough range, when a limit falls inside the sum.
   claim if result is some(:exact(source)) {
     said.about(source) is :rough(_) and any found in screenings {
-      found.counted.has(source) and stated_income(found, said).has(found.limit)
+      found.counted.has(source) and falls_inside(found.limit, stated_income(found, said))
     }
   }
 
@@ -71,6 +71,10 @@ pub fn next_question(screenings: [Screening], said: Answers) -> Question? {
 
   needed = needed_sources(screenings)
   opening_question(needed, said) else exact_question(screenings, needed, said)
+}
+
+spec fn falls_inside(limit: Int, sum: Range) -> Bool {
+  sum.low <= limit < (sum.high else (limit + 1))
 }
 
 spec fn is_done(found: Screening, said: Answers, source: Source) -> Bool {

@@ -2,7 +2,7 @@ import random
 import ./example
 import ./household { Details, Household }
 import ./income { Kind }
-import ./person { visitor_id }
+import ./person { Age, Relation, visitor_id }
 import ./screening { screen_all }
 
 fn ask(home: Household, said: Answers) -> Question? { next_question(screen_all(home, said), said) }
@@ -96,3 +96,42 @@ test "a rough interview ends with the verdicts that every exact figure would giv
 }
 
 expect ask(example.family, example.replies()) is none
+
+fn random_household(seed: u32) -> Household {
+  var rng = random.new(seed), home = Household()
+  for number in 0..rng.below(7) {
+    (relation, age) = (Relation.all[1 + rng.below(6)], Age.all[rng.below(4)])
+    details = Details { name: "Person {number}", relation, age, lives_here: rng.below(4) > 0 }
+    id = home.add(details) catch _ { continue }
+    home.set_shares_meals(id, rng.below(2) == 0)
+    if rng.below(3) == 0 { home.set_supporter(rng.below(id), id) }
+  }
+
+  home
+}
+
+test "any interview ends without repeating itself, and says what's missing" (seed: u32) {
+  home = random_household(seed)
+  var rng = random.new(seed), said = Answers {}, asked = List<Question>()
+  while ask(home, said) is some(question) {
+    expect not asked.has(question)
+    asked.push(question)
+    for source in question.sources() {
+      (is_unsure, low) = (rng.below(8) == 0, rng.below(150_000))
+      said.set(source, match question {
+        :exact(_) if is_unsure => :only_rough(said.about(source).possible())
+        _ if is_unsure => :unknown
+        :which(_) => if rng.below(3) == 0 { :something } else { :nothing }
+        :rough(_) => :rough(Range { low, high: low + 50_000 })
+        :exact(_) => :exact(low)
+      })
+    }
+  }
+
+  for found in screen_all(home, said) {
+    expect missing(found, said).is_empty() == (found.verdict != :undecided)
+    var reopened = copy said
+    for source in missing(found, said) { reopened.set(source, said.about(source).reopened()) }
+    expect (ask(home, reopened) is none) == (found.verdict != :undecided)
+  }
+}
