@@ -1,5 +1,5 @@
 import test_tabs { css }
-import ./helpers { alone_earning, begin, give_figure }
+import ./helpers { alone_earning, begin, click_all, give_figure, open_example }
 
 with test_tabs
 
@@ -31,4 +31,23 @@ test "a gauge draws the range to scale, across the limit's mark" {
   per_dollar = (mark.x + mark.width / 2.0 - track.x) / 1680.0
   expect (band.x + 5.0 - track.x - 1500.0 * per_dollar).abs() < 1.0
   expect (band.width - 10.0 - 500.0 * per_dollar).abs() < 1.0
+}
+
+test "the board names each program's own people" {
+  tab = open_example()
+  tab.click("Income")
+  expect tab.texts(css("[data-program=clinic] small")) == ["You, Lily, Marco, Nina"]
+}
+
+test "the range is kept when there's no exact figure" {
+  tab = alone_earning("$1,500–$2,000")
+  tab.click("I don’t have it")
+  expect tab.is_visible("2 of 6 programs settled") and tab.is_visible("See my results")
+  expect tab.count(css(".income", text: "$1,500–$2,000")) == 6
+}
+
+test "not knowing which incomes there are settles nothing" {
+  tab = begin()
+  click_all(tab, ["Income", "I don’t know"])
+  expect tab.is_visible("0 of 6 programs settled") and tab.is_visible("See my results")
 }

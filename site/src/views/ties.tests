@@ -1,5 +1,5 @@
 import test_tabs { css }
-import ./helpers { add, begin }
+import ./helpers { add, begin, open_example }
 
 with test_tabs
 
@@ -33,4 +33,19 @@ test "someone on her own is told that there's nothing to answer" {
   tab.click("Back")
   expect tab.is_visible("You live alone, so there’s nothing to answer here.")
   expect tab.is_focused(css("h1"))
+}
+
+test "someone who leaves the table stands beyond those who are at it" {
+  tab = open_example()
+  for target in ["Meals", "Lily shares your meals"] { tab.click(target) }
+  expect tab.texts(css(".someone")) == ["You", "Marco", "Rosa", "Lily", "Theo", "Sam", "Nina"]
+}
+
+test "an arrow ends above the person who is depended on" {
+  tab = begin()
+  add(tab, "Rosa", "Parent")
+  tab.click("Support")
+  tab.type("You depend on", "Rosa")
+  rosa = tab.bounding_box(css(".someone", text: "Rosa"))
+  expect rosa.x < tab.bounding_box(css(".arrowhead")).x < rosa.x + rosa.width
 }
