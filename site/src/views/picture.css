@@ -15,4 +15,4 @@ text { font-size: 14px; text-anchor: middle; fill: var(--muted-foreground) }
 .body { fill: var(--plaster); stroke: var(--input); stroke-width: 1.5; stroke-dasharray: 4 4; transition: fill 0.3s }
 .counted .body { fill: var(--tone); stroke: none }
 .counted text { fill: var(--foreground); font-weight: 600 }
-[data-program] .counted .halo { opacity: 0.15 }
+.counted .halo { opacity: 0.15 }

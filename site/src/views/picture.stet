@@ -1,24 +1,20 @@
-// The picture of a home. Given a program, it lights up the people whom that program counts.
+// The picture of a home, which lights up the people whom one program counts.
 import ../rules/household { Household }
 import ../rules/membership
 import ../rules/programs { Program }
 import ./scene { Figure, Span, ground }
 import ./words
 
-pub view Picture(home: Household, program: Program? = none) {
+pub view Picture(home: Household, program: Program) {
   live layout = scene.arrange(home)
-  live counted = if program is some(it) { membership.members(it, home) } else { home.people }
-  live description = match program {
-    some(it) => "{it.title} counts {words.names(@counted)}"
-    none => "A picture of {words.names(@counted)}"
-  }
+  live counted = membership.members(program, home)
 
   <svg
     class="picture"
     data-program={program}
     viewBox="0 0 {@layout.width} 226"
     role="img"
-    aria-label={@description}
+    aria-label="{program.title} counts {words.names(@counted)}"
   >
     <House walls={@layout.house}/>
     if @layout.outside is some(outside) {
