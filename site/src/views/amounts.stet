@@ -1,17 +1,12 @@
 // The controls for saying how much an income is.
 import ../rules/answers { Answer }
+import ../rules/bands
 import ../rules/money { Period }
 import ../rules/range { Range }
 
-const bands = [
-  Range.dollars(0, 250), Range.dollars(250, 500), Range.dollars(500, 1000),
-  Range.dollars(1000, 1500), Range.dollars(1500, 2000), Range.dollars(2000, 2500),
-  Range.dollars(2500, 3500), Range.dollars(3500, 5000), Range.at_least(500_000),
-]
-
 pub view RangePicker(on.pick: Answer) {
   <div class="bands" role="group" aria-label="Dollars a month">
-    for band in bands key band.low {
+    for band in bands.all key band.low {
       <button aria-label="{money.show_range(band)} a month" on.click={on.pick(:rough(band))}>
         <b>{money.show_range(band)}</b>
         <small>"≈ {money.show_range(money.by_the_week(band))} a week"</small>
