@@ -14,5 +14,7 @@ pub proof fn one_fits(amount: Cents) {
 
 // Each range starts where the one before it ends, so they overlap only at those ends.
 pub proof fn run_end_to_end() {
-  claim every i in 1..all.size { all[i - 1].high == all[i].low and all[i - 1].low < all[i].low }
+  claim every i in 1..all.size {
+    all[i - 1].high == all[i].low and all[i - 1].low < all[i].low
+  }
 }

@@ -10,6 +10,26 @@ pub type Household { pub readonly people: List<Person>, next_id: PersonId }
     every earlier in 0..later { @people[earlier].id < @people[later].id }
   }
   claim every listed in @people { listed.id < @next_id }
+  // The visitor comes first and lives at home, and nobody else is the visitor.
+  claim @people.size > 0 and @people[0].id == visitor_id and @people[0].lives_here
+  claim every listed in @people { (listed.relation == :visitor) == (listed.id == visitor_id) }
+  // She, her partner and her parents are adults, and she has one spouse or partner at most.
+  claim every listed in @people { is_old_enough(listed.relation, listed.age) }
+  // allow(slow-guard): As above.
+  claim every one in @people {
+    every other in @people {
+      if one.relation is :spouse | :partner and other.relation is :spouse | :partner {
+        one.id == other.id
+      }
+    }
+  }
+  // A person can depend only on someone else who is listed.
+  // allow(slow-guard): As above.
+  claim every listed in @people {
+    if listed.depends_on is some(supporter) {
+      supporter != listed.id and @people.any(it => it.id == supporter)
+    }
+  }
 
 pub Household is Json
 
@@ -17,6 +37,11 @@ pub Household is Json
 pub data Details { name: Text, relation: Relation, age: Age = :adult, lives_here: Bool = true }
 
 pub type Refusal = no_name | name_taken | second_partner | too_young
+
+// The claims use this in place of the tables' columns, so that a slip in a table can't get by.
+fn is_old_enough(relation: Relation, age: Age) -> Bool {
+  age is :adult | :senior or relation is :child | :relative | :unrelated
+}
 
 pub fn Household.new() -> Household {
   Household { people: [Person { name: "You", relation: :visitor }], next_id: visitor_id + 1 }
@@ -30,6 +55,17 @@ pub fn Household.name_of(self, id: PersonId) -> Text { @find(id)?.name else "Som
 
 pub fn Household.others(self) -> List<Person> { @people.filter(listed => not listed.is_visitor()) }
 
+// Whether the person with this id may have these details, among these people.
+pub spec fn is_allowed(people: [Person], id: PersonId, details: Details) -> Bool {
+  relation = if id == visitor_id { Relation.visitor } else { details.relation }
+  name_key = unicode.name_key(details.name)
+  not name_key.is_blank() and is_old_enough(relation, details.age) and every other in people {
+    other.id == id
+      or (unicode.name_key(other.name) != name_key
+        and not (details.relation is :spouse | :partner and other.relation is :spouse | :partner))
+  }
+}
+
 // Returns why the person with this id can't have these details. Names have to differ, since the
 // questions use them, and since a repeated name is likely to be one person entered twice.
 fn Household.refusal(self, id: PersonId, details: Details) -> Refusal? {
@@ -37,7 +73,8 @@ fn Household.refusal(self, id: PersonId, details: Details) -> Refusal? {
   name_key = unicode.name_key(details.name)
   if name_key.is_blank() { return :no_name }
   if rest.any(other => unicode.name_key(other.name) == name_key) { return :name_taken }
-  if details.relation.must_be_adult and not details.age.is_adult { return :too_young }
+  must_be_adult = id == visitor_id or details.relation.must_be_adult
+  if must_be_adult and not details.age.is_adult { return :too_young }
   if details.relation.is_partner and rest.any(other => other.relation.is_partner) {
     return :second_partner
   }
@@ -45,8 +82,27 @@ fn Household.refusal(self, id: PersonId, details: Details) -> Refusal? {
   none
 }
 
+pub spec fn has_details(someone: Person, details: Details) -> Bool {
+  someone.name == unicode.trim(details.name)
+    and someone.relation == details.relation
+    and someone.age == details.age
+    and someone.lives_here == details.lives_here
+}
+
 // Meals and support start as they are in most homes, and later steps ask the visitor about each.
 pub fn Household.add(edit self, details: Details) -> ignorable PersonId {
+  require details.relation != :visitor
+
+  claim succeeds == is_allowed(old @people, old @next_id, details)
+  claim if fails { identical(self, old self) }
+  claim if succeeds { result == old @next_id and @next_id > result }
+  claim if succeeds {
+    @people.last() is some(added)
+      and @people == old @people + [added]
+      and added.id == result
+      and has_details(added, details)
+  }
+
   id = @next_id
   if @refusal(id, details) is some(reason) { fail reason }
   is_young_child = details.relation == :child and not details.age.is_adult
@@ -65,6 +121,24 @@ pub fn Household.add(edit self, details: Details) -> ignorable PersonId {
 }
 
 pub fn Household.correct(edit self, id: PersonId, details: Details) {
+  require id == visitor_id or details.relation != :visitor
+
+  claim succeeds == is_allowed(old @people, id, details)
+  claim @people.size == old @people.size and @next_id == old @next_id
+  claim every i, before in old @people {
+    after = @people[i]
+    if fails or before.id != id {
+      after == before
+    } else if id == visitor_id {
+      after == Person { ..before, age: details.age }
+    } else {
+      has_details(after, details)
+        and after.id == id
+        and after.shares_meals == before.shares_meals
+        and after.depends_on == before.depends_on
+    }
+  }
+
   if @refusal(id, details) is some(reason) { fail reason }
   edit listed = @people[@position_of(id) else return]
   listed.age = details.age
@@ -75,15 +149,47 @@ pub fn Household.correct(edit self, id: PersonId, details: Details) {
 }
 
 pub fn Household.set_shares_meals(edit self, id: PersonId, shares_meals: Bool) {
+  claim @people.size == old @people.size and @next_id == old @next_id
+  claim every i, before in old @people {
+    @people[i] == if before.id == id { Person { ..before, shares_meals } } else { before }
+  }
+
   @people[@position_of(id) else return].shares_meals = shares_meals
 }
 
+// This does nothing unless the supporter is nobody, or someone else who is listed.
 pub fn Household.set_supporter(edit self, id: PersonId, supporter: PersonId?) {
+  spec is_valid =
+    supporter is none or (supporter != id and old @people.any(it => supporter == it.id))
+  claim @people.size == old @people.size and @next_id == old @next_id
+  claim every i, before in old @people {
+    @people[i]
+      == if before.id == id and is_valid {
+        Person { ..before, depends_on: supporter }
+      } else {
+        before
+      }
+  }
+
+  if supporter is some(other) and (other == id or @position_of(other) is none) { return }
   @people[@position_of(id) else return].depends_on = supporter
 }
 
 // The visitor can't be removed. Those who depended on this person then depend on nobody.
 pub fn Household.remove(edit self, id: PersonId) {
+  spec is_removed = id != visitor_id and old @people.any(it => it.id == id)
+  claim if not is_removed { identical(self, old self) }
+  claim if is_removed {
+    @people.size == old @people.size - 1 and @next_id == old @next_id
+  }
+
+  claim if is_removed {
+    every before in old @people {
+      depends_on = if before.depends_on == id { none } else { before.depends_on }
+      @people.has(Person { ..before, depends_on }) == (before.id != id)
+    }
+  }
+
   if id == visitor_id { return }
   _ = @people.remove(@position_of(id) else return)
   for edit listed in @people {

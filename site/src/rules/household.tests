@@ -39,3 +39,27 @@ test "someone who moves out leaves the table" {
   home.correct(al, Details { name: "Al", relation: :child, lives_here: false })
   expect not home.people[1].is_at_table()
 }
+
+test "the visitor stays an adult, whatever relation is given for her" {
+  var home = Household()
+  details = Details { name: "You", relation: each(Relation.visitor, :child), age: :teen }
+  expect home.correct(visitor_id, details) fails :too_young
+}
+
+test "nobody depends on themselves, or on someone who isn't listed" {
+  var home = Household()
+  al = home.add(Details { name: "Al", relation: :child, age: :child })
+  home.set_supporter(al, each(al, al + 1))
+  expect home.people[1].depends_on == visitor_id
+}
+
+test "at first, all but a housemate share meals, and only her child under 18 depends on her" {
+  relation = each(Relation.spouse, :partner, :child, :parent, :relative, :unrelated)
+  for age in Age.all.filter(it => is_old_enough(relation, it)) {
+    var home = Household()
+    home.add(Details { name: "Al", relation, age })
+    is_young_child = relation == :child and age is :child | :teen
+    expect home.people[1].shares_meals == (relation != :unrelated)
+    expect home.people[1].depends_on == if is_young_child { some(visitor_id) } else { none }
+  }
+}

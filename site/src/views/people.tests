@@ -1,5 +1,5 @@
 import test_tabs { css, open_tab, role }
-import ./helpers { add, begin }
+import ./helpers { add, begin, click_all }
 
 with test_tabs
 
@@ -48,4 +48,54 @@ test "a visit outlasts a reload, stays in its own tab, and is erased by starting
   for target in ["Start over", "Erase", "Describe my home"] { tab.click(target) }
   expect tab.texts(css(".who b")) == ["You"]
   expect not (tab.stored(:session, "visit") else "").contains("Rosa")
+}
+
+test "a second partner, a parent under 18 and a change to a taken name each get their reason" {
+  tab = begin()
+  add(tab, "Al", "Spouse")
+  add(tab, "Bo", "Unmarried partner")
+  expect tab.is_visible("You’ve already listed a spouse or partner.")
+  click_all(tab, ["Parent", "14 to 17", "Save"])
+  expect tab.is_visible("A spouse, partner or parent has to be 18 or older.")
+  click_all(tab, ["65 or older", "Save", "Edit Bo"])
+  tab.type("First name or nickname", "al")
+  tab.click("Save")
+  expect tab.has_text(role(:alert), "already on your list")
+  tab.click("Cancel")
+  expect tab.texts(css(".who b")) == ["You", "Al", "Bo"]
+  expect tab.texts(css(".who small")) == ["18 to 64", "Spouse · 18 to 64", "Parent · 65 or older"]
+}
+
+test "the form offers the visitor only an adult's ages, and can't make anyone else the visitor" {
+  tab = begin()
+  tab.click("Edit You")
+  expect tab.texts(css("dialog .pills label")) == ["18 to 64", "65 or older"]
+  click_all(tab, ["65 or older", "Save"])
+  expect tab.texts(css(".who small")) == ["65 or older"]
+  tab.click("Add someone")
+  expect tab.texts(css("dialog .pills label")) == [
+    "Spouse", "Unmarried partner", "Child or stepchild", "Parent", "Other relative",
+    "Housemate or friend", "Under 14", "14 to 17", "18 to 64", "65 or older", "With you",
+    "Somewhere else",
+  ]
+}
+
+test "saving someone's form untouched changes nothing about them" {
+  tab = begin()
+  add(tab, "Nina", "Other relative", age: "14 to 17", place: "Somewhere else")
+  click_all(tab, ["Edit Nina", "Save"])
+  expect tab.texts(css(".who small"))[1] == "Other relative · 14 to 17 · lives elsewhere"
+}
+
+test "a saved visit that breaks a household's rules isn't screened" {
+  tab = begin()
+  add(tab, "Al", "Spouse")
+  add(tab, "Bo", "Parent")
+  saved = tab.stored(:session, "visit") else panic("nothing was saved")
+  tab.store(:session, "visit", saved.replace("parent", "relative"))
+  tab.reload()
+  expect tab.is_visible("Other relative · 18 to 64")
+  tab.store(:session, "visit", saved.replace("parent", each("spouse", "visitor")))
+  tab.reload()
+  expect tab.is_visible("Describe my home")
 }
