@@ -1,5 +1,6 @@
 import ./example
 import ./household { Details }
+import ./person { Age, Relation }
 
 fn names(program: Program, home: Household) -> Text {
   members(program, home).map(it => it.name).join(" ")
@@ -56,4 +57,37 @@ test "support is followed along a chain in any order, and round a loop" {
   home.set_supporter(visitor_id, cy)
   reasons = home.people.map(it => reason(:clinic, home, it))
   expect reasons == [:applicant, :linked, :linked, :supporter]
+}
+
+test "a stepchild who depends on the spouse counts for health care, but a partner's child doesn't" {
+  var home = Household()
+  al = home.add(Details { name: "Al", relation: :spouse, lives_here: each(true, false) })
+  bo = home.add(Details { name: "Bo", relation: :child, age: :child })
+  home.set_supporter(bo, al)
+  expect names(:clinic, home) == "You Al Bo"
+  home.correct(al, Details { name: "Al", relation: :partner })
+  expect names(:clinic, home) == "You"
+}
+
+test "someone else's child doesn't count for cash through a partner who lives elsewhere" {
+  var home = Household()
+  relation = each(Relation.spouse, :partner)
+  al = home.add(Details { name: "Al", relation, lives_here: false })
+  bo = home.add(Details { name: "Bo", relation: :relative, age: each(Age.child, :teen) })
+  home.set_supporter(bo, al)
+  expect names(:boost, home) == "You"
+  home.correct(al, Details { name: "Al", relation })
+  expect names(:boost, home) == "You Al Bo"
+}
+
+test "support is followed to the end of a long chain that was listed backward" {
+  var home = Household()
+  for number in 1..=20 {
+    home.add(Details { name: "Cousin {number}", relation: :relative })
+  }
+
+  for id in 1..20 { home.set_supporter(id, id + 1) }
+  expect members(:clinic, home).size == 1
+  home.set_supporter(20, visitor_id)
+  expect members(:clinic, home).size == 21
 }
