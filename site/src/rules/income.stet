@@ -39,9 +39,42 @@ pub spec fn has_no_repeats(sources: [Source]) -> Bool {
   }
 }
 
+// The next two say what README.md does. The code is checked against them, so they share none of it.
+
+// Whether there can be such an income in this household.
+pub spec fn can_exist(home: Household, source: Source) -> Bool {
+  any someone in home.people {
+    is_adult = someone.age is :adult | :senior
+    someone.id == source.person and match source.kind {
+      :pay | :pension => is_adult or someone.age == :teen
+      :unemployment | :support => is_adult
+      :board => is_adult
+        and someone.lives_here
+        and someone.relation is :child | :parent | :relative | :unrelated
+    }
+  }
+}
+
+pub spec fn should_treat(program: Program, home: Household, source: Source) -> Treatment {
+  is_member = any someone in home.people {
+    someone.id == source.person and membership.belongs(program, home, someone)
+  }
+
+  is_under_18 = home.people.any(it => it.id == source.person and it.age is :child | :teen)
+  if source.kind == :board and is_member { return :passed_within }
+  if source.kind != :board and not is_member { return :outsider }
+  match (program, source.kind) {
+    (:warmth | :clinic | :fare, :support) => :exempt_kind
+    (:roof, :unemployment) | (:boost, :pension) | (:fare, :board) => :exempt_kind
+    (:pantry | :roof | :boost, :pay) if is_under_18 => :teen_pay
+    else => :counted
+  }
+}
+
 // Every income that the interview could ask about.
 pub fn sources(home: Household) -> List<Source> {
   claim has_no_repeats(result)
+  claim every source: Source { result.has(source) == can_exist(home, source) }
 
   var found = List<Source>()
   for someone in home.people {
@@ -88,11 +121,30 @@ pub fn treatment(program: Program, members: [Person], source: Source) -> Treatme
   :counted
 }
 
+// "How we counted" gives the right reason for each income, whether or not it's counted.
+pub proof fn treatment_is_right(
+  program: Program,
+  home: Household,
+  members: [Person],
+  source: Source,
+) {
+  require members == home.people.filter(someone => membership.belongs(program, home, someone))
+  require can_exist(home, source)
+
+  claim treatment(program, members, source) == should_treat(program, home, source)
+}
+
 pub fn counted(program: Program, home: Household) -> List<Source> {
   // Nobody's income is counted twice, whether by being listed again or by being passed on as board.
   claim has_no_repeats(result)
   claim every source in result {
     membership.members(program, home).any(it => it.id == source.person) == (source.kind != :board)
+  }
+
+  // It counts every income that it should, and no other.
+  claim every source: Source {
+    result.has(source)
+      == (can_exist(home, source) and should_treat(program, home, source) == :counted)
   }
 
   members = membership.members(program, home)

@@ -35,3 +35,11 @@ test "a young child has no income, and no board comes from a partner or from far
   expect sources(home).size == 12
   expect sources(home).all(source => source.person != child and source.kind != :board)
 }
+
+test "someone aged 14 to 17 may have pay or a pension, and only an adult pays board" {
+  var home = Household()
+  al = home.add(Details { name: "Al", relation: :unrelated, age: :teen })
+  expect sources(home).filter(it => it.person == al).map(it => it.kind) == [:pay, :pension]
+  home.correct(al, Details { name: "Al", relation: :unrelated })
+  expect sources(home).filter(it => it.person == al).map(it => it.kind) == Kind.all
+}
