@@ -18,8 +18,20 @@ pub data Answers { given: Map<Source, Answer> = Map() }
 pub Answer is Json
 pub Answers is Json
 
+// Whether a visitor could truthfully give this answer about an income of this amount.
+pub spec fn Answer.is_true_of(self, amount: Int) -> Bool {
+  amount >= 0 and match self {
+    :nothing => amount == 0
+    :exact(figure) => amount == figure
+    :rough(given) | :only_rough(given) => given.low <= amount <= (given.high else amount)
+    :unasked | :something | :unknown => true
+  }
+}
+
 // Every amount that the income could be. One that hasn't been measured could be anything.
 pub fn Answer.possible(self) -> Range {
+  claim every amount: Int { result.has(amount) == @is_true_of(amount) }
+
   match self {
     :unasked | :something | :unknown => Range.at_least(0)
     :nothing => Range.exactly(0)
@@ -34,6 +46,8 @@ pub fn Answer.is_measured(self) -> Bool { not @is_pending() and self is not :unk
 
 // Puts back a question that the visitor couldn't answer, so that the interview can ask it again.
 pub fn Answer.reopened(self) -> Answer {
+  claim result.possible() == @possible() and result is not :unknown | :only_rough(_)
+
   match self {
     :unknown => :unasked
     :only_rough(given) => :rough(given)
@@ -41,8 +55,24 @@ pub fn Answer.reopened(self) -> Answer {
   }
 }
 
-pub fn Answers.about(self, source: Source) -> Answer { @given.get(source) else :unasked }
+pub fn Answers.about(self, source: Source) -> Answer {
+  claim if @given.has(source) { @given.get(source) == result } else { result == :unasked }
 
-pub fn Answers.set(edit self, source: Source, answer: Answer) { @given[source] = answer }
+  @given.get(source) else :unasked
+}
 
-pub fn Answers.forget(edit self, id: PersonId) { @given.retain((source, _) => source.person != id) }
+pub fn Answers.set(edit self, source: Source, answer: Answer) {
+  claim every other: Source {
+    @about(other) == if other == source { answer } else { (old self).about(other) }
+  }
+
+  @given[source] = answer
+}
+
+pub fn Answers.forget(edit self, id: PersonId) {
+  claim every source: Source {
+    @about(source) == if source.person == id { Answer.unasked } else { (old self).about(source) }
+  }
+
+  @given.retain((source, _) => source.person != id)
+}

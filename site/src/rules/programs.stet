@@ -35,5 +35,31 @@ pub table worth(program: Program) -> Scale {
   :fare   => Scale { first: 48, further: 48 }
 }
 
+// The next two repeat README.md's figures on purpose, since the tables above are checked against
+// them.
+pub spec fn published_limit(program: Program, size: Int) -> Int {
+  extra = size - 1
+  100 * match program {
+    :pantry => 1680 + 590 * extra
+    :warmth => 1960 + 610 * extra
+    :clinic => 1790 + 640 * extra
+    :roof => 1830 + 310 * extra
+    :boost => 1120 + 410 * extra
+    :fare => 2540 + 880 * extra
+  }
+}
+
+pub spec fn published_worth(program: Program, size: Int) -> Int {
+  extra = size - 1
+  100 * match program {
+    :pantry => 180 + 95 * extra
+    :warmth => 55 + 10 * extra
+    :clinic => 120 + 60 * extra
+    :roof => 310 + 45 * extra
+    :boost => 150 + 85 * extra
+    :fare => 48 + 48 * extra
+  }
+}
+
 expect income_limit(:pantry).for_size(1) == 168_000
 expect income_limit(:pantry).for_size(4) == 345_000

@@ -17,6 +17,17 @@ pub data Screening {
 }
 
 pub fn screen(program: Program, home: Household, said: Answers) -> Screening {
+  // The people that it shows are those whom the program counts, and its limit is for that many.
+  claim result.program == program
+  claim result.members == home.people.filter(someone => membership.belongs(program, home, someone))
+  claim result.members.size >= 1
+  claim result.limit == programs.published_limit(program, result.members.size)
+
+  // Its incomes are those people's own, or else board from someone who isn't one of them.
+  claim every source in result.counted {
+    result.members.any(it => it.id == source.person) == (source.kind != :board)
+  }
+
   // Each counted income is added just once.
   claim result.counted == income.counted(program, home) and income.has_no_repeats(result.counted)
   claim result.income.low == result.counted.sum(source => said.about(source).possible().low)
@@ -30,6 +41,8 @@ pub fn screen(program: Program, home: Household, said: Answers) -> Screening {
   // A program is undecided exactly while the possible income lies on both sides of its limit.
   claim (result.verdict == :undecided)
     == (result.income.has(result.limit) and result.income.has(result.limit + 1))
+  claim (result.verdict == :unlikely) == (result.income.low > result.limit)
+  claim (result.verdict == :likely) == (result.income.high is some(high) and high <= result.limit)
 
   members = membership.members(program, home)
   counted = income.counted(program, home)
@@ -56,12 +69,86 @@ pub proof fn verdict_is_safe(
   claim if found.verdict == :unlikely { found.counted.sum(real) > found.limit }
 }
 
+// The same, starting from her answers themselves, and ending at the limit that README.md gives.
+pub proof fn true_answers_never_mislead(
+  program: Program,
+  home: Household,
+  said: Answers,
+  real: fn(Source) -> Int,
+) {
+  spec found = screen(program, home, said)
+  spec limit = programs.published_limit(
+    program,
+    home.people.count(someone => membership.belongs(program, home, someone)),
+  )
+
+  require every source in found.counted { said.about(source).is_true_of(real(source)) }
+
+  claim if found.verdict == :likely { found.counted.sum(real) <= limit }
+  claim if found.verdict == :unlikely { found.counted.sum(real) > limit }
+
+  verdict_is_safe(program, home, said, real)
+}
+
+// Skipping does no harm. Once a program is settled, its verdict stays the same whatever is said
+// later about the incomes that were skipped, and wherever the exact figures fall in her ranges.
+pub proof fn settled_stays_settled(
+  program: Program,
+  home: Household,
+  said: Answers,
+  later: Answers,
+) {
+  spec found = screen(program, home, said)
+  spec again = screen(program, home, later)
+
+  require every source in found.counted {
+    is_inside(later.about(source).possible(), said.about(source).possible())
+  }
+
+  claim if found.verdict != :undecided { again.verdict == found.verdict }
+
+  prove again.counted == found.counted and again.limit == found.limit
+  prove found.counted.sum(it => said.about(it).possible().low)
+    <= found.counted.sum(it => later.about(it).possible().low)
+  prove found.income.low <= again.income.low
+  if found.verdict == :likely {
+    prove every it in found.counted {
+      later.about(it).possible().high is some(high)
+        and high <= (said.about(it).possible().high else 0)
+    }
+
+    prove found.counted.sum(it => later.about(it).possible().high else 0)
+      <= found.counted.sum(it => said.about(it).possible().high else 0)
+  }
+}
+
+spec fn is_inside(inner: Range, outer: Range) -> Bool {
+  outer.low <= inner.low
+    and (outer.high is none or (inner.high is some(high) and fits(high, outer)))
+}
+
 pub fn screen_all(home: Household, said: Answers) -> List<Screening> {
+  // Each of the six programs is there once, and is screened on this household and these answers.
+  claim result.map(it => it.program) == [Program.pantry, :warmth, :clinic, :roof, :boost, :fare]
+  claim every found in result { found == screen(found.program, home, said) }
+
   Program.all.map(program => screen(program, home, said))
 }
 
-pub fn Screening.worth(self) -> Cents { programs.worth(@program).for_size(@members.size) }
+pub fn Screening.worth(self) -> Cents {
+  claim if @members.size >= 1 { result == programs.published_worth(@program, @members.size) }
+
+  programs.worth(@program).for_size(@members.size)
+}
 
 pub fn total_worth(screenings: [Screening], verdict: Verdict) -> Int {
+  claim if screenings.all(it => it.members.size >= 1) {
+    result == screenings.sum(it => if it.verdict == verdict {
+      programs.published_worth(it.program, it.members.size)
+    } else {
+      0
+    })
+  }
+
   screenings.filter(it => it.verdict == verdict).sum(it => it.worth())
 }

@@ -43,3 +43,12 @@ test "a mother's pension and the board that she pays from it are never both adde
   totals = screen_all(home, said).map(it => it.income.low / 100)
   expect totals == [900, 900, 300, 900, 300, 0]
 }
+
+test "a spouse raises every program's limit and its worth" {
+  var home = Household()
+  expect screen_all(home, Answers {}).map(it => it.worth() / 100) == [180, 55, 120, 310, 150, 48]
+  home.add(Details { name: "Al", relation: :spouse })
+  screenings = screen_all(home, Answers {})
+  expect screenings.map(it => it.limit / 100) == [2270, 2570, 2430, 2140, 1530, 3420]
+  expect screenings.map(it => it.worth() / 100) == [275, 65, 180, 355, 235, 96]
+}
