@@ -1,7 +1,9 @@
 // Chooses the next question. It's worked out afresh from the answers each time, so a correction to
 // the household or to an earlier answer brings back whatever is needed again.
 import ./answers { Answers }
+import ./household { Household }
 import ./income { Source }
+import ./programs { Program }
 import ./range { Range }
 import ./screening { Screening }
 
@@ -24,8 +26,26 @@ pub fn needs(found: Screening, source: Source) -> Bool {
 // The sum of the ranges that the visitor has given. An income that she couldn't say is left out,
 // or else it would make every limit seem to fall inside her other ranges.
 pub fn stated_income(found: Screening, said: Answers) -> Range {
+  claim result.low == found.counted.sum(source => stated(said, source).low)
+  claim (result.high is none) == found.counted.any(source => stated(said, source).high is none)
+  claim if result.high is some(high) {
+    high == found.counted.sum(source => stated(said, source).high else 0)
+  }
+
   measured = found.counted.filter(source => said.about(source).is_measured())
+  prove measured.sum(it => said.about(it).possible().high else 0)
+    == measured.sum(it => stated(said, it).high else 0)
+  prove measured.sum(it => stated(said, it).high else 0)
+    == found.counted.sum(it => stated(said, it).high else 0)
   range.total(measured.map(source => said.about(source).possible()))
+}
+
+pub spec fn stated(said: Answers, source: Source) -> Range {
+  match said.about(source) {
+    :rough(given) | :only_rough(given) => given
+    :exact(amount) => Range { low: amount, high: amount }
+    :nothing | :unasked | :something | :unknown => Range { low: 0, high: 0 }
+  }
 }
 
 pub fn needs_exactly(found: Screening, said: Answers, source: Source) -> Bool {
@@ -34,6 +54,7 @@ pub fn needs_exactly(found: Screening, said: Answers, source: Source) -> Bool {
 
 // Each income that an undecided program counts, once, in the order of the household.
 fn needed_sources(screenings: [Screening]) -> List<Source> {
+  claim income.has_no_repeats(result)
   claim every source in result {
     any found in screenings { needs(found, source) }
   }
@@ -59,6 +80,29 @@ pub fn next_question(screenings: [Screening], said: Answers) -> Question? {
   claim if result is some(:exact(source)) {
     said.about(source) is :rough(_) and any found in screenings {
       found.counted.has(source) and falls_inside(found.limit, stated_income(found, said))
+    }
+  }
+
+  // Nothing that she has answered is asked again, and a list of incomes is about just one receiver,
+  // with board kept apart, since its heading is taken from the first of them.
+  claim if result is some(:rough(source)) { said.about(source) == :something }
+  claim if result is some(:which(offered)) {
+    income.has_no_repeats(offered) and every source in offered {
+      said.about(source) == :unasked
+        and if offered[0].kind == :board {
+          source.kind == :board
+        } else {
+          source.kind != :board and source.person == offered[0].person
+        }
+    }
+  }
+
+  // No exact figure is asked for while a rough answer that's still to come might make it needless.
+  claim if result is some(:exact(_)) {
+    every found in screenings {
+      every source in found.counted {
+        found.verdict != :undecided or said.about(source) is not :unasked | :something
+      }
     }
   }
 
@@ -107,6 +151,12 @@ fn width(given: Range) -> Int { (given.high else Int.max_value()) - given.low }
 
 // The programs on whose behalf a question is asked.
 pub fn Question.asked_for(self, screenings: [Screening], said: Answers) -> List<Screening> {
+  claim result == screenings.filter(found => {
+    found.verdict == :undecided
+      and @sources().any(source => found.counted.has(source))
+      and (self is not :exact(_) or falls_inside(found.limit, stated_income(found, said)))
+  })
+
   if self is :exact(source) {
     return screenings.filter(it => needs_exactly(it, said, source))
   }
@@ -114,8 +164,46 @@ pub fn Question.asked_for(self, screenings: [Screening], said: Answers) -> List<
   screenings.filter(it => @sources().any(source => needs(it, source)))
 }
 
+spec fn is_open(found: Screening, said: Answers, source: Source) -> Bool {
+  match said.about(source) {
+    :unasked | :something | :unknown => true
+    :rough(given) | :only_rough(given) =>
+      given.high != given.low and falls_inside(found.limit, stated_income(found, said))
+    :nothing | :exact(_) => false
+  }
+}
+
+// An undecided program is never a dead end. It always names something that's still to find out.
+pub proof fn undecided_says_why(program: Program, home: Household, said: Answers) {
+  spec found = screening.screen(program, home, said)
+
+  claim missing(found, said).is_empty() == (found.verdict != :undecided)
+
+  // If nothing were missing, her ranges would be the whole income, and the limit would be inside
+  // their sum. So each of them would have to be exact, and an exact sum has no limit inside it.
+  if found.verdict == :undecided and missing(found, said).is_empty() {
+    prove every it in found.counted {
+      not missing(found, said).has(it) and not is_open(found, said, it)
+    }
+
+    prove every it in found.counted { stated(said, it) == said.about(it).possible() }
+    prove stated_income(found, said).low == found.income.low
+    prove stated_income(found, said).high == found.income.high
+    prove every it in found.counted { stated(said, it).high == stated(said, it).low }
+    prove found.counted.sum(it => stated(said, it).high else 0)
+      == found.counted.sum(it => stated(said, it).low)
+  }
+}
+
 // The incomes that keep a program undecided, whether or not they've been asked about.
 pub fn missing(found: Screening, said: Answers) -> List<Source> {
+  claim every source: Source {
+    result.has(source)
+      == (found.verdict == :undecided
+        and found.counted.has(source)
+        and is_open(found, said, source))
+  }
+
   found.counted.filter(source => {
     answer = said.about(source)
     if not answer.is_measured() { return needs(found, source) }

@@ -1,6 +1,6 @@
 import random
 import ./example
-import ./household { Details, Household }
+import ./household { Details }
 import ./income { Kind }
 import ./person { Age, Relation, visitor_id }
 import ./screening { screen_all }
@@ -57,6 +57,23 @@ test "the widest range is narrowed first, which can spare the others" {
   expect ask(Household(), said) == :exact(own(:pay))
   said.set(own(:support), :exact(60_000))
   expect ask(Household(), said) is none
+}
+
+test "a range with no upper end is the widest of all" {
+  var said = earning(Household(), Range.dollars(0, 5000))
+  said.set(own(:support), :rough(Range.at_least(100_000)))
+  expect ask(Household(), said) == :exact(own(:support))
+}
+
+test "the visitor's own money comes first, then board, and then each other person in turn" {
+  var said = Answers {}, topics = List<Text>()
+  while ask(example.family, said) is some(:which(offered)) {
+    first = offered[0]
+    topics.push(if first.kind == :board { "board" } else { example.family.name_of(first.person) })
+    for source in offered { said.set(source, :nothing) }
+  }
+
+  expect topics == ["You", "board", "Marco", "Rosa", "Theo", "Sam", "Nina"]
 }
 
 test "a housemate's income is skipped once the one program that counts it is settled" {
