@@ -35,11 +35,12 @@ pub fn parse(text: Str) -> Cents? {
   Cents.of(try parse_dollars(whole) * 100 + cents)
 }
 
-// A comma has to set off thousands, so that "12,50" isn't taken for 1,250.
+// A comma has to set off thousands, so that "12,50" isn't taken for 1,250, or "0,500" for 500.
 fn parse_dollars(text: Str) -> Int? {
   groups = text.split(',').list()
   digits = text.replace(",", "")
   if groups[1..].any(group => group.size != 3) or digits.size > max_digits { return none }
+  if groups.size > 1 and (groups[0].size is not 1..=3 or text.starts_with("0")) { return none }
   digits.parse_digits(10)
 }
 

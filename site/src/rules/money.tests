@@ -8,6 +8,20 @@ test "what isn't plainly an amount is refused" {
   expect parse(each("", "$", "-5", "12,50", "1.234", "1.-2", "1e3", "lots", "9999999999")) is none
 }
 
+test "a comma that doesn't set off thousands is refused" {
+  expect parse(each("0,500", ",123", "1234,567", "1,2345", "1,,000", "1,000,")) is none
+}
+
+test "the largest amount is read, and can be given by the week" {
+  expect parse("999,999,999.99") == 99_999_999_999
+  expect parse("1,000,000,000") is none
+  expect Period.week.monthly(99_999_999_999) == 433_333_333_329
+}
+
+test "dollars and cents are read without commas too" (amount: u32) {
+  expect parse("{amount / 100}.{(amount % 100).zero_pad(2)}") == Int(amount)
+}
+
 test "what's shown reads back" (amount: u32) { expect parse(show(amount)) == Int(amount) }
 
 test "no text makes the reader panic" (text: Text) { _ = parse(text) }
