@@ -40,6 +40,19 @@ pub fn Answer.possible(self) -> Range {
   }
 }
 
+// A range of the visitor's own, whose ends she may give either way round.
+pub fn Answer.between(one_end: Cents, other_end: Cents) -> Answer {
+  claim every amount: Int {
+    result.is_true_of(amount) == (one_end <= amount <= other_end or other_end <= amount <= one_end)
+  }
+
+  // If she gives the same figure twice, she won't be asked for it a third time.
+  claim if one_end == other_end { result is :exact(_) } else { result is :rough(_) }
+
+  (low, high) = (min(one_end, other_end), max(one_end, other_end))
+  if low == high { :exact(low) } else { :rough(Range { low, high }) }
+}
+
 pub fn Answer.is_pending(self) -> Bool { self is :unasked | :something }
 
 pub fn Answer.is_measured(self) -> Bool { not @is_pending() and self is not :unknown }

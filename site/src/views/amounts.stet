@@ -2,7 +2,6 @@
 import ../rules/answers { Answer }
 import ../rules/bands
 import ../rules/money { Period }
-import ../rules/range { Range }
 
 pub view RangePicker(on.pick: Answer) {
   <div class="bands" role="group" aria-label="Dollars a month">
@@ -31,8 +30,7 @@ view OwnRange(on.pick: Answer) {
       return
     }
 
-    (low, high) = (@period.monthly(min(first, second)), @period.monthly(max(first, second)))
-    on.pick(if low == high { :exact(low) } else { :rough(Range { low, high }) })
+    on.pick(Answer.between(@period.monthly(first), @period.monthly(second)))
   }
 
   <form on.submit={submit()} on.input={@is_refused = false}>

@@ -1,5 +1,5 @@
 import test_tabs { css }
-import ./helpers { add, alone_earning, begin, click_all, give_figure, heading }
+import ./helpers { add, alone_earning, begin, click_all, give_figure, heading, open_example }
 
 with test_tabs
 
@@ -75,4 +75,16 @@ test "Undo never brings up the last visitor's answers" {
   tab = alone_earning("$500–$1,000")
   click_all(tab, ["Start over", "Erase", "Describe my home", "Income", "Back"])
   expect heading(tab) == "Who depends on whom?"
+}
+
+test "the top range leads to an exact figure in a home whose limit is above $5,000" {
+  tab = begin()
+  for name in ["Al", "Bo", "Cy", "Di", "Ed"] {
+    add(tab, name, "Housemate or friend", age: "Under 14")
+  }
+
+  click_all(tab, ["Income", "Pay from work", "Continue", "$5,000 or more a month"])
+  expect tab.is_visible("We’re asking because it’s too close to call for Warm Home.")
+  give_figure(tab, "5,010")
+  expect tab.texts(css("[data-program=warmth] .verdict")) == ["Likely"]
 }
