@@ -9,6 +9,13 @@ import ./views/welcome { Welcome }
 
 const config = site.Config { base: "./" }
 
+// Starting over and removing someone can't be undone, so the visitor has to agree first.
+claim before visit.start_over() {
+  dialog.confirm returned true or visit.is_untouched_example returned true
+}
+
+claim before visit.remove_person(_) { dialog.confirm returned true }
+
 view Page() {
   <div class="page">
     <header class="masthead">

@@ -20,6 +20,12 @@ test "leaving the example asks first only if it was changed" {
   expect tab.is_checked("Sam shares your meals")
 }
 
+test "leaving the example asks first if just an answer was changed" {
+  tab = open_example()
+  click_all(tab, ["Your pay: $1,180", "There isn’t any", "Start over", "Cancel"])
+  expect tab.is_visible("Your pay: None")
+}
+
 test "every screen fits a phone, even with a long name" {
   set_time_limit(2m)
   tab = open_tab("/")

@@ -59,7 +59,7 @@ pub proof fn verdict_is_safe(
   program: Program,
   home: Household,
   said: Answers,
-  real: fn(Source) -> Int,
+  real: pure fn(Source) -> Int,
 ) {
   spec found = screen(program, home, said)
 
@@ -74,7 +74,7 @@ pub proof fn true_answers_never_mislead(
   program: Program,
   home: Household,
   said: Answers,
-  real: fn(Source) -> Int,
+  real: pure fn(Source) -> Int,
 ) {
   spec found = screen(program, home, said)
   spec limit = programs.published_limit(

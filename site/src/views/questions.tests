@@ -1,5 +1,5 @@
 import test_tabs { css }
-import ./helpers { add, alone_earning, begin, click_all, give_figure, heading, open_example }
+import ./helpers { add, alone_earning, begin, click_all, give_figure, heading }
 
 with test_tabs
 
