@@ -2,7 +2,8 @@ import random
 import ./example
 import ./household { Details }
 import ./income { Kind }
-import ./person { Age, Relation, visitor_id }
+import ./person { visitor_id }
+import ./samples
 import ./screening { screen_all }
 
 fn ask(home: Household, said: Answers) -> Question? { next_question(screen_all(home, said), said) }
@@ -114,21 +115,8 @@ test "a rough interview ends with the verdicts that every exact figure would giv
 
 expect ask(example.family, example.replies()) is none
 
-fn random_household(seed: u32) -> Household {
-  var rng = random.new(seed), home = Household()
-  for number in 0..rng.below(7) {
-    (relation, age) = (Relation.all[1 + rng.below(6)], Age.all[rng.below(4)])
-    details = Details { name: "Person {number}", relation, age, lives_here: rng.below(4) > 0 }
-    id = home.add(details) catch _ { continue }
-    home.set_shares_meals(id, rng.below(2) == 0)
-    if rng.below(3) == 0 { home.set_supporter(rng.below(id), id) }
-  }
-
-  home
-}
-
 test "any interview ends without repeating itself, and says what's missing" (seed: u32) {
-  home = random_household(seed)
+  home = samples.household_from(seed)
   var rng = random.new(seed), said = Answers {}, asked = List<Question>()
   while ask(home, said) is some(question) {
     expect not asked.has(question)

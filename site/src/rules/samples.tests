@@ -1,0 +1,41 @@
+// Random households and answers, for the tests of the rules and of the page.
+import random
+import ./answers { Answers }
+import ./household { Details, Household }
+import ./income
+import ./person { Age, Relation }
+import ./range { Range }
+
+pub fn household_from(seed: Int) -> Household {
+  var rng = random.new(seed), home = Household()
+  for number in 0..rng.below(7) {
+    (relation, age) = (Relation.all[1 + rng.below(6)], Age.all[rng.below(4)])
+    details = Details { name: "Person {number}", relation, age, lives_here: rng.below(4) > 0 }
+    id = home.add(details) catch _ { continue }
+    home.set_shares_meals(id, rng.below(2) == 0)
+    if rng.below(3) == 0 { home.set_supporter(rng.below(id), id) }
+    if rng.below(3) == 0 { home.set_supporter(id, rng.below(id)) }
+  }
+
+  home
+}
+
+// Every kind of answer turns up, but most are measured, so that each verdict does too.
+pub fn answers_from(seed: Int, home: Household) -> Answers {
+  var rng = random.new(seed), said = Answers {}
+  for source in income.sources(home) {
+    low = rng.below(120_000)
+    said.set(source, match rng.below(24) {
+      0 => :unasked
+      1 => :something
+      2 => :unknown
+      3 => :rough(Range.at_least(low))
+      4..=6 => :rough(Range { low, high: low + 50_000 })
+      7..=8 => :only_rough(Range { low, high: low + 50_000 })
+      9..=12 => :exact(low)
+      else => :nothing
+    })
+  }
+
+  said
+}
