@@ -13,6 +13,25 @@ test "the first screen lights up the people whom each program counts" {
   expect tab.is_visible("Fair Fare counts 1 person here")
 }
 
+test "the first screen says whom each program counts" {
+  tab = open_tab("/")
+  rules = [
+    "Full Pantry", "Warm Home", "Clinic Card", "Steady Roof", "Family Boost", "Fair Fare",
+  ].map(title => {
+    tab.click(title)
+    tab.texts(css(".rule")).join("")
+  })
+
+  expect rules == [
+    "Everyone at home who shares your meals. Your spouse and your children under 18 count even if they eat separately.",
+    "Everyone under your roof, related or not.",
+    "You, your spouse, and everyone linked to either of you by who depends on whom, wherever they live.",
+    "You, and the partner and relatives who live with you.",
+    "You, your partner at home, and anyone under 18 at home who is your child or depends on either of you.",
+    "Just you, and a spouse who lives with you.",
+  ]
+}
+
 test "leaving the example asks first only if it was changed" {
   tab = open_example()
   click_all(tab, ["Start over", "See an example", "Meals", "Sam shares your meals"])

@@ -1,5 +1,5 @@
 import test_tabs { css }
-import ./helpers { add, alone_earning, begin, click_all, give_figure, heading }
+import ./helpers { add, alone_earning, begin, click_all, give_figure, heading, open_example }
 
 with test_tabs
 
@@ -87,4 +87,34 @@ test "the top range leads to an exact figure in a home whose limit is above $5,0
   expect tab.is_visible("We’re asking because it’s too close to call for Warm Home.")
   give_figure(tab, "5,010")
   expect tab.texts(css("[data-program=warmth] .verdict")) == ["Likely"]
+}
+
+test "an income that's ticked and then unticked is taken as none" {
+  tab = begin()
+  click_all(tab, ["Income", "Pay from work", "Unemployment benefit", "Pay from work"])
+  expect tab.is_disabled("I don’t know")
+  tab.click("Continue")
+  expect heading(tab) == "Roughly how much is your unemployment benefit each month?"
+  expect tab.is_visible("Your pay: None")
+}
+
+test "board is asked about by name, for each adult at home but a partner" {
+  tab = begin()
+  add(tab, "Al", "Unmarried partner")
+  add(tab, "Bo", "Housemate or friend", age: "14 to 17")
+  add(tab, "Cy", "Parent", age: "65 or older")
+  add(tab, "Di", "Housemate or friend")
+  click_all(tab, ["Income", "None of these"])
+  expect tab.texts(css(".rows b")) == ["Cy", "Di"]
+  click_all(tab, ["Di", "Continue"])
+  expect heading(tab) == "Roughly how much is the rent or board from Di each month?"
+  expect tab.is_visible("We’re asking for Full Pantry, Clinic Card, Steady Roof and Family Boost.")
+}
+
+test "Undo can't bring back the money of someone who was removed" {
+  tab = open_example()
+  click_all(tab, ["Your pay: $1,180", "There isn’t any", "Income"])
+  expect tab.is_visible("Undo")
+  click_all(tab, ["People", "Remove Rosa", "Remove", "Income"])
+  expect not tab.is_visible("Undo")
 }

@@ -1,5 +1,5 @@
 import test_tabs { css }
-import ./helpers { alone_earning, begin, click_all, give_figure, heading, open_example }
+import ./helpers { add, alone_earning, begin, click_all, give_figure, heading, open_example }
 
 with test_tabs
 
@@ -59,4 +59,28 @@ test "results promise nothing before the questions, or when the income is high" 
   well_off = alone_earning("$5,000 or more")
   well_off.click("See my results")
   expect heading(well_off) == "None of these six programs looks likely."
+}
+
+test "each group of results says what its verdict means" {
+  tab = open_example()
+  expect tab.texts(css(".group-title h2")) == ["Likely", "Undecided", "Unlikely"]
+  expect tab.texts(css(".group-title p")) == [
+    "The income is within the limit, even at the top of your ranges.",
+    "The income could be on either side of the limit.",
+    "The income is over the limit, even at the bottom of your ranges.",
+  ]
+}
+
+test "a long list of what's missing says how many more there are" {
+  tab = open_example()
+  tab.click("People")
+  add(tab, "Al", "Spouse")
+  tab.click("Results")
+  missing = css("[data-program=pantry] .missing p")
+  start = "Still to find out: Al’s pay, Al’s pension or disability pay, Al’s unemployment benefit"
+  expect tab.texts(missing) == ["{start} and Al’s child support."]
+  tab.click("People")
+  add(tab, "Bo", "Parent")
+  tab.click("Results")
+  expect tab.texts(missing) == ["{start} and 5 more."]
 }

@@ -46,3 +46,25 @@ test "a removed person's money goes with them, and isn't handed to the next one 
   tab.click("Results")
   expect tab.is_visible("Rosa’s pension or disability pay: Not asked yet")
 }
+
+test "an answer that's changed to not known isn't taken for none" {
+  tab = alone_earning("$500–$1,000")
+  click_all(tab, ["Your pay: $500–$1,000", "I don’t know"])
+  expect tab.is_visible("Your pay: Not known") and tab.is_visible("0 of 6 programs settled")
+}
+
+test "a changed answer's toast names just the programs that moved" {
+  (band, news) = each(
+    ("$0–$250", "Saved. No program’s result has changed."),
+    ("$1,000–$1,500", "Now undecided: Family Boost."),
+  )
+  tab = alone_earning("$500–$1,000")
+  click_all(tab, ["Your pay: $500–$1,000", "{band} a month"])
+  expect tab.is_visible(news)
+}
+
+test "board stops counting when its payer moves out, or turns out to be under 18" {
+  tab = open_example()
+  click_all(tab, ["People", "Edit Sam", each("Somewhere else", "14 to 17"), "Save", "Results"])
+  expect tab.texts(css("article[data-program=pantry] .income")) == ["$2,520–$2,770"]
+}

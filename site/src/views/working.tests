@@ -1,5 +1,5 @@
 import test_tabs { css }
-import ./helpers { begin, click_all, open_example }
+import ./helpers { add, begin, click_all, open_example }
 
 with test_tabs
 
@@ -30,4 +30,19 @@ test "the working says so if there's no income" {
   tab = begin()
   click_all(tab, ["Income", "None of these", "See my results", "How we counted Fair Fare"])
   expect tab.is_visible("There’s no income to count.")
+}
+
+test "the working gives each program's own limit, and its own reasons" {
+  set_time_limit(2m)
+  tab = open_example()
+  tab.click("How we counted Fair Fare")
+  expect tab.is_visible("It’s $2,540 a month for one person.")
+  expect tab.is_visible("Just you, and a spouse who lives with you.")
+  expect tab.count(css("dialog .cell", text: "No, not this kind")) == 3
+  click_all(tab, ["Close", "People"])
+  add(tab, "Al", "Spouse")
+  click_all(tab, ["Results", "How we counted Fair Fare"])
+  expect tab.is_visible(
+    "It’s $2,540 a month for one person, and $880 for each extra person. That makes $3,420 for 2."
+  )
 }
