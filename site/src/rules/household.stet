@@ -48,12 +48,18 @@ pub fn Household.new() -> Household {
 }
 
 pub fn Household.find(self, id: PersonId) -> Person? {
+  claim every listed in @people { (result == listed) == (listed.id == id) }
+
   @people.first_where(listed => listed.id == id)
 }
 
 pub fn Household.name_of(self, id: PersonId) -> Text { @find(id)?.name else "Someone" }
 
-pub fn Household.others(self) -> List<Person> { @people.filter(listed => not listed.is_visitor()) }
+pub fn Household.others(self) -> List<Person> {
+  claim result == @people.filter(listed => listed.relation != :visitor)
+
+  @people.filter(listed => not listed.is_visitor())
+}
 
 // Whether the person with this id may have these details, among these people.
 pub spec fn is_allowed(people: [Person], id: PersonId, details: Details) -> Bool {

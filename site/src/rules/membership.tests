@@ -91,3 +91,33 @@ test "support is followed to the end of a long chain that was listed backward" {
   home.set_supporter(20, visitor_id)
   expect members(:clinic, home).size == 21
 }
+
+test "each reason is given in the right words" {
+  var home = copy example.family
+  al = home.add(Details { name: "Al", relation: :partner })
+  bo = home.add(Details { name: "Bo", relation: :unrelated, age: :child })
+  home.add(Details { name: "Cy", relation: :unrelated, age: :child })
+  for id in [visitor_id, bo] { home.set_supporter(id, al) }
+  expect words(:pantry, home, "You") == "The one applying"
+  expect words(:pantry, home, "Rosa") == "Shares your meals"
+  expect words(:warmth, home, "Sam") == "Lives with you"
+  expect words(:clinic, home, "Nina") == "Depends on you"
+  expect words(:clinic, home, "Al") == "Supports you"
+  expect words(:clinic, home, "Bo") == "Linked to you by support, through someone else"
+  expect words(:clinic, home, "Sam") == "Not linked to you by support"
+  expect words(:roof, home, "Theo") == "Family who lives with you"
+  expect words(:roof, home, "Sam") == "Not related to you"
+  expect words(:boost, home, "Al") == "Your partner"
+  expect words(:boost, home, "Lily") == "Your child under 18"
+  expect words(:boost, home, "Bo") == "Under 18, and depends on you or your partner"
+  expect words(:boost, home, "Cy") == "Doesn’t depend on you or a partner at home"
+  expect words(:boost, home, "Rosa") == "An adult who isn’t your partner"
+  expect words(:fare, home, "Al") == "Not your spouse"
+  home.correct(al, Details { name: "Al", relation: :spouse })
+  expect words(:fare, home, "Al") == "Your spouse"
+}
+
+fn words(program: Program, home: Household, name: Str) -> Text {
+  someone = home.people.first_where(it => it.name == name) else panic("no such person")
+  reason(program, home, someone).text
+}

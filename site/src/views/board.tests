@@ -51,3 +51,11 @@ test "not knowing which incomes there are settles nothing" {
   click_all(tab, ["Income", "I don’t know"])
   expect tab.is_visible("0 of 6 programs settled") and tab.is_visible("See my results")
 }
+
+test "an income with no upper end is drawn to the end of its gauge" {
+  tab = begin()
+  tab.click("Income")
+  track = tab.bounding_box(css("[data-program=pantry] .track"))
+  band = tab.bounding_box(css("[data-program=pantry] .band"))
+  expect band.x <= track.x and band.x + band.width >= track.x + track.width
+}

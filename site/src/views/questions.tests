@@ -118,3 +118,30 @@ test "Undo can't bring back the money of someone who was removed" {
   click_all(tab, ["People", "Remove Rosa", "Remove", "Income"])
   expect not tab.is_visible("Undo")
 }
+
+test "one exact figure isn't left in the question about the next" {
+  tab = begin()
+  click_all(tab, ["Income", "Pay from work", "Child support", "Continue"])
+  click_all(tab, ["$500–$1,000 a month", "$0–$250 a month"])
+  tab.type("How often", "a year")
+  give_figure(tab, "12,000")
+  expect heading(tab) == "Exactly how much is your child support?" and tab.value("Amount") == ""
+  give_figure(tab, "120")
+  expect tab.is_visible("Your child support: $120")
+}
+
+test "a tick isn't carried back by Undo to the question before" {
+  tab = begin()
+  add(tab, "Sam", "Housemate or friend")
+  click_all(tab, ["Income", "None of these", "Sam", "Undo"])
+  expect heading(tab) == "Do you get any of these?" and tab.is_visible("None of these")
+}
+
+// The page can't tell if the same money is entered twice, so these words are all that prevents it.
+test "the questions tell the visitor not to enter the same money twice" {
+  tab = begin()
+  tab.click("Income")
+  expect tab.is_visible("For a child in the home, from someone you haven’t listed")
+  click_all(tab, ["Pay from work", "Continue"])
+  expect tab.has_text(css(".lead"), "If it’s shared, give just this person’s part.")
+}

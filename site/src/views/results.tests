@@ -15,6 +15,12 @@ test "the example's results agree with sums worked out by hand" {
     "$2,820–$3,070", "$1,830–$2,330", "$1,180", "$1,830–$2,080", "$5,770 or more", "$6,320–$8,070",
   ]
   expect tab.is_visible("Energy bills, worth $105") and tab.is_visible("Housing costs, worth $490")
+  expect tab.texts(css(".worth"))[..4] == [
+    "Groceries, worth $465",
+    "Doctors and medicine, worth $300",
+    "Buses and trains, worth $48",
+    "Cash for basics, worth $320",
+  ]
 }
 
 test "each result names and draws the people whom it counted" {
@@ -28,6 +34,8 @@ test "each result names and draws the people whom it counted" {
     "Counts 5 people: you, Lily, Marco, Rosa and Theo.",
   ]
   expect tab.texts(css("article[data-program=boost] .counted")) == ["You", "Lily", "Marco"]
+  expect tab.attribute(css("article[data-program=boost] .picture"), "aria-label")
+    == "Family Boost counts you, Lily and Marco"
 }
 
 test "an undecided program says what's missing, and is settled when that's given" {
@@ -37,6 +45,7 @@ test "an undecided program says what's missing, and is settled when that's given
   give_figure(tab, "360")
   tab.click("See my results")
   expect heading(tab) == "You could get about $1,133 a month in help."
+  expect tab.texts(css(".lead")) == ["All of the figures here are for one month."]
 }
 
 test "an income that wasn't known keeps its programs undecided, and can be asked again" {
@@ -83,4 +92,11 @@ test "a long list of what's missing says how many more there are" {
   add(tab, "Bo", "Parent")
   tab.click("Results")
   expect tab.texts(missing) == ["{start} and 5 more."]
+}
+
+test "Answer now asks again about all that the program is missing" {
+  tab = begin()
+  click_all(tab, ["Income", "I don’t know", "See my results", "Answer now for Fair Fare"])
+  expect tab.texts(css(".rows b"))
+    == ["Pay from work", "Pension or disability", "Unemployment benefit"]
 }

@@ -68,3 +68,10 @@ test "board stops counting when its payer moves out, or turns out to be under 18
   click_all(tab, ["People", "Edit Sam", each("Somewhere else", "14 to 17"), "Save", "Results"])
   expect tab.texts(css("article[data-program=pantry] .income")) == ["$2,520–$2,770"]
 }
+
+test "each payment of board is labeled with who pays it" {
+  expect open_example().texts(css(".review li:first-child small")) == [
+    "Pay from work", "Pension or disability", "Unemployment benefit", "Child support",
+    "Rent or board from Rosa", "Rent or board from Theo", "Rent or board from Sam",
+  ]
+}

@@ -49,3 +49,23 @@ test "an arrow ends above the person who is depended on" {
   rosa = tab.bounding_box(css(".someone", text: "Rosa"))
   expect rosa.x < tab.bounding_box(css(".arrowhead")).x < rosa.x + rosa.width
 }
+
+test "meals are asked about for everyone at home, and support for everyone listed" {
+  tab = open_example()
+  tab.click("Meals")
+  expect tab.texts(css(".rows b")) == ["Lily", "Marco", "Rosa", "Theo", "Sam"]
+  tab.click("Support")
+  expect tab.texts(css(".rows b")) == ["You", "Lily", "Marco", "Rosa", "Theo", "Sam", "Nina"]
+}
+
+test "a person can be said to depend on anyone else, and that choice is shown again" {
+  tab = begin()
+  add(tab, "Al", "Spouse")
+  add(tab, "Bo", "Child or stepchild", age: "Under 14")
+  tab.click("Support")
+  expect tab.texts(css("[aria-label='Bo depends on'] option")) == ["Nobody listed", "You", "Al"]
+  tab.type("Bo depends on", "Al")
+  tab.reload()
+  expect tab.value("Bo depends on") == "1"
+  expect tab.texts(css(".counted")) == ["You", "Al", "Bo"]
+}

@@ -22,6 +22,7 @@ test "the working says why each person and each income is in or out" {
   expect tab.is_visible(
     "It’s $1,680 a month for one person, and $590 for each extra person. That makes $3,450 for 4."
   )
+  expect tab.has_text(css("dialog .note"), "so it isn’t added again")
   tab.click("Close")
   expect tab.is_focused("How we counted Full Pantry")
 }
@@ -39,6 +40,7 @@ test "the working gives each program's own limit, and its own reasons" {
   expect tab.is_visible("It’s $2,540 a month for one person.")
   expect tab.is_visible("Just you, and a spouse who lives with you.")
   expect tab.count(css("dialog .cell", text: "No, not this kind")) == 3
+  expect tab.count(css("dialog .note")) == 0
   click_all(tab, ["Close", "People"])
   add(tab, "Al", "Spouse")
   click_all(tab, ["Results", "How we counted Fair Fare"])
