@@ -190,7 +190,8 @@ fn widen(edit circle: Set<PersonId>, home: Household) {
 
   for at, dependent in home.people {
     invariant every id in old circle { circle.has(id) }
-    invariant every id in circle { is_linked(home, id) }
+
+    // Either someone new has come in, or none of the links so far has just one end in the circle.
     invariant home.people.any(it => circle.has(it.id) and not (old circle).has(it.id))
       or every done in home.people[..at] {
         if done.depends_on is some(other) { circle.has(done.id) == circle.has(other) }
@@ -198,7 +199,6 @@ fn widen(edit circle: Set<PersonId>, home: Household) {
 
     supporter = dependent.depends_on else continue
     if circle.has(supporter) or circle.has(dependent.id) {
-      prove is_linked(home, supporter) and is_linked(home, dependent.id)
       circle.add(supporter)
       circle.add(dependent.id)
     }

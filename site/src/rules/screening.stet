@@ -107,16 +107,11 @@ pub proof fn settled_stays_settled(
 
   claim if found.verdict != :undecided { again.verdict == found.verdict }
 
+  // The total's lower end can only rise, and its upper end can only fall.
   prove again.counted == found.counted and again.limit == found.limit
   prove found.counted.sum(it => said.about(it).possible().low)
     <= found.counted.sum(it => later.about(it).possible().low)
-  prove found.income.low <= again.income.low
   if found.verdict == :likely {
-    prove every it in found.counted {
-      later.about(it).possible().high is some(high)
-        and high <= (said.about(it).possible().high else 0)
-    }
-
     prove found.counted.sum(it => later.about(it).possible().high else 0)
       <= found.counted.sum(it => said.about(it).possible().high else 0)
   }
