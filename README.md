@@ -18,37 +18,68 @@ It's written in Stet, whose pages are experimental. It has only been tried in Ch
 - **Income is the only test.** Any other condition could rule a program out while the income was still on both sides of its limit, which the brief forbids.
 - **A limit "falls inside" a range** when it's inside the sum of the ranges that the program counts. An income that equals the limit is within it.
 - **"I don't know" is never taken for zero.** That income could be anything, so the programs that count it can't be likely.
-- **Board is the one payment between listed people that's asked about,** and only when it's paid to the visitor. A child under 14 has no income of their own.
+- **Board is the one payment between listed people that's asked about,** and only when it's paid to the visitor. Only an adult at home who isn't her spouse or partner can pay it.
+- **A child under 14 has no income of their own,** and someone aged 14 to 17 can have only pay or a pension.
 - **The visitor is an adult,** with one spouse or partner at most. Each person depends on one other at most.
 
 ## The programs
 
-| Program | Who it counts, besides you | Income that it leaves out | Monthly limit, and for each extra person |
-|-|-|-|-|
-| Full Pantry | Those at home who share meals, and a spouse or child under 18 at home | Pay earned under 18 | $1,680 + $590 |
-| Warm Home | Everyone at home | Child support | $1,960 + $610 |
-| Clinic Card | A spouse, and anyone linked to either of you by support, wherever they live | Child support | $1,790 + $640 |
-| Steady Roof | A partner and relatives at home | Unemployment benefit, pay earned under 18 | $1,830 + $310 |
-| Family Boost | A partner at home, and anyone under 18 there who is your child or depends on either of you | Pensions, pay earned under 18 | $1,120 + $410 |
-| Fair Fare | A spouse at home | Child support, board | $2,540 + $880 |
+| Program | Who it counts, besides you | Income that it leaves out | Monthly limit, and for each extra person | Worth, and for each extra person |
+|-|-|-|-|-|
+| Full Pantry | Those at home who share meals, and a spouse or child under 18 at home | Pay earned under 18 | $1,680 + $590 | $180 + $95 |
+| Warm Home | Everyone at home | Child support | $1,960 + $610 | $55 + $10 |
+| Clinic Card | A spouse, and anyone linked to either of you by support, wherever they live | Child support | $1,790 + $640 | $120 + $60 |
+| Steady Roof | A partner and relatives at home | Unemployment benefit, pay earned under 18 | $1,830 + $310 | $310 + $45 |
+| Family Boost | A partner at home, and anyone under 18 there who is your child or depends on either of you | Pensions, pay earned under 18 | $1,120 + $410 | $150 + $85 |
+| Fair Fare | A spouse at home | Child support, board | $2,540 + $880 | $48 + $48 |
 
-## The rules that it keeps
+The claims repeat this table on purpose, in `belongs`, `should_treat`, `published_limit` and `published_worth`. To change a program, change the table, the code and those.
 
-These are proved, for every household and every set of answers, of calls that return.
+## What's proved
+
+These hold for every household and every set of answers, of calls that return.
+
+**The brief's three rules**
 
 - **Nobody's income is counted twice within one program.** Its list of incomes has no repeats, and its total is the sum of that list. Board from someone whom the program also counts is left out, since that's their own income changing hands.
-- **A program is undecided exactly while the possible income lies on both sides of its limit.**
-- **A rough answer doesn't mislead.** If each real income is inside the range that the page holds for it, the real total is within a likely program's limit, and over an unlikely one's.
+- **A program is undecided exactly while the possible income lies on both sides of its limit.** Otherwise it's likely if the income is within the limit, and unlikely if it's over.
 - **A question is skipped once every program that needs it is settled.** The interview asks only about incomes that an undecided program counts, and doesn't end while one of those is still to be asked.
-- **An exact figure is asked for only to narrow a rough range,** when a program that counts it has its limit inside the sum of the ranges given.
 
-These are only tested.
+**The programs**
 
-- Whom each program counts, which kinds of income it counts, its limit and what it's worth.
-- The range that each kind of answer stands for, and which answers go into "the sum of the ranges given".
-- That an interview ends, never repeats a question, and reaches the verdicts that exact figures would.
-- That a name can't be entered twice, and that a typed amount is read correctly.
-- Everything on the screen, including the figures, the pictures, Undo, reloading and fitting a phone.
+- **All six are screened, once each,** on the same household and answers.
+- **Each counts just the people that the table says,** however long a chain of support is. The reason that's chosen for a person being in or out is true of them.
+- **Each counts just the incomes that it should,** out of all that those people could have, and has the right reason for each one that it leaves out.
+- **Its limit and its worth are the table's, for as many people as its result lists.**
+
+**The answers**
+
+- **Every amount is inside one of the ready-made ranges.** Each answer stands for just the amounts that it could be true of, so "I don't know" stands for any.
+- **A rough answer doesn't mislead.** If the visitor's answers are true, her real total is within a likely program's limit, and over an unlikely one's.
+- **Skipping does no harm.** A settled verdict stays the same whatever the skipped incomes are, and wherever the exact figures fall in their ranges.
+- **An exact figure is asked for only to narrow a rough range,** when a program that counts it has its limit inside the sum of the ranges given, and no rough question is left.
+- **A question that has an answer isn't chosen again,** and an undecided program always has something to name as missing.
+- **Recording an answer changes no other.** A sum by the week, the two weeks or the year becomes a monthly one to the nearest cent, though how many of each make a year is only tested.
+
+**The household**
+
+- **The visitor is always listed, at home and an adult,** with one spouse or partner at most. A person depends only on someone else who's listed. A saved visit is checked for these as it's loaded, and isn't used if it fails.
+- **A person is refused only for a blank or taken name, for being a second partner, or for being too young** to be the visitor, a partner or a parent, and is always refused for those. Which spellings make the same name is only tested.
+- **Adding or changing one person leaves the others as they were.** Removing one also ends the support that they gave.
+- **Starting over or removing someone needs a yes first,** except to leave an untouched example. That the example is untouched, and what the dialog says, are only tested. This proof relies on Stet's experimental model of a page.
+
+The compiler also refuses any code that makes a request, loads an address or draws a link, and lets only visit.stet use the browser's storage.
+
+## What's only tested
+
+The proofs stop at the values that the rules give to the page.
+
+- That the page passes the current household and answers to the rules, and that each control records what it says.
+- Everything on the screen, including the words, the figures, the pictures, Undo, reloading and fitting a phone. site/src/visit.tests compares the screen with the rules, for every verdict of every program.
+- That an interview ends, and then has the verdicts that exact figures would give.
+- The order of the questions, and the first guesses at who shares meals and who depends on whom.
+- That a typed amount is read correctly, and that an amount is shown correctly.
+- That a visit stays in its own tab, and that a removed person's answers go with them.
 
 The page can't tell if one person is entered under two names, or one income under two people.
 
