@@ -145,3 +145,16 @@ test "the questions tell the visitor not to enter the same money twice" {
   click_all(tab, ["Pay from work", "Continue"])
   expect tab.has_text(css(".lead"), "If it’s shared, give just this person’s part.")
 }
+
+// Fair Fare's limit is $2,540. Whatever the pension is, her pay could put her on either side of it.
+test "once she doesn't have one figure, she isn't sent for another that can't settle anything" {
+  tab = begin()
+  click_all(tab, ["Income", "Pay from work", "Pension or disability", "Continue"])
+  click_all(tab, ["$2,000–$2,500 a month", "$250–$500 a month"])
+  expect heading(tab) == "Exactly how much is your pay?"
+  tab.click("I don’t have it")
+  expect heading(tab) == finished
+  click_all(tab, ["See my results", "Answer now for Fair Fare"])
+  give_figure(tab, "2,200")
+  expect heading(tab) == "Exactly how much is your pension or disability pay?"
+}
