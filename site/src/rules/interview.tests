@@ -140,3 +140,37 @@ test "any interview ends without repeating itself, and says what's missing" (see
     expect (ask(home, reopened) is none) == (found.verdict != :undecided)
   }
 }
+
+// The undecided programs that would be settled if the figures that are still to be asked for all
+// came in at the bottom of their ranges, or all at the top.
+fn close_calls(home: Household, said: Answers) -> List<Screening> {
+  var bottom = copy said, top = copy said
+  for source, answer in said.given {
+    :rough(given) = answer else continue
+    bottom.set(source, :exact(given.low))
+    top.set(source, :exact(given.high else 100_000_000))
+  }
+
+  screen_all(home, said).filter(found => {
+    found.verdict == :undecided
+      and [bottom, top].any(it => screening.screen(found.program, home, it).verdict != :undecided)
+  })
+}
+
+test "exact figures are asked for just while they could settle a program" (seed: u32) {
+  home = samples.household_from(seed)
+  var rng = random.new(seed), said = samples.answers_from(seed, home)
+  for source in income.sources(home) {
+    if said.about(source).is_pending() { said.set(source, :rough(Range.dollars(0, 250))) }
+  }
+
+  while ask(home, said) is some(:exact(source)) {
+    helped = close_calls(home, said).filter(it => it.counted.has(source))
+    expect not helped.is_empty()
+    expect Question.exact(source).asked_for(screen_all(home, said), said) == helped
+    given = said.about(source).possible()
+    said.set(source, if rng.below(3) == 0 { :exact(given.low) } else { :only_rough(given) })
+  }
+
+  expect ask(home, said) is none and close_calls(home, said).is_empty()
+}
