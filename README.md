@@ -16,7 +16,7 @@ It's written in Stet, whose pages are experimental. It has only been tried in Ch
 ## Where the brief was open
 
 - **Income is the only test.** Any other condition could rule a program out while the income was still on both sides of its limit, which the brief forbids.
-- **A limit "falls inside" a range** when it's inside the sum of the ranges that the program counts. An income that equals the limit is within it.
+- **A limit "falls inside" a range** when it's inside the sum of the ranges that the program counts. An income that equals the limit is within it. Once she doesn't have one exact figure, she's asked for others only if they could settle a program without it.
 - **"I don't know" is never taken for zero.** That income could be anything, so the programs that count it can't be likely.
 - **Board is the one payment between listed people that's asked about,** and only when it's paid to the visitor. Only an adult at home who isn't her spouse or partner can pay it.
 - **A child under 14 has no income of their own,** and someone aged 14 to 17 can have only pay or a pension.
@@ -57,7 +57,7 @@ These hold for every household and every set of answers, of calls that return.
 - **Every amount is inside one of the ready-made ranges.** Each answer stands for just the amounts that it could be true of, so "I don't know" stands for any.
 - **A rough answer doesn't mislead.** If the visitor's answers are true, her real total is within a likely program's limit, and over an unlikely one's.
 - **Skipping does no harm.** A settled verdict stays the same whatever the skipped incomes are, and wherever the exact figures fall in their ranges.
-- **An exact figure is asked for only to narrow a rough range,** when a program that counts it has its limit inside the sum of the ranges given, and no rough question is left.
+- **An exact figure is asked for only to narrow a rough range,** when a program that counts it has its limit inside the sum of the ranges given, and no rough question is left. If figures are passed over because she doesn't have another, they couldn't have settled that program.
 - **A question that has an answer isn't chosen again,** and an undecided program always has something to name as missing.
 - **Recording an answer changes no other.** A sum by the week, the two weeks or the year becomes a monthly one to the nearest cent, though how many of each make a year is only tested.
 
@@ -77,6 +77,7 @@ The proofs stop at the values that the rules give to the page.
 - That the page passes the current household and answers to the rules, and that each control records what it says.
 - Everything on the screen, including the words, the figures, the pictures, Undo, reloading and fitting a phone. site/src/visit.tests compares the screen with the rules, for every verdict of every program.
 - That an interview ends, and then has the verdicts that exact figures would give.
+- That the exact figures that are asked for could settle a program.
 - The order of the questions, and the first guesses at who shares meals and who depends on whom.
 - That a typed amount is read correctly, and that an amount is shown correctly.
 - That a visit stays in its own tab, and that a removed person's answers go with them.

@@ -1,10 +1,10 @@
 // Chooses the next question. It's worked out afresh from the answers each time, so a correction to
 // the household or to an earlier answer brings back whatever is needed again.
-import ./answers { Answers }
+import ./answers { Answer, Answers }
 import ./household { Household }
 import ./income { Source }
 import ./programs { Program }
-import ./range { Range }
+import ./range { Cents, Range }
 import ./screening { Screening }
 
 pub type Question =
@@ -52,6 +52,66 @@ pub fn needs_exactly(found: Screening, said: Answers, source: Source) -> Bool {
   needs(found, source) and stated_income(found, said).straddles(found.limit)
 }
 
+// A figure that a program needs may be no use until she has found another.
+fn is_worth_asking(found: Screening, said: Answers, source: Source) -> Bool {
+  needs_exactly(found, said, source) and could_settle(found, said)
+}
+
+// Whether the figures that are still to be asked for could settle a program, if all that she
+// couldn't say stays as wide as it is.
+fn could_settle(found: Screening, said: Answers) -> Bool {
+  could_pass = found.counted.all(it => lowest_top(said.about(it)) is not none)
+    and found.counted.sum(it => lowest_top(said.about(it)) else 0) <= found.limit
+  could_fail = found.counted.any(it => highest_bottom(said.about(it)) is none)
+    or found.counted.sum(it => highest_bottom(said.about(it)) else 0) > found.limit
+  could_pass or could_fail
+}
+
+// These two say how far an exact figure could move each end of a range. None is without bound.
+fn lowest_top(answer: Answer) -> Cents? {
+  if answer is :rough(given) { given.low } else { answer.possible().high }
+}
+
+fn highest_bottom(answer: Answer) -> Cents? {
+  if answer is :rough(given) { given.high } else { answer.possible().low }
+}
+
+// Giving up costs her nothing. Where no figures could settle a program, it would stay undecided
+// wherever they fell in their ranges.
+pub proof fn figures_not_asked_for_are_useless(
+  program: Program,
+  home: Household,
+  said: Answers,
+  later: Answers,
+) {
+  spec found = screening.screen(program, home, said)
+  spec again = screening.screen(program, home, later)
+
+  require found.verdict == :undecided and not could_settle(found, said)
+  require every source in found.counted {
+    if said.about(source) is :rough(_) {
+      later.about(source) is :exact(figure) and said.about(source).is_true_of(figure)
+    } else {
+      later.about(source) == said.about(source)
+    }
+  }
+
+  claim again.verdict == :undecided
+
+  // The total's lower end can't rise past the limit, and its upper end can't fall to it.
+  prove again.counted == found.counted and again.limit == found.limit
+  prove every it in found.counted { highest_bottom(said.about(it)) is not none }
+  prove found.counted.sum(it => later.about(it).possible().low)
+    <= found.counted.sum(it => highest_bottom(said.about(it)) else 0)
+  prove again.income.low <= found.limit
+  if again.income.high is some(high) {
+    prove every it in found.counted { lowest_top(said.about(it)) is not none }
+    prove found.counted.sum(it => later.about(it).possible().high else 0)
+      >= found.counted.sum(it => lowest_top(said.about(it)) else 0)
+    prove high > found.limit
+  }
+}
+
 // Each income that an undecided program counts, once, in the order of the household.
 fn needed_sources(screenings: [Screening]) -> List<Source> {
   claim income.has_no_repeats(result)
@@ -76,10 +136,13 @@ pub fn next_question(screenings: [Screening], said: Answers) -> Question? {
     }
   }
 
-  // An exact figure is asked for only to narrow a rough range, when a limit falls inside the sum.
+  // An exact figure is asked for only to narrow a rough range, when a limit falls inside the sum
+  // and the figures that are left could settle it.
   claim if result is some(:exact(source)) {
     said.about(source) is :rough(_) and any found in screenings {
-      found.counted.has(source) and falls_inside(found.limit, stated_income(found, said))
+      found.counted.has(source)
+        and falls_inside(found.limit, stated_income(found, said))
+        and could_settle(found, said)
     }
   }
 
@@ -124,7 +187,8 @@ spec fn falls_inside(limit: Int, sum: Range) -> Bool {
 spec fn is_done(found: Screening, said: Answers, source: Source) -> Bool {
   match said.about(source) {
     :unasked | :something => false
-    :rough(_) => not stated_income(found, said).straddles(found.limit)
+    :rough(_) =>
+      not (falls_inside(found.limit, stated_income(found, said)) and could_settle(found, said))
     :nothing | :unknown | :only_rough(_) | :exact(_) => true
   }
 }
@@ -141,7 +205,7 @@ fn opening_question(needed: [Source], said: Answers) -> Question? {
 // The widest range goes first, since its exact figure is the likeliest to make the rest needless.
 fn exact_question(screenings: [Screening], needed: [Source], said: Answers) -> Question? {
   wanted = needed.filter(source => {
-    said.about(source) is :rough(_) and screenings.any(it => needs_exactly(it, said, source))
+    said.about(source) is :rough(_) and screenings.any(it => is_worth_asking(it, said, source))
   })
 
   :exact(try wanted.min_by(source => -width(said.about(source).possible())))
@@ -154,11 +218,12 @@ pub fn Question.asked_for(self, screenings: [Screening], said: Answers) -> List<
   claim result == screenings.filter(found => {
     found.verdict == :undecided
       and @sources().any(source => found.counted.has(source))
-      and (self is not :exact(_) or falls_inside(found.limit, stated_income(found, said)))
+      and (self is not :exact(_)
+        or (falls_inside(found.limit, stated_income(found, said)) and could_settle(found, said)))
   })
 
   if self is :exact(source) {
-    return screenings.filter(it => needs_exactly(it, said, source))
+    return screenings.filter(it => is_worth_asking(it, said, source))
   }
 
   screenings.filter(it => @sources().any(source => needs(it, source)))
