@@ -52,3 +52,16 @@ test "a spouse raises every program's limit and its worth" {
   expect screenings.map(it => it.limit / 100) == [2270, 2570, 2430, 2140, 1530, 3420]
   expect screenings.map(it => it.worth() / 100) == [275, 65, 180, 355, 235, 96]
 }
+
+test "a mother's pension isn't added again as board from the brother whom she supports" {
+  var home = Household()
+  mother = home.add(Details { name: "Rosa", relation: :parent })
+  brother = home.add(Details { name: "Theo", relation: :relative })
+  home.set_shares_meals(brother, false)
+  home.set_supporter(brother, mother)
+  var said = no_income(home)
+  said.set(Source { person: mother, kind: :pension }, :exact(200_000))
+  said.set(Source { person: brother, kind: :board }, :exact(40_000))
+  found = screen(:pantry, home, said)
+  expect found.income == Range.exactly(200_000) and found.verdict == :likely
+}
