@@ -61,6 +61,20 @@ pub fn Household.others(self) -> List<Person> {
   @people.filter(listed => not listed.is_visitor())
 }
 
+// Whether this person is the provider, or depends on them, directly or through others. That is, no
+// group that has this person, and the supporter of everyone in it, can leave the provider out.
+pub spec fn Household.lives_on(self, id: PersonId, provider: PersonId) -> Bool {
+  every group: Set<PersonId> {
+    if group.has(id) and has_supporters(@people, group) { group.has(provider) }
+  }
+}
+
+spec fn has_supporters(people: [Person], group: Set<PersonId>) -> Bool {
+  every someone in people {
+    if someone.depends_on is some(supporter) and group.has(someone.id) { group.has(supporter) }
+  }
+}
+
 // Whether the person with this id may have these details, among these people.
 pub spec fn is_allowed(people: [Person], id: PersonId, details: Details) -> Bool {
   relation = if id == visitor_id { Relation.visitor } else { details.relation }

@@ -28,6 +28,12 @@ pub fn screen(program: Program, home: Household, said: Answers) -> Screening {
     result.members.any(it => it.id == source.person) == (source.kind != :board)
   }
 
+  // None of those people's money comes back as board, however many hands it goes through.
+  claim every source in result.counted {
+    source.kind != :board
+      or every member in result.members { not home.lives_on(source.person, member.id) }
+  }
+
   // Each counted income is added just once.
   claim result.counted == income.counted(program, home) and income.has_no_repeats(result.counted)
   claim result.income.low == result.counted.sum(source => said.about(source).possible().low)
