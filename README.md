@@ -19,6 +19,7 @@ It's written in Stet, whose pages are experimental. It has only been tried in Ch
 - **A limit "falls inside" a range** when it's inside the sum of the ranges that the program counts. An income that equals the limit is within it. Once she doesn't have one exact figure, she's asked for others only if they could settle a program without it.
 - **"I don't know" is never taken for zero.** That income could be anything, so the programs that count it can't be likely.
 - **Board is the one payment between listed people that's asked about,** and only when it's paid to the visitor. Only an adult at home who isn't her spouse or partner can pay it.
+- **Board from someone who depends on a counted person is taken for that person's money,** even if the payer has some income too. The page can't tell which money pays it, and the brief forbids counting any twice.
 - **A child under 14 has no income of their own,** and someone aged 14 to 17 can have only pay or a pension.
 - **The visitor is an adult,** with one spouse or partner at most. Each person depends on one other at most.
 
@@ -41,7 +42,7 @@ These hold for every household and every set of answers, of calls that return.
 
 **The brief's three rules**
 
-- **Nobody's income is counted twice within one program.** Its list of incomes has no repeats, and its total is the sum of that list. Board from someone whom the program also counts is left out, since that's their own income changing hands.
+- **Nobody's income is counted twice within one program.** Its list of incomes has no repeats, and its total is the sum of that list. Board from someone whom the program also counts is left out, since that's their own income changing hands. So is board from someone who depends on a counted person, directly or through others.
 - **A program is undecided exactly while the possible income lies on both sides of its limit.** Otherwise it's likely if the income is within the limit, and unlikely if it's over.
 - **A question is skipped once every program that needs it is settled.** The interview asks only about incomes that an undecided program counts, and doesn't end while one of those is still to be asked.
 

@@ -75,6 +75,29 @@ spec fn has_supporters(people: [Person], group: Set<PersonId>) -> Bool {
   }
 }
 
+// This person, whoever they depend on, whoever that person depends on, and so on.
+pub fn Household.providers(self, id: PersonId) -> Set<PersonId> {
+  claim every provider: PersonId { result.has(provider) == @lives_on(id, provider) }
+
+  var found = Set<PersonId>(), next: PersonId? = id
+  while next is some(provider) and not found.has(provider) {
+    invariant every other in found { @lives_on(id, other) }
+    invariant if next is some(other) { @lives_on(id, other) }
+    invariant found.has(id) or next == id
+    invariant every someone in @people {
+      if someone.depends_on is some(supporter) and found.has(someone.id) {
+        found.has(supporter) or next == supporter
+      }
+    }
+
+    found.add(provider)
+    next = @find(provider)?.depends_on
+  }
+
+  prove found.has(id) and has_supporters(@people, found)
+  found
+}
+
 // Whether the person with this id may have these details, among these people.
 pub spec fn is_allowed(people: [Person], id: PersonId, details: Details) -> Bool {
   relation = if id == visitor_id { Relation.visitor } else { details.relation }

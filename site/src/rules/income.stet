@@ -60,8 +60,13 @@ pub spec fn should_treat(program: Program, home: Household, source: Source) -> T
     someone.id == source.person and membership.belongs(program, home, someone)
   }
 
+  is_supported = any someone in home.people {
+    membership.belongs(program, home, someone) and home.lives_on(source.person, someone.id)
+  }
+
   is_under_18 = home.people.any(it => it.id == source.person and it.age is :child | :teen)
   if source.kind == :board and is_member { return :passed_within }
+  if source.kind == :board and is_supported { return :passed_back }
   if source.kind != :board and not is_member { return :outsider }
   match (program, source.kind) {
     (:warmth | :clinic | :fare, :support) => :exempt_kind
@@ -106,13 +111,25 @@ pub table Treatment | text: Str {
   exempt_kind       | "No, not this kind"
   teen_pay          | "No, earned under 18"
   passed_within     | "No, paid within this household"
+  passed_back       | "No, this household supports them"
 }
 
 // When a program counts both the visitor and someone who pays her board, that board is only the
-// payer's income changing hands. Adding it would count the same money twice.
-pub fn treatment(program: Program, members: [Person], source: Source) -> Treatment {
+// payer's income changing hands. Adding it would count the same money twice, and so would adding
+// board from someone who lives on a counted person's money.
+pub fn treatment(
+  program: Program,
+  home: Household,
+  members: [Person],
+  source: Source,
+) -> Treatment {
   receiver = members.first_where(it => it.id == source.receiver()) else return :outsider
-  if source.kind == :board and members.any(it => it.id == source.person) { return :passed_within }
+  if source.kind == :board {
+    if members.any(it => it.id == source.person) { return :passed_within }
+    providers = home.providers(source.person)
+    if members.any(it => providers.has(it.id)) { return :passed_back }
+  }
+
   if not counts_kind(program, source.kind) { return :exempt_kind }
   if source.kind == :pay and receiver.age == :teen and not counts_teen_pay(program) {
     return :teen_pay
@@ -131,7 +148,7 @@ pub proof fn treatment_is_right(
   require members == home.people.filter(someone => membership.belongs(program, home, someone))
   require can_exist(home, source)
 
-  claim treatment(program, members, source) == should_treat(program, home, source)
+  claim treatment(program, home, members, source) == should_treat(program, home, source)
 }
 
 pub fn counted(program: Program, home: Household) -> List<Source> {
@@ -148,5 +165,5 @@ pub fn counted(program: Program, home: Household) -> List<Source> {
   }
 
   members = membership.members(program, home)
-  sources(home).filter(source => treatment(program, members, source) == :counted)
+  sources(home).filter(source => treatment(program, home, members, source) == :counted)
 }

@@ -43,3 +43,16 @@ test "someone aged 14 to 17 may have pay or a pension, and only an adult pays bo
   home.correct(al, Details { name: "Al", relation: :unrelated })
   expect sources(home).filter(it => it.person == al).map(it => it.kind) == Kind.all
 }
+
+test "board is left out where its payer lives on a counted person, even round a ring of support" {
+  var home = Household()
+  rosa = home.add(Details { name: "Rosa", relation: :parent })
+  sam = home.add(Details { name: "Sam", relation: :unrelated })
+  kim = home.add(Details { name: "Kim", relation: :unrelated, lives_here: false })
+  board = Source { person: sam, kind: :board }
+  home.set_supporter(sam, kim)
+  home.set_supporter(rosa, sam)
+  expect Program.all.filter(it => counted(it, home).has(board)) == [:pantry, :clinic, :roof, :boost]
+  home.set_supporter(kim, rosa)
+  expect Program.all.filter(it => counted(it, home).has(board)) == [:clinic, :boost]
+}

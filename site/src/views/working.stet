@@ -59,7 +59,7 @@ pub Entry is fields.Fields
 // An income is left off if there's none of it, or if it was neither asked about nor counted.
 fn entry(found: Screening, source: Source) -> Entry? {
   answer = visit.said.about(source)
-  treatment = income.treatment(found.program, found.members, source)
+  treatment = income.treatment(found.program, visit.home, found.members, source)
   if answer == :nothing or (answer == :unasked and treatment != :counted) { return none }
   amount = words.answer_text(answer, visit.is_needed(source))
   Entry { name: words.income_title(visit.home, source), amount, treatment }
@@ -86,6 +86,11 @@ view Ledger(found: Screening) {
   if @entries.any(it => it.treatment == :passed_within) {
     <p class="note muted">
       "Board from someone in this household comes out of their own income, so it isn’t added again."
+    </p>
+  }
+  if @entries.any(it => it.treatment == :passed_back) {
+    <p class="note muted">
+      "Board from someone who depends on this household may be its own money coming back, so it isn’t added."
     </p>
   }
 }

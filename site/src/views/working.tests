@@ -48,3 +48,14 @@ test "the working gives each program's own limit, and its own reasons" {
     "It’s $2,540 a month for one person, and $880 for each extra person. That makes $3,420 for 2."
   )
 }
+
+test "the working says why board from a dependent isn't added" {
+  tab = open_example()
+  tab.click("Support")
+  tab.type("Sam depends on", "Rosa")
+  click_all(tab, ["Results", "How we counted Full Pantry"])
+  rows = tab.texts(css("dialog .cell")).chunks(3).map(row => row.join(" | "))
+  expect rows.has("Rent or board from Sam | $300 | No, this household supports them")
+  expect tab.has_text(css("dialog .note"), "may be its own money coming back")
+  expect tab.texts(css("dialog .income")) == ["$2,520–$2,770"]
+}
