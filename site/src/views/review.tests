@@ -75,3 +75,9 @@ test "each payment of board is labeled with who pays it" {
     "Rent or board from Rosa", "Rent or board from Theo", "Rent or board from Sam",
   ]
 }
+
+test "changing child support from none says whose payments to leave out" {
+  tab = alone_earning("$500–$1,000")
+  tab.click("Your child support: None")
+  expect tab.has_text(css("dialog"), "from someone you haven’t listed")
+}
