@@ -1,5 +1,5 @@
 import test_tabs { BrowserTab, css }
-import ./helpers { alone_earning, begin, click_all, give_figure, heading }
+import ./helpers { add, alone_earning, begin, click_all, give_figure, heading }
 
 with test_tabs
 
@@ -66,4 +66,33 @@ test "the largest figure that can be typed is screened like any other" {
   tab.reload()
   expect income(tab) == "$4,333,333,333.29"
   expect tab.count(css(".verdict", text: "Unlikely")) == 6
+}
+
+// The page can't tell if the same money is entered twice, so these words are all that prevents it.
+test "wherever an amount can be given, the page says which money belongs in it" {
+  (kind, meaning) = each(
+    ("Pay from work", "Wages, tips, or profit from self-employment"),
+    ("Pension or disability", "From the state, an employer or an insurer"),
+    ("Unemployment benefit", "Paid while looking for work"),
+    ("Child support", "For a child in the home, from someone you haven’t listed"),
+    ("Sam", "Money that they hand you for their keep"),
+  )
+  tab = begin()
+  add(tab, "Sam", "Housemate or friend")
+  tab.click("Income")
+  if kind == "Sam" { tab.click("None of these") }
+  expect tab.has_text(css(".rows label", showing: kind), meaning)
+  click_all(tab, [kind, "Continue"])
+  check_guidance(tab, ".interview", meaning)
+  tab.click("$1,500–$2,000 a month")
+  while tab.is_visible("None of these") { tab.click("None of these") }
+  check_guidance(tab, ".interview", meaning)
+  give_figure(tab, "1,700")
+  tab.click(css(".answer", showing: "$1,700"))
+  check_guidance(tab, "dialog", meaning)
+}
+
+fn check_guidance(tab: BrowserTab, inside: Str, meaning: Str) {
+  expect tab.has_text(css(inside), meaning) and tab.has_text(css(inside), "before tax")
+  expect tab.has_text(css(inside), "If it’s shared, give just this person’s part.")
 }
