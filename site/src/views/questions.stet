@@ -1,20 +1,12 @@
 // The step that asks about money, one question at a time.
 import ../rules/answers { Answer }
-import ../rules/income { Kind, Source }
+import ../rules/income { Source }
 import ../rules/interview { Question }
 import ../rules/money { Period }
 import ../rules/person { visitor_id }
 import ../visit
 import ./amounts { Dollars, PeriodField, RangePicker }
 import ./words
-
-table hint(kind: Kind) -> Str {
-  :pay          => "Wages, tips, or profit from self-employment"
-  :pension      => "From the state, an employer or an insurer"
-  :unemployment => "Paid while looking for work"
-  :support      => "For a child in the home, from someone you haven’t listed"
-  :board        => "Money that they hand you for their keep"
-}
 
 pub view Questions() {
   <section class="panel interview">
@@ -100,7 +92,7 @@ view Which(sources: List<Source>) {
           checked={@ticked.has(source)}
           on.change={tick(source, checked)}
         />
-        <span class="who"><b>{label}</b><small>{hint(source.kind)}</small></span>
+        <span class="who"><b>{label}</b><small>{words.hint(source.kind)}</small></span>
       </label>
     }
   </div>
@@ -123,9 +115,7 @@ view Rough(source: Source) {
   <h1 id="title" tabindex="-1">
     "Roughly how much is {words.income_name(visit.home, source)} each month?"
   </h1>
-  <p class="lead">
-    "Think of a usual month, before tax. If it’s shared, give just this person’s part."
-  </p>
+  <p class="lead">{words.guidance(source.kind)}</p>
   <RangePicker on.pick={visit.answer(source, value)}/>
   <div class="row actions">
     <Back/>
@@ -149,8 +139,9 @@ view Exact(source: Source) {
 
   <h1 id="title" tabindex="-1">"Exactly how much is {words.income_name(visit.home, source)}?"</h1>
   <p class="lead">
-    "You said {money.show_range(@guess)} a month. A pay stub, a letter or a bank statement may have the figure, before tax."
+    "You said {money.show_range(@guess)} a month. A pay stub, a letter or a bank statement may have the figure."
   </p>
+  <p class="lead">{words.guidance(source.kind)}</p>
   <form on.submit={submit()} on.input={@is_refused = false}>
     <div class="fields">
       <Dollars label="Amount" text={edit @text}/>

@@ -71,7 +71,8 @@ view Change(source: Source, title: Str, text: Str, on.close) {
         <Icon name={icons.x}/>
       </button>
     </header>
-    <p class="muted">"Now: {text}. Choose a new amount for a month, before tax."</p>
+    <p class="muted">"Now: {text}. Choose a new amount for a month."</p>
+    <p class="muted">{words.guidance(source.kind)}</p>
     <RangePicker on.pick={choose(value)}/>
     <div class="row">
       <button on.click={choose(:nothing)}>"There isn’t any"</button>

@@ -25,6 +25,19 @@ table noun(kind: Kind) -> Str {
   :board        => "rent or board"
 }
 
+pub table hint(kind: Kind) -> Str {
+  :pay          => "Wages, tips, or profit from self-employment"
+  :pension      => "From the state, an employer or an insurer"
+  :unemployment => "Paid while looking for work"
+  :support      => "For a child in the home, from someone you haven’t listed"
+  :board        => "Money that they hand you for their keep"
+}
+
+// This goes wherever an amount is given, since the page can't tell if money is entered twice.
+pub fn guidance(kind: Kind) -> Text {
+  "{hint(kind)}. Give the usual amount, before tax. If it’s shared, give just this person’s part."
+}
+
 // Names an income in the middle of a sentence, as in "your pay" or "Rosa’s pay".
 pub fn income_name(home: Household, source: Source) -> Text {
   name = home.name_of(source.person)
