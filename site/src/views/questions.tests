@@ -158,3 +158,14 @@ test "once she doesn't have one figure, she isn't sent for another that can't se
   give_figure(tab, "2,200")
   expect heading(tab) == "Exactly how much is your pension or disability pay?"
 }
+
+test "she isn't told to leave out child support from a spouse who lives elsewhere" {
+  tab = begin()
+  add(tab, "Al", "Spouse", place: "Somewhere else")
+  add(tab, "Bo", "Child or stepchild", age: "Under 14")
+  tab.click("Income")
+  expect tab.has_text(css(".rows"), "Leave out any from someone who lives here")
+  click_all(tab, ["Child support", "Continue", "$2,500–$3,500 a month"])
+  expect tab.texts(css(".board li:has([data-verdict=unlikely]) > p b"))
+    == ["Full Pantry", "Steady Roof", "Family Boost"]
+}
