@@ -167,3 +167,11 @@ pub fn counted(program: Program, home: Household) -> List<Source> {
   members = membership.members(program, home)
   sources(home).filter(source => treatment(program, home, members, source) == :counted)
 }
+
+// The page asks for all child support but what comes from the money of someone at home. That can't
+// count an income twice, so long as a program that counts child support counts nobody elsewhere.
+pub proof fn child_support_is_outside_money(program: Program, home: Household, source: Source) {
+  require source.kind == :support and counted(program, home).has(source)
+
+  claim every member in membership.members(program, home) { member.lives_here }
+}

@@ -74,7 +74,10 @@ test "wherever an amount can be given, the page says which money belongs in it" 
     ("Pay from work", "Wages, tips, or profit from self-employment"),
     ("Pension or disability", "From the state, an employer or an insurer"),
     ("Unemployment benefit", "Paid while looking for work"),
-    ("Child support", "For a child in the home, from someone you haven’t listed"),
+    (
+      "Child support",
+      "For a child in the home. Leave out any from someone who lives here, or depends on someone who does",
+    ),
     ("Sam", "Money that they hand you for their keep"),
   )
   tab = begin()

@@ -79,5 +79,5 @@ test "each payment of board is labeled with who pays it" {
 test "changing child support from none says whose payments to leave out" {
   tab = alone_earning("$500–$1,000")
   tab.click("Your child support: None")
-  expect tab.has_text(css("dialog"), "from someone you haven’t listed")
+  expect tab.has_text(css("dialog"), "Leave out any from someone who lives here")
 }
