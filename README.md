@@ -18,8 +18,9 @@ It's written in Stet, whose pages are experimental. It has only been tried in Ch
 - **Income is the only test.** Any other condition could rule a program out while the income was still on both sides of its limit, which the brief forbids.
 - **A limit "falls inside" a range** when it's inside the sum of the ranges that the program counts. An income that equals the limit is within it. Once she doesn't have one exact figure, she's asked for others only if they could settle a program without it.
 - **"I don't know" is never taken for zero.** That income could be anything, so the programs that count it can't be likely.
-- **Board is the one payment between listed people that's asked about,** and only when it's paid to the visitor. Only an adult at home who isn't her spouse or partner can pay it.
+- **Board is the one payment between people at home that's asked about,** and only when it's paid to the visitor. Only an adult at home who isn't her spouse or partner can pay it.
 - **Board from someone who depends on a counted person is taken for that person's money,** even if the payer has some income too. The page can't tell which money pays it, and the brief forbids counting any twice.
+- **Child support is asked about if it comes from outside the home,** whether or not its payer is listed. She's told to leave out any from someone at home, or from their dependent.
 - **A child under 14 has no income of their own,** and someone aged 14 to 17 can have only pay or a pension.
 - **The visitor is an adult,** with one spouse or partner at most. Each person depends on one other at most.
 
@@ -51,7 +52,8 @@ These hold for every household and every set of answers, of calls that return.
 - **All six are screened, once each,** on the same household and answers.
 - **Each counts just the people that the table says,** however long a chain of support is. The reason that's chosen for a person being in or out is true of them.
 - **Each counts just the incomes that it should,** out of all that those people could have, and has the right reason for each one that it leaves out.
-- **Its limit and its worth are the table's, for as many people as its result lists.**
+- **One that counts child support counts nobody who lives elsewhere,** so it doesn't also count the income of a parent who pays from there.
+- **Each one's limit and worth are the table's, for as many people as its result lists.**
 
 **The answers**
 

@@ -141,7 +141,9 @@ test "a tick isn't carried back by Undo to the question before" {
 test "the questions tell the visitor not to enter the same money twice" {
   tab = begin()
   tab.click("Income")
-  expect tab.is_visible("For a child in the home. Leave out any from someone who lives here, or depends on someone who does")
+  expect tab.is_visible(
+    "For a child in the home. Leave out any from someone who lives here, or depends on someone who does"
+  )
   click_all(tab, ["Pay from work", "Continue"])
   expect tab.has_text(css(".lead"), "If it’s shared, give just this person’s part.")
 }

@@ -29,7 +29,7 @@ pub table hint(kind: Kind) -> Str {
   :pay          => "Wages, tips, or profit from self-employment"
   :pension      => "From the state, an employer or an insurer"
   :unemployment => "Paid while looking for work"
-  :support      => "For a child in the home, from someone you haven’t listed"
+  :support      => "For a child in the home. Leave out any from someone who lives here, or depends on someone who does"
   :board        => "Money that they hand you for their keep"
 }
 
