@@ -40,3 +40,8 @@ test "a range is shown by its ends" {
 }
 
 expect by_the_week(Range.dollars(250, 1500)) == Range.dollars(60, 345)
+
+test "$60 a week isn't offered as $0 to $250 a month" {
+  expect Period.week.monthly(6000) == 26_000
+  expect not by_the_week(Range.dollars(0, 250)).has(6000)
+}
