@@ -1,4 +1,5 @@
 // The ready-made ranges that the visitor can pick from, in dollars a month.
+import ./money
 import ./range { Cents, Range }
 
 pub const all = [
@@ -17,4 +18,16 @@ pub proof fn run_end_to_end() {
   claim every i in 1..all.size {
     all[i - 1].high == all[i].low and all[i - 1].low < all[i].low
   }
+}
+
+// Someone who goes by a range's weekly figures gives a true answer, and every sum in whole dollars
+// a week is among some range's figures. A year has 52 weeks and 12 months.
+pub proof fn weekly_figures_are_true(weekly: Cents) {
+  claim every band in all {
+    if money.by_the_week(band).has(weekly) {
+      band.low * 12 <= weekly * 52 and (band.high is none or weekly * 52 <= (band.high else 0) * 12)
+    }
+  }
+
+  claim if weekly % 100 == 0 { all.any(band => money.by_the_week(band).has(weekly)) }
 }
