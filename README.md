@@ -57,7 +57,7 @@ These hold for every household and every set of answers, of calls that return.
 
 **The answers**
 
-- **Every amount is inside one of the ready-made ranges.** Each answer stands for just the amounts that it could be true of, so "I don't know" stands for any.
+- **Every amount is inside one of the ready-made ranges,** and the weekly figures on each range lie inside it. Each answer stands for just the amounts that it could be true of, so "I don't know" stands for any.
 - **A rough answer doesn't mislead.** If the visitor's answers are true, her real total is within a likely program's limit, and over an unlikely one's.
 - **Skipping does no harm.** A settled verdict stays the same whatever the skipped incomes are, and wherever the exact figures fall in their ranges.
 - **An exact figure is asked for only to narrow a rough range,** when a program that counts it has its limit inside the sum of the ranges given, and no rough question is left. If figures are passed over because she doesn't have another, they couldn't have settled that program.

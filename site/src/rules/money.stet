@@ -18,12 +18,14 @@ pub fn Period.monthly(self, amount: Cents) -> Cents {
   (amount * @times_a_year + 6) / 12
 }
 
-// Turns a range a month into one a week, to the nearest five dollars.
+// The whole dollars a week that come to a sum a month in this range, which has to be wide enough
+// to have some. Both ends are rounded inward, since a visitor may choose the range by them.
 pub fn by_the_week(monthly: Range) -> Range {
-  Range { low: rough_week(monthly.low), high: monthly.high.map(rough_week) }
+  Range {
+    low: (monthly.low * 12).ceil_div(52 * 100) * 100,
+    high: monthly.high.map(high => high * 12 / (52 * 100) * 100),
+  }
 }
-
-fn rough_week(monthly: Cents) -> Cents { (monthly * 12 / 52 + 250) / 500 * 500 }
 
 // Reads an amount such as "1250" or "$1,250.50".
 pub fn parse(text: Str) -> Cents? {

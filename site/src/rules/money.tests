@@ -39,7 +39,7 @@ test "a range is shown by its ends" {
   expect show_range(Range.at_least(500_000)) == "$5,000 or more"
 }
 
-expect by_the_week(Range.dollars(250, 1500)) == Range.dollars(60, 345)
+expect by_the_week(Range.dollars(250, 1500)) == Range.dollars(58, 346)
 
 test "$60 a week isn't offered as $0 to $250 a month" {
   expect Period.week.monthly(6000) == 26_000

@@ -28,8 +28,8 @@ test "each range button records the range that it shows" {
 test "each range button says about how much that is a week" {
   expect asked_roughly().texts(css(".bands small"))
     == [
-      "$0–$60", "$60–$115", "$115–$230", "$230–$345", "$345–$460", "$460–$575", "$575–$810",
-      "$810–$1,155", "$1,155 or more",
+      "$0–$57", "$58–$115", "$116–$230", "$231–$346", "$347–$461", "$462–$576", "$577–$807",
+      "$808–$1,153", "$1,154 or more",
     ].map(weekly => "≈ {weekly} a week")
 }
 
