@@ -99,3 +99,12 @@ test "a saved visit that breaks a household's rules isn't screened" {
   tab.reload()
   expect tab.is_visible("Describe my home")
 }
+
+test "an erased visit doesn't come back for the next visitor, even if nothing can be saved" {
+  tab = begin()
+  add(tab, "Rosa", "Parent")
+  tab.set_storage_full(true)
+  click_all(tab, ["Start over", "Erase"])
+  tab.reload()
+  expect tab.is_visible("Describe my home")
+}
