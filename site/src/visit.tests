@@ -1,6 +1,6 @@
 // No claim says what a view draws. So these tests open random visits, and compare the screen with
 // what the proved rules give. They spell out their own words, and don't borrow the views'.
-import test_tabs { BrowserTab, css, open_tab }
+import test_tabs { BrowserTab, TabStorageArea, css, open_tab }
 import ./rules/income
 import ./rules/membership
 import ./rules/money
@@ -8,6 +8,7 @@ import ./rules/programs { Program }
 import ./rules/range { Range, Verdict }
 import ./rules/samples
 import ./rules/screening { Screening, screen_all }
+import ./views/helpers { click_all }
 
 with test_tabs
 
@@ -125,4 +126,38 @@ test "the working lists just the people and the incomes behind the figures" {
   cells = tab.texts(css("dialog .cell"))
   expect cells.chunks(3).filter(row => row[2] == "Yes").map(row => row[1])
     == added.map(it => visit.answer_words(it))
+}
+
+fn all_that_is_stored(tab: BrowserTab) -> Text {
+  TabStorageArea.all
+    .flat_map(area => tab.stored_keys(area).filter_map(name => tab.stored(area, name)))
+    .join("")
+}
+
+// A slot keeps a spare copy of any text that it can't read, or that has fields it doesn't know.
+type Mishap = nothing | storage_full | unreadable_text | unknown_field
+
+test "whoever is erased is left nowhere in storage, whatever has happened to it" {
+  text = json.encode(Visit { step: :people, home: example.family, said: example.replies() })
+  mishap = Mishap.all[each(0..4)]
+  tab = open_tab("/")
+  tab.store(:session, "visits elsewhere", "another page's")
+  tab.store(:session, "visit", match mishap {
+    :nothing | :storage_full => text
+    :unreadable_text => text.replace("parent", "aunt")
+    :unknown_field => text.replace(`"step"`, `"adviser":"Jo","step"`)
+  })
+
+  tab.reload()
+  if mishap == :unreadable_text { click_all(tab, ["See an example", "People"]) }
+  tab.set_storage_full(mishap == :storage_full)
+  traces = ["Rosa", "109000"]
+  expect traces.all(it => all_that_is_stored(tab).contains(it))
+
+  (button, yes, still_shown) =
+    each(("Start over", "Erase", "Describe my home"), ("Remove Rosa", "Remove", "Remove Theo"))
+  click_all(tab, [button, yes])
+  expect not traces.any(it => all_that_is_stored(tab).contains(it))
+  expect tab.is_visible(still_shown)
+  expect tab.stored(:session, "visits elsewhere") == "another page's"
 }
