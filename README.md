@@ -83,7 +83,7 @@ The proofs stop at the values that the rules give to the page.
 - That the exact figures that are asked for could settle a program.
 - The order of the questions, and the first guesses at who shares meals and who depends on whom.
 - That a typed amount is read correctly, and that an amount is shown correctly.
-- That a visit stays in its own tab, and that a removed person's answers go with them.
+- That a visit stays in its own tab, and that starting over or removing someone leaves nothing of them in storage.
 
 The page can't tell if one person is entered under two names, or one income under two people.
 

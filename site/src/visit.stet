@@ -29,7 +29,9 @@ data Visit {
 Step is Json
 Visit is Json
 
-live saved = storage.slot("visit", Visit {}, area: :session)
+const storage_key = "visit"
+
+live saved = storage.slot(storage_key, Visit {}, area: :session)
 var history = undo.History<Answers>.new()
 
 pub live step = @saved.value.step
@@ -57,9 +59,19 @@ pub fn go_to(next: Step) {
   turn_page()
 }
 
-pub fn start_over() {
-  @saved.set(Visit {})
+// Saving over a visit isn't enough to erase it, since the browser may refuse the save, and a slot
+// keeps spare copies under keys such as "visit.unread".
+fn erase_all_but(kept: Visit) {
+  for name in Storage.keys(:session) {
+    if name.cut('.').0 == storage_key { _ = Storage.set(:session, name, none) }
+  }
+
   @history.clear()
+  @saved.set(kept)
+}
+
+pub fn start_over() {
+  erase_all_but(Visit {})
   turn_page()
 }
 
@@ -81,11 +93,10 @@ pub fn correct_person(id: PersonId, details: household.Details) {
 }
 
 pub fn remove_person(id: PersonId) {
-  @history.clear()
-  @saved.change(it => {
-    it.home.remove(id)
-    it.said.forget(id)
-  })
+  var kept = copy @saved.value
+  kept.home.remove(id)
+  kept.said.forget(id)
+  erase_all_but(kept)
 }
 
 pub fn set_shares_meals(id: PersonId, shares_meals: Bool) {

@@ -149,7 +149,10 @@ test "whoever is erased is left nowhere in storage, whatever has happened to it"
   })
 
   tab.reload()
-  if mishap == :unreadable_text { click_all(tab, ["See an example", "People"]) }
+  if mishap == :unreadable_text {
+    click_all(tab, ["See an example", "Meals", "Sam shares your meals", "People"])
+  }
+
   tab.set_storage_full(mishap == :storage_full)
   traces = ["Rosa", "109000"]
   expect traces.all(it => all_that_is_stored(tab).contains(it))
