@@ -108,3 +108,11 @@ test "an erased visit doesn't come back for the next visitor, even if nothing ca
   tab.reload()
   expect tab.is_visible("Describe my home")
 }
+
+test "a stray space doesn't let the same person be added twice" {
+  tab = begin()
+  add(tab, "Mary Ann", "Parent")
+  add(tab, "Mary  Ann", "Parent")
+  expect tab.texts(css(".who b")) == ["You", "Mary Ann"]
+  expect tab.has_text(role(:alert), "already on your list")
+}
