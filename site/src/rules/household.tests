@@ -63,3 +63,16 @@ test "at first, all but a housemate share meals, and only her child under 18 dep
     expect home.people[1].depends_on == if is_young_child { some(visitor_id) } else { none }
   }
 }
+
+test "nothing that can't be seen makes a new name, or a name at all" {
+  unseen = each(" ", "\t", "\u{a0}", "\u{3000}", "\u{200b}", "\u{200e}", "\u{ad}", "\u{feff}")
+  var home = Household()
+  home.add(Details { name: "Jo Ann", relation: :parent })
+  other = home.add(Details { name: "Joann", relation: :parent })
+  for name in ["{unseen}Jo Ann", "Jo {unseen}Ann", "Jo {unseen} Ann", "Jo Ann {unseen}"] {
+    expect home.add(Details { name, relation: :parent }) fails :name_taken
+    expect home.correct(other, Details { name, relation: :parent }) fails :name_taken
+  }
+
+  expect home.add(Details { name: " {unseen} ", relation: :parent }) fails :no_name
+}
