@@ -98,13 +98,20 @@ pub fn Household.providers(self, id: PersonId) -> Set<PersonId> {
   found
 }
 
+// Two names are the same if they have the same key. A page draws a run of spaces as one, and some
+// characters not at all.
+fn key_of(name: Str) -> Text {
+  visible = unicode.split_where(name, unicode.is_default_ignorable).join("")
+  unicode.name_key(unicode.words(visible).join(" "))
+}
+
 // Whether the person with this id may have these details, among these people.
 pub spec fn is_allowed(people: [Person], id: PersonId, details: Details) -> Bool {
   relation = if id == visitor_id { Relation.visitor } else { details.relation }
-  name_key = unicode.name_key(details.name)
+  name_key = key_of(details.name)
   not name_key.is_blank() and is_old_enough(relation, details.age) and every other in people {
     other.id == id
-      or (unicode.name_key(other.name) != name_key
+      or (key_of(other.name) != name_key
         and not (details.relation is :spouse | :partner and other.relation is :spouse | :partner))
   }
 }
@@ -113,9 +120,9 @@ pub spec fn is_allowed(people: [Person], id: PersonId, details: Details) -> Bool
 // questions use them, and since a repeated name is likely to be one person entered twice.
 fn Household.refusal(self, id: PersonId, details: Details) -> Refusal? {
   rest = @people.filter(other => other.id != id)
-  name_key = unicode.name_key(details.name)
+  name_key = key_of(details.name)
   if name_key.is_blank() { return :no_name }
-  if rest.any(other => unicode.name_key(other.name) == name_key) { return :name_taken }
+  if rest.any(other => key_of(other.name) == name_key) { return :name_taken }
   must_be_adult = id == visitor_id or details.relation.must_be_adult
   if must_be_adult and not details.age.is_adult { return :too_young }
   if details.relation.is_partner and rest.any(other => other.relation.is_partner) {
