@@ -42,3 +42,9 @@ pub fn open_example() -> BrowserTab {
   tab.click("See an example")
   tab
 }
+
+pub fn click_beside_dialog(tab: BrowserTab) {
+  tab.point_at(css("dialog"), -40.0, 20.0)
+  tab.pointer_down()
+  tab.pointer_up()
+}

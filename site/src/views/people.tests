@@ -1,5 +1,5 @@
 import test_tabs { css, open_tab, role }
-import ./helpers { add, begin, click_all }
+import ./helpers { add, begin, click_all, click_beside_dialog }
 
 with test_tabs
 
@@ -115,4 +115,14 @@ test "a stray space doesn't let the same person be added twice" {
   add(tab, "Mary  Ann", "Parent")
   expect tab.texts(css(".who b")) == ["You", "Mary Ann"]
   expect tab.has_text(role(:alert), "already on your list")
+}
+
+test "a click that misses the form doesn't throw away what's in it" {
+  tab = begin()
+  tab.click("Add someone")
+  tab.type("First name or nickname", "Rosa")
+  click_all(tab, ["Parent", "65 or older"])
+  click_beside_dialog(tab)
+  tab.click("Save")
+  expect tab.texts(css(".who b")) == ["You", "Rosa"]
 }

@@ -1,5 +1,5 @@
 import test_tabs { css }
-import ./helpers { add, alone_earning, click_all, heading, open_example }
+import ./helpers { add, alone_earning, click_all, click_beside_dialog, heading, open_example }
 
 with test_tabs
 
@@ -80,4 +80,14 @@ test "changing child support from none says whose payments to leave out" {
   tab = alone_earning("$500–$1,000")
   tab.click("Your child support: None")
   expect tab.has_text(css("dialog"), "Leave out any from someone who lives here")
+}
+
+test "a click that misses the dialog doesn't throw away a typed range" {
+  tab = open_example()
+  click_all(tab, ["Your pay: $1,180", "Give my own range"])
+  tab.type("From", "900")
+  tab.type("To", "950")
+  click_beside_dialog(tab)
+  tab.click("Use this range")
+  expect tab.is_visible("Your pay: $900–$950")
 }
