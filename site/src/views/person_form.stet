@@ -35,7 +35,7 @@ pub view PersonForm(editing: Person? = none, on.close) {
     on.close()
   }
 
-  <dialog.Dialog aria-label={@title} on.close={on.close()}>
+  <dialog.AlertDialog aria-label={@title} on.close={on.close()}>
     <form on.submit={save()} on.input={@problem = none}>
       <h2>{@title}</h2>
       if not @is_visitor {
@@ -53,7 +53,7 @@ pub view PersonForm(editing: Person? = none, on.close) {
         <button class="primary">"Save"</button>
       </footer>
     </form>
-  </dialog.Dialog>
+  </dialog.AlertDialog>
 }
 
 fn keep(editing: Person?, details: Details) {

@@ -64,7 +64,7 @@ view Change(source: Source, title: Str, text: Str, on.close) {
     on.close()
   }
 
-  <dialog.Dialog class="change" aria-label={title} on.close={on.close()}>
+  <dialog.AlertDialog class="change" aria-label={title} on.close={on.close()}>
     <header>
       <h2>{title}</h2>
       <button class="ghost icon" aria-label="Close" on.click={on.close()}>
@@ -78,7 +78,7 @@ view Change(source: Source, title: Str, text: Str, on.close) {
       <button on.click={choose(:nothing)}>"There isn’t any"</button>
       <button on.click={choose(:unknown)}>"I don’t know"</button>
     </div>
-  </dialog.Dialog>
+  </dialog.AlertDialog>
 }
 
 // The verdicts are likely to be scrolled out of sight, so a toast says which of them moved.
