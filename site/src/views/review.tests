@@ -1,5 +1,7 @@
-import test_tabs { css }
-import ./helpers { add, alone_earning, click_all, click_beside_dialog, heading, open_example }
+import test_tabs { BrowserTab, css }
+import ./helpers {
+  add, alone_earning, begin, click_all, click_beside_dialog, heading, open_example,
+}
 
 with test_tabs
 
@@ -90,4 +92,17 @@ test "a click that misses the dialog doesn't throw away a typed range" {
   click_beside_dialog(tab)
   tab.click("Use this range")
   expect tab.is_visible("Your pay: $900–$950")
+}
+
+test "correcting her own pay doesn't untick her spouse's" {
+  tab = asked_about_spouse("$0–$250")
+  click_all(tab, ["Pay from work", "Your pay: $0–$250", "$2,500–$3,500 a month"])
+  expect heading(tab) == "Does Al get any of these?" and tab.is_checked("Pay from work")
+}
+
+fn asked_about_spouse(own_pay: Str) -> BrowserTab {
+  tab = begin()
+  add(tab, "Al", "Spouse")
+  click_all(tab, ["Income", "Pay from work", "Continue", "{own_pay} a month"])
+  tab
 }
