@@ -100,6 +100,20 @@ test "correcting her own pay doesn't untick her spouse's" {
   expect heading(tab) == "Does Al get any of these?" and tab.is_checked("Pay from work")
 }
 
+// With the higher pay, no undecided program counts child support, so it isn't offered.
+test "a tick lasts while its income is offered, as the question's list grows or shrinks" {
+  (first, second) = each(("$0–$250", "$2,500–$3,500"), ("$2,500–$3,500", "$0–$250"))
+  for kind in asked_about_spouse(first).texts(css(".rows b")) {
+    tab = asked_about_spouse(first)
+    click_all(tab, [kind, "Your pay: {first}", "{second} a month"])
+    offered = tab.texts(css(".rows b"))
+    expect offered.all(it => tab.is_checked(it) == (it == kind))
+    expect tab.is_disabled("I don’t know") == offered.has(kind)
+    tab.click(if offered.has(kind) { "Continue" } else { "None of these" })
+    expect heading(tab).starts_with("Roughly how much is Al’s") == offered.has(kind)
+  }
+}
+
 fn asked_about_spouse(own_pay: Str) -> BrowserTab {
   tab = begin()
   add(tab, "Al", "Spouse")
