@@ -194,7 +194,7 @@ spec fn is_done(found: Screening, said: Answers, source: Source) -> Bool {
 }
 
 // The interview takes one person at a time, and asks about board after the visitor's other money.
-fn topic(source: Source) -> (Int, Bool) { (source.receiver(), source.kind == :board) }
+pub fn topic(source: Source) -> (Int, Bool) { (source.receiver(), source.kind == :board) }
 
 fn opening_question(needed: [Source], said: Answers) -> Question? {
   first = try needed.filter(source => said.about(source).is_pending()).min_by(topic)

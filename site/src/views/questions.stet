@@ -12,7 +12,7 @@ pub view Questions() {
   <section class="panel interview">
     if visit.question is some(question) {
       match question {
-        :which(sources) => <Which key={sources} sources={sources}/>
+        :which(sources) => <Which key={interview.topic(sources[0])} sources={sources}/>
         :rough(source) => <Rough key={source} source={source}/>
         :exact(source) => <Exact key={source} source={source}/>
       }
@@ -65,6 +65,9 @@ fn which_title(first: Source) -> Text {
 view Which(sources: List<Source>) {
   var ticked = List<Source>()
 
+  // A change to an earlier answer can take a ticked income off the list.
+  live has_ticks = sources.any(it => @ticked.has(it))
+
   fn tick(source: Source, is_ticked: Bool) {
     @ticked.retain(other => other != source)
     if is_ticked { @ticked.push(source) }
@@ -100,13 +103,13 @@ view Which(sources: List<Source>) {
     <Back/>
     <button
       class="end"
-      disabled={not @ticked.is_empty()}
+      disabled={@has_ticks}
       on.click={visit.answer_all(sources.map(it => (it, Answer.unknown)))}
     >
       "I don’t know"
     </button>
     <button class="primary" on.click={submit()}>
-      if @ticked.is_empty() { "None of these" } else { "Continue" }
+      if @has_ticks { "Continue" } else { "None of these" }
     </button>
   </div>
 }
