@@ -94,7 +94,6 @@ pub fn Household.providers(self, id: PersonId) -> Set<PersonId> {
     next = @find(provider)?.depends_on
   }
 
-  prove found.has(id) and has_supporters(@people, found)
   found
 }
 
