@@ -13,6 +13,14 @@ There's no server. An advice center's computer is shared, so a visit is kept onl
 
 It's written in Stet, whose pages are experimental. It has only been tried in Chromium.
 
+## Questions for the owner
+
+1. **Should board count when its payer depends on a counted person, but pays it from their own earnings?** It's left out, which can make a program likely when it shouldn't be. The alternative is to ask whose money pays it.
+2. **Should the interview ask about more incomes?** It takes these as zero: board paid to anyone but the visitor, child support from someone at home whom the program doesn't count, child support paid to a parent under 18, and a benefit in the name of a child under 14.
+3. **Should each income have its own "I don't know"?** Once she ticks one income, the unticked ones are taken as none. If she's unsure of one, she has to tick it and then say that she doesn't know its amount. **Answer now** later asks again whether it exists.
+4. **Should she have to confirm the guesses at meals and support?** She can skip those steps, and correcting a person doesn't redo the guess. So a child who is corrected to an adult housemate still counts for Full Pantry and Clinic Card until she says otherwise.
+5. **Should a visit expire?** One that's left in an open tab stays until someone starts over.
+
 ## Where the brief was open
 
 - **Income is the only test.** Any other condition could rule a program out while the income was still on both sides of its limit, which the brief forbids.
@@ -43,7 +51,7 @@ These hold for every household and every set of answers, of calls that return.
 
 **The brief's three rules**
 
-- **Nobody's income is counted twice within one program.** Its list of incomes has no repeats, and its total is the sum of that list. Board from someone whom the program also counts is left out, since that's their own income changing hands. So is board from someone who depends on a counted person, directly or through others.
+- **Nobody's income is counted twice within one program,** so long as it's entered once. The program's list of incomes has no repeats, and its total is the sum of that list. Board from someone whom the program also counts is left out, since that's their own income changing hands. So is board from someone who depends on a counted person, directly or through others.
 - **A program is undecided exactly while the possible income lies on both sides of its limit.** Otherwise it's likely if the income is within the limit, and unlikely if it's over.
 - **A question is skipped once every program that needs it is settled.** The interview asks only about incomes that an undecided program counts, and doesn't end while one of those is still to be asked.
 
@@ -69,7 +77,7 @@ These hold for every household and every set of answers, of calls that return.
 - **The visitor is always listed, at home and an adult,** with one spouse or partner at most. A person depends only on someone else who's listed. A saved visit is checked for these as it's loaded, and isn't used if it fails.
 - **A person is refused only for a blank or taken name, for being a second partner, or for being too young** to be the visitor, a partner or a parent, and is always refused for those. Which spellings make the same name is only tested.
 - **Adding or changing one person leaves the others as they were.** Removing one also ends the support that they gave.
-- **Starting over or removing someone needs a yes first,** except to leave an untouched example. That the example is untouched, and what the dialog says, are only tested. This proof relies on Stet's experimental model of a page.
+- **Starting over or removing someone needs a yes first,** except to leave an untouched example. That the example is untouched, and what the dialog says, are only tested. **See an example** replaces a visit without asking, which is safe only because it's on the first screen. This proof relies on Stet's experimental model of a page.
 
 The compiler also refuses any code that makes a request, loads an address or draws a link, and lets only visit.stet use the browser's storage.
 
@@ -85,7 +93,7 @@ The proofs stop at the values that the rules give to the page.
 - That a typed amount is read correctly, and that an amount is shown correctly.
 - That a visit stays in its own tab, and that starting over or removing someone leaves nothing of them in storage.
 
-The page can't tell if one person is entered under two names, or one income under two people.
+The page can't tell if one person is entered under two names, or one income under two people. Only its words guard against that.
 
 ## The code
 
