@@ -37,6 +37,20 @@ pub fn give_figure(tab: BrowserTab, amount: Str) {
   tab.click("Continue")
 }
 
+// Answers a rough question with an exact figure.
+pub fn give_exactly(tab: BrowserTab, amount: Str) {
+  tab.click("Give my own range")
+  for end in ["From", "To"] { tab.type(end, amount) }
+  tab.click("Use this range")
+}
+
+// Each program's verdict and income, from the board beside the questions.
+pub fn standings(tab: BrowserTab) -> List<Text> {
+  tab.texts(css(".board li > p b, .board .verdict, .board .income"))
+    .chunks(3)
+    .map(row => "{row[0]}: {row[1]} on {row[2]}")
+}
+
 pub fn open_example() -> BrowserTab {
   tab = open_tab("/")
   tab.click("See an example")

@@ -1,5 +1,7 @@
 import test_tabs { css }
-import ./helpers { add, alone_earning, begin, click_all, give_figure, heading, open_example }
+import ./helpers {
+  add, alone_earning, begin, click_all, give_exactly, give_figure, heading, open_example, standings,
+}
 
 with test_tabs
 
@@ -170,4 +172,27 @@ test "she isn't told to leave out child support from a spouse who lives elsewher
   click_all(tab, ["Child support", "Continue", "$2,500–$3,500 a month"])
   expect tab.texts(css(".board li:has([data-verdict=unlikely]) > p b"))
     == ["Full Pantry", "Steady Roof", "Family Boost"]
+}
+
+const about_children = "Does any child under 14 get a pension or disability benefit?"
+
+test "a young child's benefit is asked about, and counts as any other pension does" {
+  tab = begin()
+  add(tab, "Mia", "Child or stepchild", age: "Under 14")
+  click_all(tab, ["Income", "Pay from work", "Continue"])
+  give_exactly(tab, "1,400")
+  expect heading(tab) == about_children
+  click_all(tab, ["Mia", "Continue"])
+  expect heading(tab) == "Roughly how much is Mia’s pension or disability pay each month?"
+  give_exactly(tab, "900")
+  expect heading(tab) == finished and tab.is_visible("Mia’s pension or disability pay: $900")
+  expect tab.texts(css(".limit")) == ["$2,270", "$2,570", "$2,430", "$2,140", "$1,530", "$2,540"]
+  expect standings(tab) == [
+    "Full Pantry: Unlikely on $2,300",
+    "Warm Home: Likely on $2,300",
+    "Clinic Card: Likely on $2,300",
+    "Steady Roof: Unlikely on $2,300",
+    "Family Boost: Likely on $1,400",
+    "Fair Fare: Likely on $1,400",
+  ]
 }
