@@ -46,7 +46,8 @@ pub spec fn can_exist(home: Household, source: Source) -> Bool {
   any someone in home.people {
     is_adult = someone.age is :adult | :senior
     someone.id == source.person and match source.kind {
-      :pay | :pension => is_adult or someone.age == :teen
+      :pension => true
+      :pay => is_adult or someone.age == :teen
       :unemployment | :support => is_adult
       :board => is_adult
         and someone.lives_here

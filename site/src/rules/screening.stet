@@ -96,6 +96,22 @@ pub proof fn true_answers_never_mislead(
   verdict_is_safe(program, home, said, real)
 }
 
+// Anyone may have a pension or a disability benefit, whatever their age. So a program that counts
+// those is never likely until she has said how much each of its people gets, or that it's none.
+pub proof fn no_benefit_is_overlooked(
+  program: Program,
+  home: Household,
+  said: Answers,
+  member: Person,
+) {
+  spec found = screen(program, home, said)
+
+  require program != :boost and found.verdict == :likely and found.members.has(member)
+
+  claim said.about(Source { person: member.id, kind: :pension }) is not :unasked | :something
+    | :unknown
+}
+
 // Skipping does no harm. Once a program is settled, its verdict stays the same whatever is said
 // later about the incomes that were skipped, and wherever the exact figures fall in her ranges.
 pub proof fn settled_stays_settled(

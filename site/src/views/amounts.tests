@@ -72,7 +72,10 @@ test "the largest figure that can be typed is screened like any other" {
 test "wherever an amount can be given, the page says which money belongs in it" {
   (kind, meaning) = each(
     ("Pay from work", "Wages, tips, or profit from self-employment"),
-    ("Pension or disability", "From the state, an employer or an insurer"),
+    (
+      "Pension or disability",
+      "From the state, an employer or an insurer. A benefit in a child’s name goes under that child alone",
+    ),
     ("Unemployment benefit", "Paid while looking for work"),
     (
       "Child support",
