@@ -29,7 +29,7 @@ It's written in Stet, whose pages are experimental. It has only been tried in Ch
 - **Board is the one payment between people at home that's asked about,** and only when it's paid to the visitor. Only an adult at home who isn't her spouse or partner can pay it.
 - **Board from someone who depends on a counted person is taken for that person's money,** even if the payer has some income too. The page can't tell which money pays it, and the brief forbids counting any twice.
 - **Child support is asked about if it comes from outside the home,** whether or not its payer is listed. She's told to leave out any from someone at home, or from their dependent.
-- **A child under 14 has no income of their own,** and someone aged 14 to 17 can have only pay or a pension.
+- **A child under 14 can have only a pension or disability benefit,** and someone aged 14 to 17 can have pay too. A benefit in a child's name goes under that child alone, and counts as any other pension does. One question, after the one about board, covers the children under 14.
 - **The visitor is an adult,** with one spouse or partner at most. Each person depends on one other at most.
 
 ## The programs
@@ -67,6 +67,7 @@ These hold for every household and every set of answers, of calls that return.
 
 - **Every amount is inside one of the ready-made ranges,** and the weekly figures on each range lie inside it. Each answer stands for just the amounts that it could be true of, so "I don't know" stands for any.
 - **A rough answer doesn't mislead.** If the visitor's answers are true, her real total is within a likely program's limit, and over an unlikely one's.
+- **No benefit is overlooked.** A program that counts pensions is never likely until she has given an amount, or None, for each of its people. The question about children under 14 lists every one whom an undecided program is waiting for.
 - **Skipping does no harm.** A settled verdict stays the same whatever the skipped incomes are, and wherever the exact figures fall in their ranges.
 - **An exact figure is asked for only to narrow a rough range,** when a program that counts it has its limit inside the sum of the ranges given, and no rough question is left. If figures are passed over because she doesn't have another, they couldn't have settled that program.
 - **A question that has an answer isn't chosen again,** and an undecided program always has something to name as missing.

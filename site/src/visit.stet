@@ -40,7 +40,7 @@ pub live said = @saved.value.said
 pub live is_example = @saved.value.is_example
 pub live can_take_back = @history.can_undo()
 pub live screenings = screening.screen_all(@home, @said)
-pub live question = interview.next_question(@screenings, @said)
+pub live question = interview.next_question(@home, @screenings, @said)
 
 pub fn is_untouched_example() -> Bool {
   @is_example and @home == example.family and @said == example.replies()

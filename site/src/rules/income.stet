@@ -23,11 +23,12 @@ pub fn Source.receiver(self) -> PersonId {
   if @kind == :board { visitor_id } else { @person }
 }
 
-// Money that's paid for a young child goes under the adult who receives it.
+// Child support goes under the adult who receives it, but a benefit is the child's own.
 fn may_have(someone: Person, kind: Kind) -> Bool {
   is_lodger = someone.lives_here and not someone.is_visitor() and not someone.relation.is_partner
   match kind {
-    :pay | :pension => someone.age != :child
+    :pension => true
+    :pay => someone.age != :child
     :unemployment | :support => someone.age.is_adult
     :board => someone.age.is_adult and is_lodger
   }

@@ -15,6 +15,7 @@ test "each program counts its own kinds of income" {
   expect counted_by("You", :support) == [:pantry, :roof, :boost]
   expect counted_by("Marco", :pay) == [:warmth, :clinic]
   expect counted_by("Marco", :pension) == [:pantry, :warmth, :clinic, :roof]
+  expect counted_by("Lily", :pension) == [:pantry, :warmth, :clinic, :roof]
 }
 
 test "a program counts only its own members' income" {
@@ -27,13 +28,14 @@ test "board counts only where the payer's own income doesn't" {
   expect counted_by("Rosa", :board) == [:clinic, :boost]
 }
 
-test "a young child has no income, and no board comes from a partner or from far away" {
+test "a young child has only a benefit, and no board comes from a partner or from far away" {
   var home = Household()
   child = home.add(Details { name: "Al", relation: :child, age: :child })
   home.add(Details { name: "Bo", relation: :partner })
   home.add(Details { name: "Cy", relation: :parent, lives_here: false })
-  expect sources(home).size == 12
-  expect sources(home).all(source => source.person != child and source.kind != :board)
+  expect sources(home).size == 13
+  expect sources(home).filter(it => it.person == child).map(it => it.kind) == [:pension]
+  expect sources(home).all(source => source.kind != :board)
 }
 
 test "someone aged 14 to 17 may have pay or a pension, and only an adult pays board" {

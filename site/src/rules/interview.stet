@@ -3,6 +3,7 @@
 import ./answers { Answer, Answers }
 import ./household { Household }
 import ./income { Source }
+import ./person { PersonId, visitor_id }
 import ./programs { Program }
 import ./range { Cents, Range }
 import ./screening { Screening }
@@ -128,7 +129,7 @@ fn needed_sources(screenings: [Screening]) -> List<Source> {
   needed.sorted_by(source => (source.person, Int(source.kind)))
 }
 
-pub fn next_question(screenings: [Screening], said: Answers) -> Question? {
+pub fn next_question(home: Household, screenings: [Screening], said: Answers) -> Question? {
   // Nothing is asked about an income unless an undecided program counts it.
   claim if result is some(question) {
     question.sources().size > 0 and every source in question.sources() {
@@ -146,17 +147,30 @@ pub fn next_question(screenings: [Screening], said: Answers) -> Question? {
     }
   }
 
-  // Nothing that she has answered is asked again, and a list of incomes is about just one receiver,
-  // with board kept apart, since its heading is taken from the first of them.
+  // Nothing that she has answered is asked again. A list of incomes is about just board, the
+  // children under 14 or one other person, since its heading is taken from the first of them.
   claim if result is some(:rough(source)) { said.about(source) == :something }
   claim if result is some(:which(offered)) {
     income.has_no_repeats(offered) and every source in offered {
       said.about(source) == :unasked
         and if offered[0].kind == :board {
           source.kind == :board
+        } else if is_under_14(home, offered[0].person) {
+          source.kind != :board and is_under_14(home, source.person)
         } else {
           source.kind != :board and source.person == offered[0].person
         }
+    }
+  }
+
+  // One question covers every child under 14 whom an undecided program is waiting for.
+  claim if result is some(:which(offered)) and offered.any(it => is_childs_benefit(home, it)) {
+    every found in screenings {
+      every source in found.counted {
+        if found.verdict == :undecided and is_childs_benefit(home, source) {
+          offered.has(source) or said.about(source) != :unasked
+        }
+      }
     }
   }
 
@@ -177,7 +191,15 @@ pub fn next_question(screenings: [Screening], said: Answers) -> Question? {
   }
 
   needed = needed_sources(screenings)
-  opening_question(needed, said) else exact_question(screenings, needed, said)
+  opening_question(home, needed, said) else exact_question(screenings, needed, said)
+}
+
+spec fn is_under_14(home: Household, id: PersonId) -> Bool {
+  any someone in home.people { someone.id == id and someone.age == :child }
+}
+
+spec fn is_childs_benefit(home: Household, source: Source) -> Bool {
+  source.kind == :pension and is_under_14(home, source.person)
 }
 
 spec fn falls_inside(limit: Int, sum: Range) -> Bool {
@@ -193,13 +215,28 @@ spec fn is_done(found: Screening, said: Answers, source: Source) -> Bool {
   }
 }
 
-// The interview takes one person at a time, and asks about board after the visitor's other money.
-pub fn topic(source: Source) -> (Int, Bool) { (source.receiver(), source.kind == :board) }
+// What one list of incomes is about.
+pub type Topic = person(PersonId) | board | young_children
 
-fn opening_question(needed: [Source], said: Answers) -> Question? {
-  first = try needed.filter(source => said.about(source).is_pending()).min_by(topic)
+pub fn topic(home: Household, source: Source) -> Topic {
+  if source.kind == :board { return :board }
+  if home.find(source.person)?.age == :child { :young_children } else { :person(source.person) }
+}
+
+// The interview takes one person at a time, and fits the shared lists in after the visitor's own.
+fn Topic.turn(self) -> (Int, Int) {
+  match self {
+    :person(id) => (id, 0)
+    :board => (visitor_id, 1)
+    :young_children => (visitor_id, 2)
+  }
+}
+
+fn opening_question(home: Household, needed: [Source], said: Answers) -> Question? {
+  pending = needed.filter(source => said.about(source).is_pending())
+  first = try pending.min_by(source => topic(home, source).turn())
   if said.about(first) == :something { return :rough(first) }
-  :which(needed.filter(source => topic(source) == topic(first) and said.about(source) == :unasked))
+  :which(needed.filter(it => topic(home, it) == topic(home, first) and said.about(it) == :unasked))
 }
 
 // The widest range goes first, since its exact figure is the likeliest to make the rest needless.

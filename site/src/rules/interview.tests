@@ -6,7 +6,9 @@ import ./person { visitor_id }
 import ./samples
 import ./screening { screen_all }
 
-fn ask(home: Household, said: Answers) -> Question? { next_question(screen_all(home, said), said) }
+fn ask(home: Household, said: Answers) -> Question? {
+  next_question(home, screen_all(home, said), said)
+}
 
 fn own(kind: Kind) -> Source { Source { person: visitor_id, kind } }
 
@@ -66,7 +68,7 @@ test "a range with no upper end is the widest of all" {
   expect ask(Household(), said) == :exact(own(:support))
 }
 
-test "the visitor's own money comes first, then board, and then each other person in turn" {
+test "the visitor's own money comes first, then board and young children, and then each other person in turn" {
   var said = Answers {}, topics = List<Text>()
   while ask(example.family, said) is some(:which(offered)) {
     first = offered[0]
@@ -74,7 +76,7 @@ test "the visitor's own money comes first, then board, and then each other perso
     for source in offered { said.set(source, :nothing) }
   }
 
-  expect topics == ["You", "board", "Marco", "Rosa", "Theo", "Sam", "Nina"]
+  expect topics == ["You", "board", "Lily", "Marco", "Rosa", "Theo", "Sam", "Nina"]
 }
 
 test "a housemate's income is skipped once the one program that counts it is settled" {

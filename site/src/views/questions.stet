@@ -1,7 +1,7 @@
 // The step that asks about money, one question at a time.
 import ../rules/answers { Answer }
 import ../rules/income { Source }
-import ../rules/interview { Question }
+import ../rules/interview { Question, Topic }
 import ../rules/money { Period }
 import ../rules/person { visitor_id }
 import ../visit
@@ -12,7 +12,10 @@ pub view Questions() {
   <section class="panel interview">
     if visit.question is some(question) {
       match question {
-        :which(sources) => <Which key={interview.topic(sources[0])} sources={sources}/>
+        :which(sources) => {
+          topic = interview.topic(visit.home, sources[0])
+          <Which key={topic} topic={topic} sources={sources}/>
+        }
         :rough(source) => <Rough key={source} source={source}/>
         :exact(source) => <Exact key={source} source={source}/>
       }
@@ -56,13 +59,16 @@ view Back() {
   }
 }
 
-fn which_title(first: Source) -> Text {
-  if first.kind == :board { return "Does anyone here pay you rent or board?" }
-  if first.person == visitor_id { return "Do you get any of these?" }
-  "Does {visit.home.name_of(first.person)} get any of these?"
+fn which_title(topic: Topic) -> Text {
+  match topic {
+    :person(id) if id == visitor_id => "Do you get any of these?"
+    :person(id) => "Does {visit.home.name_of(id)} get any of these?"
+    :board => "Does anyone here pay you rent or board?"
+    :young_children => "Does any child under 14 get a pension or disability benefit?"
+  }
 }
 
-view Which(sources: List<Source>) {
+view Which(topic: Topic, sources: List<Source>) {
   var ticked = List<Source>()
 
   // A change to an earlier answer can take a ticked income off the list.
@@ -79,14 +85,14 @@ view Which(sources: List<Source>) {
     )
   }
 
-  <h1 id="title" tabindex="-1">{which_title(sources[0])}</h1>
+  <h1 id="title" tabindex="-1">{which_title(topic)}</h1>
   <p class="lead">"Tick all that apply."</p>
   <div class="rows">
     for source in sources key source {
-      label: Text = if source.kind == :board {
-        visit.home.name_of(source.person)
-      } else {
+      label: Text = if topic is :person(_) {
         source.kind.label
+      } else {
+        visit.home.name_of(source.person)
       }
       <label>
         <input

@@ -85,7 +85,7 @@ test "the top range leads to an exact figure in a home whose limit is above $5,0
     add(tab, name, "Housemate or friend", age: "Under 14")
   }
 
-  click_all(tab, ["Income", "Pay from work", "Continue", "$5,000 or more a month"])
+  click_all(tab, ["Income", "Pay from work", "Continue", "$5,000 or more a month", "None of these"])
   expect tab.is_visible("We’re asking because it’s too close to call for Warm Home.")
   give_figure(tab, "5,010")
   expect tab.texts(css("[data-program=warmth] .verdict")) == ["Likely"]
@@ -195,4 +195,32 @@ test "a young child's benefit is asked about, and counts as any other pension do
     "Family Boost: Likely on $1,400",
     "Fair Fare: Likely on $1,400",
   ]
+}
+
+test "one question lists all the young children, and is skipped if nothing depends on it" {
+  tab = begin()
+  for name in ["Mia", "Ben"] { add(tab, name, "Child or stepchild", age: "Under 14") }
+  click_all(tab, ["Income", "Pay from work", "Continue", "$1,000–$1,500 a month"])
+  expect heading(tab) == about_children and tab.texts(css(".rows b")) == ["Mia", "Ben"]
+  expect tab.has_text(css(".rows"), "A benefit in a child’s name goes under that child alone")
+  expect tab.is_visible("We’re asking for Full Pantry, Warm Home, Clinic Card and Steady Roof.")
+  tab.click("None of these")
+  expect heading(tab) == finished and tab.count(css(".verdict", text: "Likely")) == 6
+  click_all(tab, ["Undo", "Undo", "$3,500–$5,000 a month"])
+  expect heading(tab) == finished and tab.count(css(".verdict", text: "Unlikely")) == 6
+  expect tab.is_visible("Mia’s pension or disability pay: Skipped")
+}
+
+// Only Warm Home counts Kim, and its limit for three is $3,180. Clinic Card's, for four, is $3,710.
+test "a young child gets a tick only if an undecided program counts them, wherever they live" {
+  tab = begin()
+  add(tab, "Mia", "Child or stepchild", age: "Under 14")
+  add(tab, "Kim", "Housemate or friend", age: "Under 14")
+  add(tab, "Leo", "Child or stepchild", age: "14 to 17", place: "Somewhere else")
+  add(tab, "Ben", "Child or stepchild", age: "Under 14", place: "Somewhere else")
+  click_all(tab, ["Income", "Pay from work", "Continue", "$3,500–$5,000 a month"])
+  expect tab.texts(css(".rows b")) == ["Mia", "Ben"]
+  expect tab.is_visible("We’re asking for Clinic Card.")
+  tab.click("None of these")
+  expect heading(tab) == "Does Leo get any of these?"
 }

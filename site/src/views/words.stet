@@ -27,7 +27,7 @@ table noun(kind: Kind) -> Str {
 
 pub table hint(kind: Kind) -> Str {
   :pay          => "Wages, tips, or profit from self-employment"
-  :pension      => "From the state, an employer or an insurer"
+  :pension      => "From the state, an employer or an insurer. A benefit in a child’s name goes under that child alone"
   :unemployment => "Paid while looking for work"
   :support      => "For a child in the home. Leave out any from someone who lives here, or depends on someone who does"
   :board        => "Money that they hand you for their keep"
