@@ -224,3 +224,25 @@ test "a young child gets a tick only if an undecided program counts them, wherev
   tab.click("None of these")
   expect heading(tab) == "Does Leo get any of these?"
 }
+
+test "board that's paid to her spouse is asked about, and counts as hers" {
+  tab = begin()
+  add(tab, "Dan", "Spouse")
+  add(tab, "Kit", "Housemate or friend")
+  click_all(tab, ["Income", "Pay from work", "Continue"])
+  give_exactly(tab, "1,800")
+  expect heading(tab) == "Does anyone here pay you or Dan rent or board?"
+  click_all(tab, ["Kit", "Continue"])
+  give_exactly(tab, "600")
+  click_all(tab, ["None of these", "Pay from work", "Continue"])
+  give_exactly(tab, "1,300")
+  expect heading(tab) == finished and tab.is_visible("Kit’s pay: $1,300")
+  expect standings(tab) == [
+    "Full Pantry: Unlikely on $2,400",
+    "Warm Home: Likely on $3,100",
+    "Clinic Card: Likely on $2,400",
+    "Steady Roof: Unlikely on $2,400",
+    "Family Boost: Unlikely on $2,400",
+    "Fair Fare: Likely on $1,800",
+  ]
+}
