@@ -102,3 +102,38 @@ fn check_guidance(tab: BrowserTab, inside: Str, meaning: Str) {
   expect tab.has_text(css(inside), meaning) and tab.has_text(css(inside), "before tax")
   expect tab.has_text(css(inside), "If it’s shared, give just this person’s part.")
 }
+
+// Board has one amount for each payer, so only the words can bring in what's paid to a partner.
+test "wherever board is asked for, the page names a partner at home, and nobody else" {
+  (relation, place, payees) = each(
+    ("Spouse", "With you", "you or Dan"),
+    ("Unmarried partner", "With you", "you or Dan"),
+    ("Spouse", "Somewhere else", "you"),
+    ("Unmarried partner", "Somewhere else", "you"),
+    ("Parent", "With you", "you"),
+  )
+  tab = begin()
+  add(tab, "Kit", "Housemate or friend")
+  add(tab, "Dan", relation, place: place)
+  click_all(tab, ["Income", "None of these"])
+  expect heading(tab) == "Does anyone here pay {payees} rent or board?"
+  expect tab.has_text(css(".rows"), "Money that they hand {payees} for their keep")
+  click_all(tab, ["Kit", "Continue"])
+  check_payees(tab, ".interview", payees)
+  tab.click("$1,500–$2,000 a month")
+  while tab.is_visible("None of these") { tab.click("None of these") }
+  check_payees(tab, ".interview", payees)
+  give_figure(tab, "1,700")
+  tab.click(css(".answer", showing: "$1,700"))
+  check_payees(tab, "dialog", payees)
+}
+
+fn check_payees(tab: BrowserTab, inside: Str, payees: Str) {
+  is_couple = payees != "you"
+  expect tab.has_text(css("{inside} h1, {inside} h2"), "Dan") == is_couple
+  expect tab.has_text(css(inside), "Money that they hand {payees} for their keep.")
+
+  // If she were told to give just a part, she might leave out his.
+  expect tab.has_text(css(inside), "Add up all that Kit pays the two of you.") == is_couple
+  expect tab.has_text(css(inside), "give just this person’s part") != is_couple
+}
