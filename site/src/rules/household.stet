@@ -61,6 +61,15 @@ pub fn Household.others(self) -> List<Person> {
   @people.filter(listed => not listed.is_visitor())
 }
 
+pub fn Household.partner_at_home(self) -> Person? {
+  claim if result is some(partner) { @people.has(partner) }
+  claim every listed in @people {
+    (result == listed) == (listed.lives_here and listed.relation is :spouse | :partner)
+  }
+
+  @people.first_where(listed => listed.lives_here and listed.relation.is_partner)
+}
+
 // Whether this person is the provider, or depends on them, directly or through others. That is, no
 // group that has this person, and the supporter of everyone in it, can leave the provider out.
 pub spec fn Household.lives_on(self, id: PersonId, provider: PersonId) -> Bool {

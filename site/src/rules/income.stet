@@ -14,6 +14,7 @@ pub table Kind | label: Str {
 }
 
 // One person's money of one kind. For board, `person` is who pays it, and the visitor receives it.
+// Any that they pay to her partner at home is treated as paid to her.
 pub data Source { person: PersonId, kind: Kind }
 
 pub Kind is Json

@@ -63,7 +63,7 @@ fn which_title(topic: Topic) -> Text {
   match topic {
     :person(id) if id == visitor_id => "Do you get any of these?"
     :person(id) => "Does {visit.home.name_of(id)} get any of these?"
-    :board => "Does anyone here pay you rent or board?"
+    :board => "Does anyone here pay {words.payees(visit.home)} rent or board?"
     :young_children => "Does any child under 14 get a pension or disability benefit?"
   }
 }
@@ -101,7 +101,7 @@ view Which(topic: Topic, sources: List<Source>) {
           checked={@ticked.has(source)}
           on.change={tick(source, checked)}
         />
-        <span class="who"><b>{label}</b><small>{words.hint(source.kind)}</small></span>
+        <span class="who"><b>{label}</b><small>{words.hint(visit.home, source.kind)}</small></span>
       </label>
     }
   </div>
@@ -124,7 +124,7 @@ view Rough(source: Source) {
   <h1 id="title" tabindex="-1">
     "Roughly how much is {words.income_name(visit.home, source)} each month?"
   </h1>
-  <p class="lead">{words.guidance(source.kind)}</p>
+  <p class="lead">{words.guidance(visit.home, source)}</p>
   <RangePicker on.pick={visit.answer(source, value)}/>
   <div class="row actions">
     <Back/>
@@ -150,7 +150,7 @@ view Exact(source: Source) {
   <p class="lead">
     "You said {money.show_range(@guess)} a month. A pay stub, a letter or a bank statement may have the figure."
   </p>
-  <p class="lead">{words.guidance(source.kind)}</p>
+  <p class="lead">{words.guidance(visit.home, source)}</p>
   <form on.submit={submit()} on.input={@is_refused = false}>
     <div class="fields">
       <Dollars label="Amount" text={edit @text}/>

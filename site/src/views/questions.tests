@@ -109,7 +109,7 @@ test "board is asked about by name, for each adult at home but a partner" {
   click_all(tab, ["Income", "None of these"])
   expect tab.texts(css(".rows b")) == ["Cy", "Di"]
   click_all(tab, ["Di", "Continue"])
-  expect heading(tab) == "Roughly how much is the rent or board from Di each month?"
+  expect heading(tab) == "Roughly how much is the rent or board from Di to you or Al each month?"
   expect tab.is_visible("We’re asking for Full Pantry, Clinic Card, Steady Roof and Family Boost.")
 }
 
@@ -237,12 +237,15 @@ test "board that's paid to her spouse is asked about, and counts as hers" {
   click_all(tab, ["None of these", "Pay from work", "Continue"])
   give_exactly(tab, "1,300")
   expect heading(tab) == finished and tab.is_visible("Kit’s pay: $1,300")
+
+  // The three programs that count child support were settled before Dan's turn came.
+  expect tab.is_visible("Dan’s child support: Skipped")
   expect standings(tab) == [
-    "Full Pantry: Unlikely on $2,400",
+    "Full Pantry: Unlikely on $2,400 or more",
     "Warm Home: Likely on $3,100",
     "Clinic Card: Likely on $2,400",
-    "Steady Roof: Unlikely on $2,400",
-    "Family Boost: Unlikely on $2,400",
+    "Steady Roof: Unlikely on $2,400 or more",
+    "Family Boost: Unlikely on $2,400 or more",
     "Fair Fare: Likely on $1,800",
   ]
 }

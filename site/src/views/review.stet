@@ -72,7 +72,7 @@ view Change(source: Source, title: Str, text: Str, on.close) {
       </button>
     </header>
     <p class="muted">"Now: {text}. Choose a new amount for a month."</p>
-    <p class="muted">{words.guidance(source.kind)}</p>
+    <p class="muted">{words.guidance(visit.home, source)}</p>
     <RangePicker on.pick={choose(value)}/>
     <div class="row">
       <button on.click={choose(:nothing)}>"There isn’t any"</button>

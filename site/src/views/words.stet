@@ -3,7 +3,7 @@ import ../rules/answers { Answer }
 import ../rules/household { Household }
 import ../rules/income { Kind, Source }
 import ../rules/money
-import ../rules/person { Person, visitor_id }
+import ../rules/person { Person, PersonId, visitor_id }
 import ../rules/screening { Screening }
 
 pub fn listed(items: [Text]) -> Text {
@@ -25,30 +25,51 @@ table noun(kind: Kind) -> Str {
   :board        => "rent or board"
 }
 
-pub table hint(kind: Kind) -> Str {
-  :pay          => "Wages, tips, or profit from self-employment"
-  :pension      => "From the state, an employer or an insurer. A benefit in a child’s name goes under that child alone"
-  :unemployment => "Paid while looking for work"
-  :support      => "For a child in the home. Leave out any from someone who lives here, or depends on someone who does"
-  :board        => "Money that they hand you for their keep"
+// Whom board may be paid to.
+pub fn payees(home: Household) -> Text {
+  if home.partner_at_home() is some(partner) { "you or {partner.name}" } else { "you" }
+}
+
+pub fn hint(home: Household, kind: Kind) -> Text {
+  match kind {
+    :pay => "Wages, tips, or profit from self-employment"
+    :pension => "From the state, an employer or an insurer. A benefit in a child’s name goes under that child alone"
+    :unemployment => "Paid while looking for work"
+    :support => "For a child in the home. Leave out any from someone who lives here, or depends on someone who does"
+    :board => "Money that they hand {payees(home)} for their keep"
+  }
 }
 
 // This goes wherever an amount is given, since the page can't tell if money is entered twice.
-pub fn guidance(kind: Kind) -> Text {
-  "{hint(kind)}. Give the usual amount, before tax. If it’s shared, give just this person’s part."
+pub fn guidance(home: Household, source: Source) -> Text {
+  share: Text = if source.kind == :board and home.partner_at_home() is not none {
+    "Add up all that {home.name_of(source.person)} pays the two of you."
+  } else {
+    "If it’s shared, give just this person’s part."
+  }
+
+  "{hint(home, source.kind)}. Give the usual amount, before tax. {share}"
+}
+
+fn from_payer(home: Household, payer: PersonId) -> Text {
+  from = "from {home.name_of(payer)}"
+  if home.partner_at_home() is none { from } else { "{from} to {payees(home)}" }
 }
 
 // Names an income in the middle of a sentence, as in "your pay" or "Rosa’s pay".
 pub fn income_name(home: Household, source: Source) -> Text {
+  if source.kind == :board {
+    return "the {noun(source.kind)} {from_payer(home, source.person)}"
+  }
+
   name = home.name_of(source.person)
-  if source.kind == :board { return "the {noun(source.kind)} from {name}" }
   "{if source.person == visitor_id { "your" } else { "{name}’s" }} {noun(source.kind)}"
 }
 
 // Names an income at the start of a line.
 pub fn income_title(home: Household, source: Source) -> Text {
   if source.kind == :board {
-    return "{source.kind.label} from {home.name_of(source.person)}"
+    return "{source.kind.label} {from_payer(home, source.person)}"
   }
 
   if source.person == visitor_id { "Your {noun(source.kind)}" } else { income_name(home, source) }
