@@ -249,3 +249,20 @@ test "board that's paid to her spouse is asked about, and counts as hers" {
     "Fair Fare: Likely on $1,800",
   ]
 }
+
+test "she can tick one income and be unsure of another, which is all that's left to find out" {
+  tab = begin()
+  add(tab, "Dan", "Spouse")
+  click_all(tab, ["Income", "None of these", "Pay from work", "Not sure: Pension or disability"])
+  click_all(tab, ["Continue", "$1,000–$1,500 a month"])
+  expect heading(tab) == finished
+  tab.click("See my results")
+  expect tab.texts(css("[data-group=likely] h3")) == ["Family Boost"]
+  expect tab.texts(css("[data-group=undecided] .missing p"))
+    == List.filled(5, Text("Still to find out: Dan’s pension or disability pay."))
+  tab.click("Answer now for Full Pantry")
+  expect heading(tab) == "Does Dan get any of these?"
+  expect tab.texts(css(".rows b")) == ["Pension or disability"]
+  tab.click("None of these")
+  expect tab.is_visible("Every program is settled.")
+}
