@@ -1,4 +1,4 @@
-import test_tabs { css }
+import test_tabs { BrowserTab, css }
 import ./helpers {
   add, alone_earning, begin, click_all, give_exactly, give_figure, heading, open_example, standings,
 }
@@ -265,4 +265,65 @@ test "she can tick one income and be unsure of another, which is all that's left
   expect tab.texts(css(".rows b")) == ["Pension or disability"]
   tab.click("None of these")
   expect tab.is_visible("Every program is settled.")
+}
+
+// Each of this household's lists has two lines or more.
+fn at_list(title: Str) -> BrowserTab {
+  tab = begin()
+  for name in ["Kit", "Sam"] { add(tab, name, "Housemate or friend") }
+  for name in ["Mia", "Ben"] { add(tab, name, "Child or stepchild", age: "Under 14") }
+  tab.click("Income")
+  while heading(tab) != title { tab.click("None of these") }
+  tab
+}
+
+test "on every kind of list, each line records just what she last marked it as" {
+  set_time_limit(2m)
+  (title, lines, incomes) = each(
+    (
+      "Do you get any of these?",
+      ["Pay from work", "Child support"],
+      ["Your pay", "Your child support"],
+    ),
+    (
+      "Does anyone here pay you rent or board?",
+      ["Kit", "Sam"],
+      ["Rent or board from Kit", "Rent or board from Sam"],
+    ),
+    (
+      about_children,
+      ["Mia", "Ben"],
+      ["Mia’s pension or disability pay", "Ben’s pension or disability pay"],
+    ),
+    (
+      "Does Kit get any of these?",
+      ["Pay from work", "Unemployment benefit"],
+      ["Kit’s pay", "Kit’s unemployment benefit"],
+    ),
+  )
+
+  // A press is given as the start of its checkbox's label.
+  (tick, doubt) = ("", "Not sure: ")
+  (ticked, unsure, unmarked) = ("Amount not asked yet", "Not known", "None")
+  ways: List<(List<Str>, Str)> = [
+    ([], unmarked), ([tick], ticked), ([doubt], unsure), ([tick, doubt], unsure),
+    ([doubt, tick], ticked), ([doubt, doubt], unmarked), ([tick, doubt, doubt], unmarked),
+  ]
+  tab = at_list(title)
+  for first in ways {
+    for second in ways[..3] {
+      for at, (presses, answer) in [first, second] {
+        for press in presses { tab.click("{press}{lines[at]}") }
+        expect tab.is_checked(lines[at]) == (answer == ticked)
+        expect tab.is_checked("{doubt}{lines[at]}") == (answer == unsure)
+      }
+
+      answers = [first.1, second.1]
+      expect tab.is_disabled("I don’t know") == answers.has(ticked)
+      tab.click(if answers == [unmarked, unmarked] { "None of these" } else { "Continue" })
+      for at, answer in answers { expect tab.is_visible("{incomes[at]}: {answer}") }
+      expect heading(tab).starts_with("Roughly") == answers.has(ticked)
+      tab.click("Undo")
+    }
+  }
 }

@@ -120,3 +120,10 @@ fn asked_about_spouse(own_pay: Str) -> BrowserTab {
   click_all(tab, ["Income", "Pay from work", "Continue", "{own_pay} a month"])
   tab
 }
+
+test "correcting her own pay doesn't lose a Not sure on her spouse's list" {
+  tab = asked_about_spouse("$0–$250")
+  click_all(tab, ["Not sure: Pay from work", "Not sure: Child support"])
+  click_all(tab, ["Your pay: $0–$250", "$2,500–$3,500 a month", "Continue"])
+  expect tab.is_visible("Al’s pay: Not known") and tab.is_visible("Al’s child support: Skipped")
+}
