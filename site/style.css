@@ -63,6 +63,10 @@ h2 { font: 700 1.3rem/1.25 var(--font-heading) }
 .pills { display: flex; flex-flow: row wrap; gap: 0.4rem }
 .pills label { margin: 0; padding: 0.45rem 0.75rem; border: 1px solid var(--border); border-radius: 2rem; cursor: pointer }
 :is(.pills, .rows) label:has(input:checked) { border-color: var(--primary-text); background: var(--selected) }
+.rows .line { align-items: stretch; gap: 0; padding: 0; overflow: hidden }
+.line:has(input:checked) { border-color: var(--primary-text) }
+.line label { display: flex; flex: 1; align-items: center; gap: 0.75rem; margin: 0; padding: 0.5rem 0.9rem }
+.line .not-sure { flex: none; gap: 0.4rem; border-inline-start: 1px solid var(--border); font-size: 0.85rem; font-weight: 400 }
 .interview form { max-width: none }
 .fields { display: grid; grid-template-columns: repeat(auto-fit, minmax(8rem, 1fr)); gap: 0.75rem }
 .fields label, .fields input { min-width: 0; margin: 0 }
@@ -87,6 +91,7 @@ h2 { font: 700 1.3rem/1.25 var(--font-heading) }
   .pills label { gap: 0.35rem; padding-inline: 0.55rem; font-size: 0.9rem }
   .rows li:has(select) > :first-child { display: none }
   .rows select { width: 56% }
+  .line .not-sure { flex-direction: column; justify-content: center; padding-inline: 0.5rem; font-size: 0.75rem }
 }
 
 @media print {

@@ -68,55 +68,77 @@ fn which_title(topic: Topic) -> Text {
   }
 }
 
+// What she has put against one line of a list of incomes.
+type Mark = blank | ticked | not_sure
+
+table answer_for(mark: Mark) -> Answer {
+  :blank    => :nothing
+  :ticked   => :something
+  :not_sure => :unknown
+}
+
 view Which(topic: Topic, sources: List<Source>) {
-  var ticked = List<Source>()
+  var marks = Map<Source, Mark>()
 
-  // A change to an earlier answer can take a ticked income off the list.
-  live has_ticks = sources.any(it => @ticked.has(it))
-
-  fn tick(source: Source, is_ticked: Bool) {
-    @ticked.retain(other => other != source)
-    if is_ticked { @ticked.push(source) }
-  }
+  // A change to an earlier answer can take a marked income off the list.
+  live lines = sources.map(it => (it, @marks.get(it) else Mark.blank))
 
   fn submit() {
-    visit.answer_all(
-      sources.map(it => (it, if @ticked.has(it) { Answer.something } else { :nothing }))
-    )
+    visit.answer_all(@lines.map(((source, mark)) => (source, answer_for(mark))))
   }
 
   <h1 id="title" tabindex="-1">{which_title(topic)}</h1>
-  <p class="lead">"Tick all that apply."</p>
+  <p class="lead">"Tick all that apply. If you can’t say about one, mark it “Not sure”."</p>
   <div class="rows">
-    for source in sources key source {
+    for (source, mark) in @lines key source {
       label: Text = if topic is :person(_) {
         source.kind.label
       } else {
         visit.home.name_of(source.person)
       }
-      <label>
-        <input
-          type="checkbox"
-          aria-label={label}
-          checked={@ticked.has(source)}
-          on.change={tick(source, checked)}
-        />
-        <span class="who"><b>{label}</b><small>{words.hint(visit.home, source.kind)}</small></span>
-      </label>
+      <Line
+        label={label}
+        hint={words.hint(visit.home, source.kind)}
+        mark={mark}
+        on.mark={@marks[source] = value}
+      />
     }
   </div>
   <div class="row actions">
     <Back/>
     <button
       class="end"
-      disabled={@has_ticks}
+      disabled={@lines.any(((_, mark)) => mark == :ticked)}
       on.click={visit.answer_all(sources.map(it => (it, Answer.unknown)))}
     >
       "I don’t know"
     </button>
     <button class="primary" on.click={submit()}>
-      if @has_ticks { "Continue" } else { "None of these" }
+      if @lines.any(((_, mark)) => mark != :blank) { "Continue" } else { "None of these" }
     </button>
+  </div>
+}
+
+view Line(label: Str, hint: Str, mark: Mark, on.mark: Mark) {
+  <div class="line">
+    <label>
+      <input
+        type="checkbox"
+        aria-label={label}
+        checked={mark == :ticked}
+        on.change={on.mark(if checked { :ticked } else { :blank })}
+      />
+      <span class="who"><b>{label}</b><small>{hint}</small></span>
+    </label>
+    <label class="not-sure">
+      <input
+        type="checkbox"
+        aria-label="Not sure: {label}"
+        checked={mark == :not_sure}
+        on.change={on.mark(if checked { :not_sure } else { :blank })}
+      />
+      "Not sure"
+    </label>
   </div>
 }
 
