@@ -1,4 +1,4 @@
-import test_tabs { css, open_tab, role }
+import test_tabs { BrowserTab, css, open_tab, role, wait }
 import ./helpers { add, begin, click_all, click_beside_dialog }
 
 with test_tabs
@@ -125,4 +125,46 @@ test "a click that misses the form doesn't throw away what's in it" {
   click_beside_dialog(tab)
   tab.click("Save")
   expect tab.texts(css(".who b")) == ["You", "Rosa"]
+}
+
+// Reads the toasts, and waits for them to go.
+fn news(tab: BrowserTab) -> Text {
+  text = tab.texts(css(".toast")).join(" ")
+  wait(1m)
+  text
+}
+
+fn counted_by(tab: BrowserTab, program: Str) -> List<Text> {
+  tab.click(program)
+  tab.texts(css(".counted"))
+}
+
+test "a correction redoes the first guesses, and says what else changed" {
+  tab = begin()
+  add(tab, "Sam", "Child or stepchild", age: "Under 14")
+  click_all(tab, ["Edit Sam", "Housemate or friend", "18 to 64", "Save"])
+  expect news(tab)
+    == "We’ve guessed again: Sam no longer shares your meals and no longer depends on you."
+  add(tab, "Leo", "Child or stepchild")
+  click_all(tab, ["Edit Leo", "14 to 17", "Save"])
+  expect news(tab) == "We’ve guessed again: Leo now depends on you."
+  expect counted_by(tab, "Full Pantry") == ["You", "Leo"]
+  expect counted_by(tab, "Clinic Card") == ["You", "Leo"]
+}
+
+test "a correction keeps an answer that isn't the guess, and a new name changes neither" {
+  tab = begin()
+  add(tab, "Ana", "Other relative")
+  tab.click("Support")
+  tab.type("Ana depends on", "You")
+  click_all(tab, ["People", "Edit Ana", "Housemate or friend", "Save"])
+  expect news(tab) == "We’ve guessed again: Ana no longer shares your meals."
+  expect counted_by(tab, "Full Pantry") == ["You"]
+  expect counted_by(tab, "Clinic Card") == ["You", "Ana"]
+  tab.click("Edit Ana")
+  tab.type("First name or nickname", "Anita")
+  tab.click("Save")
+  expect news(tab) == ""
+  expect counted_by(tab, "Full Pantry") == ["You"]
+  expect counted_by(tab, "Clinic Card") == ["You", "Anita"]
 }
