@@ -147,6 +147,16 @@ pub spec fn has_details(someone: Person, details: Details) -> Bool {
     and someone.lives_here == details.lives_here
 }
 
+// The next two are README.md's first guesses. The code is checked against them, so they share none
+// of it.
+pub spec fn usually_shares_meals(someone: Person) -> Bool {
+  someone.relation is :spouse | :partner | :child | :parent | :relative
+}
+
+pub spec fn usual_supporter(someone: Person) -> PersonId? {
+  if someone.relation == :child and someone.age is :child | :teen { visitor_id } else { none }
+}
+
 // Meals and support start as they are in most homes, and later steps ask the visitor about each.
 pub fn Household.add(edit self, details: Details) -> ignorable PersonId {
   require details.relation != :visitor
@@ -159,6 +169,8 @@ pub fn Household.add(edit self, details: Details) -> ignorable PersonId {
       and @people == old @people + [added]
       and added.id == result
       and has_details(added, details)
+      and added.shares_meals == usually_shares_meals(added)
+      and added.depends_on == usual_supporter(added)
   }
 
   id = @next_id
@@ -190,10 +202,22 @@ pub fn Household.correct(edit self, id: PersonId, details: Details) {
     } else if id == visitor_id {
       after == Person { ..before, age: details.age }
     } else {
+      is_meals_a_guess = before.shares_meals == usually_shares_meals(before)
+      is_support_a_guess = before.depends_on == usual_supporter(before)
       has_details(after, details)
         and after.id == id
-        and after.shares_meals == before.shares_meals
-        and after.depends_on == before.depends_on
+        and after.shares_meals
+          == (if is_meals_a_guess { usually_shares_meals(after) } else { before.shares_meals })
+        and after.depends_on
+          == (if is_support_a_guess { usual_supporter(after) } else { before.depends_on })
+    }
+  }
+
+  // A new name or a new address never costs her an answer about meals or support.
+  claim every i, before in old @people {
+    after = @people[i]
+    if after.relation == before.relation and after.age == before.age {
+      after.shares_meals == before.shares_meals and after.depends_on == before.depends_on
     }
   }
 
