@@ -30,6 +30,7 @@ It's written in Stet, whose pages are experimental. It has only been tried in Ch
 - **Board from someone who depends on a counted person is taken for that person's money,** even if the payer has some income too. The page can't tell which money pays it, and the brief forbids counting any twice.
 - **Child support is asked about if it comes from outside the home,** whether or not its payer is listed. She's told to leave out any from someone at home, or from their dependent.
 - **A child under 14 can have only a pension or disability benefit,** and someone aged 14 to 17 can have pay too. A benefit in a child's name goes under that child alone, and counts as any other pension does. One question, after the one about board, covers the children under 14.
+- **The first guesses** are that all but a housemate or friend share her meals, and that just her children under 18 depend on her. She needn't confirm them, and she's told if a correction changes one.
 - **The visitor is an adult,** with one spouse or partner at most. Each person depends on one other at most.
 
 ## The programs
@@ -77,6 +78,7 @@ These hold for every household and every set of answers, of calls that return.
 
 - **The visitor is always listed, at home and an adult,** with one spouse or partner at most. A person depends only on someone else who's listed. A saved visit is checked for these as it's loaded, and isn't used if it fails.
 - **A person is refused only for a blank or taken name, for being a second partner, or for being too young** to be the visitor, a partner or a parent, and is always refused for those. Which spellings make the same name is only tested.
+- **A new person gets the first guesses, and a correction moves them along.** For meals and for support separately, an answer that equals the guess for the old details becomes the guess for the new ones, and any other stays. A new name or address changes neither.
 - **Adding or changing one person leaves the others as they were.** Removing one also ends the support that they gave.
 - **Starting over or removing someone needs a yes first,** except to leave an untouched example. That the example is untouched, and what the dialog says, are only tested. **See an example** replaces a visit without asking, which is safe only because it's on the first screen. This proof relies on Stet's experimental model of a page.
 
@@ -90,7 +92,7 @@ The proofs stop at the values that the rules give to the page.
 - Everything on the screen, including the words, the figures, the pictures, Undo, reloading and fitting a phone. site/src/visit.tests compares the screen with the rules, for every verdict of every program.
 - That an interview ends, and then has the verdicts that exact figures would give.
 - That the exact figures that are asked for could settle a program.
-- The order of the questions, and the first guesses at who shares meals and who depends on whom.
+- The order of the questions.
 - That a typed amount is read correctly, and that an amount is shown correctly.
 - That a visit stays in its own tab, and that starting over or removing someone leaves nothing of them in storage.
 

@@ -157,6 +157,12 @@ pub spec fn usual_supporter(someone: Person) -> PersonId? {
   if someone.relation == :child and someone.age is :child | :teen { visitor_id } else { none }
 }
 
+fn guess_meals(relation: Relation) -> Bool { relation != :unrelated }
+
+fn guess_supporter(relation: Relation, age: Age) -> PersonId? {
+  if relation == :child and not age.is_adult { visitor_id } else { none }
+}
+
 // Meals and support start as they are in most homes, and later steps ask the visitor about each.
 pub fn Household.add(edit self, details: Details) -> ignorable PersonId {
   require details.relation != :visitor
@@ -175,7 +181,6 @@ pub fn Household.add(edit self, details: Details) -> ignorable PersonId {
 
   id = @next_id
   if @refusal(id, details) is some(reason) { fail reason }
-  is_young_child = details.relation == :child and not details.age.is_adult
   @next_id += 1
   @people.push(Person {
     id,
@@ -183,13 +188,14 @@ pub fn Household.add(edit self, details: Details) -> ignorable PersonId {
     relation: details.relation,
     age: details.age,
     lives_here: details.lives_here,
-    shares_meals: details.relation != :unrelated,
-    depends_on: if is_young_child { visitor_id } else { none },
+    shares_meals: guess_meals(details.relation),
+    depends_on: guess_supporter(details.relation, details.age),
   })
 
   id
 }
 
+// An answer that equals the first guess for the old details becomes the guess for the new ones.
 pub fn Household.correct(edit self, id: PersonId, details: Details) {
   require id == visitor_id or details.relation != :visitor
 
@@ -223,10 +229,22 @@ pub fn Household.correct(edit self, id: PersonId, details: Details) {
 
   if @refusal(id, details) is some(reason) { fail reason }
   edit listed = @people[@position_of(id) else return]
-  listed.age = details.age
-  if id == visitor_id { return }
+  if id == visitor_id {
+    listed.age = details.age
+    return
+  }
+
+  if listed.shares_meals == guess_meals(listed.relation) {
+    listed.shares_meals = guess_meals(details.relation)
+  }
+
+  if listed.depends_on == guess_supporter(listed.relation, listed.age) {
+    listed.depends_on = guess_supporter(details.relation, details.age)
+  }
+
   listed.name = unicode.trim(details.name)
   listed.relation = details.relation
+  listed.age = details.age
   listed.lives_here = details.lives_here
 }
 

@@ -127,9 +127,9 @@ test "a click that misses the form doesn't throw away what's in it" {
   expect tab.texts(css(".who b")) == ["You", "Rosa"]
 }
 
-// Reads the toasts, and waits for them to go.
+// Reads the toasts without their close buttons, and waits for them to go.
 fn news(tab: BrowserTab) -> Text {
-  text = tab.texts(css(".toast")).join(" ")
+  text = tab.texts(css(".toast")).join(" ").replace(" ×", "")
   wait(1m)
   text
 }
@@ -167,4 +167,13 @@ test "a correction keeps an answer that isn't the guess, and a new name changes 
   expect news(tab) == ""
   expect counted_by(tab, "Full Pantry") == ["You"]
   expect counted_by(tab, "Clinic Card") == ["You", "Anita"]
+}
+
+test "she's told that someone now shares her meals only if they live with her" {
+  (place, told) =
+    each(("With you", "We’ve guessed again: Sam now shares your meals."), ("Somewhere else", ""))
+  tab = begin()
+  add(tab, "Sam", "Housemate or friend", place: each("With you", "Somewhere else"))
+  click_all(tab, ["Edit Sam", "Other relative", place, "Save"])
+  expect news(tab) == told
 }

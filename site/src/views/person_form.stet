@@ -1,8 +1,10 @@
 // The dialog that adds a person, or corrects one.
 import widgets/dialog
+import widgets/toasts
 import ../rules/household { Details, Refusal }
 import ../rules/person { Age, Person, Relation }
 import ../visit
+import ./words
 
 table explain(refusal: Refusal) -> Str {
   :no_name        => "Give a first name or a nickname."
@@ -58,9 +60,37 @@ pub view PersonForm(editing: Person? = none, on.close) {
 
 fn keep(editing: Person?, details: Details) {
   match editing {
-    some(someone) => visit.correct_person(someone.id, details)
+    some(someone) => correct(someone, details)
     none => visit.add_person(details)
   }
+}
+
+// Meals and support are on other steps, so a toast says if a correction has changed them.
+fn correct(before: Person, details: Details) {
+  visit.correct_person(before.id, details)
+  after = visit.home.find(before.id) else panic("a correction removes nobody")
+  changes = changed_guesses(before, after)
+  if changes.is_empty() { return }
+  toasts.show("We’ve guessed again: {after.name} {words.listed(changes)}.", duration: 10s)
+}
+
+fn changed_guesses(before: Person, after: Person) -> List<Text> {
+  var changes = List<Text>()
+
+  // She's never shown a guess that someone who lives elsewhere shares her meals.
+  if after.shares_meals != before.shares_meals and (after.lives_here or before.is_at_table()) {
+    changes.push(
+      if after.shares_meals { "now shares your meals" } else { "no longer shares your meals" }
+    )
+  }
+
+  if after.depends_on != before.depends_on {
+    changes.push(
+      if after.depends_on is none { "no longer depends on you" } else { "now depends on you" }
+    )
+  }
+
+  changes
 }
 
 view RelationField(edit relation: Relation?) {
