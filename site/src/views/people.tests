@@ -177,3 +177,29 @@ test "she's told that someone now shares her meals only if they live with her" {
   click_all(tab, ["Edit Sam", "Other relative", place, "Save"])
   expect news(tab) == told
 }
+
+test "she's told to check the board that she gave, whenever her partner at home changes" {
+  (with_dan, without_dan) = (
+    "Rent or board now means what’s paid to you or Dan. Check it in Your answers, under Income.",
+    "Rent or board now means what’s paid to you. Check it in Your answers, under Income.",
+  )
+  tab = begin()
+  add(tab, "Kit", "Housemate or friend")
+  add(tab, "Al", "Spouse")
+  click_all(tab, ["Remove Al", "Remove"])
+  expect news(tab) == ""
+  click_all(tab, ["Income", "None of these", "None of these", "People"])
+  add(tab, "Dan", "Spouse")
+  expect news(tab) == with_dan
+  for (choice, told) in [
+    ("Unmarried partner", ""),
+    ("Somewhere else", without_dan),
+    ("With you", with_dan),
+  ] {
+    click_all(tab, ["Edit Dan", choice, "Save"])
+    expect news(tab) == told
+  }
+
+  click_all(tab, ["Remove Dan", "Remove"])
+  expect news(tab) == without_dan
+}
