@@ -26,7 +26,7 @@ It's written in Stet, whose pages are experimental. It has only been tried in Ch
 - **Income is the only test.** Any other condition could rule a program out while the income was still on both sides of its limit, which the brief forbids.
 - **A limit "falls inside" a range** when it's inside the sum of the ranges that the program counts. An income that equals the limit is within it. Once she doesn't have one exact figure, she's asked for others only if they could settle a program without it.
 - **"I don't know" is never taken for zero.** That income could be anything, so the programs that count it can't be likely. **Not sure** says it of one line in a list, in place of a tick, and no amount is asked. A line with neither mark is None.
-- **Board is the one payment between people at home that's asked about,** when it's paid to the visitor, or to her spouse or partner at home. It's all treated as paid to her, with one amount for each payer, even by a program that doesn't count the partner. Only an adult at home who isn't her spouse or partner can pay it.
+- **Board is the one payment between people at home that's asked about,** when it's paid to the visitor, or to her spouse or partner at home. It's all treated as paid to her, with one amount for each payer, even by a program that doesn't count the partner. Only an adult at home who isn't her spouse or partner can pay it. If her partner at home changes later, her answers about board stay, and she's told to check them.
 - **Board from someone who depends on a counted person is taken for that person's money,** even if the payer has some income too. The page can't tell which money pays it, and the brief forbids counting any twice.
 - **Child support is asked about if it comes from outside the home,** whether or not its payer is listed. She's told to leave out any from someone at home, or from their dependent.
 - **A child under 14 can have only a pension or disability benefit,** and someone aged 14 to 17 can have pay too. A benefit in a child's name goes under that child alone, and counts as any other pension does. One question, after the one about board, covers the children under 14.

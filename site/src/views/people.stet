@@ -4,7 +4,7 @@ import icons { Icon }
 import widgets/dialog
 import ../rules/person { Person }
 import ../visit
-import ./person_form { PersonForm }
+import ./person_form { PersonForm, remind_about_board }
 
 pub view People() {
   var is_adding = false
@@ -50,7 +50,9 @@ action remove(someone: Person) {
     accept: "Remove",
     is_destructive: true,
   ) {
+    partner = visit.home.partner_at_home()?.id
     visit.remove_person(someone.id)
+    remind_about_board(partner)
   }
 }
 

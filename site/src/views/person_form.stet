@@ -2,7 +2,8 @@
 import widgets/dialog
 import widgets/toasts
 import ../rules/household { Details, Refusal }
-import ../rules/person { Age, Person, Relation }
+import ../rules/income
+import ../rules/person { Age, Person, PersonId, Relation }
 import ../visit
 import ./words
 
@@ -59,9 +60,25 @@ pub view PersonForm(editing: Person? = none, on.close) {
 }
 
 fn keep(editing: Person?, details: Details) {
+  partner = visit.home.partner_at_home()?.id
   match editing {
     some(someone) => correct(someone, details)
     none => visit.add_person(details)
+  }
+
+  remind_about_board(partner)
+}
+
+// An answer about board covers whoever was her partner at home when she gave it.
+pub fn remind_about_board(earlier_partner: PersonId?) {
+  if visit.home.partner_at_home()?.id == earlier_partner { return }
+  if income.sources(visit.home)
+      .any(it => it.kind == :board and visit.said.about(it).is_measured()) {
+    toasts.show(
+      "Rent or board now means what’s paid to {words.payees(visit.home)}. Check it in Your answers, under Income.",
+      kind: :warning,
+      duration: 10s,
+    )
   }
 }
 
