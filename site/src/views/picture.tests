@@ -1,0 +1,35 @@
+import test_tabs { BrowserTab, css }
+import ./helpers { add, begin }
+
+with test_tabs
+
+const roof_picture = "article[data-program=roof] .picture"
+
+// On a desk and on a phone, each label differs from the others, is clear of them, and isn't cut
+// off.
+fn check_labels(tab: BrowserTab, count: Int) {
+  labels = css("{roof_picture} .someone text")
+  expect Set.of(tab.texts(labels)).size == count
+  for width in [1280, 360] {
+    tab.resize(width, 800)
+    frame = tab.bounding_box(css(roof_picture))
+    boxes = tab.bounding_boxes(labels)
+    expect boxes.size == count
+    for at, label in boxes {
+      expect not boxes[..at].any(other => other.overlaps(label))
+      expect frame.x <= label.x and label.x + label.width <= frame.x + frame.width
+      expect label.y + label.height <= frame.y + frame.height
+    }
+  }
+}
+
+test "two names that start alike are told apart, so she can see which is counted" {
+  set_time_limit(2m)
+  tab = begin()
+  add(tab, "Mohammed A", "Other relative")
+  add(tab, "Mohammed B", "Housemate or friend")
+  tab.click("Results")
+  expect tab.texts(css("{roof_picture} .counted")) == ["You", "Mohammed A"]
+  expect tab.texts(css("{roof_picture} .someone:not(.counted)")) == ["Mohammed B"]
+  check_labels(tab, 3)
+}
