@@ -33,3 +33,24 @@ test "two names that start alike are told apart, so she can see which is counted
   expect tab.texts(css("{roof_picture} .someone:not(.counted)")) == ["Mohammed B"]
   check_labels(tab, 3)
 }
+
+test "no two labels are the same or overlap, however wide or alike the names are" {
+  set_time_limit(3m)
+  names: List<Text> = each(
+    ["Mohammed", "Muhammad", "Mahmoud", "Emmanuel"],
+    ["WWWWWWWW", "MMMMMMMM", "mmmmmmmm", "@%@%@%@%"],
+    ["Alexander", "Alexandra", "Alexan…", "Alexandria"],
+    ["Maria A Lopez", "Maria B Lopez", "Maria del Carmen Lopez", "Maria Guadalupe"],
+    ["A", "B", "C", "D"].map(last => "{"W".repeat(23)}{last}"),
+    ["A", "B", "C", "D"].map(last => "{"WW ".repeat(7)}{last}"),
+    ["ЩЖЩЖЩЖЩЖ", "щжщжщжщж", "Александра", "Александр"],
+    ["欧阳欧阳欧阳欧阳", "😀😀😀😀😀😀😀😀", "عبد الرحمن", "عبد الرحيم"],
+  )
+  tab = begin()
+  for at, name in names {
+    add(tab, name, "Other relative", place: if at < 3 { "With you" } else { "Somewhere else" })
+  }
+
+  tab.click("Results")
+  check_labels(tab, 5)
+}
