@@ -80,6 +80,7 @@ These hold for every household and every set of answers, of calls that return.
 - **A person is refused only for a blank or taken name, for being a second partner, or for being too young** to be the visitor, a partner or a parent, and is always refused for those. Which spellings make the same name is only tested.
 - **A new person gets the first guesses, and a correction moves them along.** For meals and for support separately, an answer that equals the guess for the old details becomes the guess for the new ones, and any other stays. A new name or address changes neither.
 - **Adding or changing one person leaves the others as they were.** Removing one also ends the support that they gave.
+- **People with different names have different labels in the picture.** A long name is cut short only if that leaves no doubt.
 - **Starting over or removing someone needs a yes first,** except to leave an untouched example. That the example is untouched, and what the dialog says, are only tested. **See an example** replaces a visit without asking, which is safe only because it's on the first screen. This proof relies on Stet's experimental model of a page.
 
 The compiler also refuses any code that makes a request, loads an address or draws a link, and lets only visit.stet use the browser's storage.
@@ -90,6 +91,7 @@ The proofs stop at the values that the rules give to the page.
 
 - That the page passes the current household and answers to the rules, and that each control records what it says.
 - Everything on the screen, including the words, the figures, the pictures, Undo, reloading and fitting a phone. site/src/visit.tests compares the screen with the rules, for every verdict of every program.
+- That the picture's labels don't overlap. Each gets room by a generous estimate of its letters' widths, which a rare symbol or an unusual font could exceed.
 - That an interview ends, and then has the verdicts that exact figures would give.
 - That the exact figures that are asked for could settle a program.
 - The order of the questions.

@@ -108,7 +108,7 @@ pub fn Household.providers(self, id: PersonId) -> Set<PersonId> {
 
 // Two names are the same if they have the same key. A page draws a run of spaces as one, and some
 // characters not at all.
-fn key_of(name: Str) -> Text {
+pub fn key_of(name: Str) -> Text {
   visible = unicode.split_where(name, unicode.is_default_ignorable).join("")
   unicode.name_key(unicode.words(visible).join(" "))
 }

@@ -12,7 +12,7 @@ pub view Picture(home: Household, program: Program) {
   <svg
     class="picture"
     data-program={program}
-    viewBox="0 0 {@layout.width} 226"
+    viewBox="0 0 {@layout.width} {@layout.height}"
     role="img"
     aria-label="{program.title} counts {words.names(@counted)}"
   >
@@ -57,13 +57,25 @@ view Someone(figure: Figure, is_counted: Bool) {
   live half = if figure.person.age.is_adult { 18 } else { 15 }
 
   <g class="someone" class.counted={is_counted} transform="translate({figure.x} 0)">
-    <rect class="halo" x="-30" y="100" width="60" height="124" rx="14"/>
+    <rect
+      class="halo"
+      x={1 - figure.width / 2}
+      y="100"
+      width={figure.width - 2}
+      height={figure.bottom() - 100}
+      rx="14"
+    />
     <circle class="body" cy={figure.top() + 12} r={@half - 5}/>
     <path
       class="body"
       d="M{-@half} {ground} V{figure.top() + 28 + @half} a{@half} {@half} 0 0 1 {2 * @half} 0 V{ground} Z"
     />
-    <text y={ground + 19}>{scene.short_name(figure.person.name)}</text>
+    <text>
+      for at, line in figure.label key at {
+        if at > 0 { " " }
+        <tspan x="0" y={ground + 19 + at * scene.line_height}>{line}</tspan>
+      }
+    </text>
   </g>
 }
 

@@ -38,12 +38,12 @@ test "no two labels are the same or overlap, however wide or alike the names are
   set_time_limit(3m)
   names: List<Text> = each(
     ["Mohammed", "Muhammad", "Mahmoud", "Emmanuel"],
-    ["WWWWWWWW", "MMMMMMMM", "mmmmmmmm", "@%@%@%@%"],
+    ["WWWWWWWW", "MMMMMMMM", "mmmmmmmw", "@%@%@%@%"],
     ["Alexander", "Alexandra", "Alexan…", "Alexandria"],
     ["Maria A Lopez", "Maria B Lopez", "Maria del Carmen Lopez", "Maria Guadalupe"],
     ["A", "B", "C", "D"].map(last => "{"W".repeat(23)}{last}"),
     ["A", "B", "C", "D"].map(last => "{"WW ".repeat(7)}{last}"),
-    ["ЩЖЩЖЩЖЩЖ", "щжщжщжщж", "Александра", "Александр"],
+    ["ЩЖЩЖЩЖЩЖ", "жщжщжщжщ", "Александра", "Александр"],
     ["欧阳欧阳欧阳欧阳", "😀😀😀😀😀😀😀😀", "عبد الرحمن", "عبد الرحيم"],
   )
   tab = begin()
@@ -53,4 +53,10 @@ test "no two labels are the same or overlap, however wide or alike the names are
 
   tab.click("Results")
   check_labels(tab, 5)
+}
+
+test "a long name is still cut short if that leaves no doubt" {
+  tab = begin()
+  for name in ["Christopher", "Alexander", "Alexandra"] { add(tab, name, "Other relative") }
+  expect tab.texts(css(".someone")) == ["You", "Christ…", "Alexander", "Alexandra"]
 }
