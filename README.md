@@ -81,9 +81,9 @@ These hold for every household and every set of answers, of calls that return.
 - **A new person gets the first guesses, and a correction moves them along.** For meals and for support separately, an answer that equals the guess for the old details becomes the guess for the new ones, and any other stays. A new name or address changes neither.
 - **Adding or changing one person leaves the others as they were.** Removing one also ends the support that they gave.
 - **People with different names have different labels in the picture.** A long name is cut short only if that leaves no doubt.
-- **Starting over or removing someone needs a yes first,** except to leave an untouched example. That the example is untouched, and what the dialog says, are only tested. **See an example** replaces a visit without asking, which is safe only because it's on the first screen. This proof relies on Stet's experimental model of a page.
+- **Starting over, opening the example or removing someone needs a yes first,** except to leave an untouched example, or to open the example over a blank visit. That it's untouched or blank, and which dialog the yes was for, are only tested. This proof relies on Stet's experimental model of a page.
 
-The compiler also refuses any code that makes a request, loads an address or draws a link, and lets only visit.stet use the browser's storage.
+The compiler also refuses any code that makes a request, loads an address or draws a link. It lets only visit.stet use the browser's storage, and only the functions that app.stet lists write to it.
 
 ## What's only tested
 

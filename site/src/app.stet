@@ -9,12 +9,35 @@ import ./views/welcome { Welcome }
 
 const config = site.Config { base: "./" }
 
-// Starting over and removing someone can't be undone, so the visitor has to agree first.
+// Erasing or replacing a visit can't be undone, so the visitor has to agree first, unless she has
+// nothing to lose.
 claim before visit.start_over() {
   dialog.confirm returned true or visit.is_untouched_example returned true
 }
 
+claim before visit.show_example() {
+  dialog.confirm returned true
+    or visit.is_untouched_example returned true
+    or visit.is_blank returned true
+}
+
 claim before visit.remove_person(_) { dialog.confirm returned true }
+
+// Nothing else may write a visit. If a new writer could lose one, give it a claim like those above.
+claim never uses visit.erase_all_but except [visit.start_over, visit.remove_person]
+
+claim never uses Storage.set except [
+  visit.start_over,
+  visit.show_example,
+  visit.remove_person,
+  visit.go_to,
+  visit.add_person,
+  visit.correct_person,
+  visit.set_shares_meals,
+  visit.set_supporter,
+  visit.record,
+  visit.take_back,
+]
 
 view Page() {
   <div class="page">

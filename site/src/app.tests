@@ -1,5 +1,5 @@
 import test_tabs { css, open_tab }
-import ./views/helpers { add, click_all, open_example }
+import ./views/helpers { add, begin, click_all, open_example }
 
 with test_tabs
 
@@ -43,6 +43,19 @@ test "leaving the example asks first if just an answer was changed" {
   tab = open_example()
   click_all(tab, ["Your pay: $1,180", "There isn’t any", "Start over", "Cancel"])
   expect tab.is_visible("Your pay: None")
+}
+
+test "no button in the masthead loses a visit without a yes" {
+  tab = begin()
+  add(tab, "Jo", "Parent")
+  tab.click(each("People", "Meals", "Support", "Income", "Results"))
+  buttons = tab.texts(css(".masthead button"))
+  expect buttons.has("Start over")
+  for button in buttons {
+    tab.click(css(".masthead button", text: button))
+    tab.reload()
+    expect (tab.stored(:session, "visit") else "").contains("Jo")
+  }
 }
 
 test "every screen fits a phone, even with a long name" {

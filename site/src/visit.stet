@@ -42,6 +42,8 @@ pub live can_take_back = @history.can_undo()
 pub live screenings = screening.screen_all(@home, @said)
 pub live question = interview.next_question(@home, @screenings, @said)
 
+pub fn is_blank() -> Bool { @saved.value == Visit {} }
+
 pub fn is_untouched_example() -> Bool {
   @is_example and @home == example.family and @said == example.replies()
 }

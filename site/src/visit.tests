@@ -164,3 +164,10 @@ test "whoever is erased is left nowhere in storage, whatever has happened to it"
   expect tab.is_visible(still_shown)
   expect tab.stored(:session, "visits elsewhere") == "another page's"
 }
+
+test "the example doesn't replace a visit that has anything in it, even from the first screen" {
+  visit = each(Visit { home: example.family }, Visit { said: example.replies() })
+  tab = open(visit)
+  tab.click("See an example")
+  expect tab.stored(:session, "visit") == json.encode(visit)
+}

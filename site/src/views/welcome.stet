@@ -12,7 +12,9 @@ pub view Welcome() {
       </p>
       <div class="row actions">
         <button class="primary" on.click={visit.go_to(:people)}>"Describe my home"</button>
-        <button on.click={visit.show_example()}>"See an example"</button>
+        <button on.click={if visit.is_blank() { visit.show_example() }}>
+          "See an example"
+        </button>
       </div>
       <ul>
         <li>
