@@ -13,13 +13,13 @@ There's no server. An advice center's computer is shared, so a visit is kept onl
 
 It's written in Stet, whose pages are experimental. It has only been tried in Chromium.
 
-## Questions for the owner
+## Limits
 
-1. **Should board count when its payer depends on a counted person, but pays it from their own earnings?** It's left out, which can make a program likely when it shouldn't be. The alternative is to ask whose money pays it.
-2. **Should the interview ask about more incomes?** It takes these as zero: board paid to anyone but the visitor, child support from someone at home whom the program doesn't count, child support paid to a parent under 18, and a benefit in the name of a child under 14.
-3. **Should each income have its own "I don't know"?** Once she ticks one income, the unticked ones are taken as none. If she's unsure of one, she has to tick it and then say that she doesn't know its amount. **Answer now** later asks again whether it exists.
-4. **Should she have to confirm the guesses at meals and support?** She can skip those steps, and correcting a person doesn't redo the guess. So a child who is corrected to an adult housemate still counts for Full Pantry and Clinic Card until she says otherwise.
-5. **Should a visit expire?** One that's left in an open tab stays until someone starts over.
+- **Board from someone who depends on a counted person is left out,** even if they pay it from their own earnings. The page can't tell which money pays it, and the brief forbids counting any twice.
+- **Three incomes aren't asked about,** and the results say so: board paid to anyone but the visitor or her spouse or partner at home, child support from someone at home, and child support paid to a parent under 18.
+- **A visit doesn't expire.** One that's left in an open tab stays until someone starts over.
+
+Either of the first two can make a program likely when it shouldn't be.
 
 ## Where the brief was open
 
@@ -27,7 +27,6 @@ It's written in Stet, whose pages are experimental. It has only been tried in Ch
 - **A limit "falls inside" a range** when it's inside the sum of the ranges that the program counts. An income that equals the limit is within it. Once she doesn't have one exact figure, she's asked for others only if they could settle a program without it.
 - **"I don't know" is never taken for zero.** That income could be anything, so the programs that count it can't be likely. **Not sure** says it of one line in a list, in place of a tick, and no amount is asked. A line with neither mark is None.
 - **Board is the one payment between people at home that's asked about,** when it's paid to the visitor, or to her spouse or partner at home. It's all treated as paid to her, with one amount for each payer, even by a program that doesn't count the partner. Only an adult at home who isn't her spouse or partner can pay it. If her partner at home changes later, her answers about board stay, and she's told to check them.
-- **Board from someone who depends on a counted person is taken for that person's money,** even if the payer has some income too. The page can't tell which money pays it, and the brief forbids counting any twice.
 - **Child support is asked about if it comes from outside the home,** whether or not its payer is listed. She's told to leave out any from someone at home, or from their dependent.
 - **A child under 14 can have only a pension or disability benefit,** and someone aged 14 to 17 can have pay too. A benefit in a child's name goes under that child alone, and counts as any other pension does. One question, after the one about board, covers the children under 14.
 - **The first guesses** are that all but a housemate or friend share her meals, and that just her children under 18 depend on her. She needn't confirm them, and she's told if a correction changes one.

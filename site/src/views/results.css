@@ -6,6 +6,7 @@ h3 { font: 700 1.2rem/1.2 var(--font-heading) }
 .results { max-width: 62rem; margin: 2rem auto }
 .summary { display: flex; flex-wrap: wrap; align-items: center; justify-content: space-between; gap: 1rem }
 .group-title { display: flex; flex-wrap: wrap; align-items: baseline; gap: 0 0.75rem; margin-top: 2rem; break-after: avoid }
+.unasked { margin-top: 1rem; font-size: 0.9rem }
 
 article { display: grid; gap: 1rem 2.5rem; align-items: center; margin-top: 0.75rem; padding-block: 1.1rem; break-inside: avoid }
 article header { display: flex; align-items: center; gap: 0.75rem }

@@ -31,6 +31,9 @@ pub view Results() {
         for found in group { <ProgramCard found={found}/> }
       </section>
     }
+    <p class="unasked muted">
+      "We don’t ask about board paid to anyone but you or your spouse or partner at home, child support from someone at home, or child support paid to a parent under 18. Any of those could change a result."
+    </p>
     <Review/>
   </div>
 }

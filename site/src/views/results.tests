@@ -100,3 +100,9 @@ test "Answer now asks again about all that the program is missing" {
   expect tab.texts(css(".rows b"))
     == ["Pay from work", "Pension or disability", "Unemployment benefit"]
 }
+
+test "the results say which incomes are never asked about" {
+  expect open_example().texts(css("section[data-group] + .unasked")) == [
+    "We don’t ask about board paid to anyone but you or your spouse or partner at home, child support from someone at home, or child support paid to a parent under 18. Any of those could change a result.",
+  ]
+}
