@@ -171,3 +171,13 @@ test "the example doesn't replace a visit that has anything in it, even from the
   tab.click("See an example")
   expect tab.stored(:session, "visit") == json.encode(visit)
 }
+
+test "a finished visit that has no answer for a young child opens, and asks for it" {
+  var earlier = example.replies()
+  earlier.forget(example.family.people[1].id)
+  tab = open(Visit { step: :results, home: example.family, said: earlier })
+  expect tab.texts(css("[data-program=pantry] .missing p"))
+    == ["Still to find out: Lily’s pension or disability pay."]
+  click_all(tab, ["Answer now for Full Pantry", "None of these", "See my results"])
+  expect tab.texts(css("h1")) == ["You could get about $813 a month in help."]
+}
