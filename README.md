@@ -79,7 +79,7 @@ These hold for every household and every set of answers, of calls that return.
 - **A person is refused only for a blank or taken name, for being a second partner, or for being too young** to be the visitor, a partner or a parent, and is always refused for those. Which spellings make the same name is only tested.
 - **A new person gets the first guesses, and a correction moves them along.** For meals and for support separately, an answer that equals the guess for the old details becomes the guess for the new ones, and any other stays. A new name or address changes neither.
 - **Adding or changing one person leaves the others as they were.** Removing one also ends the support that they gave.
-- **People with different names have different labels in the picture.** A long name is cut short only if that leaves no doubt.
+- **People with different names are given different labels for the picture.** Which spellings look the same, and breaking a label into lines, are only tested.
 - **Starting over, opening the example or removing someone needs a yes first,** except to leave an untouched example, or to open the example over a blank visit. That it's untouched or blank, and which dialog the yes was for, are only tested. This proof relies on Stet's experimental model of a page.
 
 The compiler also refuses any code that makes a request, loads an address or draws a link. It lets only visit.stet use the browser's storage, and only the functions that app.stet lists write to it.
@@ -88,7 +88,7 @@ The compiler also refuses any code that makes a request, loads an address or dra
 
 The proofs stop at the values that the rules give to the page.
 
-- That the page passes the current household and answers to the rules, and that each control records what it says.
+- That the page passes the current household and answers to the rules, and that each control, such as **Not sure**, records what it says.
 - Everything on the screen, including the words, the figures, the pictures, Undo, reloading and fitting a phone. site/src/visit.tests compares the screen with the rules, for every verdict of every program.
 - That the picture's labels don't overlap. Each gets room by a generous estimate of its letters' widths, which a rare symbol or an unusual font could exceed.
 - That an interview ends, and then has the verdicts that exact figures would give.
@@ -97,7 +97,7 @@ The proofs stop at the values that the rules give to the page.
 - That a typed amount is read correctly, and that an amount is shown correctly.
 - That a visit stays in its own tab, and that starting over or removing someone leaves nothing of them in storage.
 
-The page can't tell if one person is entered under two names, or one income under two people. Only its words guard against that.
+The page can't tell if one person is entered under two names, or one income under two people. Only its words guard against that, and only they bring in board that's paid to her partner.
 
 ## The code
 
