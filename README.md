@@ -2,7 +2,7 @@
 
 A benefits screener in which each of six made-up programs counts the household differently.
 
-Say who lives with you, who shares meals and who depends on whom, and then answer some questions about money with rough ranges. The page lists the likely, undecided and unlikely programs, and draws your home with the people that each one counted lit up. **How we counted** gives the reason for each person and each income, and any answer can be changed. **See an example** opens a finished interview.
+Say who lives with you, who shares meals and who depends on whom, and then answer some questions about income and costs with rough ranges. The page lists the likely, undecided and unlikely programs, and draws your home with the people that each one counted lit up. **How we counted** gives the reason for each person, each income and each cost, and any answer can be changed. **See an example** opens a finished interview.
 
 There's no server. An advice center's computer is shared, so a visit is kept only in its own tab, and **Start over** erases it.
 
@@ -23,10 +23,10 @@ Either of the first two can make a program likely when it shouldn't be.
 
 ## Where the brief was open
 
-- **Income is the only test.** Any other condition could rule a program out while the income was still on both sides of its limit, which the brief forbids.
-- **A limit "falls inside" a range** when it's inside the sum of the ranges that the program counts. An income that equals the limit is within it. Once she doesn't have one exact figure, she's asked for others only if they could settle a program without it.
+- **Income after costs is the only test.** Any other condition could rule a program out while the income was still on both sides of its limit, which the brief forbids.
+- **A limit "falls inside" her ranges** when exact figures for them could settle the program, on its income after costs, while whatever she couldn't say stays unknown. An income that equals the limit is within it. Once she doesn't have one exact figure, she's asked for others only if they could settle a program without it.
 - **"I don't know" is never taken for zero.** That income could be anything, so the programs that count it can't be likely. **Not sure** says it of one line in a list, in place of a tick, and no amount is asked. A line with neither mark is None.
-- **Board is the one payment between people at home that's asked about,** when it's paid to the visitor, or to her spouse or partner at home. It's all treated as paid to her, with one amount for each payer, even by a program that doesn't count the partner. Only an adult at home who isn't her spouse or partner can pay it. If her partner at home changes later, her answers about board stay, and she's told to check them.
+- **Board is the one payment between people at home that's asked about as income,** when it's paid to the visitor, or to her spouse or partner at home. It's all treated as paid to her, with one amount for each payer, even by a program that doesn't count the partner. Only an adult at home who isn't her spouse or partner can pay it. If her partner at home changes later, her answers about board stay, and she's told to check them.
 - **Child support is asked about if it comes from outside the home,** whether or not its payer is listed. She's told to leave out any from someone at home, or from their dependent.
 - **A child under 14 can have only a pension or disability benefit,** and someone aged 14 to 17 can have pay too. A benefit in a child's name goes under that child alone, and counts as any other pension does. One question, after the one about board, covers the children under 14.
 - **The first guesses** are that all but a housemate or friend share her meals, and that just her children under 18 depend on her. She needn't confirm them, and she's told if a correction changes one.
@@ -44,6 +44,27 @@ Either of the first two can make a program likely when it shouldn't be.
 | Fair Fare | A spouse at home | Child support, board | $2,540 + $880 | $48 + $48 |
 
 The claims repeat this table on purpose, in `belongs`, `should_treat`, `published_limit` and `published_worth`. To change a program, change the table, the code and those.
+
+## Costs
+
+Each program compares its limit with the income **after costs**. There are three, all monthly: each adult at home's own share of the **rent** or mortgage, **child care** for each child under 14, and each person's **medical bills** that insurance doesn't cover. A program takes off only the costs of people whom it counts.
+
+| Program | Rent, all shares together | Child care, each child | Medical bills, each person |
+|-|-|-|-|
+| Full Pantry | The part over $600, but $400 at most | Up to $300 | Up to $200, if 65 or older |
+| Warm Home | No | No | Up to $200, if 65 or older |
+| Clinic Card | No | No | Up to $250 |
+| Steady Roof | The part over $500, but $700 at most | Up to $300 | No |
+| Family Boost | No | Up to $400 | No |
+| Fair Fare | No | No | No |
+
+- **Child care, all together, never takes off more than the pay** that the program counts, and the income after costs is never below zero.
+- **She may name who gets a share of rent, or a child's care.** That can be anyone listed but the person whose cost it is. A program that counts them takes none of it off, and she's told to leave it out of their pay. The name stands even if she doesn't know the amount, and goes if the cost becomes None.
+- **A cost that's unasked or not known could be anything,** and is never taken for zero. A visit that was saved before there were costs opens with them unasked.
+- **Costs are asked about after the rough incomes, and before any exact figure:** rent, then child care, then medical bills. Each has one list of people, and then their amounts.
+- **A cost is asked about just while the answer could change what an undecided program takes off.** That holds even if an unknown income keeps the program undecided whatever she says.
+- **Exact figures go by the income after costs.** The widest range is first, and an income goes before a cost that's as wide. A figure that couldn't move the income after costs, such as pay that child care wholly cancels, is neither asked for nor named as missing.
+- **Removing someone forgets their costs,** and any that were paid to them.
 
 ## What's proved
 
