@@ -59,3 +59,15 @@ test "the working says why board from a dependent isn't added" {
   expect tab.has_text(css("dialog .note"), "may be its own money coming back")
   expect tab.texts(css("dialog .income")) == ["$2,520–$2,770"]
 }
+
+test "each reason sits just under its name, however long the reasons beside it are" {
+  set_time_limit(2m)
+  tab = open_example()
+  tab.resize(each(1280, 390), 800)
+  tab.click("How we counted Family Boost")
+  for place in 1..=7 {
+    name = tab.bounding_box(css(".reasons li:nth-child({place}) b"))
+    reason = tab.bounding_box(css(".reasons li:nth-child({place}) small"))
+    expect reason.y - name.y < 24.0
+  }
+}
