@@ -1,4 +1,4 @@
-// What the visitor has said about each income, as a sum a month.
+// What the visitor has said about each income and each cost, as a sum a month.
 import json { Json }
 import ./income { Source }
 import ./person { PersonId }
@@ -6,19 +6,22 @@ import ./range { Cents, Range }
 
 pub type Answer =
   | unasked
-  | nothing    // There's no such income.
+  | nothing    // There's no such income or cost.
   | something  // There is, and its size is still to be asked.
   | unknown    // The visitor couldn't say.
   | rough(Range)
   | only_rough(Range)  // She was asked for the exact figure, and didn't have it.
   | exact(Cents)
 
-pub data Answers { given: Map<Source, Answer> = Map() }
+pub data Answers {
+  given: Map<Source, Answer> = Map(),
+  payees: Map<Source, PersonId> = Map(),  // Who gets each cost that goes to someone listed.
+}
 
 pub Answer is Json
 pub Answers is Json
 
-// Whether a visitor could truthfully give this answer about an income of this amount.
+// Whether a visitor could truthfully give this answer about this amount.
 pub spec fn Answer.is_true_of(self, amount: Int) -> Bool {
   amount >= 0 and match self {
     :nothing => amount == 0
@@ -28,7 +31,7 @@ pub spec fn Answer.is_true_of(self, amount: Int) -> Bool {
   }
 }
 
-// Every amount that the income could be. One that hasn't been measured could be anything.
+// Every amount that the income or cost could be. One that hasn't been measured could be anything.
 pub fn Answer.possible(self) -> Range {
   claim every amount: Int { result.has(amount) == @is_true_of(amount) }
 
@@ -74,18 +77,46 @@ pub fn Answers.about(self, source: Source) -> Answer {
   @given.get(source) else :unasked
 }
 
+pub fn Answers.payee(self, cost: Source) -> PersonId? { @payees.get(cost) }
+
 pub fn Answers.set(edit self, source: Source, answer: Answer) {
   claim every other: Source {
     @about(other) == if other == source { answer } else { (old self).about(other) }
   }
 
-  @given[source] = answer
-}
-
-pub fn Answers.forget(edit self, id: PersonId) {
-  claim every source: Source {
-    @about(source) == if source.person == id { Answer.unasked } else { (old self).about(source) }
+  // Nobody gets a cost that there's none of.
+  claim every other: Source {
+    @payee(other) == if other == source and answer == :nothing { none } else { (old self).payee(other) }
   }
 
-  @given.retain((source, _) => source.person != id)
+  @given[source] = answer
+  if answer == :nothing { @set_payee(source, none) }
+}
+
+pub fn Answers.set_payee(edit self, cost: Source, payee: PersonId?) {
+  require payee is none or (cost.kind.may_name_payee and payee != cost.person)
+
+  claim identical(@given, old @given)
+  claim every other: Source {
+    @payee(other) == if other == cost { payee } else { (old self).payee(other) }
+  }
+
+  match payee {
+    some(id) => @payees[cost] = id
+    none => _ = @payees.swap_remove(cost)
+  }
+}
+
+// Forgets this person's incomes and costs, and any cost that was paid to them.
+pub fn Answers.forget(edit self, id: PersonId) {
+  claim every source: Source {
+    if source.person == id or (old self).payee(source) == id {
+      @about(source) == :unasked and @payee(source) is none
+    } else {
+      @about(source) == (old self).about(source) and @payee(source) == (old self).payee(source)
+    }
+  }
+
+  @given.retain((source, _) => source.person != id and @payees.get(source) != id)
+  @payees.retain((cost, payee) => cost.person != id and payee != id)
 }

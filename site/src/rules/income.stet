@@ -5,16 +5,20 @@ import ./membership
 import ./person { Person, PersonId, visitor_id }
 import ./programs { Program }
 
-pub table Kind | label: Str {
-  pay          | "Pay from work"
-  pension      | "Pension or disability"
-  unemployment | "Unemployment benefit"
-  support      | "Child support"
-  board        | "Rent or board"
+// The kinds of money that are asked about. costs.stet has the rules for those that go out.
+pub table Kind | label: Str              | is_cost: Bool | may_name_payee: Bool {
+  pay          | "Pay from work"         | false         | false
+  pension      | "Pension or disability" | false         | false
+  unemployment | "Unemployment benefit"  | false         | false
+  support      | "Child support"         | false         | false
+  board        | "Rent or board"         | false         | false
+  rent         | "Rent or mortgage"      | true          | true
+  care         | "Child care"            | true          | true
+  medical      | "Medical bills"         | true          | false
 }
 
-// One person's money of one kind. For board, `person` is who pays it, and the visitor receives it.
-// Any that they pay to her partner at home is treated as paid to her.
+// One person's income or cost of one kind. For board, `person` is who pays it, and the visitor
+// receives it. Any that they pay to her partner at home is treated as paid to her.
 pub data Source { person: PersonId, kind: Kind }
 
 pub Kind is Json
@@ -32,6 +36,7 @@ fn may_have(someone: Person, kind: Kind) -> Bool {
     :pay => someone.age != :child
     :unemployment | :support => someone.age.is_adult
     :board => someone.age.is_adult and is_lodger
+    :rent | :care | :medical => false
   }
 }
 
@@ -54,6 +59,7 @@ pub spec fn can_exist(home: Household, source: Source) -> Bool {
       :board => is_adult
         and someone.lives_here
         and someone.relation is :child | :parent | :relative | :unrelated
+      :rent | :care | :medical => false
     }
   }
 }

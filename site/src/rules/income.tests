@@ -43,7 +43,8 @@ test "someone aged 14 to 17 may have pay or a pension, and only an adult pays bo
   al = home.add(Details { name: "Al", relation: :unrelated, age: :teen })
   expect sources(home).filter(it => it.person == al).map(it => it.kind) == [:pay, :pension]
   home.correct(al, Details { name: "Al", relation: :unrelated })
-  expect sources(home).filter(it => it.person == al).map(it => it.kind) == Kind.all
+  expect sources(home).filter(it => it.person == al).map(it => it.kind)
+    == [:pay, :pension, :unemployment, :support, :board]
 }
 
 test "board is left out where its payer lives on a counted person, even round a ring of support" {

@@ -23,6 +23,9 @@ table noun(kind: Kind) -> Str {
   :unemployment => "unemployment benefit"
   :support      => "child support"
   :board        => "rent or board"
+  :rent => "rent"
+  :care => "child care"
+  :medical => "medical bills"
 }
 
 // Whom board may be paid to.
@@ -37,6 +40,9 @@ pub fn hint(home: Household, kind: Kind) -> Text {
     :unemployment => "Paid while looking for work"
     :support => "For a child in the home. Leave out any from someone who lives here, or depends on someone who does"
     :board => "Money that they hand {payees(home)} for their keep"
+    :rent => "Just this person’s own share of the rent or mortgage"
+    :care => "What’s paid for someone to look after this child"
+    :medical => "This person’s bills that insurance doesn’t cover"
   }
 }
 

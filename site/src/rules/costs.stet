@@ -1,0 +1,129 @@
+// The costs that a household may have, and which of them each program takes off the income.
+import ./answers { Answers }
+import ./household { Household }
+import ./income { Kind, Source }
+import ./membership
+import ./person { Person }
+import ./programs { Program }
+import ./range { Cents }
+
+fn may_have(someone: Person, kind: Kind) -> Bool {
+  match kind {
+    :rent => someone.lives_here and someone.age.is_adult
+    :care => someone.age == :child
+    :medical => true
+    :pay | :pension | :unemployment | :support | :board => false
+  }
+}
+
+// Every cost that the interview could ask about.
+pub fn sources(home: Household) -> List<Source> {
+  claim income.has_no_repeats(result)
+  claim every cost: Source { result.has(cost) == can_exist(home, cost) }
+
+  var found = List<Source>()
+  for someone in home.people {
+    for kind in Kind.all {
+      if may_have(someone, kind) { found.push(Source { person: someone.id, kind }) }
+    }
+  }
+
+  found
+}
+
+// The most that comes off for all of the rent, for one child's care, or for one person's bills.
+pub table cap(program: Program, kind: Kind) -> Cents {
+  :pantry            | :rent    => 40_000
+  :roof              | :rent    => 70_000
+  :pantry or :roof   | :care    => 30_000
+  :boost             | :care    => 40_000
+  :pantry or :warmth | :medical => 20_000
+  :clinic            | :medical => 25_000
+  _                  | _        => 0
+}
+
+// Only the part of the rent that's over this comes off.
+pub table rent_floor(program: Program) -> Cents {
+  :pantry => 60_000
+  :roof   => 50_000
+  else    => 0
+}
+
+pub fn is_for_seniors(program: Program, kind: Kind) -> Bool {
+  kind == :medical and program is :pantry | :warmth
+}
+
+// What a program does with one cost.
+pub type Treatment = allowed | exempt_kind | outsider | under_65 | paid_within
+
+pub fn treatment(program: Program, members: [Person], said: Answers, cost: Source) -> Treatment {
+  if cap(program, cost.kind) == 0 { return :exempt_kind }
+  owner = members.first_where(it => it.id == cost.person) else return :outsider
+  if is_for_seniors(program, cost.kind) and owner.age != :senior { return :under_65 }
+  if members.any(it => said.payee(cost) == it.id) { :paid_within } else { :allowed }
+}
+
+// The next two say what README.md does. The code is checked against them, so they share none of it.
+
+// Whether there can be such a cost in this household.
+pub spec fn can_exist(home: Household, cost: Source) -> Bool {
+  any someone in home.people {
+    someone.id == cost.person and match cost.kind {
+      :rent => someone.lives_here and someone.age is :adult | :senior
+      :care => someone.age == :child
+      :medical => true
+      else => false
+    }
+  }
+}
+
+pub spec fn should_treat(
+  program: Program,
+  home: Household,
+  said: Answers,
+  cost: Source,
+) -> Treatment {
+  is_member = any someone in home.people {
+    someone.id == cost.person and membership.belongs(program, home, someone)
+  }
+
+  is_paid_to_member = any someone in home.people {
+    said.payee(cost) == someone.id and membership.belongs(program, home, someone)
+  }
+
+  is_senior = home.people.any(it => it.id == cost.person and it.age == :senior)
+  match (program, cost.kind) {
+    (:warmth | :clinic | :boost | :fare, :rent) => :exempt_kind
+    (:warmth | :clinic | :fare, :care) | (:roof | :boost | :fare, :medical) => :exempt_kind
+    _ if not is_member => :outsider
+    (:pantry | :warmth, :medical) if not is_senior => :under_65
+    _ if is_paid_to_member => :paid_within
+    else => :allowed
+  }
+}
+
+// "How we counted" gives the right reason for each cost that a program doesn't allow.
+pub proof fn treatment_is_right(
+  program: Program,
+  home: Household,
+  members: [Person],
+  said: Answers,
+  cost: Source,
+) {
+  require members == home.people.filter(someone => membership.belongs(program, home, someone))
+  require can_exist(home, cost)
+
+  claim treatment(program, members, said, cost) == should_treat(program, home, said, cost)
+}
+
+pub fn allowed(program: Program, home: Household, said: Answers) -> List<Source> {
+  // It allows every cost that it should, once, and no other.
+  claim income.has_no_repeats(result)
+  claim every cost: Source {
+    result.has(cost)
+      == (can_exist(home, cost) and should_treat(program, home, said, cost) == :allowed)
+  }
+
+  members = membership.members(program, home)
+  sources(home).filter(cost => treatment(program, members, said, cost) == :allowed)
+}
