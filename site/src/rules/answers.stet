@@ -77,6 +77,18 @@ pub fn Answers.about(self, source: Source) -> Answer {
   @given.get(source) else :unasked
 }
 
+// The end of an answer that leaves the least after costs, which for a cost is its top. None is
+// without bound.
+pub fn Answers.at_poorest(self, source: Source) -> Cents? {
+  given = @about(source).possible()
+  if source.kind.is_cost { given.high } else { given.low }
+}
+
+pub fn Answers.at_richest(self, source: Source) -> Cents? {
+  given = @about(source).possible()
+  if source.kind.is_cost { given.low } else { given.high }
+}
+
 pub fn Answers.payee(self, cost: Source) -> PersonId? { @payees.get(cost) }
 
 pub fn Answers.set(edit self, source: Source, answer: Answer) {

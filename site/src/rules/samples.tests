@@ -1,6 +1,7 @@
 // Random households and answers, for the tests of the rules and of the page.
 import random
 import ./answers { Answers }
+import ./costs
 import ./household { Details, Household }
 import ./income
 import ./person { Age, Relation }
@@ -33,6 +34,26 @@ pub fn answers_from(seed: Int, home: Household) -> Answers {
       4..=6 => :rough(Range { low, high: low + 50_000 })
       7..=8 => :only_rough(Range { low, high: low + 50_000 })
       9..=12 => :exact(low)
+      else => :nothing
+    })
+  }
+
+  // Costs are in steps of $50, so that many ranges end right on a floor or a cap.
+  for cost in costs.sources(home) {
+    (low, width) = (rng.below(14) * 5000, (1 + rng.below(10)) * 5000)
+    payee = home.people[rng.below(home.people.size)].id
+    if cost.kind.may_name_payee and payee != cost.person and rng.below(3) == 0 {
+      said.set_payee(cost, payee)
+    }
+
+    said.set(cost, match rng.below(16) {
+      0 => :unasked
+      1 => :something
+      2 => :unknown
+      3 => :rough(Range.at_least(low))
+      4..=7 => :rough(Range { low, high: low + width })
+      8..=9 => :only_rough(Range { low, high: low + width })
+      10..=11 => :exact(low)
       else => :nothing
     })
   }

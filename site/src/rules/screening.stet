@@ -1,17 +1,23 @@
 // One program's income test, on as much as the visitor has said so far.
 import ./answers { Answers }
+import ./costs
 import ./household { Household }
 import ./income { Source }
 import ./membership
 import ./person { Person }
 import ./programs { Program }
 import ./range { Cents, Range, Verdict }
+import ./tally { Tally }
 
 pub data Screening {
   key program: Program,
   members: List<Person>,
   counted: List<Source>,
+  allowed: List<Source>,  // The costs that it may take off.
   income: Range,
+  poorest: Tally,  // The sums behind the two ends of `after_costs`.
+  richest: Tally,
+  after_costs: Range,
   limit: Cents,
   verdict: Verdict,
 }
@@ -54,7 +60,25 @@ pub fn screen(program: Program, home: Household, said: Answers) -> Screening {
   counted = income.counted(program, home)
   total = range.total(counted.map(source => said.about(source).possible()))
   limit = programs.income_limit(program).for_size(members.size)
-  Screening { program, members, counted, income: total, limit, verdict: total.against(limit) }
+
+  // Pay adds to the income and also limits child care, so each end needs a sum of its own.
+  allowed = costs.allowed(program, home, said)
+  poorest = tally.work_out(program, counted, allowed, it => said.at_poorest(it))
+  richest = tally.work_out(program, counted, allowed, it => said.at_richest(it))
+  low = poorest.after_costs() else panic("every income has a lower end")
+  after_costs = Range { low, high: richest.after_costs() }
+  Screening {
+    program,
+    members,
+    counted,
+    allowed,
+    income: total,
+    poorest,
+    richest,
+    after_costs,
+    limit,
+    verdict: total.against(limit),
+  }
 }
 
 spec fn fits(amount: Int, given: Range) -> Bool { given.low <= amount <= (given.high else amount) }

@@ -1,5 +1,8 @@
+import random
 import ./household { Details }
+import ./model
 import ./person { visitor_id }
+import ./samples
 
 const own_pay = Source { person: visitor_id, kind: :pay }
 
@@ -64,4 +67,33 @@ test "a mother's pension isn't added again as board from the brother whom she su
   said.set(Source { person: brother, kind: :board }, :exact(40_000))
   found = screen(:pantry, home, said)
   expect found.income == Range.exactly(200_000) and found.verdict == :likely
+}
+
+test "pay that child care cancels adds nothing to the range after costs" {
+  var home = Household()
+  mia = home.add(Details { name: "Mia", relation: :child, age: :child })
+  var said = no_income(home)
+  said.set(own_pay, :rough(Range.dollars(0, 250)))
+  said.set(Source { person: visitor_id, kind: :unemployment }, :exact(150_000))
+  expect screen(:boost, home, said).after_costs == Range.dollars(1500, 1750)
+  said.set(Source { person: mia, kind: :care }, :exact(40_000))
+  expect screen(:boost, home, said).after_costs == Range.exactly(150_000)
+}
+
+test "the range after costs has just the sums that fit her answers" (seed: u32) {
+  home = samples.household_from(seed)
+  said = samples.answers_from(seed, home)
+  (poor, rich) = (model.extreme(home, said, false), model.extreme(home, said, true))
+  var rng = random.new(seed), between = model.Figures()
+  for source, one_end in poor {
+    other_end = rich.get(source) else panic("both have every source")
+    between[source] = min(one_end, other_end) + rng.below((one_end - other_end).abs() + 1)
+  }
+
+  for found in screen_all(home, said) {
+    most = model.after_costs(found, said, rich)
+    expect found.after_costs.low == model.after_costs(found, said, poor)
+    expect found.after_costs.high == if most > model.plenty / 2 { none } else { some(most) }
+    expect found.after_costs.has(model.after_costs(found, said, between))
+  }
 }

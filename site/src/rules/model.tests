@@ -1,0 +1,56 @@
+// A slow, plain version of the income after costs, from the words of README.md. It takes from the
+// rules only who is counted, and which incomes.
+import ./answers { Answers }
+import ./costs
+import ./household { Household }
+import ./income { Kind, Source }
+import ./programs { Program }
+import ./screening { Screening }
+
+// One exact figure, in cents, for each income and each cost.
+pub type Figures = Map<Source, Int>
+
+// This stands for the top of a range that has none.
+pub const plenty = 100_000_000
+
+// The figures that fit her answers and leave her the most, or else the least.
+pub fn extreme(home: Household, said: Answers, is_rich: Bool) -> Figures {
+  Map.of(income.sources(home) + costs.sources(home), source => {
+    given = said.about(source).possible()
+    is_cost = source.kind is :rent | :care | :medical
+    (source, if is_cost == is_rich { Int(given.low) } else { given.high else plenty })
+  })
+}
+
+table dollars_allowed(program: Program, kind: Kind, is_senior: Bool) -> Int {
+  :pantry | :rent    | _    => 400
+  :pantry | :care    | _    => 300
+  :pantry | :medical | true => 200
+  :warmth | :medical | true => 200
+  :clinic | :medical | _    => 250
+  :roof   | :rent    | _    => 700
+  :roof   | :care    | _    => 300
+  :boost  | :care    | _    => 400
+  _       | _        | _    => 0
+}
+
+pub fn after_costs(found: Screening, said: Answers, figures: Figures) -> Int {
+  var total = 0, pay = 0, rent = 0, care = 0, medical = 0
+  for source, figure in figures {
+    if found.counted.has(source) {
+      total += figure
+      if source.kind == :pay { pay += figure }
+    }
+
+    owner = found.members.first_where(it => it.id == source.person) else continue
+    if found.members.any(it => said.payees.get(source) == it.id) { continue }
+    capped = min(figure, 100 * dollars_allowed(found.program, source.kind, owner.age == :senior))
+    if source.kind == :rent { rent += figure }
+    if source.kind == :care { care += capped }
+    if source.kind == :medical { medical += capped }
+  }
+
+  over = max(rent - if found.program == :pantry { 60_000 } else { 50_000 }, 0)
+  rent_off = min(over, 100 * dollars_allowed(found.program, :rent, false))
+  max(total - rent_off - min(care, pay) - medical, 0)
+}
