@@ -129,7 +129,7 @@ pub fn take_back() {
   turn_page()
 }
 
-// Returns to the interview, to ask again about those of these incomes that went unanswered.
+// Returns to the interview, to ask again about those of these that went unanswered.
 pub fn reopen(sources: [Source]) {
   passed_over = sources.filter(it => @said.about(it).reopened() != @said.about(it))
   if not passed_over.is_empty() {

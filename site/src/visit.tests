@@ -8,7 +8,7 @@ import ./rules/programs { Program }
 import ./rules/range { Range, Verdict }
 import ./rules/samples
 import ./rules/screening { Screening, screen_all }
-import ./views/helpers { click_all }
+import ./views/helpers { click_all, deny_costs }
 
 with test_tabs
 
@@ -176,8 +176,11 @@ test "a finished visit that has no answer for a young child opens, and asks for 
   var earlier = example.replies()
   earlier.forget(example.family.people[1].id)
   tab = open(Visit { step: :results, home: example.family, said: earlier })
-  expect tab.texts(css("[data-program=pantry] .missing p"))
-    == ["Still to find out: Lily’s pension or disability pay."]
-  click_all(tab, ["Answer now for Full Pantry", "None of these", "See my results"])
+  expect tab.texts(css("[data-program=pantry] .missing p")) == [
+    "Still to find out: Lily’s pension or disability pay, your rent, Lily’s child care and 2 more.",
+  ]
+  click_all(tab, ["Answer now for Full Pantry", "None of these"])
+  deny_costs(tab)
+  tab.click("See my results")
   expect tab.texts(css("h1")) == ["You could get about $813 a month in help."]
 }

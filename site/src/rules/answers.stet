@@ -98,7 +98,8 @@ pub fn Answers.set(edit self, source: Source, answer: Answer) {
 
   // Nobody gets a cost that there's none of.
   claim every other: Source {
-    @payee(other) == if other == source and answer == :nothing { none } else { (old self).payee(other) }
+    @payee(other)
+      == if other == source and answer == :nothing { none } else { (old self).payee(other) }
   }
 
   @given[source] = answer

@@ -1,8 +1,4 @@
-import ./example
-
-fn id_of(name: Str) -> Int {
-  example.family.people.first_where(it => it.name == name)?.id else panic("no such person")
-}
+import ./example { id_of }
 
 fn cost_of(name: Str, kind: Kind) -> Source { Source { person: id_of(name), kind } }
 

@@ -1,8 +1,8 @@
 // A made-up visitor, whose six programs draw six different households.
 import ./answers { Answer, Answers }
 import ./household { Details, Household }
-import ./income { Kind }
-import ./person { visitor_id }
+import ./income { Kind, Source }
+import ./person { PersonId, visitor_id }
 import ./range { Range }
 
 pub const family = describe_family() catch _ { panic("the example breaks a household's rules") }
@@ -36,7 +36,18 @@ table reply(name: Str, kind: Kind) -> Answer {
 }
 
 pub fn replies() -> Answers {
-  Answers {
+  var said = Answers {
     given: Map.of(income.sources(family), it => (it, reply(family.name_of(it.person), it.kind))),
   }
+
+  // The other costs are skipped, since Family Boost alone is undecided.
+  care = Source { person: id_of("Lily"), kind: :care }
+  said.set(care, :exact(10_000))
+  said.set_payee(care, id_of("Rosa"))
+  said
+}
+
+pub fn id_of(name: Str) -> PersonId {
+  family.people.first_where(it => it.name == name)?.id
+    else panic("the example has nobody of that name")
 }

@@ -1,7 +1,8 @@
 import random
+import ./costs
 import ./example
 import ./household { Details }
-import ./income { Kind }
+import ./model
 import ./person { visitor_id }
 import ./samples
 import ./screening { screen_all }
@@ -12,16 +13,19 @@ fn ask(home: Household, said: Answers) -> Question? {
 
 fn own(kind: Kind) -> Source { Source { person: visitor_id, kind } }
 
+fn all_sources(home: Household) -> List<Source> { income.sources(home) + costs.sources(home) }
+
 fn with_housemate() -> Household {
   var home = Household()
   home.add(Details { name: "Sam", relation: :unrelated })
   home
 }
 
-// The visitor has this pay and nothing else, and hasn't been asked about anyone else's money.
+// The visitor has this pay, no other income and no costs, and hasn't been asked about anyone else's
+// money.
 fn earning(home: Household, pay: Range) -> Answers {
   var said = Answers {}
-  for source in income.sources(home) {
+  for source in all_sources(home) {
     if source.receiver() == visitor_id { said.set(source, :nothing) }
   }
 
@@ -95,7 +99,7 @@ test "an income that nobody knows is no reason to ask for other exact figures" {
 
 test "a rough interview ends with the verdicts that every exact figure would give" (seed: u32) {
   var rng = random.new(seed), truth = Answers {}, said = Answers {}
-  for source in income.sources(example.family) {
+  for source in all_sources(example.family) {
     truth.set(source, :exact(if rng.below(3) == 0 { rng.below(150_000) } else { 0 }))
   }
 
@@ -144,13 +148,14 @@ test "any interview ends without repeating itself, and says what's missing" (see
 }
 
 // The undecided programs that would be settled if the figures that are still to be asked for all
-// came in at the bottom of their ranges, or all at the top.
+// came in at the ends of their ranges that leave her the least, or all at the other ends.
 fn close_calls(home: Household, said: Answers) -> List<Screening> {
   var bottom = copy said, top = copy said
   for source, answer in said.given {
     :rough(given) = answer else continue
-    bottom.set(source, :exact(given.low))
-    top.set(source, :exact(given.high else 100_000_000))
+    (least, most) = (given.low, given.high else 100_000_000)
+    bottom.set(source, :exact(if source.kind.is_cost { most } else { least }))
+    top.set(source, :exact(if source.kind.is_cost { least } else { most }))
   }
 
   screen_all(home, said).filter(found => {
@@ -162,12 +167,12 @@ fn close_calls(home: Household, said: Answers) -> List<Screening> {
 test "exact figures are asked for just while they could settle a program" (seed: u32) {
   home = samples.household_from(seed)
   var rng = random.new(seed), said = samples.answers_from(seed, home)
-  for source in income.sources(home) {
+  for source in all_sources(home) {
     if said.about(source).is_pending() { said.set(source, :rough(Range.dollars(0, 250))) }
   }
 
   while ask(home, said) is some(:exact(source)) {
-    helped = close_calls(home, said).filter(it => it.counted.has(source))
+    helped = close_calls(home, said).filter(it => model.could_matter(it, home, said, source))
     expect not helped.is_empty()
     expect Question.exact(source).asked_for(screen_all(home, said), said) == helped
     given = said.about(source).possible()
@@ -175,4 +180,82 @@ test "exact figures are asked for just while they could settle a program" (seed:
   }
 
   expect ask(home, said) is none and close_calls(home, said).is_empty()
+}
+
+test "an undecided program needs just the amounts that could change its income after costs" (
+  seed: u32,
+) {
+  home = samples.household_from(seed)
+  said = samples.answers_from(seed, home)
+  for found in screen_all(home, said) {
+    for source in all_sources(home) {
+      expect needs(found, source)
+        == (found.verdict == :undecided and model.could_matter(found, home, said, source))
+    }
+  }
+}
+
+// Dan is her spouse, and Mia and Ben are under 14. Her pay and her pension are the only incomes.
+fn family_of_four(pay: Answer, pension: Answer) -> (Household, Answers) {
+  var home = Household(), said = Answers {}
+  home.add(Details { name: "Dan", relation: :spouse })
+  for name in ["Mia", "Ben"] { home.add(Details { name, relation: :child, age: :child }) }
+  for source in income.sources(home) { said.set(source, :nothing) }
+  said.set(own(:pay), pay)
+  said.set(own(:pension), pension)
+  (home, said)
+}
+
+// The questions that she's asked if she has every cost, and each is this much.
+fn questions_paying(home: Household, take said: Answers, amount: range.Cents) -> List<Text> {
+  var asked = List<Text>()
+  while ask(home, said) is some(question) {
+    names = question.sources().map(it => home.name_of(it.person)).join(", ")
+    is_list = question is :which(_)
+    asked.push(if is_list { "{question.sources()[0].kind.name}? {names}" } else { names })
+    for source in question.sources() {
+      said.set(source, if is_list { :something } else { :exact(amount) })
+    }
+  }
+
+  asked
+}
+
+test "each kind of cost has one list of people, and then their amounts" {
+  (home, said) = family_of_four(:exact(380_000), :nothing)
+  expect questions_paying(home, said, 1000) == [
+    "rent? You, Dan", "You", "Dan", "care? Mia, Ben", "Mia",
+    "medical? You, Dan, Mia, Ben", "You", "Dan", "Mia", "Ben",
+  ]
+}
+
+test "a second share of rent is skipped once the first has reached the cap" {
+  (home, said) = family_of_four(:exact(350_000), :nothing)
+  expect questions_paying(home, said, 120_000) == ["rent? You, Dan", "You", "care? Mia, Ben", "Mia"]
+}
+
+test "child care is skipped when there's no pay for it to come off" {
+  (home, said) = family_of_four(:nothing, :exact(280_000))
+  expect questions_paying(home, said, 1000) == ["rent? You, Dan", "You", "Dan"]
+}
+
+// Steady Roof's limit for four is $2,760.
+test "pay that child care cancels is neither narrowed nor missed, though its range is the widest" {
+  (home, given) = family_of_four(:rough(Range.dollars(0, 250)), :rough(Range.dollars(2700, 2800)))
+  var said = copy given
+  for cost in costs.sources(home) {
+    said.set(cost, if cost.kind == :care { :exact(12_500) } else { :nothing })
+  }
+
+  expect ask(home, said) == :exact(own(:pension))
+  expect missing(screening.screen(:roof, home, said), said) == [own(:pension)]
+}
+
+// Steady Roof's limit is $1,830, and it could take off $700. So it's unlikely on pay over $2,530.
+test "beside an unknown cost, her exact pay is wanted just if it could settle the program" {
+  (top, is_wanted) = each((u32(2530), false), (u32(2531), true))
+  var said = earning(Household(), Range.dollars(2200, top))
+  said.set(own(:rent), :unknown)
+  expect (ask(Household(), said) == :exact(own(:pay))) == is_wanted
+  expect missing(screening.screen(:roof, Household(), said), said).has(own(:pay)) == is_wanted
 }

@@ -54,3 +54,24 @@ pub fn after_costs(found: Screening, said: Answers, figures: Figures) -> Int {
   rent_off = min(over, 100 * dollars_allowed(found.program, :rent, false))
   max(total - rent_off - min(care, pay) - medical, 0)
 }
+
+// Whether two sets of figures that fit her answers, and differ only in this one, leave different
+// sums. It starts from her richest, and raises the other shares of rent by $50 at a time, since one
+// share may matter only once the rest have reached the floor.
+pub fn could_matter(found: Screening, home: Household, said: Answers, source: Source) -> Bool {
+  given = said.about(source).possible()
+  var figures = extreme(home, said, true)
+  loop {
+    figures[source] = given.low
+    at_bottom = after_costs(found, said, figures)
+    figures[source] = given.high else plenty
+    if after_costs(found, said, figures) != at_bottom { return true }
+    if source.kind != :rent { return false }
+    share = figures.keys().first_where(it => {
+      top = min(said.about(it).possible().high else plenty, 120_000)
+      it.kind == :rent and it != source and (figures.get(it) else top) < top
+    }) else return false
+
+    figures.get_or_insert(share, 0) += 5000
+  }
+}

@@ -7,7 +7,7 @@ import ./membership
 import ./person { Person }
 import ./programs { Program }
 import ./range { Cents, Range, Verdict }
-import ./tally { Tally }
+import ./tally { Amount, Tally }
 
 pub data Screening {
   key program: Program,
@@ -18,6 +18,7 @@ pub data Screening {
   poorest: Tally,  // The sums behind the two ends of `after_costs`.
   richest: Tally,
   after_costs: Range,
+  uncertain: List<Source>,  // The incomes and costs whose answers could still narrow that.
   limit: Cents,
   verdict: Verdict,
 }
@@ -50,11 +51,22 @@ pub fn screen(program: Program, home: Household, said: Answers) -> Screening {
   claim (result.income.high is none)
     == result.counted.any(source => said.about(source).possible().high is none)
 
-  // A program is undecided exactly while the possible income lies on both sides of its limit.
+  // Each cost that it allows comes off just once, and as README.md says.
+  claim result.allowed == costs.allowed(program, home, said)
+    and income.has_no_repeats(result.allowed)
+  claim result.follows_from(said)
+
+  // No cost is a reason to pass over an income that she hasn't put a size on.
+  claim every source in result.counted {
+    said.about(source).is_measured() or result.uncertain.has(source)
+  }
+
+  // A program is undecided exactly while the income after costs lies on both sides of its limit.
   claim (result.verdict == :undecided)
-    == (result.income.has(result.limit) and result.income.has(result.limit + 1))
-  claim (result.verdict == :unlikely) == (result.income.low > result.limit)
-  claim (result.verdict == :likely) == (result.income.high is some(high) and high <= result.limit)
+    == (result.after_costs.has(result.limit) and result.after_costs.has(result.limit + 1))
+  claim (result.verdict == :unlikely) == (result.after_costs.low > result.limit)
+  claim (result.verdict == :likely)
+    == (result.after_costs.high is some(high) and high <= result.limit)
 
   members = membership.members(program, home)
   counted = income.counted(program, home)
@@ -67,6 +79,7 @@ pub fn screen(program: Program, home: Household, said: Answers) -> Screening {
   richest = tally.work_out(program, counted, allowed, it => said.at_richest(it))
   low = poorest.after_costs() else panic("every income has a lower end")
   after_costs = Range { low, high: richest.after_costs() }
+  uncertain = (counted + allowed).filter(it => could_narrow(program, poorest, richest, said, it))
   Screening {
     program,
     members,
@@ -76,35 +89,89 @@ pub fn screen(program: Program, home: Household, said: Answers) -> Screening {
     poorest,
     richest,
     after_costs,
+    uncertain,
     limit,
-    verdict: total.against(limit),
+    verdict: after_costs.against(limit),
   }
 }
 
-spec fn fits(amount: Int, given: Range) -> Bool { given.low <= amount <= (given.high else amount) }
+// Whether knowing more about one amount could make any difference to the income after costs.
+fn could_narrow(
+  program: Program,
+  poorest: Tally,
+  richest: Tally,
+  said: Answers,
+  source: Source,
+) -> Bool {
+  given = said.about(source).possible()
+  may_be_under_cap = given.low < costs.cap(program, source.kind)
+  pay_may_exceed_care = richest.pay is none or (richest.pay else 0) > richest.care
+  not given.is_exact() and match source.kind {
+    :rent => poorest.rent > richest.rent
+    :care => may_be_under_cap and pay_may_exceed_care
+    :medical => may_be_under_cap
+    :pay => pay_may_exceed_care
+    :pension | :unemployment | :support | :board => true
+  }
+}
 
-// A rough answer never misleads. Whatever the real incomes are, so long as they agree with what the
+// What README.md says that this program leaves of these amounts.
+pub spec fn Screening.leaves(self, amount: pure fn(Source) -> Amount) -> Int? {
+  tally.published_after_costs(@program, @counted, @allowed, amount)
+}
+
+pub spec fn Screening.passes(self, amount: pure fn(Source) -> Amount) -> Bool {
+  tally.is_at_most(@leaves(amount), @limit)
+}
+
+// Whether these are exact amounts, of which all the answers that this program uses are true.
+pub spec fn Screening.fits(self, said: Answers, real: pure fn(Source) -> Amount) -> Bool {
+  every source in @counted + @allowed {
+    real(source) is some(amount) and said.about(source).is_true_of(amount)
+  }
+}
+
+// Whether a result's figures and verdict are those for these answers.
+pub spec fn Screening.follows_from(self, said: Answers) -> Bool {
+  @counted.all(it => not it.kind.is_cost)
+    and @allowed.all(it => it.kind.is_cost)
+    and tally.is_as_published(@poorest, @program, @counted, @allowed, it => said.at_poorest(it))
+    and tally.is_as_published(@richest, @program, @counted, @allowed, it => said.at_richest(it))
+    and @leaves(it => said.at_poorest(it)) == @after_costs.low
+    and @leaves(it => said.at_richest(it)) == @after_costs.high
+    and @verdict == @after_costs.against(@limit)
+    and every source: Source {
+      @uncertain.has(source)
+        == ((@counted.has(source) or @allowed.has(source))
+          and could_narrow(@program, @poorest, @richest, said, source))
+    }
+}
+
+// A rough answer never misleads. Whatever the real amounts are, so long as they agree with what the
 // visitor said, she passes a likely program's test and fails an unlikely one's.
 pub proof fn verdict_is_safe(
   program: Program,
   home: Household,
   said: Answers,
-  real: pure fn(Source) -> Int,
+  real: pure fn(Source) -> Amount,
 ) {
   spec found = screen(program, home, said)
 
-  require every source in found.counted { fits(real(source), said.about(source).possible()) }
+  require found.fits(said, real)
 
-  claim if found.verdict == :likely { found.counted.sum(real) <= found.limit }
-  claim if found.verdict == :unlikely { found.counted.sum(real) > found.limit }
+  claim if found.verdict == :likely { found.passes(real) }
+  claim if found.verdict == :unlikely { not found.passes(real) }
+
+  tally.is_in_order(program, found.counted, found.allowed, it => said.at_poorest(it), real)
+  tally.is_in_order(program, found.counted, found.allowed, real, it => said.at_richest(it))
 }
 
-// The same, starting from her answers themselves, and ending at the limit that README.md gives.
+// The same, ending at the limit that README.md gives.
 pub proof fn true_answers_never_mislead(
   program: Program,
   home: Household,
   said: Answers,
-  real: pure fn(Source) -> Int,
+  real: pure fn(Source) -> Amount,
 ) {
   spec found = screen(program, home, said)
   spec limit = programs.published_limit(
@@ -112,10 +179,10 @@ pub proof fn true_answers_never_mislead(
     home.people.count(someone => membership.belongs(program, home, someone)),
   )
 
-  require every source in found.counted { said.about(source).is_true_of(real(source)) }
+  require found.fits(said, real)
 
-  claim if found.verdict == :likely { found.counted.sum(real) <= limit }
-  claim if found.verdict == :unlikely { found.counted.sum(real) > limit }
+  claim if found.verdict == :likely { found.leaves(real) is some(left) and left <= limit }
+  claim if found.verdict == :unlikely { found.leaves(real) is some(left) and left > limit }
 
   verdict_is_safe(program, home, said, real)
 }
@@ -137,7 +204,7 @@ pub proof fn no_benefit_is_overlooked(
 }
 
 // Skipping does no harm. Once a program is settled, its verdict stays the same whatever is said
-// later about the incomes that were skipped, and wherever the exact figures fall in her ranges.
+// later about the amounts that were skipped, and wherever the exact figures fall in her ranges.
 pub proof fn settled_stays_settled(
   program: Program,
   home: Household,
@@ -147,25 +214,33 @@ pub proof fn settled_stays_settled(
   spec found = screen(program, home, said)
   spec again = screen(program, home, later)
 
-  require every source in found.counted {
+  require again.allowed == found.allowed
+  require every source in found.counted + found.allowed {
     is_inside(later.about(source).possible(), said.about(source).possible())
   }
 
   claim if found.verdict != :undecided { again.verdict == found.verdict }
 
-  // The total's lower end can only rise, and its upper end can only fall.
+  // The lower end can only rise, and the upper end can only fall.
   prove again.counted == found.counted and again.limit == found.limit
-  prove found.counted.sum(it => said.about(it).possible().low)
-    <= found.counted.sum(it => later.about(it).possible().low)
-  if found.verdict == :likely {
-    prove found.counted.sum(it => later.about(it).possible().high else 0)
-      <= found.counted.sum(it => said.about(it).possible().high else 0)
-  }
+  tally.is_in_order(
+    program,
+    found.counted,
+    found.allowed,
+    it => said.at_poorest(it),
+    it => later.at_poorest(it),
+  )
+  tally.is_in_order(
+    program,
+    found.counted,
+    found.allowed,
+    it => later.at_richest(it),
+    it => said.at_richest(it),
+  )
 }
 
 spec fn is_inside(inner: Range, outer: Range) -> Bool {
-  outer.low <= inner.low
-    and (outer.high is none or (inner.high is some(high) and fits(high, outer)))
+  outer.low <= inner.low and tally.is_at_most(inner.high, outer.high)
 }
 
 pub fn screen_all(home: Household, said: Answers) -> List<Screening> {

@@ -25,6 +25,7 @@ test "a rough range settles the programs whose limits are outside it" {
 
 test "one cent over the limit is over it" {
   var said = no_income(Household())
+  said.set(Source { person: visitor_id, kind: :rent }, :nothing)
   said.set(own_pay, :exact(168_000))
   expect screen(:pantry, Household(), said).verdict == :likely
   said.set(own_pay, :exact(168_001))

@@ -1,4 +1,4 @@
-// The controls for saying how much an income is.
+// The controls for saying how much an income or a cost is.
 import ../rules/answers { Answer }
 import ../rules/bands
 import ../rules/money { Period }

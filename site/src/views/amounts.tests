@@ -1,5 +1,5 @@
 import test_tabs { BrowserTab, css }
-import ./helpers { add, alone_earning, begin, click_all, give_figure, heading }
+import ./helpers { add, alone_earning, begin, click_all, deny_costs, give_figure, heading }
 
 with test_tabs
 
@@ -56,6 +56,7 @@ test "a range of one's own is by the month at first, and is exact if its ends ar
   tab.type("From", "1680")
   tab.type("To", to)
   tab.click("Use this range")
+  deny_costs(tab)
   expect income(tab) == shown and heading(tab) == next
 }
 

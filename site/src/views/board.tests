@@ -1,5 +1,5 @@
 import test_tabs { css }
-import ./helpers { alone_earning, begin, click_all, give_figure, open_example }
+import ./helpers { alone_earning, begin, click_all, deny_costs, give_figure, open_example }
 
 with test_tabs
 
@@ -49,6 +49,7 @@ test "the range is kept when there's no exact figure" {
 test "not knowing which incomes there are settles nothing" {
   tab = begin()
   click_all(tab, ["Income", "I don’t know"])
+  deny_costs(tab)
   expect tab.is_visible("0 of 6 programs settled") and tab.is_visible("See my results")
 }
 

@@ -25,10 +25,22 @@ pub fn click_all(tab: BrowserTab, targets: [Str]) {
 
 pub fn heading(tab: BrowserTab) -> Text { tab.texts(css("h1")).join("") }
 
-// A visitor who lives alone, and whose only income is pay in this band.
+pub const about_rent = "Who pays rent or a mortgage?"
+pub const about_care = "Does any child under 14 have paid child care?"
+pub const about_medical = "Who has medical bills that insurance doesn’t cover?"
+
+// Answers None to each list of costs that comes up next.
+pub fn deny_costs(tab: BrowserTab) {
+  for title in [about_rent, about_care, about_medical] {
+    if heading(tab) == title { tab.click("None of these") }
+  }
+}
+
+// A visitor who lives alone with no costs, and whose only income is pay in this band.
 pub fn alone_earning(band: Str) -> BrowserTab {
   tab = begin()
   click_all(tab, ["Income", "Pay from work", "Continue", "{band} a month"])
+  deny_costs(tab)
   tab
 }
 
@@ -37,12 +49,15 @@ pub fn give_figure(tab: BrowserTab, amount: Str) {
   tab.click("Continue")
 }
 
-// Answers a rough question with an exact figure.
-pub fn give_exactly(tab: BrowserTab, amount: Str) {
+pub fn give_range(tab: BrowserTab, from: Str, to: Str) {
   tab.click("Give my own range")
-  for end in ["From", "To"] { tab.type(end, amount) }
+  tab.type("From", from)
+  tab.type("To", to)
   tab.click("Use this range")
 }
+
+// Answers a rough question with an exact figure.
+pub fn give_exactly(tab: BrowserTab, amount: Str) { give_range(tab, amount, amount) }
 
 // Each program's verdict and income, from the board beside the questions.
 pub fn standings(tab: BrowserTab) -> List<Text> {

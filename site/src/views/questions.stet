@@ -65,10 +65,13 @@ fn which_title(topic: Topic) -> Text {
     :person(id) => "Does {visit.home.name_of(id)} get any of these?"
     :board => "Does anyone here pay {words.payees(visit.home)} rent or board?"
     :young_children => "Does any child under 14 get a pension or disability benefit?"
+    :cost(:rent) => "Who pays rent or a mortgage?"
+    :cost(:care) => "Does any child under 14 have paid child care?"
+    :cost(_) => "Who has medical bills that insurance doesn’t cover?"
   }
 }
 
-// What she has put against one line of a list of incomes.
+// What she has put against one line of a list of incomes or costs.
 type Mark = blank | ticked | not_sure
 
 table answer_for(mark: Mark) -> Answer {
@@ -80,7 +83,7 @@ table answer_for(mark: Mark) -> Answer {
 view Which(topic: Topic, sources: List<Source>) {
   var marks = Map<Source, Mark>()
 
-  // A change to an earlier answer can take a marked income off the list.
+  // A change to an earlier answer can take a marked line off the list.
   live lines = sources.map(it => (it, @marks.get(it) else Mark.blank))
 
   fn submit() {
@@ -143,9 +146,7 @@ view Line(label: Str, hint: Str, mark: Mark, on.mark: Mark) {
 }
 
 view Rough(source: Source) {
-  <h1 id="title" tabindex="-1">
-    "Roughly how much is {words.income_name(visit.home, source)} each month?"
-  </h1>
+  <h1 id="title" tabindex="-1">"Roughly {words.how_much(visit.home, source)} each month?"</h1>
   <p class="lead">{words.guidance(visit.home, source)}</p>
   <RangePicker on.pick={visit.answer(source, value)}/>
   <div class="row actions">
@@ -168,9 +169,11 @@ view Exact(source: Source) {
     }
   }
 
-  <h1 id="title" tabindex="-1">"Exactly how much is {words.income_name(visit.home, source)}?"</h1>
+  papers = if source.kind.is_cost { "A bill, a receipt" } else { "A pay stub, a letter" }
+
+  <h1 id="title" tabindex="-1">"Exactly {words.how_much(visit.home, source)}?"</h1>
   <p class="lead">
-    "You said {money.show_range(@guess)} a month. A pay stub, a letter or a bank statement may have the figure."
+    "You said {money.show_range(@guess)} a month. {papers} or a bank statement may have the figure."
   </p>
   <p class="lead">{words.guidance(visit.home, source)}</p>
   <form on.submit={submit()} on.input={@is_refused = false}>

@@ -1,6 +1,7 @@
 import test_tabs { BrowserTab, css }
 import ./helpers {
-  add, alone_earning, begin, click_all, give_exactly, give_figure, heading, open_example, standings,
+  add, alone_earning, begin, click_all, deny_costs, give_exactly, give_figure, heading,
+  open_example, standings,
 }
 
 with test_tabs
@@ -155,6 +156,7 @@ test "once she doesn't have one figure, she isn't sent for another that can't se
   tab = begin()
   click_all(tab, ["Income", "Pay from work", "Pension or disability", "Continue"])
   click_all(tab, ["$2,000–$2,500 a month", "$250–$500 a month"])
+  deny_costs(tab)
   expect heading(tab) == "Exactly how much is your pay?"
   tab.click("I don’t have it")
   expect heading(tab) == finished
@@ -169,7 +171,7 @@ test "she isn't told to leave out child support from a spouse who lives elsewher
   add(tab, "Bo", "Child or stepchild", age: "Under 14")
   tab.click("Income")
   expect tab.has_text(css(".rows"), "Leave out any from someone who lives here")
-  click_all(tab, ["Child support", "Continue", "$2,500–$3,500 a month"])
+  click_all(tab, ["Child support", "Continue", "$3,500–$5,000 a month"])
   expect tab.texts(css(".board li:has([data-verdict=unlikely]) > p b"))
     == ["Full Pantry", "Steady Roof", "Family Boost"]
 }
@@ -185,6 +187,7 @@ test "a young child's benefit is asked about, and counts as any other pension do
   click_all(tab, ["Mia", "Continue"])
   expect heading(tab) == "Roughly how much is Mia’s pension or disability pay each month?"
   give_exactly(tab, "900")
+  deny_costs(tab)
   expect heading(tab) == finished and tab.is_visible("Mia’s pension or disability pay: $900")
   expect tab.texts(css(".limit")) == ["$2,270", "$2,570", "$2,430", "$2,140", "$1,530", "$2,540"]
   expect standings(tab) == [
@@ -206,7 +209,7 @@ test "one question lists all the young children, and is skipped if nothing depen
   expect tab.is_visible("We’re asking for Full Pantry, Warm Home, Clinic Card and Steady Roof.")
   tab.click("None of these")
   expect heading(tab) == finished and tab.count(css(".verdict", text: "Likely")) == 6
-  click_all(tab, ["Undo", "Undo", "$3,500–$5,000 a month"])
+  click_all(tab, ["Undo", "Undo", "$5,000 or more a month"])
   expect heading(tab) == finished and tab.count(css(".verdict", text: "Unlikely")) == 6
   expect tab.is_visible("Mia’s pension or disability pay: Skipped")
 }
@@ -236,16 +239,14 @@ test "board that's paid to her spouse is asked about, and counts as hers" {
   give_exactly(tab, "600")
   click_all(tab, ["None of these", "Pay from work", "Continue"])
   give_exactly(tab, "1,300")
+  deny_costs(tab)
   expect heading(tab) == finished and tab.is_visible("Kit’s pay: $1,300")
-
-  // The three programs that count child support were settled before Dan's turn came.
-  expect tab.is_visible("Dan’s child support: Skipped")
   expect standings(tab) == [
-    "Full Pantry: Unlikely on $2,400 or more",
+    "Full Pantry: Unlikely on $2,400",
     "Warm Home: Likely on $3,100",
     "Clinic Card: Likely on $2,400",
-    "Steady Roof: Unlikely on $2,400 or more",
-    "Family Boost: Unlikely on $2,400 or more",
+    "Steady Roof: Unlikely on $2,400",
+    "Family Boost: Unlikely on $2,400",
     "Fair Fare: Likely on $1,800",
   ]
 }
@@ -255,6 +256,7 @@ test "she can tick one income and be unsure of another, which is all that's left
   add(tab, "Dan", "Spouse")
   click_all(tab, ["Income", "None of these", "Pay from work", "Not sure: Pension or disability"])
   click_all(tab, ["Continue", "$1,000–$1,500 a month"])
+  deny_costs(tab)
   expect heading(tab) == finished
   tab.click("See my results")
   expect tab.texts(css("[data-group=likely] h3")) == ["Family Boost"]

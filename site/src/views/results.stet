@@ -103,7 +103,7 @@ view ProgramCard(found: Screening) {
 view Missing(found: Screening) {
   live sources = interview.missing(found, visit.said)
   live names = @sources.map(source => {
-    name = words.income_name(visit.home, source)
+    name = words.source_name(visit.home, source)
     if visit.said.about(source).is_measured() { "the exact figure for {name}" } else { name }
   })
 

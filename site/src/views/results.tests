@@ -1,5 +1,7 @@
 import test_tabs { css }
-import ./helpers { add, alone_earning, begin, click_all, give_figure, heading, open_example }
+import ./helpers {
+  add, alone_earning, begin, click_all, deny_costs, give_figure, heading, open_example,
+}
 
 with test_tabs
 
@@ -51,6 +53,7 @@ test "an undecided program says what's missing, and is settled when that's given
 test "an income that wasn't known keeps its programs undecided, and can be asked again" {
   tab = begin()
   click_all(tab, ["Income", "Child support", "Continue", "I don’t know"])
+  deny_costs(tab)
   expect tab.has_text(
     css(".lead"),
     "We can’t settle Full Pantry, Steady Roof and Family Boost yet.",
@@ -87,16 +90,26 @@ test "a long list of what's missing says how many more there are" {
   tab.click("Results")
   missing = css("[data-program=pantry] .missing p")
   start = "Still to find out: Al’s pay, Al’s pension or disability pay, Al’s unemployment benefit"
-  expect tab.texts(missing) == ["{start} and Al’s child support."]
+  expect tab.texts(missing) == ["{start} and 5 more."]
   tab.click("People")
   add(tab, "Bo", "Parent")
   tab.click("Results")
-  expect tab.texts(missing) == ["{start} and 5 more."]
+  expect tab.texts(missing) == ["{start} and 10 more."]
+}
+
+test "four things that are missing are all named" {
+  tab = begin()
+  tab.click("Results")
+  expect tab.texts(css("[data-program=clinic] .missing p")) == [
+    "Still to find out: your pay, your pension or disability pay, your unemployment benefit and your medical bills.",
+  ]
 }
 
 test "Answer now asks again about all that the program is missing" {
   tab = begin()
-  click_all(tab, ["Income", "I don’t know", "See my results", "Answer now for Fair Fare"])
+  click_all(tab, ["Income", "I don’t know"])
+  deny_costs(tab)
+  click_all(tab, ["See my results", "Answer now for Fair Fare"])
   expect tab.texts(css(".rows b"))
     == ["Pay from work", "Pension or disability", "Unemployment benefit"]
 }

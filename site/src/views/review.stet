@@ -38,7 +38,7 @@ pub view Review() {
 view Given(source: Source) {
   var is_changing = false
   live answer = visit.said.about(source)
-  live title = words.income_title(visit.home, source)
+  live title = words.source_title(visit.home, source)
   live text = words.answer_text(@answer, visit.is_needed(source))
 
   <button

@@ -1,6 +1,6 @@
 import test_tabs { BrowserTab, css }
 import ./helpers {
-  add, alone_earning, begin, click_all, click_beside_dialog, heading, open_example,
+  add, alone_earning, begin, click_all, click_beside_dialog, give_range, heading, open_example,
 }
 
 with test_tabs
@@ -9,7 +9,7 @@ test "a skipped question comes back when a changed answer unsettles its program"
   tab = open_example()
   expect tab.is_disabled("Sam’s pay: Skipped")
   click_all(tab, ["Theo’s pay: $3,500–$5,000", "$500–$1,000 a month"])
-  expect tab.has_text(css(".toast"), "Now undecided: Warm Home.")
+  expect tab.has_text(css(".toast"), "Now undecided: Warm Home and Steady Roof.")
   expect tab.is_visible("Sam’s pay: Not asked yet")
   tab.click("Answer now for Warm Home")
   expect heading(tab) == "Does Sam get any of these?"
@@ -102,10 +102,12 @@ test "correcting her own pay doesn't untick her spouse's" {
 
 // With the higher pay, no undecided program counts child support, so it isn't offered.
 test "a tick lasts while its income is offered, as the question's list grows or shrinks" {
-  (first, second) = each(("$0–$250", "$2,500–$3,500"), ("$2,500–$3,500", "$0–$250"))
+  set_time_limit(2m)
+  (first, second) = each(("$0–$250", "$3,000–$3,500"), ("$3,000–$3,500", "$0–$250"))
   for kind in asked_about_spouse(first).texts(css(".rows b")) {
     tab = asked_about_spouse(first)
-    click_all(tab, [kind, "Your pay: {first}", "{second} a month"])
+    click_all(tab, [kind, "Your pay: {first}"])
+    give_pay(tab, second)
     offered = tab.texts(css(".rows b"))
     expect offered.all(it => tab.is_checked(it) == (it == kind))
     expect tab.is_disabled("I don’t know") == offered.has(kind)
@@ -117,13 +119,21 @@ test "a tick lasts while its income is offered, as the question's list grows or 
 fn asked_about_spouse(own_pay: Str) -> BrowserTab {
   tab = begin()
   add(tab, "Al", "Spouse")
-  click_all(tab, ["Income", "Pay from work", "Continue", "{own_pay} a month"])
+  click_all(tab, ["Income", "Pay from work", "Continue"])
+  give_pay(tab, own_pay)
   tab
+}
+
+fn give_pay(tab: BrowserTab, shown: Str) {
+  (from, to) = shown.cut_text("–")
+  give_range(tab, from, to else from)
 }
 
 test "correcting her own pay doesn't lose a Not sure on her spouse's list" {
   tab = asked_about_spouse("$0–$250")
   click_all(tab, ["Not sure: Pay from work", "Not sure: Child support"])
-  click_all(tab, ["Your pay: $0–$250", "$2,500–$3,500 a month", "Continue"])
+  tab.click("Your pay: $0–$250")
+  give_pay(tab, "$3,000–$3,500")
+  tab.click("Continue")
   expect tab.is_visible("Al’s pay: Not known") and tab.is_visible("Al’s child support: Skipped")
 }

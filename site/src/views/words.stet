@@ -23,9 +23,9 @@ table noun(kind: Kind) -> Str {
   :unemployment => "unemployment benefit"
   :support      => "child support"
   :board        => "rent or board"
-  :rent => "rent"
-  :care => "child care"
-  :medical => "medical bills"
+  :rent         => "rent"
+  :care         => "child care"
+  :medical      => "medical bills"
 }
 
 // Whom board may be paid to.
@@ -41,13 +41,14 @@ pub fn hint(home: Household, kind: Kind) -> Text {
     :support => "For a child in the home. Leave out any from someone who lives here, or depends on someone who does"
     :board => "Money that they hand {payees(home)} for their keep"
     :rent => "Just this person’s own share of the rent or mortgage"
-    :care => "What’s paid for someone to look after this child"
+    :care => "What’s paid for someone to look after this child. If one bill covers several children, give just this child’s part"
     :medical => "This person’s bills that insurance doesn’t cover"
   }
 }
 
 // This goes wherever an amount is given, since the page can't tell if money is entered twice.
 pub fn guidance(home: Household, source: Source) -> Text {
+  if source.kind.is_cost { return "{hint(home, source.kind)}. Give the usual amount." }
   share: Text = if source.kind == :board and home.partner_at_home() is not none {
     "Add up all that {home.name_of(source.person)} pays the two of you."
   } else {
@@ -62,8 +63,8 @@ fn from_payer(home: Household, payer: PersonId) -> Text {
   if home.partner_at_home() is none { from } else { "{from} to {payees(home)}" }
 }
 
-// Names an income in the middle of a sentence, as in "your pay" or "Rosa’s pay".
-pub fn income_name(home: Household, source: Source) -> Text {
+// Names an income or a cost in the middle of a sentence, as in "your pay" or "Rosa’s pay".
+pub fn source_name(home: Household, source: Source) -> Text {
   if source.kind == :board {
     return "the {noun(source.kind)} {from_payer(home, source.person)}"
   }
@@ -72,13 +73,17 @@ pub fn income_name(home: Household, source: Source) -> Text {
   "{if source.person == visitor_id { "your" } else { "{name}’s" }} {noun(source.kind)}"
 }
 
-// Names an income at the start of a line.
-pub fn income_title(home: Household, source: Source) -> Text {
+pub fn how_much(home: Household, source: Source) -> Text {
+  "how much {if source.kind == :medical { "are" } else { "is" }} {source_name(home, source)}"
+}
+
+// Names an income or a cost at the start of a line.
+pub fn source_title(home: Household, source: Source) -> Text {
   if source.kind == :board {
     return "{source.kind.label} {from_payer(home, source.person)}"
   }
 
-  if source.person == visitor_id { "Your {noun(source.kind)}" } else { income_name(home, source) }
+  if source.person == visitor_id { "Your {noun(source.kind)}" } else { source_name(home, source) }
 }
 
 pub fn answer_text(answer: Answer, is_needed: Bool) -> Text {

@@ -62,7 +62,7 @@ fn entry(found: Screening, source: Source) -> Entry? {
   treatment = income.treatment(found.program, visit.home, found.members, source)
   if answer == :nothing or (answer == :unasked and treatment != :counted) { return none }
   amount = words.answer_text(answer, visit.is_needed(source))
-  Entry { name: words.income_title(visit.home, source), amount, treatment }
+  Entry { name: words.source_title(visit.home, source), amount, treatment }
 }
 
 view Ledger(found: Screening) {
