@@ -38,8 +38,11 @@ fn names(found: Screening) -> List<Text> { found.members.map(it => it.name) }
 
 fn check_gauge(tab: BrowserTab, inside: Str, found: Screening) {
   is_unknown = found.income == Range.at_least(0)
-  shown: Text = if is_unknown { "not known yet" } else { money.show_range(found.income) }
-  expect tab.texts(css("{inside} .income")) == [shown]
+  for (part, figure) in [(".income", found.income), (".after", found.after_costs)] {
+    shown: Text = if is_unknown { "not known yet" } else { money.show_range(figure) }
+    expect tab.texts(css("{inside} {part}")) == [shown]
+  }
+
   expect tab.texts(css("{inside} .limit")) == [money.show(found.limit)]
   expect tab.texts(css("{inside} .verdict")).join("").lower_ascii() == found.verdict.name
 }

@@ -251,6 +251,11 @@ pub fn screen_all(home: Household, said: Answers) -> List<Screening> {
   Program.all.map(program => screen(program, home, said))
 }
 
+// Whether some amounts that fit her answers would have anything come off.
+pub fn Screening.may_take_off(self) -> Bool {
+  @poorest.rent > 0 or @poorest.medical > 0 or (@poorest.care > 0 and @richest.pay != 0)
+}
+
 pub fn Screening.worth(self) -> Cents {
   claim if @members.size >= 1 { result == programs.published_worth(@program, @members.size) }
 

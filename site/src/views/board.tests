@@ -60,3 +60,14 @@ test "an income with no upper end is drawn to the end of its gauge" {
   band = tab.bounding_box(css("[data-program=pantry] .band"))
   expect band.x <= track.x and band.x + band.width >= track.x + track.width
 }
+
+test "a gauge draws the income after costs" {
+  tab = open_example()
+  track = tab.bounding_box(css("article[data-program=pantry] .track"))
+  band = tab.bounding_box(css("article[data-program=pantry] .band"))
+
+  // The limit of $3,450 is halfway along, and the band is for $2,220–$3,070.
+  per_dollar = track.width / 2.0 / 3450.0
+  expect (band.x + 5.0 - track.x - 2220.0 * per_dollar).abs() < 1.0
+  expect (band.width - 10.0 - 850.0 * per_dollar).abs() < 1.0
+}

@@ -3,10 +3,13 @@
 [data-verdict=unlikely] { --ink: var(--muted-foreground); --fill: var(--input); --soft: var(--secondary) }
 
 .gauge {
-  display: flex; flex-wrap: wrap; justify-content: space-between; gap: 0.15rem 0.75rem;
+  display: flex; flex-wrap: wrap; align-items: end; justify-content: space-between; gap: 0.15rem 0.75rem;
   color: var(--muted-foreground); font-size: 0.82rem;
 }
 b { color: var(--foreground); font-weight: 600 }
+.figures { display: grid; flex: 1 }
+.figures b { display: inline-block }
+.income:not(.after) { color: inherit; font-weight: 400 }
 .track {
   position: relative; width: 100%; height: 10px; margin: 4px 5px; border-radius: 5px;
   background: linear-gradient(90deg, var(--success-soft) 50%, var(--secondary) 50%);

@@ -1,4 +1,4 @@
-// A program's possible income, drawn as a band against its limit.
+// A program's possible income after costs, drawn as a band against its limit.
 import icons { Icon }
 import ../rules/money
 import ../rules/range { Range, Verdict }
@@ -8,31 +8,33 @@ import ../rules/screening { Screening }
 fn percent(amount: Int, limit: Int) -> F64 { min(F64(amount) * 50.0 / F64(limit), 100.0) }
 
 pub view Gauge(found: Screening) {
-  live from = percent(found.income.low, found.limit)
-  live to = found.income.high.map(high => percent(high, found.limit)) else 100.0
+  live from = percent(found.after_costs.low, found.limit)
+  live to = found.after_costs.high.map(high => percent(high, found.limit)) else 100.0
 
   <div class="gauge" data-verdict={found.verdict}>
     <div class="track" aria-hidden="true">
       <div
         class="band"
-        class.open={found.income.high is none and @from < 90.0}
+        class.open={found.after_costs.high is none and @from < 90.0}
         style.left="{@from}%"
         style.width="{@to - @from}%"
       ></div>
       <div class="mark"></div>
     </div>
-    <span>
-      "Income "
-      <b class="income">
-        if found.income == Range.at_least(0) {
-          "not known yet"
-        } else {
-          {money.show_range(found.income)}
-        }
-      </b>
-    </span>
+    <div class="figures">
+      if found.may_take_off() {
+        <span>"Income before costs " <b class="income">{show(found, found.income)}</b></span>
+        <span>"Income after costs " <b class="after">{show(found, found.after_costs)}</b></span>
+      } else {
+        <span>"Income " <b class="income after">{show(found, found.after_costs)}</b></span>
+      }
+    </div>
     <span>"Limit " <b class="limit">{money.show(found.limit)}</b></span>
   </div>
+}
+
+fn show(found: Screening, figure: Range) -> Text {
+  if found.income == Range.at_least(0) { "not known yet" } else { money.show_range(figure) }
 }
 
 pub view VerdictBadge(verdict: Verdict) {

@@ -25,6 +25,7 @@ pub fn click_all(tab: BrowserTab, targets: [Str]) {
 
 pub fn heading(tab: BrowserTab) -> Text { tab.texts(css("h1")).join("") }
 
+pub const finished = "That’s all we need to ask."
 pub const about_rent = "Who pays rent or a mortgage?"
 pub const about_care = "Does any child under 14 have paid child care?"
 pub const about_medical = "Who has medical bills that insurance doesn’t cover?"
@@ -59,9 +60,9 @@ pub fn give_range(tab: BrowserTab, from: Str, to: Str) {
 // Answers a rough question with an exact figure.
 pub fn give_exactly(tab: BrowserTab, amount: Str) { give_range(tab, amount, amount) }
 
-// Each program's verdict and income, from the board beside the questions.
+// Each program's verdict and income after costs, from the board beside the questions.
 pub fn standings(tab: BrowserTab) -> List<Text> {
-  tab.texts(css(".board li > p b, .board .verdict, .board .income"))
+  tab.texts(css(".board li > p b, .board .verdict, .board .after"))
     .chunks(3)
     .map(row => "{row[0]}: {row[1]} on {row[2]}")
 }

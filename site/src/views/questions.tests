@@ -1,12 +1,10 @@
 import test_tabs { BrowserTab, css }
 import ./helpers {
-  add, alone_earning, begin, click_all, deny_costs, give_exactly, give_figure, heading,
+  add, alone_earning, begin, click_all, deny_costs, finished, give_exactly, give_figure, heading,
   open_example, standings,
 }
 
 with test_tabs
-
-const finished = "That’s all we need to ask."
 
 test "a range that's clear of every limit ends the interview" {
   expect heading(alone_earning(each("$500–$1,000", "$5,000 or more"))) == finished
@@ -193,7 +191,7 @@ test "a young child's benefit is asked about, and counts as any other pension do
   expect standings(tab) == [
     "Full Pantry: Unlikely on $2,300",
     "Warm Home: Likely on $2,300",
-    "Clinic Card: Likely on $2,300",
+    "Clinic Card: Likely on $1,800–$2,300",
     "Steady Roof: Unlikely on $2,300",
     "Family Boost: Likely on $1,400",
     "Fair Fare: Likely on $1,400",
@@ -244,7 +242,7 @@ test "board that's paid to her spouse is asked about, and counts as hers" {
   expect standings(tab) == [
     "Full Pantry: Unlikely on $2,400",
     "Warm Home: Likely on $3,100",
-    "Clinic Card: Likely on $2,400",
+    "Clinic Card: Likely on $1,900–$2,400",
     "Steady Roof: Unlikely on $2,400",
     "Family Boost: Unlikely on $2,400",
     "Fair Fare: Likely on $1,800",

@@ -13,9 +13,9 @@ import ./words
 import ./working { Working }
 
 table meaning(verdict: Verdict) -> Str {
-  :likely    => "The income is within the limit, even at the top of your ranges."
-  :undecided => "The income could be on either side of the limit."
-  :unlikely  => "The income is over the limit, even at the bottom of your ranges."
+  :likely    => "The income after costs is within the limit, even at its highest."
+  :undecided => "The income after costs could be on either side of the limit."
+  :unlikely  => "The income after costs is over the limit, even at its lowest."
 }
 
 pub view Results() {

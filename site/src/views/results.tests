@@ -25,6 +25,17 @@ test "the example's results agree with sums worked out by hand" {
   ]
 }
 
+test "a result names the income before and after costs, wherever any may come off" {
+  expect open_example().texts(css(".figures span")) == [
+    "Income before costs $2,820–$3,070", "Income after costs $2,220–$3,070",
+    "Income before costs $1,830–$2,330", "Income after costs $830–$2,330",
+    "Income $1,180",
+    "Income before costs $1,830–$2,080", "Income after costs $1,730–$1,980",
+    "Income before costs $5,770 or more", "Income after costs $5,570 or more",
+    "Income before costs $6,320–$8,070", "Income after costs $5,620–$8,070",
+  ]
+}
+
 test "each result names and draws the people whom it counted" {
   tab = open_example()
   expect tab.texts(css(".members")) == [
@@ -77,9 +88,9 @@ test "each group of results says what its verdict means" {
   tab = open_example()
   expect tab.texts(css(".group-title h2")) == ["Likely", "Undecided", "Unlikely"]
   expect tab.texts(css(".group-title p")) == [
-    "The income is within the limit, even at the top of your ranges.",
-    "The income could be on either side of the limit.",
-    "The income is over the limit, even at the bottom of your ranges.",
+    "The income after costs is within the limit, even at its highest.",
+    "The income after costs could be on either side of the limit.",
+    "The income after costs is over the limit, even at its lowest.",
   ]
 }
 

@@ -36,7 +36,8 @@ test "a lodger who joins the table has his own income counted, in place of his b
   click_all(tab, ["Meals", "Sam shares your meals", "Income"])
   expect tab.is_visible("We’re asking for Full Pantry.")
   click_all(tab, ["Pay from work", "Continue", "$2,000–$2,500 a month"])
-  expect tab.texts(css("[data-program=pantry] .gauge b")) == ["$4,520–$5,270", "$4,040"]
+  expect tab.texts(css("[data-program=pantry] .gauge b"))
+    == ["$4,520–$5,270", "$3,920–$5,270", "$4,040"]
 }
 
 test "a removed person's money goes with them, and isn't handed to the next one added" {

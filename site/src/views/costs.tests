@@ -1,0 +1,133 @@
+// Whole interviews that have costs in them, with sums that were worked out by hand.
+import test_tabs { BrowserTab, css }
+import ./helpers {
+  about_care, about_medical, about_rent, add, begin, click_all, finished, give_exactly, give_figure,
+  heading, standings,
+}
+
+with test_tabs
+
+fn with_mia() -> BrowserTab {
+  tab = begin()
+  add(tab, "Mia", "Child or stepchild", age: "Under 14")
+  tab
+}
+
+// Ticks one line of a list, and gives its amount, which is either a band or an exact figure.
+fn report(tab: BrowserTab, line: Str, amount: Str) {
+  click_all(tab, [line, "Continue"])
+  if amount.contains("–") { tab.click("{amount} a month") } else { give_exactly(tab, amount) }
+}
+
+fn earn(tab: BrowserTab, amount: Str) {
+  tab.click("Income")
+  report(tab, "Pay from work", amount)
+}
+
+fn check_list(tab: BrowserTab, title: Str, people: Str, asked_for: Str) {
+  expect heading(tab) == title and tab.texts(css(".rows b")).join(", ") == people
+  expect tab.texts(css(".why")) == ["We’re asking for {asked_for}."]
+}
+
+test "rent and child care bring a working mother within two limits" {
+  tab = with_mia()
+  earn(tab, "2,700")
+  tab.click("None of these")
+  check_list(tab, about_rent, "You", "Full Pantry and Steady Roof")
+  report(tab, "You", "1,000")
+  check_list(tab, about_care, "Mia", "Full Pantry and Steady Roof")
+  report(tab, "Mia", "350")
+  check_list(tab, about_medical, "You, Mia", "Clinic Card")
+  click_all(tab, ["Mia", "Continue"])
+  expect heading(tab) == finished
+  expect standings(tab) == [
+    "Full Pantry: Likely on $2,000",
+    "Warm Home: Unlikely on $2,700",
+    "Clinic Card: Unlikely on $2,450–$2,700",
+    "Steady Roof: Likely on $1,900",
+    "Family Boost: Unlikely on $2,350",
+    "Fair Fare: Unlikely on $2,700",
+  ]
+  tab.click("See my results")
+  expect tab.texts(css("[data-group=likely] .income")) == ["$2,700", "$2,700"]
+}
+
+test "no cost is asked about when the income alone settles every program" {
+  (pay, verdict, roof) =
+    each(("$500–$1,000", "Likely", "$0–$1,000"), ("$3,500–$5,000", "Unlikely", "$2,800–$5,000"))
+  tab = begin()
+  earn(tab, pay)
+  expect heading(tab) == finished and tab.count(css(".verdict", text: verdict)) == 6
+  expect standings(tab).has("Steady Roof: {verdict} on {roof}")
+}
+
+fn asked_about_rent() -> BrowserTab {
+  tab = begin()
+  earn(tab, "2,200")
+  check_list(tab, about_rent, "You", "Steady Roof")
+  tab
+}
+
+test "a rough rent can settle a program, and Undo takes it back" {
+  tab = asked_about_rent()
+  report(tab, "You", "$1,000–$1,500")
+  expect heading(tab) == finished and standings(tab).has("Steady Roof: Likely on $1,500–$1,700")
+  tab.click("Undo")
+  expect heading(tab) == "Roughly how much is your rent each month?"
+}
+
+test "the exact rent is asked for in a close call, and a cent decides it" {
+  (rent, standing) = each(("870", "Likely on $1,830"), ("869.99", "Unlikely on $1,830.01"))
+  tab = asked_about_rent()
+  report(tab, "You", "$500–$1,000")
+  expect heading(tab) == "Exactly how much is your rent?"
+  give_figure(tab, rent)
+  expect heading(tab) == finished and standings(tab).has("Steady Roof: {standing}")
+}
+
+test "a rent that she can't give isn't taken for zero, and can be asked again" {
+  tab = asked_about_rent()
+  click_all(
+    tab,
+    each("Not sure: You|Continue", "I don’t know", "You|Continue|I don’t know").split('|').list(),
+  )
+  expect heading(tab) == finished and standings(tab).has("Steady Roof: Undecided on $1,500–$2,200")
+  tab.click("See my results")
+  expect tab.texts(css(".missing p")) == ["Still to find out: your rent."]
+  tab.click("Answer now for Steady Roof")
+  expect heading(tab) == about_rent
+}
+
+test "the exact rent isn't wanted if the cap comes off wherever it falls" {
+  tab = begin()
+  earn(tab, "$2,500–$3,500")
+  report(tab, "You", "$1,500–$2,000")
+  expect heading(tab) == "Exactly how much is your pay?"
+  tab.click("I don’t have it")
+  expect heading(tab) == finished and standings(tab).has("Steady Roof: Undecided on $1,800–$2,800")
+  tab.click("See my results")
+  expect tab.texts(css("[data-program=roof] .missing p"))
+    == ["Still to find out: the exact figure for your pay."]
+}
+
+fn mostly_on_benefit(benefit: Str) -> BrowserTab {
+  tab = with_mia()
+  click_all(tab, ["Income", "Unemployment benefit"])
+  report(tab, "Pay from work", "$0–$250")
+  give_exactly(tab, benefit)
+  tab.click("None of these")
+  tab
+}
+
+test "child care that cancels her pay leaves an exact income" {
+  tab = mostly_on_benefit("1,500")
+  check_list(tab, about_care, "Mia", "Family Boost")
+  report(tab, "Mia", "400")
+  expect heading(tab) == finished and standings(tab).has("Family Boost: Likely on $1,500")
+}
+
+test "child care isn't asked about if the benefit alone is over the limit" {
+  tab = mostly_on_benefit("1,600")
+  expect heading(tab) == finished and standings(tab).has("Family Boost: Unlikely on $1,600–$1,850")
+  expect tab.is_visible("Income after costs $1,600–$1,850")
+}
