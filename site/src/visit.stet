@@ -109,17 +109,23 @@ pub fn set_supporter(id: PersonId, supporter: PersonId?) {
   @saved.change(it => it.home.set_supporter(id, supporter))
 }
 
-pub fn answer(source: Source, given: Answer) { answer_all([(source, given)]) }
+pub fn answer(source: Source, given: Answer, payee: PersonId?) {
+  record([(source, given)], payees: [(source, payee)])
+  turn_page()
+}
 
 pub fn answer_all(replies: [(Source, Answer)]) {
   record(replies)
   turn_page()
 }
 
-// Saves these replies as one step for `take_back`.
-pub fn record(replies: [(Source, Answer)]) {
+// Saves these replies, and who gets these costs, as one step for `take_back`.
+pub fn record(replies: [(Source, Answer)], payees: [(Source, PersonId?)] = []) {
   @history.record(@said)
-  @saved.change(it => for (source, given) in replies { it.said.set(source, given) })
+  @saved.change(it => {
+    for (cost, payee) in payees { it.said.set_payee(cost, payee) }
+    for (source, given) in replies { it.said.set(source, given) }
+  })
 }
 
 pub fn take_back() {

@@ -1,7 +1,11 @@
 // The controls for saying how much an income or a cost is.
 import ../rules/answers { Answer }
 import ../rules/bands
+import ../rules/income { Source }
 import ../rules/money { Period }
+import ../rules/person { PersonId }
+import ../visit
+import ./words
 
 pub view RangePicker(on.pick: Answer) {
   <div class="bands" role="group" aria-label="Dollars a month">
@@ -63,4 +67,28 @@ pub view PeriodField(edit period: Period) {
       for choice in Period.all { <option value={choice.name}>{choice.label}</option> }
     </select>
   </label>
+}
+
+// This draws nothing unless the source is a cost that someone listed could get.
+pub view PayeeField(source: Source, edit payee: PersonId?) {
+  if not source.kind.may_name_payee or visit.home.people.size == 1 { return }
+  <div class="payee">
+    <label>
+      "Who gets this money?"
+      <select value={edit @payee}>
+        <option value="">"Nobody on my list"</option>
+        for someone in visit.home.people.filter(it => it.id != source.person) {
+          <option value={someone.id}>{someone.name}</option>
+        }
+      </select>
+    </label>
+    <p class="muted" role="status">
+      if @payee is some(person) {
+        pay = words.source_name(visit.home, Source { person, kind: :pay })
+        "Leave this money out of {pay}. If you’ve already put it in, change that in Your answers."
+      } else {
+        "If it’s someone on your list, leave this money out of their pay."
+      }
+    </p>
+  </div>
 }

@@ -1,8 +1,8 @@
 // Whole interviews that have costs in them, with sums that were worked out by hand.
 import test_tabs { BrowserTab, css }
 import ./helpers {
-  about_care, about_medical, about_rent, add, begin, click_all, finished, give_exactly, give_figure,
-  heading, standings,
+  about_care, about_medical, about_rent, add, begin, click_all, deny_costs, finished, give_exactly,
+  give_figure, heading, payee_field, standings,
 }
 
 with test_tabs
@@ -14,8 +14,9 @@ fn with_mia() -> BrowserTab {
 }
 
 // Ticks one line of a list, and gives its amount, which is either a band or an exact figure.
-fn report(tab: BrowserTab, line: Str, amount: Str) {
+fn report(tab: BrowserTab, line: Str, amount: Str, paid_to: Str? = none) {
   click_all(tab, [line, "Continue"])
+  if paid_to is some(name) { tab.type(payee_field, name) }
   if amount.contains("–") { tab.click("{amount} a month") } else { give_exactly(tab, amount) }
 }
 
@@ -130,4 +131,85 @@ test "child care isn't asked about if the benefit alone is over the limit" {
   tab = mostly_on_benefit("1,600")
   expect heading(tab) == finished and standings(tab).has("Family Boost: Unlikely on $1,600–$1,850")
   expect tab.is_visible("Income after costs $1,600–$1,850")
+}
+
+// Says None to each list until this question comes up.
+fn deny_until(tab: BrowserTab, title: Str) {
+  while heading(tab) != title { tab.click("None of these") }
+}
+
+fn minded_by_rosa() -> BrowserTab {
+  tab = with_mia()
+  add(tab, "Rosa", "Parent", age: "65 or older")
+  earn(tab, "1,800")
+  deny_until(tab, "Does Rosa get any of these?")
+  report(tab, "Pension or disability", "1,200")
+  deny_until(tab, about_care)
+  report(tab, "Mia", "300", paid_to: "Rosa")
+  check_list(tab, about_medical, "Rosa", "Full Pantry")
+  click_all(tab, ["Rosa", "Continue"])
+  expect heading(tab) == "Roughly how much are Rosa’s medical bills each month?"
+  expect not tab.is_visible(payee_field)
+  give_exactly(tab, "150")
+  tab
+}
+
+test "child care that's paid to her mother comes off only where her mother isn't counted" {
+  tab = minded_by_rosa()
+  expect heading(tab) == finished
+  expect standings(tab) == [
+    "Full Pantry: Likely on $2,850",
+    "Warm Home: Likely on $2,850",
+    "Clinic Card: Likely on $1,300–$1,800",
+    "Steady Roof: Unlikely on $3,000",
+    "Family Boost: Likely on $1,500",
+    "Fair Fare: Likely on $1,800",
+  ]
+}
+
+test "a cost is asked about again once the person who got it is removed" {
+  tab = minded_by_rosa()
+  click_all(tab, ["People", "Remove Rosa", "Remove", "Income"])
+  check_list(tab, about_care, "Mia", "Family Boost")
+}
+
+test "rent that's paid to a housemate stops coming off if he turns out to be family" {
+  tab = begin()
+  add(tab, "Dan", "Spouse")
+  add(tab, "Kit", "Housemate or friend")
+  earn(tab, "1,500")
+  deny_until(tab, "Does Dan get any of these?")
+  report(tab, "Pay from work", "1,100")
+  deny_until(tab, about_rent)
+  check_list(tab, about_rent, "You, Dan", "Full Pantry and Steady Roof")
+  tab.click("Dan")
+  report(tab, "You", "500", paid_to: "Kit")
+  expect tab.value(payee_field) == ""
+  expect tab.texts(css(".payee option")) == ["Nobody on my list", "You", "Kit"]
+  tab.type(payee_field, "Kit")
+  expect tab.has_text(css(".payee"), "Leave this money out of Kit’s pay.")
+  give_exactly(tab, "500")
+  deny_costs(tab)
+  expect standings(tab).has("Full Pantry: Likely on $2,200")
+  expect standings(tab).has("Steady Roof: Likely on $2,100")
+
+  click_all(tab, ["People", "Edit Kit", "Other relative", "Save", "Income"])
+  deny_until(tab, finished)
+  expect standings(tab).has("Full Pantry: Likely on $2,600")
+  expect standings(tab).has("Steady Roof: Unlikely on $2,600")
+}
+
+test "the exact question starts with who gets the cost, and saves a change to that" {
+  tab = begin()
+  for name in ["Kit", "Sam"] { add(tab, name, "Housemate or friend") }
+  earn(tab, "2,200")
+  deny_until(tab, about_rent)
+  report(tab, "You", "$500–$1,000", paid_to: "Kit")
+  expect heading(tab) == "Exactly how much is your rent?"
+    and tab.has_text(css(".payee"), "Kit’s pay")
+  tab.type(payee_field, "Sam")
+  click_all(tab, ["I don’t have it", "See my results", "Answer now for Steady Roof"])
+  expect tab.has_text(css(".payee"), "Sam’s pay")
+  click_all(tab, ["Undo", "Undo"])
+  expect tab.has_text(css(".payee"), "Kit’s pay")
 }

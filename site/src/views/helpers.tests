@@ -60,6 +60,8 @@ pub fn give_range(tab: BrowserTab, from: Str, to: Str) {
 // Answers a rough question with an exact figure.
 pub fn give_exactly(tab: BrowserTab, amount: Str) { give_range(tab, amount, amount) }
 
+pub const payee_field = "Who gets this money?"
+
 // Each program's verdict and income after costs, from the board beside the questions.
 pub fn standings(tab: BrowserTab) -> List<Text> {
   tab.texts(css(".board li > p b, .board .verdict, .board .after"))
