@@ -1,6 +1,7 @@
 // No claim says what a view draws. So these tests open random visits, and compare the screen with
 // what the proved rules give. They spell out their own words, and don't borrow the views'.
 import test_tabs { BrowserTab, TabStorageArea, css, open_tab }
+import ./rules/costs
 import ./rules/income
 import ./rules/membership
 import ./rules/money
@@ -74,7 +75,7 @@ fn check_board(tab: BrowserTab, visit: Visit) {
 }
 
 fn Visit.answer_words(self, source: Source) -> Text {
-  is_wanted = @results().any(it => it.verdict == :undecided and it.counted.has(source))
+  is_wanted = @results().any(it => it.verdict == :undecided and it.uncertain.has(source))
   match @said.about(source) {
     :unasked if is_wanted => "Not asked yet"
     :unasked => "Skipped"
@@ -87,7 +88,7 @@ fn Visit.answer_words(self, source: Source) -> Text {
   }
 }
 
-// Every income is there once, under the person who receives it.
+// Every income is there once, under the person who receives it, and then every cost.
 fn check_answers(tab: BrowserTab, visit: Visit) {
   var receivers = List<Text>(), expected = List<Text>()
   for someone in visit.home.people {
@@ -99,8 +100,12 @@ fn check_answers(tab: BrowserTab, visit: Visit) {
     expected += received.map(it => visit.answer_words(it))
   }
 
-  expect tab.texts(css(".review h3")) == receivers
-  expect tab.texts(css(".review .answer span")) == expected
+  expect tab.texts(css(".incomes h4")) == receivers
+  expect tab.texts(css(".incomes .answer span")) == expected
+  expect tab.texts(css(".costs .answer span")) == costs.sources(visit.home).map(cost => {
+    payee = visit.said.payee(cost) else return visit.answer_words(cost)
+    "{visit.answer_words(cost)}, paid to {visit.home.name_of(payee).replace("You", "you")}"
+  })
 }
 
 test "the results, the board and the answers show what the rules give" {
@@ -186,4 +191,22 @@ test "a finished visit that has no answer for a young child opens, and asks for 
   deny_costs(tab)
   tab.click("See my results")
   expect tab.texts(css("h1")) == ["You could get about $813 a month in help."]
+}
+
+test "a visit that was saved before there were costs opens with them unasked" {
+  tab = open_tab("/")
+  tab.store(
+    :session,
+    "visit",
+    [
+      `{"step":"results","home":{"people":[{"id":0,"name":"You","relation":"visitor","age":"adult",`,
+      `"lives_here":true,"shares_meals":false}],"next_id":1},"said":{"given":[`,
+      `[{"person":0,"kind":"pay"},{"exact":220000}],[{"person":0,"kind":"pension"},"nothing"],`,
+      `[{"person":0,"kind":"unemployment"},"nothing"],[{"person":0,"kind":"support"},"nothing"]]},`,
+      `"is_example":false}`,
+    ].join(""),
+  )
+  tab.reload()
+  expect tab.is_visible("Your pay: $2,200") and tab.is_visible("Your rent: Not asked yet")
+  expect tab.texts(css(".missing p")) == ["Still to find out: your rent."]
 }

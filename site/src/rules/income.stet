@@ -24,7 +24,7 @@ pub data Source { person: PersonId, kind: Kind }
 pub Kind is Json
 pub Source is Json
 
-pub fn Source.receiver(self) -> PersonId {
+pub fn Source.owner(self) -> PersonId {
   if @kind == :board { visitor_id } else { @person }
 }
 
@@ -132,7 +132,7 @@ pub fn treatment(
   members: [Person],
   source: Source,
 ) -> Treatment {
-  receiver = members.first_where(it => it.id == source.receiver()) else return :outsider
+  receiver = members.first_where(it => it.id == source.owner()) else return :outsider
   if source.kind == :board {
     if members.any(it => it.id == source.person) { return :passed_within }
     providers = home.providers(source.person)

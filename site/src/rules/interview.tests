@@ -26,7 +26,7 @@ fn with_housemate() -> Household {
 fn earning(home: Household, pay: Range) -> Answers {
   var said = Answers {}
   for source in all_sources(home) {
-    if source.receiver() == visitor_id { said.set(source, :nothing) }
+    if source.owner() == visitor_id { said.set(source, :nothing) }
   }
 
   said.set(own(:pay), :rough(pay))

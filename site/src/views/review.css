@@ -1,5 +1,6 @@
 .review { margin-top: 2.5rem }
-h2, h3 { margin: 0; overflow-wrap: anywhere; break-after: avoid }
+h2, h3, h4 { margin: 0; overflow-wrap: anywhere; break-after: avoid }
+h3 { margin: 1.25rem 0 0.5rem }
 p { margin: 0.2rem 0 0.75rem; break-after: avoid }
 ul { margin: 0; padding-block: 0.5rem }
 li { display: grid; gap: 0.5rem 1rem; align-items: center; margin: 0; padding-block: 0.7rem; break-inside: avoid }
@@ -17,6 +18,7 @@ li + li { border-top: 1px solid var(--border) }
 
 .change { width: min(36rem, 100vw - 1.5rem); max-width: none }
 .change header { display: flex; align-items: center; justify-content: space-between }
+.change :global(.payee), .same-amount { margin-bottom: 0.75rem }
 .change .row { margin-top: 1rem }
 
 @media print, (min-width: 46rem) {

@@ -1,50 +1,62 @@
-// What the visitor has said about each income, and what was skipped. Any answer can be changed.
+// What the visitor has said about each income and cost, and what was skipped. Any answer can be
+// changed.
 import icons { Icon }
 import widgets/dialog
 import widgets/toasts
 import ../rules/answers { Answer }
+import ../rules/costs
 import ../rules/income { Source }
+import ../rules/person { PersonId }
 import ../rules/range { Verdict }
 import ../rules/screening { Screening }
 import ../visit
-import ./amounts { RangePicker }
+import ./amounts { PayeeField, RangePicker }
 import ./words
 
 pub view Review() {
-  live sources = income.sources(visit.home)
+  live incomes = income.sources(visit.home)
+  live outgoings = costs.sources(visit.home)
 
-  if @sources.all(it => visit.said.about(it) == :unasked) { return }
+  if (@incomes + @outgoings).all(it => visit.said.about(it) == :unasked) { return }
   <section class="review">
     <h2>"Your answers"</h2>
     <p class="muted">
       "We skip whatever no undecided program needs. "
       <span class="screen-only">"Choose an answer to change it."</span>
     </p>
-    <ul class="panel">
-      for someone in visit.home.people {
-        received = @sources.filter(it => it.receiver() == someone.id)
-        if received.is_empty() { continue }
-        <li>
-          <h3>{someone.name}</h3>
-          <div class="answers">
-            for source in received key source { <Given source={source}/> }
-          </div>
-        </li>
-      }
-    </ul>
+    <div class="incomes"><Group title="Incomes" sources={@incomes}/></div>
+    <div class="costs"><Group title="Costs" sources={@outgoings}/></div>
   </section>
+}
+
+view Group(title: Str, sources: List<Source>) {
+  <h3>{title}</h3>
+  <ul class="panel">
+    for someone in visit.home.people {
+      theirs = sources.filter(it => it.owner() == someone.id)
+      if theirs.is_empty() { continue }
+      <li>
+        <h4>{someone.name}</h4>
+        <div class="answers">
+          for source in theirs key source { <Given source={source}/> }
+        </div>
+      </li>
+    }
+  </ul>
 }
 
 view Given(source: Source) {
   var is_changing = false
   live answer = visit.said.about(source)
   live title = words.source_title(visit.home, source)
-  live text = words.answer_text(@answer, visit.is_needed(source))
+  live payee = visit.said.payee(source)
+  live text =
+    words.answer_text(@answer, visit.is_needed(source)) + words.paid_to(visit.home, @payee)
 
   <button
     class="plain answer"
     class.quiet={@answer is :nothing | :unasked}
-    disabled={@answer == :unasked}
+    disabled={@answer == :unasked and @payee is none}
     aria-label="{@title}: {@text}"
     on.click={@is_changing = true}
   >
@@ -59,8 +71,10 @@ view Given(source: Source) {
 }
 
 view Change(source: Source, title: Str, text: Str, on.close) {
+  var payee = visit.said.payee(source)
+
   fn choose(answer: Answer) {
-    change(source, answer)
+    change(source, answer, @payee)
     on.close()
   }
 
@@ -73,6 +87,12 @@ view Change(source: Source, title: Str, text: Str, on.close) {
     </header>
     <p class="muted">"Now: {text}. Choose a new amount for a month."</p>
     <p class="muted">{words.guidance(visit.home, source)}</p>
+    <PayeeField source={source} payee={edit @payee}/>
+    if @payee != visit.said.payee(source) and visit.said.about(source) != :nothing {
+      <button class="primary same-amount" on.click={choose(visit.said.about(source))}>
+        "Save with the same amount"
+      </button>
+    }
     <RangePicker on.pick={choose(value)}/>
     <div class="row">
       <button on.click={choose(:nothing)}>"There isn’t any"</button>
@@ -82,9 +102,9 @@ view Change(source: Source, title: Str, text: Str, on.close) {
 }
 
 // The verdicts are likely to be scrolled out of sight, so a toast says which of them moved.
-fn change(source: Source, answer: Answer) {
+fn change(source: Source, answer: Answer, payee: PersonId?) {
   before = visit.screenings.map(it => (it.program, it.verdict))
-  visit.record([(source, answer)])
+  visit.record([(source, answer)], payees: [(source, payee)])
   moved = visit.screenings.filter(it => not before.has((it.program, it.verdict)))
   news = Verdict.all.filter_map(verdict => describe_move(moved, verdict))
   toasts.show(

@@ -1,6 +1,7 @@
 import test_tabs { BrowserTab, css }
 import ./helpers {
   add, alone_earning, begin, click_all, click_beside_dialog, give_range, heading, open_example,
+  payee_field,
 }
 
 with test_tabs
@@ -73,7 +74,7 @@ test "board stops counting when its payer moves out, or turns out to be under 18
 }
 
 test "each payment of board is labeled with who pays it" {
-  expect open_example().texts(css(".review li:first-child small")) == [
+  expect open_example().texts(css(".incomes li:first-child small")) == [
     "Pay from work", "Pension or disability", "Unemployment benefit", "Child support",
     "Rent or board from Rosa", "Rent or board from Theo", "Rent or board from Sam",
   ]
@@ -137,4 +138,45 @@ test "correcting her own pay doesn't lose a Not sure on her spouse's list" {
   give_pay(tab, "$3,000–$3,500")
   tab.click("Continue")
   expect tab.is_visible("Al’s pay: Not known") and tab.is_visible("Al’s child support: Skipped")
+}
+
+test "costs are listed apart from incomes, with who gets them" {
+  tab = open_example()
+  expect tab.texts(css(".review h3")) == ["Incomes", "Costs"]
+  expect tab.texts(css(".costs li:nth-child(-n + 2) :is(h4, small, span)")) == [
+    "You", "Rent or mortgage", "Skipped", "Medical bills", "Skipped",
+    "Lily", "Child care", "$100, paid to Rosa", "Medical bills", "Skipped",
+  ]
+  expect tab.count(css(".costs .answer:not(:disabled)")) == 1
+}
+
+const lilys_care = "Lily’s child care: $100, paid to Rosa"
+
+test "a new amount for a cost keeps who gets it, unless there's none" {
+  (choice, shown, news) = each(
+    ("$250–$500 a month", "$250–$500, paid to Rosa", "Now likely: Family Boost."),
+    ("I don’t know", "Not known, paid to Rosa", "Saved. No program’s result has changed."),
+    ("There isn’t any", "None", "Saved. No program’s result has changed."),
+  )
+  tab = open_example()
+  click_all(tab, [lilys_care, choice])
+  expect tab.is_visible("Lily’s child care: {shown}") and tab.is_visible(news)
+}
+
+test "who gets a cost can be changed without its amount" {
+  (payee, shown, pantry) = each(
+    ("Sam", "$100, paid to Sam", "$2,120–$2,970"),
+    ("Nobody on my list", "$100", "$2,120–$2,970"),
+    ("You", "$100, paid to you", "$2,220–$3,070"),
+  )
+  tab = open_example()
+  for button in ["Close", "Save with the same amount"] {
+    tab.click(lilys_care)
+    tab.type(payee_field, payee)
+    tab.click(button)
+  }
+
+  tab.reload()
+  expect tab.is_visible("Lily’s child care: {shown}")
+  expect tab.texts(css("article[data-program=pantry] .after")) == [pantry]
 }

@@ -96,6 +96,15 @@ pub fn answer_text(answer: Answer, is_needed: Bool) -> Text {
   }
 }
 
+// This follows a cost's amount, and is empty unless someone listed gets it.
+pub fn paid_to(home: Household, payee: PersonId?) -> Text {
+  if payee is some(id) { ", paid to {object_name(home, id)}" } else { "" }
+}
+
+pub fn object_name(home: Household, id: PersonId) -> Text {
+  if id == visitor_id { "you" } else { home.name_of(id) }
+}
+
 pub fn titles(screenings: [Screening]) -> Text { listed(screenings.map(it => it.program.title)) }
 
 pub fn first_few(items: [Text]) -> Text {
