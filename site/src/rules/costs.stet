@@ -7,6 +7,8 @@ import ./person { Person }
 import ./programs { Program }
 import ./range { Cents }
 
+pub const kinds = [Kind.rent, :care, :medical]
+
 fn may_have(someone: Person, kind: Kind) -> Bool {
   match kind {
     :rent => someone.lives_here and someone.age.is_adult
@@ -41,6 +43,8 @@ pub table cap(program: Program, kind: Kind) -> Cents {
   :clinic            | :medical => 25_000
   _                  | _        => 0
 }
+
+pub fn kinds_for(program: Program) -> List<Kind> { kinds.filter(it => cap(program, it) > 0) }
 
 // Only the part of the rent that's over this comes off.
 pub table rent_floor(program: Program) -> Cents {

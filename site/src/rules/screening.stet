@@ -2,7 +2,7 @@
 import ./answers { Answers }
 import ./costs
 import ./household { Household }
-import ./income { Source }
+import ./income { Kind, Source }
 import ./membership
 import ./person { Person }
 import ./programs { Program }
@@ -251,10 +251,21 @@ pub fn screen_all(home: Household, said: Answers) -> List<Screening> {
   Program.all.map(program => screen(program, home, said))
 }
 
-// Whether some amounts that fit her answers would have anything come off.
-pub fn Screening.may_take_off(self) -> Bool {
-  @poorest.rent > 0 or @poorest.medical > 0 or (@poorest.care > 0 and @richest.pay != 0)
+pub fn Screening.pay(self) -> Range {
+  Range { low: @poorest.pay else panic("all pay has a lower end"), high: @richest.pay }
 }
+
+// The least and the most that could come off, for all the costs of one kind.
+pub fn Screening.taken_off(self, kind: Kind) -> Range {
+  match kind {
+    :rent => Range { low: @richest.rent, high: @poorest.rent }
+    :care => Range { low: tally.at_most(@poorest.pay, @richest.care), high: tally.at_most(@richest.pay, @poorest.care) }
+    :medical => Range { low: @richest.medical, high: @poorest.medical }
+    :pay | :pension | :unemployment | :support | :board => Range.exactly(0)
+  }
+}
+
+pub fn Screening.may_take_off(self) -> Bool { costs.kinds.any(it => @taken_off(it).high != 0) }
 
 pub fn Screening.worth(self) -> Cents {
   claim if @members.size >= 1 { result == programs.published_worth(@program, @members.size) }

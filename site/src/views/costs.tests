@@ -1,8 +1,8 @@
 // Whole interviews that have costs in them, with sums that were worked out by hand.
 import test_tabs { BrowserTab, css }
 import ./helpers {
-  about_care, about_medical, about_rent, add, begin, click_all, deny_costs, finished, give_exactly,
-  give_figure, heading, payee_field, standings,
+  about_care, about_medical, about_rent, add, begin, click_all, cost_rows, deny_costs, finished,
+  give_exactly, give_figure, heading, payee_field, standings,
 }
 
 with test_tabs
@@ -155,6 +155,7 @@ fn minded_by_rosa() -> BrowserTab {
 }
 
 test "child care that's paid to her mother comes off only where her mother isn't counted" {
+  set_time_limit(2m)
   tab = minded_by_rosa()
   expect heading(tab) == finished
   expect standings(tab) == [
@@ -164,6 +165,11 @@ test "child care that's paid to her mother comes off only where her mother isn't
     "Steady Roof: Unlikely on $3,000",
     "Family Boost: Likely on $1,500",
     "Fair Fare: Likely on $1,800",
+  ]
+  click_all(tab, ["See my results", "How we counted Full Pantry"])
+  expect cost_rows(tab) == [
+    "Rosa’s medical bills | $150 | $150",
+    "Mia’s child care | $300 | Nothing, paid to Rosa within this household",
   ]
 }
 
@@ -212,4 +218,24 @@ test "the exact question starts with who gets the cost, and saves a change to th
   expect tab.has_text(css(".payee"), "Sam’s pay")
   click_all(tab, ["Undo", "Undo"])
   expect tab.has_text(css(".payee"), "Kit’s pay")
+}
+
+test "two children's care, all together, takes off no more than the pay" {
+  set_time_limit(2m)
+  tab = with_mia()
+  add(tab, "Ben", "Child or stepchild", age: "Under 14")
+  click_all(tab, ["Income", "Unemployment benefit"])
+  report(tab, "Pay from work", "500")
+  give_exactly(tab, "1,900")
+  deny_until(tab, about_care)
+  tab.click("Ben")
+  report(tab, "Mia", "450")
+  give_exactly(tab, "200")
+  expect standings(tab).has("Family Boost: Likely on $1,900")
+  click_all(tab, ["See my results", "How we counted Family Boost"])
+  expect cost_rows(tab) == [
+    "Mia’s child care | $450 | $400, the most allowed, if the pay covers it",
+    "Ben’s child care | $200 | $200, if the pay covers it",
+    "All child care | $650 | $500, as the pay that’s counted is $500",
+  ]
 }

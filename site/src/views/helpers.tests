@@ -69,6 +69,11 @@ pub fn standings(tab: BrowserTab) -> List<Text> {
     .map(row => "{row[0]}: {row[1]} on {row[2]}")
 }
 
+// The rows of the table of costs in "How we counted".
+pub fn cost_rows(tab: BrowserTab) -> List<Text> {
+  tab.texts(css(".cost-cell")).chunks(3).map(row => row.join(" | "))
+}
+
 pub fn open_example() -> BrowserTab {
   tab = open_tab("/")
   tab.click("See an example")

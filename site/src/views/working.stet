@@ -9,6 +9,7 @@ import ../rules/money
 import ../rules/programs
 import ../rules/screening { Screening }
 import ../visit
+import ./deductions { Deductions }
 import ./emblem { Emblem }
 import ./gauge { Gauge, VerdictBadge }
 import ./words
@@ -28,6 +29,8 @@ pub view Working(found: Screening, on.close) {
     <Reasons found={found}/>
     <h3>"Which money counts"</h3>
     <Ledger found={found}/>
+    <h3>"Which costs come off"</h3>
+    <Deductions found={found}/>
     <h3>"The limit"</h3>
     <p class="muted">{explain_limit(found)}</p>
     <Gauge found={found}/>

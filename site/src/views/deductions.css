@@ -1,0 +1,1 @@
+p { margin: 0 0 0.6rem }

@@ -1,0 +1,91 @@
+import json
+import test_tabs { BrowserTab, css, open_tab }
+import ../rules/answers { Answer }
+import ../rules/example
+import ./helpers { cost_rows }
+
+with test_tabs
+
+// Opens a program's working, on the example with these answers changed.
+fn working(title: Str, changes: [(Str, Kind, Answer)]) -> BrowserTab {
+  var said = example.replies()
+  for (name, kind, answer) in changes {
+    said.set(Source { person: example.id_of(name), kind }, answer)
+  }
+
+  tab = open_tab("/")
+  tab.store(
+    :session,
+    "visit",
+    `{"step":"results","home":`
+      + json.encode(example.family)
+      + `,"said":`
+      + json.encode(said)
+      + "}",
+  )
+  tab.reload()
+  tab.click("How we counted {title}")
+  tab
+}
+
+test "the working gives each program's own rules for costs" {
+  set_time_limit(2m)
+  care = "for each child, and no more in all than the pay that’s counted."
+  seniors = "Medical bills: up to $200 for each person who’s 65 or older."
+  tab = working("Fair Fare", [])
+  expect cost_rows(tab) == ["Lily’s child care | $100 | Nothing, not this kind"]
+  rules = Program.all.map(program => {
+    tab.click("Close")
+    tab.click("How we counted {program.title}")
+    tab.texts(css(".allowances")).join("")
+  })
+
+  expect rules == [
+    "Rent: the part over $600, but $400 at most. Child care: up to $300 {care} {seniors}",
+    seniors,
+    "Medical bills: up to $250 for each person.",
+    "Rent: the part over $500, but $700 at most. Child care: up to $300 {care}",
+    "Child care: up to $400 {care}",
+    "Fair Fare doesn’t take off any costs.",
+  ]
+}
+
+test "the working says what came off for each cost, or why nothing did" {
+  tab = working("Full Pantry", [
+    ("You", :rent, :exact(50_000)), ("Rosa", :rent, :exact(25_000)),
+    ("Theo", :rent, :exact(90_000)), ("You", :medical, :exact(8000)),
+    ("Rosa", :medical, :exact(26_000)),
+  ])
+  expect cost_rows(tab) == [
+    "Your rent | $500 | Added to the other shares",
+    "Rosa’s rent | $250 | Added to the other shares",
+    "All shares of rent | $750 | $150",
+    "Rosa’s medical bills | $260 | $200, the most allowed",
+    "Theo’s rent | $900 | Nothing, outside this household",
+    "Lily’s child care | $100 | Nothing, paid to Rosa within this household",
+    "Your medical bills | $80 | Nothing, under 65",
+  ]
+}
+
+test "one share of rent needs no total" {
+  set_time_limit(2m)
+  (rent, row) = each(
+    (Answer.exact(60_000), "$600 | Nothing, not over $600"),
+    (Answer.rough(Range.dollars(500, 900)), "$500–$900 | $0–$300"),
+    (Answer.rough(Range.dollars(1500, 2000)), "$1,500–$2,000 | $400, the most allowed"),
+  )
+  tab = working("Full Pantry", [("You", :rent, rent), ("Rosa", :rent, :nothing)])
+  expect cost_rows(tab)[..2] == ["Your rent | {row}", "Rosa’s medical bills | Skipped | $0–$200"]
+}
+
+test "the working says when the pay holds child care down" {
+  set_time_limit(2m)
+  (pay, outcome) = each(
+    (Answer.nothing, "Nothing, as no pay is counted"),
+    (Answer.exact(6000), "$60, as the pay that’s counted is $60"),
+    (Answer.rough(Range.dollars(0, 250)), "$0–$100, as the pay that’s counted is $0–$250"),
+    (Answer.exact(10_000), "$100"),
+  )
+  expect cost_rows(working("Family Boost", [("You", :pay, pay)]))
+    == ["Lily’s child care | $100 | {outcome}"]
+}
