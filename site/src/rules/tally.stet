@@ -54,13 +54,22 @@ fn rent_off(program: Program, shares: Amount) -> Cents {
   min(max(rent - costs.rent_floor(program), 0), cap)
 }
 
-pub fn Tally.care_off(self) -> Cents { at_most(@pay, @care) }
+pub fn Tally.off(self, kind: Kind) -> Cents {
+  match kind {
+    :rent => @rent
+    :care => at_most(@pay, @care)
+    :medical => @medical
+    :pay | :pension | :unemployment | :support | :board => 0
+  }
+}
+
+pub fn Tally.all_off(self) -> Cents { @off(:rent) + @off(:care) + @off(:medical) }
 
 pub fn Tally.after_costs(self) -> Amount {
   claim result == what_is_left(@income, @rent + up_to(@pay, @care) + @medical)
 
   before = try @income
-  max(before - @rent - @care_off() - @medical, 0)
+  max(before - @all_off(), 0)
 }
 
 pub fn Tally.is_within(self, limit: Int) -> Bool { @after_costs() is some(left) and left <= limit }

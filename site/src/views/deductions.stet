@@ -1,4 +1,4 @@
-// The part of "How we counted" that gives each cost, and what came off or why nothing did.
+// The parts of "How we counted" that give each cost, what came off or why nothing did, and the sum.
 import fields
 import extra/data_table
 import ../rules/costs
@@ -7,7 +7,7 @@ import ../rules/money
 import ../rules/programs { Program }
 import ../rules/range { Range }
 import ../rules/screening { Screening }
-import ../rules/tally
+import ../rules/tally { Amount, Tally }
 import ../visit
 import ./words
 
@@ -71,7 +71,7 @@ fn entries_for(found: Screening, kind: Kind) -> List<Entry> {
 }
 
 fn is_limited_together(found: Screening, kind: Kind) -> Bool {
-  kind == :rent or (kind == :care and found.poorest.care_off() < found.poorest.care)
+  kind == :rent or (kind == :care and found.poorest.off(:care) < found.poorest.care)
 }
 
 // A cost is left off if it was neither asked about nor allowed.
@@ -117,3 +117,59 @@ fn outcome_together(found: Screening, kind: Kind) -> Text {
 fn show_off(off: Range, cap: Int) -> Text {
   "{money.show_range(off)}{if off.low == cap { ", the most allowed" } else { "" }}"
 }
+
+data Line { name: Text, lowest: Text, highest: Text }
+pub Line is fields.Fields
+
+// Each end of a range has its own column, since the ranges themselves can't be subtracted.
+pub view Sum(found: Screening) {
+  live lines = sum_lines(found)
+  live is_exact = @lines.all(it => it.lowest == it.highest)
+  live columns = [
+    data_table.column("name", "Step", sortable: false, cell_class: "wrap"),
+    data_table.column(
+      "lowest",
+      if @is_exact { "A month" } else { "At lowest" },
+      sortable: false,
+      numeric: true,
+    ),
+    data_table.column("highest", "At highest", sortable: false, hidden: @is_exact, numeric: true),
+  ]
+  live table = data_table.table(@lines, it => it.name, @columns, is_paged: false)
+  live skipped = found.uncertain.filter(it => {
+    it.kind.is_cost and visit.said.about(it).is_pending() and not visit.is_needed(it)
+  })
+
+  <div class="sum">
+    <data_table.Table table={@table} label="The sum" cards={false}>
+      view cell(row, field) {
+        <span class="sum-cell">{@table.cell_text(row, field)}</span>
+      }
+    </data_table.Table>
+    if found.poorest.all_off() > found.income.low {
+      <p class="remark muted">"The income after costs is never below $0."</p>
+    }
+    if not @skipped.is_empty() and not found.after_costs.is_exact() {
+      names = words.first_few(@skipped.map(it => words.source_name(visit.home, it)))
+      <p class="remark muted">
+        "The range is this wide because we skipped {names}. A skipped cost could be anything, but no amount would change this result."
+      </p>
+    }
+  </div>
+}
+
+fn sum_lines(found: Screening) -> List<Line> {
+  taken = costs.kinds_for(found.program)
+    .map(kind => line(found, kind.label, it => show_minus(it.off(kind))))
+  [line(found, "Income before costs", it => show_amount(it.income))]
+    + taken
+    + [line(found, "Income after costs", it => show_amount(it.after_costs()))]
+}
+
+fn line(found: Screening, name: Str, figure: fn(Tally) -> Text) -> Line {
+  Line { name, lowest: figure(found.poorest), highest: figure(found.richest) }
+}
+
+fn show_minus(off: Int) -> Text { "{if off > 0 { "−" } else { "" }}{money.show(off)}" }
+
+fn show_amount(amount: Amount) -> Text { amount.map(it => money.show(it)) else "Not known" }

@@ -89,3 +89,46 @@ test "the working says when the pay holds child care down" {
   expect cost_rows(working("Family Boost", [("You", :pay, pay)]))
     == ["Lily’s child care | $100 | {outcome}"]
 }
+
+fn sum_rows(tab: BrowserTab) -> List<Text> {
+  tab.texts(css(".sum-cell")).chunks(tab.count(css(".sum thead th"))).map(row => row.join(" | "))
+}
+
+test "the sum is given for each end of the range, and names the skipped costs that widen it" {
+  tab = working("Full Pantry", [])
+  expect sum_rows(tab) == [
+    "Income before costs | $2,820 | $3,070",
+    "Rent or mortgage | −$400 | $0",
+    "Child care | $0 | $0",
+    "Medical bills | −$200 | $0",
+    "Income after costs | $2,220 | $3,070",
+  ]
+  expect tab.texts(css(".remark")) == [
+    "The range is this wide because we skipped your rent, Rosa’s rent and Rosa’s medical bills. A skipped cost could be anything, but no amount would change this result.",
+  ]
+}
+
+test "a skipped cost isn't blamed for a range if it could make no difference" {
+  tab = working("Steady Roof", [("You", :rent, :exact(120_000))])
+  expect cost_rows(tab).has("Theo’s rent | Skipped | Added to the other shares")
+  expect sum_rows(tab)[1] == "Rent or mortgage | −$700 | −$700" and tab.count(css(".remark")) == 0
+}
+
+test "child care follows the pay at each end of the sum" {
+  expect sum_rows(working("Family Boost", [("You", :pay, :unknown)])) == [
+    "Income before costs | $650 | Not known",
+    "Child care | $0 | −$100",
+    "Income after costs | $650 | Not known",
+  ]
+}
+
+test "an exact sum has one column, and says so if it stops at zero" {
+  tab = working("Clinic Card", [
+    ("You", :pay, :nothing), ("Marco", :pay, :nothing), ("Nina", :pay, :nothing),
+    ("You", :medical, :exact(30_000)), ("Lily", :medical, :exact(20_000)),
+    ("Marco", :medical, :nothing), ("Nina", :medical, :nothing),
+  ])
+  expect sum_rows(tab)
+    == ["Income before costs | $400", "Medical bills | −$450", "Income after costs | $0"]
+  expect tab.texts(css(".remark")) == ["The income after costs is never below $0."]
+}

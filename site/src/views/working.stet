@@ -9,7 +9,7 @@ import ../rules/money
 import ../rules/programs
 import ../rules/screening { Screening }
 import ../visit
-import ./deductions { Deductions }
+import ./deductions { Deductions, Sum }
 import ./emblem { Emblem }
 import ./gauge { Gauge, VerdictBadge }
 import ./words
@@ -31,6 +31,10 @@ pub view Working(found: Screening, on.close) {
     <Ledger found={found}/>
     <h3>"Which costs come off"</h3>
     <Deductions found={found}/>
+    if found.may_take_off() {
+      <h3>"The sum"</h3>
+      <Sum found={found}/>
+    }
     <h3>"The limit"</h3>
     <p class="muted">{explain_limit(found)}</p>
     <Gauge found={found}/>
