@@ -143,7 +143,9 @@ pub view Sum(found: Screening) {
   <div class="sum">
     <data_table.Table table={@table} label="The sum" cards={false}>
       view cell(row, field) {
-        <span class="sum-cell">{@table.cell_text(row, field)}</span>
+        <span class="sum-cell" class.total={@lines.last() == row}>
+          {@table.cell_text(row, field)}
+        </span>
       }
     </data_table.Table>
     if found.poorest.all_off() > found.income.low {

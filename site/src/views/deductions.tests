@@ -2,7 +2,7 @@ import json
 import test_tabs { BrowserTab, css, open_tab }
 import ../rules/answers { Answer }
 import ../rules/example
-import ./helpers { cost_rows }
+import ./helpers { click_all, cost_rows, open_example }
 
 with test_tabs
 
@@ -131,4 +131,24 @@ test "an exact sum has one column, and says so if it stops at zero" {
   expect sum_rows(tab)
     == ["Income before costs | $400", "Medical bills | −$450", "Income after costs | $0"]
   expect tab.texts(css(".remark")) == ["The income after costs is never below $0."]
+}
+
+test "the costs and both ends of the sum fit a phone, even with a long name" {
+  set_time_limit(2m)
+  name = "Wolfeschlegelsteinhausen"
+  tab = open_example()
+  tab.resize(340, 700)
+  click_all(tab, ["People", "Edit Rosa"])
+  tab.type("First name or nickname", name)
+  click_all(tab, ["Save", "Results"])
+  expect not tab.overflows_horizontally(css("html"))
+  tab.click("Lily’s child care: $100, paid to {name}")
+  expect not tab.overflows_horizontally(css("dialog"))
+  click_all(tab, ["Close", "How we counted Full Pantry"])
+  expect not tab.overflows_horizontally(css("dialog"))
+  frame = tab.bounding_box(css("dialog"))
+  for part in [".deductions table", ".sum table"] {
+    box = tab.bounding_box(css(part))
+    expect box.x + box.width <= frame.x + frame.width
+  }
 }

@@ -7,9 +7,10 @@
   color: var(--muted-foreground); font-size: 0.82rem;
 }
 b { color: var(--foreground); font-weight: 600 }
-.figures { display: grid; flex: 1 }
-.figures b { display: inline-block }
-.income:not(.after) { color: inherit; font-weight: 400 }
+.figure { flex: 1 }
+.figure b { display: inline-block }
+.before { flex-basis: 100% }
+.before b { color: inherit; font-weight: 400 }
 .track {
   position: relative; width: 100%; height: 10px; margin: 4px 5px; border-radius: 5px;
   background: linear-gradient(90deg, var(--success-soft) 50%, var(--secondary) 50%);

@@ -21,14 +21,18 @@ pub view Gauge(found: Screening) {
       ></div>
       <div class="mark"></div>
     </div>
-    <div class="figures">
-      if found.may_take_off() {
-        <span>"Income before costs " <b class="income">{show(found, found.income)}</b></span>
-        <span>"Income after costs " <b class="after">{show(found, found.after_costs)}</b></span>
-      } else {
-        <span>"Income " <b class="income after">{show(found, found.after_costs)}</b></span>
-      }
-    </div>
+    if found.may_take_off() {
+      <span class="figure before">
+        "Income before costs " <b class="income">{show(found, found.income)}</b>
+      </span>
+      <span class="figure">
+        "Income after costs " <b class="after">{show(found, found.after_costs)}</b>
+      </span>
+    } else {
+      <span class="figure">
+        "Income " <b class="income after">{show(found, found.after_costs)}</b>
+      </span>
+    }
     <span>"Limit " <b class="limit">{money.show(found.limit)}</b></span>
   </div>
 }

@@ -26,7 +26,7 @@ test "the example's results agree with sums worked out by hand" {
 }
 
 test "a result names the income before and after costs, wherever any may come off" {
-  expect open_example().texts(css(".figures span")) == [
+  expect open_example().texts(css(".gauge .figure")) == [
     "Income before costs $2,820–$3,070", "Income after costs $2,220–$3,070",
     "Income before costs $1,830–$2,330", "Income after costs $830–$2,330",
     "Income $1,180",
