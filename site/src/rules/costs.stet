@@ -122,6 +122,7 @@ pub proof fn treatment_is_right(
 
 pub fn allowed(program: Program, home: Household, said: Answers) -> List<Source> {
   // It allows every cost that it should, once, and no other.
+  claim result.all(it => it.kind.is_cost)
   claim income.has_no_repeats(result)
   claim every cost: Source {
     result.has(cost)

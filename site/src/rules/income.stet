@@ -168,6 +168,7 @@ pub fn counted(program: Program, home: Household) -> List<Source> {
   }
 
   // It counts every income that it should, and no other.
+  claim result.all(it => not it.kind.is_cost)
   claim every source: Source {
     result.has(source)
       == (can_exist(home, source) and should_treat(program, home, source) == :counted)

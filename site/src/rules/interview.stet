@@ -1,10 +1,10 @@
 // Chooses the next question. It's worked out afresh from the answers each time, so a correction to
 // the household or to an earlier answer brings back whatever is needed again.
 import ./answers { Answer, Answers }
+import ./guarantees
 import ./household { Household }
 import ./income { Kind, Source }
 import ./person { PersonId, visitor_id }
-import ./programs { Program }
 import ./range { Range }
 import ./screening { Screening }
 import ./tally { Amount }
@@ -36,10 +36,13 @@ table covers(ranges: Ranges, answer: Answer) -> Bool {
 
 // Whether exact figures for these ranges could settle a program, if all else that she couldn't say
 // stays as wide as it is.
+spec fn figures_could_settle(found: Screening, said: Answers, ranges: Ranges) -> Bool {
+  found.passes(it => lowest_top(said, ranges, it))
+    or not found.passes(it => highest_bottom(said, ranges, it))
+}
+
 fn could_settle(found: Screening, said: Answers, ranges: Ranges) -> Bool {
-  claim result
-    == (found.passes(it => lowest_top(said, ranges, it))
-      or not found.passes(it => highest_bottom(said, ranges, it)))
+  claim result == figures_could_settle(found, said, ranges)
 
   top = tally.work_out(
     found.program,
@@ -68,16 +71,13 @@ fn highest_bottom(said: Answers, ranges: Ranges, source: Source) -> Amount {
 // Giving up costs her nothing. Where no figures could settle a program, it would stay undecided
 // wherever they fell in their ranges.
 pub proof fn figures_not_asked_for_are_useless(
-  program: Program,
-  home: Household,
+  found: Screening,
   said: Answers,
+  again: Screening,
   later: Answers,
 ) {
-  spec found = screening.screen(program, home, said)
-  spec again = screening.screen(program, home, later)
-
-  require found.verdict == :undecided and not could_settle(found, said, :still_to_ask)
-  require identical(later.payees, said.payees)
+  require found.follows_from(said) and again.follows_from(later) and again.is_same_test_as(found)
+  require found.verdict == :undecided and not figures_could_settle(found, said, :still_to_ask)
   require every source in found.counted + found.allowed {
     if said.about(source) is :rough(_) {
       later.about(source) is :exact(figure) and said.about(source).is_true_of(figure)
@@ -89,17 +89,15 @@ pub proof fn figures_not_asked_for_are_useless(
   claim again.verdict == :undecided
 
   // The lower end can't rise past the limit, and the upper end can't fall to it.
-  prove again.counted == found.counted and again.limit == found.limit
-  prove again.allowed == found.allowed
   tally.is_in_order(
-    program,
+    found.program,
     found.counted,
     found.allowed,
     it => later.at_poorest(it),
     it => highest_bottom(said, :still_to_ask, it),
   )
   tally.is_in_order(
-    program,
+    found.program,
     found.counted,
     found.allowed,
     it => lowest_top(said, :still_to_ask, it),
@@ -135,7 +133,7 @@ pub fn next_question(home: Household, screenings: [Screening], said: Answers) ->
   // settle a program that needs it.
   claim if result is some(:exact(source)) {
     said.about(source) is :rough(_) and any found in screenings {
-      needs(found, source) and could_settle(found, said, :still_to_ask)
+      needs(found, source) and figures_could_settle(found, said, :still_to_ask)
     }
   }
 
@@ -223,7 +221,7 @@ spec fn stage(kind: Kind) -> Int {
 spec fn is_done(found: Screening, said: Answers, source: Source) -> Bool {
   match said.about(source) {
     :unasked | :something => false
-    :rough(_) => not could_settle(found, said, :still_to_ask)
+    :rough(_) => not figures_could_settle(found, said, :still_to_ask)
     :nothing | :unknown | :only_rough(_) | :exact(_) => true
   }
 }
@@ -276,7 +274,7 @@ pub fn Question.asked_for(self, screenings: [Screening], said: Answers) -> List<
   claim result == screenings.filter(found => {
     found.verdict == :undecided
       and @sources().any(source => found.uncertain.has(source))
-      and (self is not :exact(_) or could_settle(found, said, :still_to_ask))
+      and (self is not :exact(_) or figures_could_settle(found, said, :still_to_ask))
   })
 
   if self is :exact(source) {
@@ -287,19 +285,46 @@ pub fn Question.asked_for(self, screenings: [Screening], said: Answers) -> List<
 }
 
 spec fn is_open(found: Screening, said: Answers, source: Source) -> Bool {
-  match said.about(source) {
-    :unasked | :something | :unknown => true
-    :rough(given) | :only_rough(given) =>
-      given.high != given.low and could_settle(found, said, :all_given)
-    :nothing | :exact(_) => false
-  }
+  said.about(source) is :unasked | :something | :unknown
+    or figures_could_settle(found, said, :all_given)
 }
 
 // An undecided program is never a dead end. It always names something that's still to find out.
-pub proof fn undecided_says_why(program: Program, home: Household, said: Answers) {
-  spec found = screening.screen(program, home, said)
+pub proof fn undecided_says_why(found: Screening, said: Answers) {
+  require found.follows_from(said)
 
   claim missing(found, said).is_empty() == (found.verdict != :undecided)
+
+  if found.verdict == :undecided {
+    something_is_open(found, said)
+    prove any it in found.uncertain { missing(found, said).has(it) }
+  }
+}
+
+proof fn something_is_open(found: Screening, said: Answers) {
+  require found.follows_from(said) and found.verdict == :undecided
+
+  claim found.uncertain.any(it => is_open(found, said, it))
+
+  // If nothing were uncertain, both ends would be the same.
+  if found.uncertain.is_empty() {
+    guarantees.only_the_uncertain_matter(
+      found,
+      said,
+      it => said.at_poorest(it),
+      it => said.at_richest(it),
+    )
+  }
+
+  // If just her ranges are, exact figures could bring the upper end right down to the lower.
+  if found.uncertain.all(it => said.about(it).is_measured()) {
+    guarantees.only_the_uncertain_matter(
+      found,
+      said,
+      it => said.at_poorest(it),
+      it => lowest_top(said, :all_given, it),
+    )
+  }
 }
 
 // What keeps a program undecided, whether or not it has been asked about. A range is left out while

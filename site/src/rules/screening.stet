@@ -7,7 +7,7 @@ import ./membership
 import ./person { Person }
 import ./programs { Program }
 import ./range { Cents, Range, Verdict }
-import ./tally { Amount, Tally }
+import ./tally { Amount, Tally, is_at_most }
 
 pub data Screening {
   key program: Program,
@@ -80,6 +80,16 @@ pub fn screen(program: Program, home: Household, said: Answers) -> Screening {
   low = poorest.after_costs() else panic("every income has a lower end")
   after_costs = Range { low, high: richest.after_costs() }
   uncertain = (counted + allowed).filter(it => could_narrow(program, poorest, richest, said, it))
+  prove every source: Source {
+    uncertain.has(source)
+      == ((counted.has(source) or allowed.has(source))
+        and could_narrow(program, poorest, richest, said, source))
+  }
+
+  prove every it in counted {
+    if it.kind == :pay and said.at_richest(it) is none { richest.pay is none }
+  }
+
   Screening {
     program,
     members,
@@ -121,7 +131,7 @@ pub spec fn Screening.leaves(self, amount: pure fn(Source) -> Amount) -> Int? {
 }
 
 pub spec fn Screening.passes(self, amount: pure fn(Source) -> Amount) -> Bool {
-  tally.is_at_most(@leaves(amount), @limit)
+  is_at_most(@leaves(amount), @limit)
 }
 
 // Whether these are exact amounts, of which all the answers that this program uses are true.
@@ -145,6 +155,14 @@ pub spec fn Screening.follows_from(self, said: Answers) -> Bool {
         == ((@counted.has(source) or @allowed.has(source))
           and could_narrow(@program, @poorest, @richest, said, source))
     }
+}
+
+// Two results for one program and one household are so, unless she has changed who gets a cost.
+pub spec fn Screening.is_same_test_as(self, other: Screening) -> Bool {
+  @program == other.program
+    and @counted == other.counted
+    and @allowed == other.allowed
+    and @limit == other.limit
 }
 
 // A rough answer never misleads. Whatever the real amounts are, so long as they agree with what the
@@ -240,7 +258,7 @@ pub proof fn settled_stays_settled(
 }
 
 spec fn is_inside(inner: Range, outer: Range) -> Bool {
-  outer.low <= inner.low and tally.is_at_most(inner.high, outer.high)
+  outer.low <= inner.low and is_at_most(inner.high, outer.high)
 }
 
 pub fn screen_all(home: Household, said: Answers) -> List<Screening> {
@@ -259,7 +277,10 @@ pub fn Screening.pay(self) -> Range {
 pub fn Screening.taken_off(self, kind: Kind) -> Range {
   match kind {
     :rent => Range { low: @richest.rent, high: @poorest.rent }
-    :care => Range { low: tally.at_most(@poorest.pay, @richest.care), high: tally.at_most(@richest.pay, @poorest.care) }
+    :care => Range {
+      low: tally.at_most(@poorest.pay, @richest.care),
+      high: tally.at_most(@richest.pay, @poorest.care),
+    }
     :medical => Range { low: @richest.medical, high: @poorest.medical }
     :pay | :pension | :unemployment | :support | :board => Range.exactly(0)
   }

@@ -172,7 +172,7 @@ pub proof fn is_in_order(
   sums_are_in_order(only(allowed, :medical), richer, poorer, published_cap(program, :medical))
 }
 
-proof fn sums_are_in_order(
+pub proof fn sums_are_in_order(
   sources: [Source],
   less: pure fn(Source) -> Amount,
   more: pure fn(Source) -> Amount,
@@ -184,9 +184,34 @@ proof fn sums_are_in_order(
   claim each_up_to(sources, less, cap) <= each_up_to(sources, more, cap)
 }
 
-proof fn pay_is_part_of_income(counted: [Source], amount: pure fn(Source) -> Amount) {
-  claim if sum_of(counted, amount) is some(whole) {
-    sum_of(only(counted, :pay), amount) is some(pay)
-      and sum_of(counted.filter(it => it.kind != :pay), amount) == whole - pay
+pub proof fn sums_agree(
+  sources: [Source],
+  one: pure fn(Source) -> Amount,
+  other: pure fn(Source) -> Amount,
+) {
+  require every it in sources { one(it) == other(it) }
+
+  claim sum_of(sources, one) == sum_of(sources, other)
+}
+
+pub proof fn capped_sums_agree(
+  sources: [Source],
+  one: pure fn(Source) -> Amount,
+  other: pure fn(Source) -> Amount,
+  cap: Int,
+) {
+  require every it in sources { up_to(one(it), cap) == up_to(other(it), cap) }
+
+  claim each_up_to(sources, one, cap) == each_up_to(sources, other, cap)
+}
+
+pub proof fn pay_is_part_of_income(counted: [Source], amount: pure fn(Source) -> Amount) {
+  spec parts =
+    (sum_of(only(counted, :pay), amount), sum_of(counted.filter(it => it.kind != :pay), amount))
+
+  claim if parts is (some(pay), some(rest)) {
+    sum_of(counted, amount) == pay + rest
+  } else {
+    sum_of(counted, amount) is none
   }
 }

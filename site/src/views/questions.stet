@@ -198,7 +198,11 @@ view Exact(source: Source) {
     </p>
     <div class="row actions">
       <Back/>
-      <button type="button" class="end" on.click={visit.answer(source, :only_rough(@guess), @payee)}>
+      <button
+        type="button"
+        class="end"
+        on.click={visit.answer(source, :only_rough(@guess), @payee)}
+      >
         "I don’t have it"
       </button>
       <button class="primary">"Continue"</button>
