@@ -1,9 +1,150 @@
 // What's proved about the income after costs. `screen` claims that its result follows from her
 // answers, so these hold for every result. Nothing here runs.
 import ./answers { Answers }
-import ./income { Source }
+import ./household { Household }
+import ./income { Kind, Source }
+import ./programs { Program }
+import ./range { Cents }
 import ./screening { Screening }
-import ./tally { Amount, each_up_to, is_at_most, only, sum_of, up_to }
+import ./tally { Amount, Tally, each_up_to, is_at_most, only, sum_of, up_to }
+
+// No cost comes off for more than was paid. Costs never add to the income, and never take it below
+// zero. That each is within the program's own caps is what `is_as_published` says.
+pub proof fn nothing_extra_comes_off(
+  sum: Tally,
+  program: Program,
+  counted: [Source],
+  allowed: [Source],
+  paid: pure fn(Source) -> Amount,
+) {
+  spec left = tally.published_after_costs(program, counted, allowed, paid)
+
+  require tally.is_as_published(sum, program, counted, allowed, paid)
+
+  claim is_at_most(sum.off(:rent), sum_of(only(allowed, :rent), paid))
+  claim is_at_most(sum.off(:care), sum_of(only(allowed, :care), paid))
+  claim is_at_most(sum.off(:medical), sum_of(only(allowed, :medical), paid))
+  claim is_at_most(sum.off(:care), sum_of(only(counted, :pay), paid))
+  claim is_at_most(0, left) and is_at_most(left, sum_of(counted, paid))
+
+  a_cap_adds_nothing(only(allowed, :care), paid, tally.published_cap(program, :care))
+  a_cap_adds_nothing(only(allowed, :medical), paid, tally.published_cap(program, :medical))
+}
+
+proof fn a_cap_adds_nothing(sources: [Source], paid: pure fn(Source) -> Amount, cap: Int) {
+  claim is_at_most(each_up_to(sources, paid, cap), sum_of(sources, paid))
+}
+
+// An undecided program really could go either way. Some exact amounts that fit her answers would
+// pass its limit, and others would fail. `plenty` stands in wherever an answer has no upper end.
+pub proof fn undecided_could_go_either_way(found: Screening, said: Answers, plenty: Cents) {
+  require found.follows_from(said) and found.verdict == :undecided
+  require plenty >= past_every_cap
+  require plenty > found.limit + found.richest.rent + found.richest.care + found.richest.medical
+
+  claim found.fits(said, it => poor(said, plenty, it))
+    and found.passes(it => poor(said, plenty, it))
+  claim found.fits(said, it => rich(said, plenty, it))
+    and not found.passes(it => rich(said, plenty, it))
+
+  the_poor_end_passes(found, said, plenty)
+  the_rich_end_fails(found, said, plenty)
+}
+
+const past_every_cap = 1200 * 100
+
+fn poor(said: Answers, plenty: Cents, source: Source) -> Amount {
+  some(said.at_poorest(source) else max(said.about(source).possible().low, plenty))
+}
+
+fn rich(said: Answers, plenty: Cents, source: Source) -> Amount {
+  some(said.at_richest(source) else max(said.about(source).possible().low, plenty))
+}
+
+proof fn the_poor_end_passes(found: Screening, said: Answers, plenty: Cents) {
+  require found.follows_from(said) and plenty >= past_every_cap
+
+  claim found.leaves(it => poor(said, plenty, it)) == found.leaves(it => said.at_poorest(it))
+
+  (program, rent) = (found.program, only(found.allowed, :rent))
+  tally.sums_agree(found.counted, it => poor(said, plenty, it), it => said.at_poorest(it))
+  tally.sums_agree(
+    only(found.counted, :pay),
+    it => poor(said, plenty, it),
+    it => said.at_poorest(it),
+  )
+  tally.capped_sums_agree(
+    only(found.allowed, :care),
+    it => poor(said, plenty, it),
+    it => said.at_poorest(it),
+    tally.published_cap(program, :care),
+  )
+  tally.capped_sums_agree(
+    only(found.allowed, :medical),
+    it => poor(said, plenty, it),
+    it => said.at_poorest(it),
+    tally.published_cap(program, :medical),
+  )
+  plenty_stands_in(rent, it => said.at_poorest(it), it => poor(said, plenty, it), plenty)
+}
+
+proof fn the_rich_end_fails(found: Screening, said: Answers, plenty: Cents) {
+  require found.follows_from(said) and found.verdict == :undecided
+  require plenty > found.limit + found.richest.rent + found.richest.care + found.richest.medical
+
+  claim not found.passes(it => rich(said, plenty, it))
+
+  program = found.program
+  tally.sums_agree(
+    only(found.allowed, :rent),
+    it => rich(said, plenty, it),
+    it => said.at_richest(it),
+  )
+  tally.capped_sums_agree(
+    only(found.allowed, :care),
+    it => rich(said, plenty, it),
+    it => said.at_richest(it),
+    tally.published_cap(program, :care),
+  )
+  tally.capped_sums_agree(
+    only(found.allowed, :medical),
+    it => rich(said, plenty, it),
+    it => said.at_richest(it),
+    tally.published_cap(program, :medical),
+  )
+  plenty_stands_in(found.counted, it => said.at_richest(it), it => rich(said, plenty, it), plenty)
+}
+
+proof fn plenty_stands_in(
+  sources: [Source],
+  end: pure fn(Source) -> Amount,
+  exact: pure fn(Source) -> Amount,
+  plenty: Cents,
+) {
+  require every it in sources {
+    if end(it) is none { is_at_most(plenty, exact(it)) } else { exact(it) == end(it) }
+  }
+
+  claim if sum_of(sources, end) is none {
+    is_at_most(plenty, sum_of(sources, exact))
+  } else {
+    sum_of(sources, exact) == sum_of(sources, end)
+  }
+}
+
+// Amounts have no say in whom a program counts, or in which incomes and costs.
+pub proof fn amounts_leave_the_test_alone(
+  program: Program,
+  home: Household,
+  said: Answers,
+  later: Answers,
+) {
+  require identical(later.payees, said.payees)
+
+  claim if screening.screen(program, home, said) returns found {
+    if screening.screen(program, home, later) returns again { again.is_same_test_as(found) }
+  }
+}
 
 // Whether each of these amounts is between the two ends of her answer.
 pub spec fn spans(found: Screening, said: Answers, amount: pure fn(Source) -> Amount) -> Bool {
