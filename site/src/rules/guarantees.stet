@@ -146,6 +146,40 @@ pub proof fn amounts_leave_the_test_alone(
   }
 }
 
+// A skipped cost may turn out to be paid to someone whom the program counts. That leaves the same
+// as if there were none of it, which the range after costs already allows for.
+pub proof fn a_cost_left_out_is_as_none(
+  program: Program,
+  counted: [Source],
+  allowed: [Source],
+  amount: pure fn(Source) -> Amount,
+  is_kept: pure fn(Source) -> Bool,
+) {
+  require every cost in allowed { is_kept(cost) or amount(cost) == 0 }
+
+  claim tally.published_after_costs(program, counted, allowed.filter(is_kept), amount)
+    == tally.published_after_costs(program, counted, allowed, amount)
+
+  zeros_add_nothing(allowed, :rent, amount, is_kept, 0)
+  zeros_add_nothing(allowed, :care, amount, is_kept, tally.published_cap(program, :care))
+  zeros_add_nothing(allowed, :medical, amount, is_kept, tally.published_cap(program, :medical))
+}
+
+proof fn zeros_add_nothing(
+  allowed: [Source],
+  kind: Kind,
+  amount: pure fn(Source) -> Amount,
+  is_kept: pure fn(Source) -> Bool,
+  cap: Int,
+) {
+  spec kept = only(allowed.filter(is_kept), kind)
+
+  require cap >= 0 and every cost in allowed { is_kept(cost) or amount(cost) == 0 }
+
+  claim sum_of(kept, amount) == sum_of(only(allowed, kind), amount)
+  claim each_up_to(kept, amount, cap) == each_up_to(only(allowed, kind), amount, cap)
+}
+
 // Whether each of these amounts is between the two ends of her answer.
 pub spec fn spans(found: Screening, said: Answers, amount: pure fn(Source) -> Amount) -> Bool {
   found.counted.all(

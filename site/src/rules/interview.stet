@@ -26,7 +26,7 @@ pub fn needs(found: Screening, source: Source) -> Bool {
 }
 
 // Which of her ranges to imagine exact figures for.
-type Ranges = still_to_ask | all_given
+pub type Ranges = still_to_ask | all_given
 
 table covers(ranges: Ranges, answer: Answer) -> Bool {
   _          | :rough(_)      => true
@@ -66,6 +66,39 @@ fn lowest_top(said: Answers, ranges: Ranges, source: Source) -> Amount {
 
 fn highest_bottom(said: Answers, ranges: Ranges, source: Source) -> Amount {
   if covers(ranges, said.about(source)) { said.at_richest(source) } else { said.at_poorest(source) }
+}
+
+// Figures can settle a program only if its limit falls inside the ranges that she has given. An
+// income that she couldn't say is left out, or else every limit would seem to.
+pub proof fn the_limit_falls_inside(found: Screening, said: Answers, ranges: Ranges) {
+  require found.follows_from(said) and found.verdict == :undecided
+  require figures_could_settle(found, said, ranges)
+
+  claim found.after_costs.low <= found.limit and not found.passes(it => stated_top(said, it))
+
+  (program, counted, allowed) = (found.program, found.counted, found.allowed)
+  if found.passes(it => lowest_top(said, ranges, it)) {
+    prove every it in counted { lowest_top(said, ranges, it) is not none }
+    tally.is_in_order(
+      program,
+      counted,
+      allowed,
+      it => said.at_richest(it),
+      it => stated_top(said, it),
+    )
+  } else {
+    tally.is_in_order(
+      program,
+      counted,
+      allowed,
+      it => highest_bottom(said, ranges, it),
+      it => stated_top(said, it),
+    )
+  }
+}
+
+fn stated_top(said: Answers, source: Source) -> Amount {
+  if said.about(source).is_measured() { said.at_richest(source) } else { 0 }
 }
 
 // Giving up costs her nothing. Where no figures could settle a program, it would stay undecided

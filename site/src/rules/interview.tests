@@ -101,12 +101,17 @@ test "a rough interview ends with the verdicts that every exact figure would giv
   var rng = random.new(seed), truth = Answers {}, said = Answers {}
   for source in all_sources(example.family) {
     truth.set(source, :exact(if rng.below(3) == 0 { rng.below(150_000) } else { 0 }))
+    payee = rng.below(2 * example.family.people.size)
+    if source.kind.may_name_payee and payee != source.person {
+      truth.set_payee(source, example.family.find(payee)?.id)
+    }
   }
 
   while ask(example.family, said) is some(question) {
     for source in question.sources() {
       amount = truth.about(source).possible().low
       low = amount / 50_000 * 50_000
+      if question is :rough(_) { said.set_payee(source, truth.payee(source)) }
       said.set(source, match question {
         :which(_) => if amount == 0 { :nothing } else { :something }
         :rough(_) => :rough(Range { low, high: low + 50_000 })
