@@ -17,9 +17,10 @@ It's written in Stet, whose pages are experimental. It has only been tried in Ch
 
 - **Board from someone who depends on a counted person is left out,** even if they pay it from their own earnings. The page can't tell which money pays it, and the brief forbids counting any twice.
 - **Three incomes aren't asked about,** and the results say so: board paid to anyone but the visitor or her spouse or partner at home, child support from someone at home, and child support paid to a parent under 18.
+- **Rent or child care that's paid to someone listed isn't added to their income,** and she's told to leave it out of their pay. So a program that counts them, but not the payer, misses it, unless it's board to her or her partner.
 - **A visit doesn't expire.** One that's left in an open tab stays until someone starts over.
 
-Either of the first two can make a program likely when it shouldn't be.
+Any of the first three can make a program likely when it shouldn't be.
 
 ## Where the brief was open
 
@@ -45,7 +46,7 @@ Either of the first two can make a program likely when it shouldn't be.
 
 The claims repeat this table on purpose, in `belongs`, `should_treat`, `published_limit` and `published_worth`. To change a program, change the table, the code and those.
 
-## Costs
+## The costs
 
 Each program compares its limit with the income **after costs**. There are three, all monthly: each adult at home's own share of the **rent** or mortgage, **child care** for each child under 14, and each person's **medical bills** that insurance doesn't cover. A program takes off only the costs of people whom it counts.
 
@@ -66,6 +67,8 @@ Each program compares its limit with the income **after costs**. There are three
 - **Exact figures go by the income after costs.** The widest range is first, and an income goes before a cost that's as wide. A figure that couldn't move the income after costs, such as pay that child care wholly cancels, is neither asked for nor named as missing.
 - **Removing someone forgets their costs,** and any that were paid to them.
 
+The claims repeat this table too, in `costs.should_treat`, `published_rent` and `published_cap`.
+
 ## What's proved
 
 These hold for every household and every set of answers, of calls that return.
@@ -73,26 +76,29 @@ These hold for every household and every set of answers, of calls that return.
 **The brief's three rules**
 
 - **Nobody's income is counted twice within one program,** so long as it's entered once. The program's list of incomes has no repeats, and its total is the sum of that list. Board from someone whom the program also counts is left out, since that's their own income changing hands. So is board from someone who depends on a counted person, directly or through others.
-- **A program is undecided exactly while the possible income lies on both sides of its limit.** Otherwise it's likely if the income is within the limit, and unlikely if it's over.
-- **A question is skipped once every program that needs it is settled.** The interview asks only about incomes that an undecided program counts, and doesn't end while one of those is still to be asked.
+- **A program is undecided exactly while the possible income after costs lies on both sides of its limit.** Then some amounts that fit her answers would pass, and others would fail. Otherwise it's likely if they all pass, and unlikely if they all fail.
+- **A question is skipped once every program that needs it is settled.** The interview asks only about incomes that an undecided program counts, and costs that it allows. It doesn't end while one that could change that program's income after costs is still to be asked.
 
 **The programs**
 
 - **All six are screened, once each,** on the same household and answers.
 - **Each counts just the people that the table says,** however long a chain of support is. The reason that's chosen for a person being in or out is true of them.
 - **Each counts just the incomes that it should,** out of all that those people could have, and has the right reason for each one that it leaves out.
+- **Each allows just the costs that it should,** and has the right reason for each one that it doesn't.
+- **No cost comes off twice within a program, or for more than was paid or the program allows,** so long as it's entered once. Its list of costs has no repeats, and what comes off is just what the table says. Child care never takes off more than the pay, and the income after costs is between zero and the income before.
 - **One that counts child support counts nobody who lives elsewhere,** so it doesn't also count the income of a parent who pays from there.
 - **Each one's limit and worth are the table's, for as many people as its result lists.**
 
 **The answers**
 
 - **Every amount is inside one of the ready-made ranges,** and the weekly figures on each range lie inside it. Each answer stands for just the amounts that it could be true of, so "I don't know" stands for any.
-- **A rough answer doesn't mislead.** If the visitor's answers are true, her real total is within a likely program's limit, and over an unlikely one's.
+- **A rough answer doesn't mislead.** If the visitor's answers are true, her real income after costs is within a likely program's limit, and over an unlikely one's.
 - **No benefit is overlooked.** A program that counts pensions is never likely until she has given an amount, or None, for each of its people. The question about children under 14 lists every one whom an undecided program is waiting for.
-- **Skipping does no harm.** A settled verdict stays the same whatever the skipped incomes are, and wherever the exact figures fall in their ranges.
-- **An exact figure is asked for only to narrow a rough range,** when a program that counts it has its limit inside the sum of the ranges given, and no rough question is left. If figures are passed over because she doesn't have another, they couldn't have settled that program.
+- **Skipping does no harm.** A settled verdict stays the same whatever the skipped incomes and costs are, and wherever the exact figures fall in their ranges. That's for the same people getting each cost, but one that stops being allowed leaves the same as if it were None. What an undecided program passes over makes no difference to its income after costs.
+- **An exact figure is asked for only to narrow a rough range,** when a program that uses it has its limit inside the ranges given, after costs, and no rough question is left. If figures are passed over because she doesn't have another, they couldn't have settled that program.
+- **The rough questions take incomes first, and then rent, child care and medical bills.** A list of costs is about just one kind.
 - **A question that has an answer isn't chosen again,** and an undecided program always has something to name as missing.
-- **Recording an answer changes no other.** A sum by the week, the two weeks or the year becomes a monthly one to the nearest cent, though how many of each make a year is only tested.
+- **Recording an answer changes no other.** Forgetting someone forgets just their own answers, and the costs that were paid to them. A sum by the week, the two weeks or the year becomes a monthly one to the nearest cent, though how many of each make a year is only tested.
 
 **The household**
 
@@ -114,15 +120,18 @@ The proofs stop at the values that the rules give to the page.
 - That the picture's labels don't overlap. Each gets room by a generous estimate of its letters' widths, which a rare symbol or an unusual font could exceed.
 - That an interview ends, and then has the verdicts that exact figures would give.
 - That the exact figures that are asked for could settle a program.
-- The order of the questions.
+- That each cost that's asked about could change what an undecided program takes off. site/src/rules/model.tests has a plain version of the sum to check that against.
+- The amounts that **How we counted** gives for each cost, and when a result shows both incomes.
+- The rest of the questions' order, and that each kind of cost has just one list.
+- That a visit that was saved before there were costs still opens.
 - That a typed amount is read correctly, and that an amount is shown correctly.
 - That a visit stays in its own tab, and that starting over or removing someone leaves nothing of them in storage.
 
-The page can't tell if one person is entered under two names, or one income under two people. Only its words guard against that, and only they bring in board that's paid to her partner.
+The page can't tell if one person is entered under two names, or one income or cost under two people. Only its words guard against that, and only they bring in board that's paid to her partner.
 
 ## The code
 
-site/src/rules has the rules, with no vars or views. site/src/visit.stet has the state, and site/src/views has the screens.
+site/src/rules has the rules, with no vars or views. There, costs.stet says which costs a program allows, tally.stet takes them off, and guarantees.stet has proofs about what's left. site/src/visit.stet has the state, and site/src/views has the screens.
 
 It uses Stet's look, icons, avatars, tabs, dialogs, toasts, data table and undo. It leaves out these parts:
 
