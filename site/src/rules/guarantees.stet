@@ -27,6 +27,7 @@ pub proof fn nothing_extra_comes_off(
   claim is_at_most(sum.off(:care), sum_of(only(counted, :pay), paid))
   claim is_at_most(0, left) and is_at_most(left, sum_of(counted, paid))
 
+  // These two kinds are capped one person at a time.
   a_cap_adds_nothing(only(allowed, :care), paid, tally.published_cap(program, :care))
   a_cap_adds_nothing(only(allowed, :medical), paid, tally.published_cap(program, :medical))
 }

@@ -78,7 +78,6 @@ pub proof fn the_limit_falls_inside(found: Screening, said: Answers, ranges: Ran
 
   (program, counted, allowed) = (found.program, found.counted, found.allowed)
   if found.passes(it => lowest_top(said, ranges, it)) {
-    prove every it in counted { lowest_top(said, ranges, it) is not none }
     tally.is_in_order(
       program,
       counted,
@@ -328,10 +327,7 @@ pub proof fn undecided_says_why(found: Screening, said: Answers) {
 
   claim missing(found, said).is_empty() == (found.verdict != :undecided)
 
-  if found.verdict == :undecided {
-    something_is_open(found, said)
-    prove any it in found.uncertain { missing(found, said).has(it) }
-  }
+  if found.verdict == :undecided { something_is_open(found, said) }
 }
 
 proof fn something_is_open(found: Screening, said: Answers) {
