@@ -15,20 +15,20 @@ It's written in Stet, whose pages are experimental. It has only been tried in Ch
 
 ## Limits
 
-- **Board from someone who depends on a counted person is left out,** even if they pay it from their own earnings. The page can't tell which money pays it, and the brief forbids counting any twice.
-- **Three incomes aren't asked about,** and the results say so: board paid to anyone but the visitor or her spouse or partner at home, child support from someone at home, and child support paid to a parent under 18.
-- **Rent or child care that's paid to someone listed isn't added to their income,** and she's told to leave it out of their pay. So a program that counts them, but not the payer, misses it, unless it's board to her or her partner.
+- **Board or child support from someone who depends on a counted person is left out,** even if they pay it from their own earnings. The page can't tell which money pays it, and the brief forbids counting any twice.
+- **Two incomes aren't asked about,** and the results say so: board paid to anyone but the visitor or her spouse or partner at home, and child support paid to a parent under 18.
+- **Each person has one amount of child support, with one payer at most.** If several people pay, she's told to give the total and name nobody. So that nothing is counted twice, that total leaves out any from family at home, from anyone who shares her meals, and from their dependents. A program that doesn't count such a payer misses their part.
+- **Rent or child care that's paid to someone listed isn't added to their income,** and the results say so. She's told to leave it out of their pay. So a program that counts them, but not the payer, misses it, unless it's board to her or her partner.
 - **A visit doesn't expire.** One that's left in an open tab stays until someone starts over.
 
-Any of the first three can make a program likely when it shouldn't be.
+Any of the first four can make a program likely when it shouldn't be.
 
 ## Where the brief was open
 
 - **Income after costs is the only test.** Any other condition could rule a program out while the income was still on both sides of its limit, which the brief forbids.
 - **A limit "falls inside" her ranges** when exact figures for them could settle the program, on its income after costs, while whatever she couldn't say stays unknown. An income that equals the limit is within it. Once she doesn't have one exact figure, she's asked for others only if they could settle a program without it.
 - **"I don't know" is never taken for zero.** That income could be anything, so the programs that count it can't be likely. **Not sure** says it of one line in a list, in place of a tick, and no amount is asked. A line with neither mark is None.
-- **Board is the one payment between people at home that's asked about as income,** when it's paid to the visitor, or to her spouse or partner at home. It's all treated as paid to her, with one amount for each payer, even by a program that doesn't count the partner. Only an adult at home who isn't her spouse or partner can pay it. If her partner at home changes later, her answers about board stay, and she's told to check them.
-- **Child support is asked about if it comes from outside the home,** whether or not its payer is listed. She's told to leave out any from someone at home, or from their dependent.
+- **Board is asked about as income when it's paid to the visitor,** or to her spouse or partner at home. It's all treated as paid to her, with one amount for each payer, even by a program that doesn't count the partner. Only an adult at home who isn't her spouse or partner can pay it. If her partner at home changes later, her answers about board stay, and she's told to check them.
 - **A child under 14 can have only a pension or disability benefit,** and someone aged 14 to 17 can have pay too. A benefit in a child's name goes under that child alone, and counts as any other pension does. One question, after the one about board, covers the children under 14.
 - **The first guesses** are that all but a housemate or friend share her meals, and that just her children under 18 depend on her. She needn't confirm them, and she's told if a correction changes one.
 - **The visitor is an adult,** with one spouse or partner at most. Each person depends on one other at most.
@@ -45,6 +45,15 @@ Any of the first three can make a program likely when it shouldn't be.
 | Fair Fare | A spouse at home | Child support, board | $2,540 + $880 | $48 + $48 |
 
 The claims repeat this table on purpose, in `belongs`, `should_treat`, `published_limit` and `published_worth`. To change a program, change the table, the code and those.
+
+## Child support
+
+It goes under the adult who gets it, wherever its payer lives. Full Pantry, Steady Roof and Family Boost count it.
+
+- **She may name its payer** wherever she gives or changes the amount. That can be any listed adult but the one who gets it, including herself. It starts as nobody on her list, and so does any in a visit that was saved earlier.
+- **A program that counts the payer leaves it out,** as it does board, since it's the payer's own income changing hands and the brief forbids counting that twice. So does one that counts someone on whom the payer depends. With any other payer, or none named, it counts in full.
+- **The name stays if she doesn't know the amount,** and goes if it becomes None.
+- **Removing the payer, or correcting them to under 18, makes it unasked again.** Undo doesn't bring back a payer who is under 18.
 
 ## The costs
 
