@@ -1,5 +1,6 @@
 // What the visitor has said about each income and each cost, as a sum a month.
 import json { Json }
+import ./household { Household }
 import ./income { Source }
 import ./person { PersonId }
 import ./range { Cents, Range }
@@ -16,6 +17,7 @@ pub type Answer =
 pub data Answers {
   given: Map<Source, Answer> = Map(),
   payees: Map<Source, PersonId> = Map(),  // Who gets each cost that goes to someone listed.
+  payers: Map<Source, PersonId> = Map(),  // Who pays child support, if it's someone listed.
 }
 
 pub Answer is Json
@@ -91,25 +93,35 @@ pub fn Answers.at_richest(self, source: Source) -> Cents? {
 
 pub fn Answers.payee(self, cost: Source) -> PersonId? { @payees.get(cost) }
 
+pub fn Answers.payer(self, support: Source) -> PersonId? { @payers.get(support) }
+
 pub fn Answers.set(edit self, source: Source, answer: Answer) {
   claim every other: Source {
     @about(other) == if other == source { answer } else { (old self).about(other) }
   }
 
-  // Nobody gets a cost that there's none of.
+  // Nobody gets a cost, or pays child support, that there's none of.
   claim every other: Source {
     @payee(other)
       == if other == source and answer == :nothing { none } else { (old self).payee(other) }
   }
 
+  claim every other: Source {
+    @payer(other)
+      == if other == source and answer == :nothing { none } else { (old self).payer(other) }
+  }
+
   @given[source] = answer
-  if answer == :nothing { @set_payee(source, none) }
+  if answer == :nothing {
+    @set_payee(source, none)
+    @set_payer(source, none)
+  }
 }
 
 pub fn Answers.set_payee(edit self, cost: Source, payee: PersonId?) {
   require payee is none or (cost.kind.may_name_payee and payee != cost.person)
 
-  claim identical(@given, old @given)
+  claim identical(@given, old @given) and identical(@payers, old @payers)
   claim every other: Source {
     @payee(other) == if other == cost { payee } else { (old self).payee(other) }
   }
@@ -120,16 +132,52 @@ pub fn Answers.set_payee(edit self, cost: Source, payee: PersonId?) {
   }
 }
 
-// Forgets this person's incomes and costs, and any cost that was paid to them.
+pub fn Answers.set_payer(edit self, support: Source, payer: PersonId?) {
+  require payer is none or (support.kind == :support and payer != support.person)
+
+  claim identical(@given, old @given) and identical(@payees, old @payees)
+  claim every other: Source {
+    @payer(other) == if other == support { payer } else { (old self).payer(other) }
+  }
+
+  match payer {
+    some(id) => @payers[support] = id
+    none => _ = @payers.swap_remove(support)
+  }
+}
+
+// Forgets this person's incomes and costs, any cost that was paid to them, and any child support
+// that they paid.
 pub fn Answers.forget(edit self, id: PersonId) {
   claim every source: Source {
-    if source.person == id or (old self).payee(source) == id {
-      @about(source) == :unasked and @payee(source) is none
+    (payee, payer) = ((old self).payee(source), (old self).payer(source))
+    is_theirs = source.person == id
+    is_forgotten = is_theirs or payee == id or payer == id
+    @about(source) == (if is_forgotten { :unasked } else { (old self).about(source) })
+      and @payee(source) == (if is_theirs or payee == id { none } else { payee })
+      and @payer(source) == (if is_theirs or payer == id { none } else { payer })
+  }
+
+  @given.retain((source, _) => {
+    source.person != id and @payees.get(source) != id and @payers.get(source) != id
+  })
+
+  @payees.retain((cost, payee) => cost.person != id and payee != id)
+  @payers.retain((support, payer) => support.person != id and payer != id)
+}
+
+// Only an adult can be named as paying child support, so any from someone younger is unasked again.
+pub fn Answers.forget_young_payers(edit self, home: Household) {
+  claim identical(@payees, old @payees)
+  claim every source: Source {
+    if home.people.any(it => (old self).payer(source) == it.id and it.age is :child | :teen) {
+      @about(source) == :unasked and @payer(source) is none
     } else {
-      @about(source) == (old self).about(source) and @payee(source) == (old self).payee(source)
+      @about(source) == (old self).about(source) and @payer(source) == (old self).payer(source)
     }
   }
 
-  @given.retain((source, _) => source.person != id and @payees.get(source) != id)
-  @payees.retain((cost, payee) => cost.person != id and payee != id)
+  young = home.people.filter(it => not it.age.is_adult)
+  @given.retain((source, _) => not young.any(it => @payers.get(source) == it.id))
+  @payers.retain((_, payer) => not young.any(it => payer == it.id))
 }
