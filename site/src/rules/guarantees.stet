@@ -140,7 +140,7 @@ pub proof fn amounts_leave_the_test_alone(
   said: Answers,
   later: Answers,
 ) {
-  require identical(later.payees, said.payees)
+  require identical(later.payees, said.payees) and identical(later.payers, said.payers)
 
   claim if screening.screen(program, home, said) returns found {
     if screening.screen(program, home, later) returns again { again.is_same_test_as(found) }

@@ -1,5 +1,6 @@
 // The incomes that a household may have, and which of them each program counts.
 import json { Json }
+import ./answers { Answers }
 import ./household { Household }
 import ./membership
 import ./person { Person, PersonId, visitor_id }
@@ -64,7 +65,12 @@ pub spec fn can_exist(home: Household, source: Source) -> Bool {
   }
 }
 
-pub spec fn should_treat(program: Program, home: Household, source: Source) -> Treatment {
+pub spec fn should_treat(
+  program: Program,
+  home: Household,
+  said: Answers,
+  source: Source,
+) -> Treatment {
   is_member = any someone in home.people {
     someone.id == source.person and membership.belongs(program, home, someone)
   }
@@ -73,12 +79,22 @@ pub spec fn should_treat(program: Program, home: Household, source: Source) -> T
     membership.belongs(program, home, someone) and home.lives_on(source.person, someone.id)
   }
 
+  is_payer_a_member = any someone in home.people {
+    said.payer(source) == someone.id and membership.belongs(program, home, someone)
+  }
+
+  is_payer_supported = said.payer(source) is some(payer) and any someone in home.people {
+    membership.belongs(program, home, someone) and home.lives_on(payer, someone.id)
+  }
+
   is_under_18 = home.people.any(it => it.id == source.person and it.age is :child | :teen)
   if source.kind == :board and is_member { return :passed_within }
   if source.kind == :board and is_supported { return :passed_back }
   if source.kind != :board and not is_member { return :outsider }
   match (program, source.kind) {
     (:warmth | :clinic | :fare, :support) => :exempt_kind
+    (_, :support) if is_payer_a_member => :passed_within
+    (_, :support) if is_payer_supported => :passed_back
     (:roof, :unemployment) | (:boost, :pension) | (:fare, :board) => :exempt_kind
     (:pantry | :roof | :boost, :pay) if is_under_18 => :teen_pay
     else => :counted
@@ -123,23 +139,23 @@ pub table Treatment | text: Str {
   passed_back       | "No, this household supports them"
 }
 
-// When a program counts both the visitor and someone who pays her board, that board is only the
-// payer's income changing hands. Adding it would count the same money twice, and so would adding
-// board from someone who lives on a counted person's money.
 pub fn treatment(
   program: Program,
   home: Household,
   members: [Person],
+  said: Answers,
   source: Source,
 ) -> Treatment {
   receiver = members.first_where(it => it.id == source.owner()) else return :outsider
-  if source.kind == :board {
-    if members.any(it => it.id == source.person) { return :passed_within }
-    providers = home.providers(source.person)
-    if members.any(it => providers.has(it.id)) { return :passed_back }
+  if source.kind == :board and own_money(home, members, source.person) is some(reason) {
+    return reason
   }
 
   if not counts_kind(program, source.kind) { return :exempt_kind }
+  if source.kind == :support and said.payer(source) is some(payer) {
+    return own_money(home, members, payer) else :counted
+  }
+
   if source.kind == :pay and receiver.age == :teen and not counts_teen_pay(program) {
     return :teen_pay
   }
@@ -147,20 +163,30 @@ pub fn treatment(
   :counted
 }
 
+// When a program counts both ends of a payment, it's only the payer's income changing hands. Adding
+// it would count the same money twice, and so would adding a payment from someone who lives on a
+// counted person's money.
+fn own_money(home: Household, members: [Person], payer: PersonId) -> Treatment? {
+  if members.any(it => it.id == payer) { return :passed_within }
+  providers = home.providers(payer)
+  if members.any(it => providers.has(it.id)) { :passed_back } else { none }
+}
+
 // "How we counted" gives the right reason for each income, whether or not it's counted.
 pub proof fn treatment_is_right(
   program: Program,
   home: Household,
   members: [Person],
+  said: Answers,
   source: Source,
 ) {
   require members == home.people.filter(someone => membership.belongs(program, home, someone))
   require can_exist(home, source)
 
-  claim treatment(program, home, members, source) == should_treat(program, home, source)
+  claim treatment(program, home, members, said, source) == should_treat(program, home, said, source)
 }
 
-pub fn counted(program: Program, home: Household) -> List<Source> {
+pub fn counted(program: Program, home: Household, said: Answers) -> List<Source> {
   // Nobody's income is counted twice, whether by being listed again or by being passed on as board.
   claim has_no_repeats(result)
   claim every source in result {
@@ -171,17 +197,22 @@ pub fn counted(program: Program, home: Household) -> List<Source> {
   claim result.all(it => not it.kind.is_cost)
   claim every source: Source {
     result.has(source)
-      == (can_exist(home, source) and should_treat(program, home, source) == :counted)
+      == (can_exist(home, source) and should_treat(program, home, said, source) == :counted)
   }
 
   members = membership.members(program, home)
-  sources(home).filter(source => treatment(program, home, members, source) == :counted)
+  sources(home).filter(source => treatment(program, home, members, said, source) == :counted)
 }
 
-// The page asks for all child support but what comes from the money of someone at home. That can't
-// count an income twice, so long as a program that counts child support counts nobody elsewhere.
-pub proof fn child_support_is_outside_money(program: Program, home: Household, source: Source) {
-  require source.kind == :support and counted(program, home).has(source)
+// She needn't name a payer who lives elsewhere. That can't count an income twice, so long as a
+// program that counts child support counts nobody elsewhere.
+pub proof fn child_support_is_outside_money(
+  program: Program,
+  home: Household,
+  said: Answers,
+  source: Source,
+) {
+  require source.kind == :support and counted(program, home, said).has(source)
 
   claim every member in membership.members(program, home) { member.lives_here }
 }

@@ -105,13 +105,22 @@ test "a rough interview ends with the verdicts that every exact figure would giv
     if source.kind.may_name_payee and payee != source.person {
       truth.set_payee(source, example.family.find(payee)?.id)
     }
+
+    payer = example.family.find(rng.below(example.family.people.size + 2)) else continue
+    if source.kind == :support and payer.age.is_adult and payer.id != source.person {
+      truth.set_payer(source, payer.id)
+    }
   }
 
   while ask(example.family, said) is some(question) {
     for source in question.sources() {
       amount = truth.about(source).possible().low
       low = amount / 50_000 * 50_000
-      if question is :rough(_) { said.set_payee(source, truth.payee(source)) }
+      if question is :rough(_) {
+        said.set_payee(source, truth.payee(source))
+        said.set_payer(source, truth.payer(source))
+      }
+
       said.set(source, match question {
         :which(_) => if amount == 0 { :nothing } else { :something }
         :rough(_) => :rough(Range { low, high: low + 50_000 })

@@ -1,5 +1,5 @@
 // A slow, plain version of the income after costs, from the words of README.md. It takes from the
-// rules only who is counted, and which incomes.
+// rules only who is counted, and which incomes other than child support.
 import ./answers { Answers }
 import ./costs
 import ./household { Household }
@@ -34,10 +34,23 @@ table dollars_allowed(program: Program, kind: Kind, is_senior: Bool) -> Int {
   _       | _        | _    => 0
 }
 
-pub fn after_costs(found: Screening, said: Answers, figures: Figures) -> Int {
+fn counts_support(found: Screening, home: Household, said: Answers, support: Source) -> Bool {
+  // This starts as the payer, and moves on to whoever they depend on.
+  var provider = said.payers.get(support)
+  for _ in home.people {
+    if found.members.any(it => provider == it.id) { return false }
+    provider = home.people.first_where(it => provider == it.id)?.depends_on
+  }
+
+  found.program is :pantry | :roof | :boost and found.members.any(it => it.id == support.person)
+}
+
+pub fn after_costs(found: Screening, home: Household, said: Answers, figures: Figures) -> Int {
   var total = 0, pay = 0, rent = 0, care = 0, medical = 0
   for source, figure in figures {
-    if found.counted.has(source) {
+    if source.kind == :support {
+      if counts_support(found, home, said, source) { total += figure }
+    } else if found.counted.has(source) {
       total += figure
       if source.kind == :pay { pay += figure }
     }
@@ -63,9 +76,9 @@ pub fn could_matter(found: Screening, home: Household, said: Answers, source: So
   var figures = extreme(home, said, true)
   loop {
     figures[source] = given.low
-    at_bottom = after_costs(found, said, figures)
+    at_bottom = after_costs(found, home, said, figures)
     figures[source] = given.high else plenty
-    if after_costs(found, said, figures) != at_bottom { return true }
+    if after_costs(found, home, said, figures) != at_bottom { return true }
     if source.kind != :rent { return false }
     share = figures.keys().first_where(it => {
       top = min(said.about(it).possible().high else plenty, 120_000)

@@ -58,5 +58,12 @@ pub fn answers_from(seed: Int, home: Household) -> Answers {
     })
   }
 
+  for support in income.sources(home).filter(it => it.kind == :support) {
+    payer = home.people[rng.below(home.people.size)]
+    if payer.age.is_adult and payer.id != support.person and said.about(support) != :nothing {
+      said.set_payer(support, payer.id)
+    }
+  }
+
   said
 }

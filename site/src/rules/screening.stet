@@ -41,8 +41,16 @@ pub fn screen(program: Program, home: Household, said: Answers) -> Screening {
       or every member in result.members { not home.lives_on(source.person, member.id) }
   }
 
+  // Nor does it come back as child support, if she has said who pays that.
+  claim every source in result.counted {
+    if source.kind == :support and said.payer(source) is some(payer) {
+      every member in result.members { member.id != payer and not home.lives_on(payer, member.id) }
+    }
+  }
+
   // Each counted income is added just once.
-  claim result.counted == income.counted(program, home) and income.has_no_repeats(result.counted)
+  claim result.counted == income.counted(program, home, said)
+    and income.has_no_repeats(result.counted)
   claim result.income.low == result.counted.sum(source => said.about(source).possible().low)
   claim if result.income.high is some(high) {
     high == result.counted.sum(source => said.about(source).possible().high else 0)
@@ -69,7 +77,7 @@ pub fn screen(program: Program, home: Household, said: Answers) -> Screening {
     == (result.after_costs.high is some(high) and high <= result.limit)
 
   members = membership.members(program, home)
-  counted = income.counted(program, home)
+  counted = income.counted(program, home, said)
   total = range.total(counted.map(source => said.about(source).possible()))
   limit = programs.income_limit(program).for_size(members.size)
 
@@ -157,7 +165,8 @@ pub spec fn Screening.follows_from(self, said: Answers) -> Bool {
     }
 }
 
-// Two results for one program and one household are so, unless she has changed who gets a cost.
+// Two results for one program and one household are so, unless she has changed who gets a cost or
+// who pays child support.
 pub spec fn Screening.is_same_test_as(self, other: Screening) -> Bool {
   @program == other.program
     and @counted == other.counted
@@ -232,7 +241,7 @@ pub proof fn settled_stays_settled(
   spec found = screen(program, home, said)
   spec again = screen(program, home, later)
 
-  require again.allowed == found.allowed
+  require again.counted == found.counted and again.allowed == found.allowed
   require every source in found.counted + found.allowed {
     is_inside(later.about(source).possible(), said.about(source).possible())
   }
@@ -240,7 +249,7 @@ pub proof fn settled_stays_settled(
   claim if found.verdict != :undecided { again.verdict == found.verdict }
 
   // The lower end can only rise, and the upper end can only fall.
-  prove again.counted == found.counted and again.limit == found.limit
+  prove again.limit == found.limit
   tally.is_in_order(
     program,
     found.counted,

@@ -92,9 +92,9 @@ test "the range after costs has just the sums that fit her answers" (seed: u32) 
   }
 
   for found in screen_all(home, said) {
-    most = model.after_costs(found, said, rich)
-    expect found.after_costs.low == model.after_costs(found, said, poor)
+    most = model.after_costs(found, home, said, rich)
+    expect found.after_costs.low == model.after_costs(found, home, said, poor)
     expect found.after_costs.high == if most > model.plenty / 2 { none } else { some(most) }
-    expect found.after_costs.has(model.after_costs(found, said, between))
+    expect found.after_costs.has(model.after_costs(found, home, said, between))
   }
 }

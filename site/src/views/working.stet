@@ -66,7 +66,7 @@ pub Entry is fields.Fields
 // An income is left off if there's none of it, or if it was neither asked about nor counted.
 fn entry(found: Screening, source: Source) -> Entry? {
   answer = visit.said.about(source)
-  treatment = income.treatment(found.program, visit.home, found.members, source)
+  treatment = income.treatment(found.program, visit.home, found.members, visit.said, source)
   if answer == :nothing or (answer == :unasked and treatment != :counted) { return none }
   amount = words.answer_text(answer, visit.is_needed(source))
   Entry { name: words.source_title(visit.home, source), amount, treatment }
