@@ -77,9 +77,9 @@ h2 { font: 700 1.3rem/1.25 var(--font-heading) }
 }
 .bands button:hover { border-color: var(--primary-text); background: var(--selected) }
 .bands small { color: var(--muted-foreground); font-size: 0.75rem }
-.payee { display: grid; grid-template-columns: minmax(0, 1fr); gap: 0.3rem }
-.payee label, .payee p { margin: 0 }
-.payee p { font-size: 0.85rem; overflow-wrap: anywhere }
+.party { display: grid; grid-template-columns: minmax(0, 1fr); gap: 0.3rem }
+.party label, .party p { margin: 0 }
+.party p { font-size: 0.85rem; overflow-wrap: anywhere }
 .conversion { min-height: 1lh }
 .why { padding-top: 0.9rem; border-top: 1px solid var(--border); color: var(--muted-foreground); font-size: 0.9rem }
 

@@ -109,8 +109,8 @@ pub fn set_supporter(id: PersonId, supporter: PersonId?) {
   @saved.change(it => it.home.set_supporter(id, supporter))
 }
 
-pub fn answer(source: Source, given: Answer, payee: PersonId?) {
-  record([(source, given)], payees: [(source, payee)])
+pub fn answer(source: Source, given: Answer, party: PersonId?) {
+  record([(source, given)], parties: [(source, party)])
   turn_page()
 }
 
@@ -119,11 +119,11 @@ pub fn answer_all(replies: [(Source, Answer)]) {
   turn_page()
 }
 
-// Saves these replies, and who gets these costs, as one step for `take_back`.
-pub fn record(replies: [(Source, Answer)], payees: [(Source, PersonId?)] = []) {
+// Saves these replies, and who gets or pays this money, as one step for `take_back`.
+pub fn record(replies: [(Source, Answer)], parties: [(Source, PersonId?)] = []) {
   @history.record(@said)
   @saved.change(it => {
-    for (cost, payee) in payees { it.said.set_payee(cost, payee) }
+    for (source, party) in parties { it.said.set_party(source, party) }
     for (source, given) in replies { it.said.set(source, given) }
   })
 }

@@ -97,7 +97,10 @@ fn check_answers(tab: BrowserTab, visit: Visit) {
     })
 
     if not received.is_empty() { receivers.push(someone.name) }
-    expected += received.map(it => visit.answer_words(it))
+    expected += received.map(source => {
+      payer = visit.said.payer(source) else return visit.answer_words(source)
+      "{visit.answer_words(source)}, from {visit.home.name_of(payer).replace("You", "you")}"
+    })
   }
 
   expect tab.texts(css(".incomes h4")) == receivers
@@ -191,6 +194,24 @@ test "a finished visit that has no answer for a young child opens, and asks for 
   deny_costs(tab)
   tab.click("See my results")
   expect tab.texts(css("h1")) == ["You could get about $813 a month in help."]
+}
+
+test "a visit that was saved before there were payers opens with none named" {
+  tab = open_tab("/")
+  tab.store(
+    :session,
+    "visit",
+    [
+      `{"step":"results","home":{"people":[{"id":0,"name":"You","relation":"visitor","age":"adult",`,
+      `"lives_here":true,"shares_meals":false},{"id":1,"name":"Tom","relation":"unrelated",`,
+      `"age":"adult","lives_here":true,"shares_meals":false}],"next_id":2},"said":{"given":[`,
+      `[{"person":0,"kind":"support"},{"exact":40000}],[{"person":0,"kind":"rent"},"unknown"]],`,
+      `"payees":[[{"person":0,"kind":"rent"},1]]},"is_example":false}`,
+    ].join(""),
+  )
+  tab.reload()
+  expect tab.is_visible("Your child support: $400")
+  expect tab.is_visible("Your rent: Not known, paid to Tom")
 }
 
 test "a visit that was saved before there were costs opens with them unasked" {

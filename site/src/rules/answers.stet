@@ -95,6 +95,11 @@ pub fn Answers.payee(self, cost: Source) -> PersonId? { @payees.get(cost) }
 
 pub fn Answers.payer(self, support: Source) -> PersonId? { @payers.get(support) }
 
+// Whoever she has named at the other end of a payment, whichever way it goes.
+pub fn Answers.party(self, source: Source) -> PersonId? {
+  if source.kind.is_cost { @payee(source) } else { @payer(source) }
+}
+
 pub fn Answers.set(edit self, source: Source, answer: Answer) {
   claim every other: Source {
     @about(other) == if other == source { answer } else { (old self).about(other) }
@@ -144,6 +149,10 @@ pub fn Answers.set_payer(edit self, support: Source, payer: PersonId?) {
     some(id) => @payers[support] = id
     none => _ = @payers.swap_remove(support)
   }
+}
+
+pub fn Answers.set_party(edit self, source: Source, party: PersonId?) {
+  if source.kind.is_cost { @set_payee(source, party) } else { @set_payer(source, party) }
 }
 
 // Forgets this person's incomes and costs, any cost that was paid to them, and any child support

@@ -116,6 +116,13 @@ pub fn sources(home: Household) -> List<Source> {
   found
 }
 
+// Those whom she may name as paying this child support.
+pub fn possible_payers(home: Household, support: Source) -> List<Person> {
+  claim result == home.people.filter(it => it.id != support.person and it.age is :adult | :senior)
+
+  home.people.filter(it => it.id != support.person and it.age.is_adult)
+}
+
 pub table counts_kind(program: Program, kind: Kind) -> Bool {
   :warmth or :clinic | :support           => false
   :roof              | :unemployment      => false

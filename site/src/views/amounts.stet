@@ -3,7 +3,7 @@ import ../rules/answers { Answer }
 import ../rules/bands
 import ../rules/income { Source }
 import ../rules/money { Period }
-import ../rules/person { PersonId }
+import ../rules/person { Person, PersonId }
 import ../visit
 import ./words
 
@@ -69,19 +69,33 @@ pub view PeriodField(edit period: Period) {
   </label>
 }
 
-// This draws nothing unless the source is a cost that someone listed could get.
-pub view PayeeField(source: Source, edit payee: PersonId?) {
-  if not source.kind.may_name_payee or visit.home.people.size == 1 { return }
-  <div class="payee">
-    <label>
-      "Who gets this money?"
-      <select value={edit @payee}>
-        <option value="">"Nobody on my list"</option>
-        for someone in visit.home.people.filter(it => it.id != source.person) {
-          <option value={someone.id}>{someone.name}</option>
-        }
-      </select>
-    </label>
+// This draws nothing unless someone listed could get this cost, or pay this child support.
+pub view PartyField(source: Source, edit party: PersonId?) {
+  if source.kind == :support {
+    <PayerField source={source} payer={edit @party}/>
+  } else if source.kind.may_name_payee {
+    <PayeeField source={source} payee={edit @party}/>
+  }
+}
+
+view PayerField(source: Source, edit payer: PersonId?) {
+  live choices = income.possible_payers(visit.home, source)
+
+  if @choices.is_empty() { return }
+  <div class="party payer">
+    <PersonField label="Who pays this money?" choices={@choices} chosen={edit @payer}/>
+    <p class="muted">
+      "If it’s one person on your list, name them, so that their money isn’t counted twice."
+    </p>
+  </div>
+}
+
+view PayeeField(source: Source, edit payee: PersonId?) {
+  live choices = visit.home.people.filter(it => it.id != source.person)
+
+  if @choices.is_empty() { return }
+  <div class="party payee">
+    <PersonField label="Who gets this money?" choices={@choices} chosen={edit @payee}/>
     <p class="muted" role="status">
       if @payee is some(person) {
         pay = words.source_name(visit.home, Source { person, kind: :pay })
@@ -91,4 +105,14 @@ pub view PayeeField(source: Source, edit payee: PersonId?) {
       }
     </p>
   </div>
+}
+
+view PersonField(label: Str, choices: List<Person>, edit chosen: PersonId?) {
+  <label>
+    {label}
+    <select value={edit @chosen}>
+      <option value="">"Nobody on my list"</option>
+      for someone in choices { <option value={someone.id}>{someone.name}</option> }
+    </select>
+  </label>
 }

@@ -78,10 +78,7 @@ test "wherever an amount can be given, the page says which money belongs in it" 
       "From the state, an employer or an insurer. A benefit in a child’s name goes under that child alone",
     ),
     ("Unemployment benefit", "Paid while looking for work"),
-    (
-      "Child support",
-      "For a child in the home. Leave out any from someone who lives here, or depends on someone who does",
-    ),
+    ("Child support", "For a child in the home, even if whoever pays it lives here too"),
     ("Sam", "Money that they hand you for their keep"),
   )
   tab = begin()

@@ -1,8 +1,8 @@
 // Whole interviews that have costs in them, with sums that were worked out by hand.
 import test_tabs { BrowserTab, css }
 import ./helpers {
-  about_care, about_medical, about_rent, add, begin, click_all, cost_rows, deny_costs, finished,
-  give_exactly, give_figure, heading, payee_field, standings,
+  about_care, about_medical, about_rent, add, begin, click_all, cost_rows, deny_costs, deny_until,
+  finished, give_exactly, give_figure, heading, payee_field, standings,
 }
 
 with test_tabs
@@ -131,11 +131,6 @@ test "child care isn't asked about if the benefit alone is over the limit" {
   tab = mostly_on_benefit("1,600")
   expect heading(tab) == finished and standings(tab).has("Family Boost: Unlikely on $1,600–$1,850")
   expect tab.is_visible("Income after costs $1,600–$1,850")
-}
-
-// Says None to each list until this question comes up.
-fn deny_until(tab: BrowserTab, title: Str) {
-  while heading(tab) != title { tab.click("None of these") }
 }
 
 fn minded_by_rosa() -> BrowserTab {

@@ -61,6 +61,12 @@ pub fn give_range(tab: BrowserTab, from: Str, to: Str) {
 pub fn give_exactly(tab: BrowserTab, amount: Str) { give_range(tab, amount, amount) }
 
 pub const payee_field = "Who gets this money?"
+pub const payer_field = "Who pays this money?"
+
+// Says None to each list until this question comes up.
+pub fn deny_until(tab: BrowserTab, title: Str) {
+  while heading(tab) != title { tab.click("None of these") }
+}
 
 // Each program's verdict and income after costs, from the board beside the questions.
 pub fn standings(tab: BrowserTab) -> List<Text> {

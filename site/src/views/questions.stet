@@ -5,7 +5,7 @@ import ../rules/interview { Question, Topic }
 import ../rules/money { Period }
 import ../rules/person { visitor_id }
 import ../visit
-import ./amounts { Dollars, PayeeField, PeriodField, RangePicker }
+import ./amounts { Dollars, PartyField, PeriodField, RangePicker }
 import ./words
 
 pub view Questions() {
@@ -16,8 +16,8 @@ pub view Questions() {
           topic = interview.topic(visit.home, sources[0])
           <Which key={topic} topic={topic} sources={sources}/>
         }
-        :rough(source) => <Rough key={(source, visit.said.payee(source))} source={source}/>
-        :exact(source) => <Exact key={(source, visit.said.payee(source))} source={source}/>
+        :rough(source) => <Rough key={(source, visit.said.party(source))} source={source}/>
+        :exact(source) => <Exact key={(source, visit.said.party(source))} source={source}/>
       }
       <p class="why">{why(question)}</p>
     } else {
@@ -146,15 +146,15 @@ view Line(label: Str, hint: Str, mark: Mark, on.mark: Mark) {
 }
 
 view Rough(source: Source) {
-  var payee = visit.said.payee(source)
+  var party = visit.said.party(source)
 
   <h1 id="title" tabindex="-1">"Roughly {words.how_much(visit.home, source)} each month?"</h1>
   <p class="lead">{words.guidance(visit.home, source)}</p>
-  <PayeeField source={source} payee={edit @payee}/>
-  <RangePicker on.pick={visit.answer(source, value, @payee)}/>
+  <PartyField source={source} party={edit @party}/>
+  <RangePicker on.pick={visit.answer(source, value, @party)}/>
   <div class="row actions">
     <Back/>
-    <button class="end" on.click={visit.answer(source, :unknown, @payee)}>"I don’t know"</button>
+    <button class="end" on.click={visit.answer(source, :unknown, @party)}>"I don’t know"</button>
   </div>
 }
 
@@ -162,13 +162,13 @@ view Exact(source: Source) {
   var text = ""
   var period = Period.month
   var is_refused = false
-  var payee = visit.said.payee(source)
+  var party = visit.said.party(source)
   live guess = visit.said.about(source).possible()
   live monthly = money.parse(@text).map(amount => @period.monthly(amount))
 
   fn submit() {
     match @monthly {
-      some(amount) => visit.answer(source, :exact(amount), @payee)
+      some(amount) => visit.answer(source, :exact(amount), @party)
       none => @is_refused = true
     }
   }
@@ -180,7 +180,7 @@ view Exact(source: Source) {
     "You said {money.show_range(@guess)} a month. {papers} or a bank statement may have the figure."
   </p>
   <p class="lead">{words.guidance(visit.home, source)}</p>
-  <PayeeField source={source} payee={edit @payee}/>
+  <PartyField source={source} party={edit @party}/>
   <form on.submit={submit()} on.input={@is_refused = false}>
     <div class="fields">
       <Dollars label="Amount" text={edit @text}/>
@@ -201,7 +201,7 @@ view Exact(source: Source) {
       <button
         type="button"
         class="end"
-        on.click={visit.answer(source, :only_rough(@guess), @payee)}
+        on.click={visit.answer(source, :only_rough(@guess), @party)}
       >
         "I don’t have it"
       </button>

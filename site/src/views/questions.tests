@@ -141,12 +141,14 @@ test "a tick isn't carried back by Undo to the question before" {
 // The page can't tell if the same money is entered twice, so these words are all that prevents it.
 test "the questions tell the visitor not to enter the same money twice" {
   tab = begin()
-  tab.click("Income")
-  expect tab.is_visible(
-    "For a child in the home. Leave out any from someone who lives here, or depends on someone who does"
-  )
-  click_all(tab, ["Pay from work", "Continue"])
+  add(tab, "Tom", "Housemate or friend")
+  click_all(tab, ["Income", "Pay from work", "Child support", "Continue"])
   expect tab.has_text(css(".lead"), "If it’s shared, give just this person’s part.")
+  give_exactly(tab, "100")
+  expect tab.is_visible(
+    "If it’s one person on your list, name them, so that their money isn’t counted twice."
+  )
+  expect tab.has_text(css(".lead"), "If several people pay, give the total and name nobody, but")
 }
 
 // Fair Fare's limit is $2,540. Whatever the pension is, her pay could put her on either side of it.
@@ -168,7 +170,7 @@ test "she isn't told to leave out child support from a spouse who lives elsewher
   add(tab, "Al", "Spouse", place: "Somewhere else")
   add(tab, "Bo", "Child or stepchild", age: "Under 14")
   tab.click("Income")
-  expect tab.has_text(css(".rows"), "Leave out any from someone who lives here")
+  expect not tab.has_text(css(".rows"), "Leave out")
   click_all(tab, ["Child support", "Continue", "$3,500–$5,000 a month"])
   expect tab.texts(css(".board li:has([data-verdict=unlikely]) > p b"))
     == ["Full Pantry", "Steady Roof", "Family Boost"]

@@ -18,7 +18,7 @@ li + li { border-top: 1px solid var(--border) }
 
 .change { width: min(36rem, 100vw - 1.5rem); max-width: none }
 .change header { display: flex; align-items: center; justify-content: space-between }
-.change :global(.payee), .same-amount { margin-bottom: 0.75rem }
+.change :global(.party), .same-amount { margin-bottom: 0.75rem }
 .change .row { margin-top: 1rem }
 
 @media print, (min-width: 46rem) {

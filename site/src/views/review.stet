@@ -10,7 +10,7 @@ import ../rules/person { PersonId }
 import ../rules/range { Verdict }
 import ../rules/screening { Screening }
 import ../visit
-import ./amounts { PayeeField, RangePicker }
+import ./amounts { PartyField, RangePicker }
 import ./words
 
 pub view Review() {
@@ -49,14 +49,14 @@ view Given(source: Source) {
   var is_changing = false
   live answer = visit.said.about(source)
   live title = words.source_title(visit.home, source)
-  live payee = visit.said.payee(source)
+  live party = visit.said.party(source)
   live text =
-    words.answer_text(@answer, visit.is_needed(source)) + words.paid_to(visit.home, @payee)
+    words.answer_text(@answer, visit.is_needed(source)) + words.party(visit.home, source, @party)
 
   <button
     class="plain answer"
     class.quiet={@answer is :nothing | :unasked}
-    disabled={@answer == :unasked and @payee is none}
+    disabled={@answer == :unasked and @party is none}
     aria-label="{@title}: {@text}"
     on.click={@is_changing = true}
   >
@@ -71,10 +71,10 @@ view Given(source: Source) {
 }
 
 view Change(source: Source, title: Str, text: Str, on.close) {
-  var payee = visit.said.payee(source)
+  var party = visit.said.party(source)
 
   fn choose(answer: Answer) {
-    change(source, answer, @payee)
+    change(source, answer, @party)
     on.close()
   }
 
@@ -87,8 +87,8 @@ view Change(source: Source, title: Str, text: Str, on.close) {
     </header>
     <p class="muted">"Now: {text}. Choose a new amount for a month."</p>
     <p class="muted">{words.guidance(visit.home, source)}</p>
-    <PayeeField source={source} payee={edit @payee}/>
-    if @payee != visit.said.payee(source) and visit.said.about(source) != :nothing {
+    <PartyField source={source} party={edit @party}/>
+    if @party != visit.said.party(source) and visit.said.about(source) != :nothing {
       <button class="primary same-amount" on.click={choose(visit.said.about(source))}>
         "Save with the same amount"
       </button>
@@ -102,9 +102,9 @@ view Change(source: Source, title: Str, text: Str, on.close) {
 }
 
 // The verdicts are likely to be scrolled out of sight, so a toast says which of them moved.
-fn change(source: Source, answer: Answer, payee: PersonId?) {
+fn change(source: Source, answer: Answer, party: PersonId?) {
   before = visit.screenings.map(it => (it.program, it.verdict))
-  visit.record([(source, answer)], payees: [(source, payee)])
+  visit.record([(source, answer)], parties: [(source, party)])
   moved = visit.screenings.filter(it => not before.has((it.program, it.verdict)))
   news = Verdict.all.filter_map(verdict => describe_move(moved, verdict))
   toasts.show(

@@ -83,7 +83,10 @@ test "each payment of board is labeled with who pays it" {
 test "changing child support from none says whose payments to leave out" {
   tab = alone_earning("$500–$1,000")
   tab.click("Your child support: None")
-  expect tab.has_text(css("dialog"), "Leave out any from someone who lives here")
+  expect tab.has_text(
+    css("dialog"),
+    "If several people pay, give the total and name nobody, but leave out any from family at home, anyone who shares your meals, or their dependents.",
+  )
 }
 
 test "a click that misses the dialog doesn't throw away a typed range" {

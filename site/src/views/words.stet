@@ -38,7 +38,7 @@ pub fn hint(home: Household, kind: Kind) -> Text {
     :pay => "Wages, tips, or profit from self-employment"
     :pension => "From the state, an employer or an insurer. A benefit in a child’s name goes under that child alone"
     :unemployment => "Paid while looking for work"
-    :support => "For a child in the home. Leave out any from someone who lives here, or depends on someone who does"
+    :support => "For a child in the home, even if whoever pays it lives here too"
     :board => "Money that they hand {payees(home)} for their keep"
     :rent => "Just this person’s own share of the rent or mortgage"
     :care => "What’s paid for someone to look after this child. If one bill covers several children, give just this child’s part"
@@ -55,8 +55,13 @@ pub fn guidance(home: Household, source: Source) -> Text {
     "If it’s shared, give just this person’s part."
   }
 
-  "{hint(home, source.kind)}. Give the usual amount, before tax. {share}"
+  usual = "{hint(home, source.kind)}. Give the usual amount, before tax. {share}"
+  if source.kind == :support { "{usual} {several_payers}" } else { usual }
 }
+
+// With no payer named, every program that counts child support adds all of it. So the total can't
+// have any from someone whose own money one of them may count.
+const several_payers = "If several people pay, give the total and name nobody, but leave out any from family at home, anyone who shares your meals, or their dependents."
 
 fn from_payer(home: Household, payer: PersonId) -> Text {
   from = "from {home.name_of(payer)}"
@@ -99,6 +104,12 @@ pub fn answer_text(answer: Answer, is_needed: Bool) -> Text {
 // This follows a cost's amount, and is empty unless someone listed gets it.
 pub fn paid_to(home: Household, payee: PersonId?) -> Text {
   if payee is some(id) { ", paid to {object_name(home, id)}" } else { "" }
+}
+
+// This follows any amount, and is empty unless she has named who gets it or who pays it.
+pub fn party(home: Household, source: Source, named: PersonId?) -> Text {
+  if source.kind.is_cost { return paid_to(home, named) }
+  if named is some(id) { ", from {object_name(home, id)}" } else { "" }
 }
 
 pub fn object_name(home: Household, id: PersonId) -> Text {

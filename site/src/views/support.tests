@@ -1,0 +1,168 @@
+// Whole interviews in which she says who pays child support. The sums were worked out by hand.
+import test_tabs { BrowserTab, css }
+import ./helpers {
+  add, alone_earning, begin, click_all, deny_until, finished, give_exactly, give_figure, heading,
+  open_example, payer_field, standings,
+}
+
+with test_tabs
+
+fn with_mia_and_tom() -> BrowserTab {
+  tab = begin()
+  add(tab, "Mia", "Child or stepchild", age: "Under 14")
+  add(tab, "Tom", "Housemate or friend")
+  tab
+}
+
+// She earns $1,300, and has just named Tom as paying her child support.
+fn naming_tom() -> BrowserTab {
+  tab = with_mia_and_tom()
+  click_all(tab, ["Income", "Pay from work", "Child support", "Continue"])
+  expect not tab.is_visible(payer_field)
+  give_exactly(tab, "1,300")
+  expect tab.value(payer_field) == ""
+  tab.type(payer_field, "Tom")
+  tab
+}
+
+fn give_toms_pay(tab: BrowserTab) {
+  deny_until(tab, "Does Tom get any of these?")
+  click_all(tab, ["Pay from work", "Continue"])
+  give_exactly(tab, "1,500")
+}
+
+const from_tom = "Your child support: $400, from Tom"
+
+fn paid_by_tom() -> BrowserTab {
+  tab = naming_tom()
+  give_exactly(tab, "400")
+  give_toms_pay(tab)
+  deny_until(tab, finished)
+  tab
+}
+
+// What Full Pantry, Steady Roof and Family Boost have before costs, on the board.
+fn before_costs(tab: BrowserTab) -> List<Text> {
+  ["pantry", "roof", "boost"].flat_map(it => tab.texts(css(".board [data-program={it}] .income")))
+}
+
+// Their verdicts.
+fn verdicts(tab: BrowserTab) -> List<Text> {
+  ["pantry", "roof", "boost"].flat_map(it => tab.texts(css(".board [data-program={it}] .verdict")))
+}
+
+test "child support from a housemate counts, and a reload keeps his name" {
+  tab = paid_by_tom()
+  tab.reload()
+  expect tab.is_visible(from_tom)
+  expect verdicts(tab) == ["Likely", "Likely", "Unlikely"]
+  expect before_costs(tab) == ["$1,700", "$1,700", "$1,700"]
+  expect tab.texts(css(".board [data-program=boost] .limit")) == ["$1,530"]
+  for standing in [
+    "Family Boost: Unlikely on $1,700",
+    "Warm Home: Likely on $2,800",
+    "Fair Fare: Likely on $1,300",
+  ] {
+    expect standings(tab).has(standing)
+  }
+}
+
+test "child support isn't added again once a program counts its payer" {
+  tab = paid_by_tom()
+  click_all(tab, ["Meals", "Tom shares your meals", "Income"])
+  deny_until(tab, finished)
+  expect before_costs(tab) == ["$2,800", "$1,700", "$1,700"]
+  click_all(tab, ["People", "Edit Tom", "Unmarried partner", "Save", "Income"])
+  expect before_costs(tab) == ["$2,800", "$2,800", "$2,800"] and tab.is_visible(from_tom)
+}
+
+fn asked_for_exact_support() -> BrowserTab {
+  tab = naming_tom()
+  tab.click("$0–$250 a month")
+  give_toms_pay(tab)
+  deny_until(tab, "Exactly how much is your child support?")
+  tab
+}
+
+test "the exact child support is asked for with its payer still named, and a cent decides it" {
+  (figure, verdict) = each(("$230", "Likely"), ("$230.01", "Unlikely"))
+  tab = asked_for_exact_support()
+  expect tab.value(payer_field) == "2"
+  give_figure(tab, figure)
+  expect heading(tab) == finished and verdicts(tab)[2] == verdict
+  expect tab.is_visible("Your child support: {figure}, from Tom")
+}
+
+test "the exact question saves a change of payer, and Undo takes it back" {
+  tab = asked_for_exact_support()
+  tab.type(payer_field, "Nobody on my list")
+  tab.click("I don’t have it")
+  expect tab.is_visible("Your child support: $0–$250")
+  tab.click("Undo")
+  expect tab.is_visible("Your child support: $0–$250, from Tom") and tab.value(payer_field) == "2"
+}
+
+fn unknown_from_tom() -> BrowserTab {
+  tab = naming_tom()
+  tab.click("I don’t know")
+  give_toms_pay(tab)
+  deny_until(tab, finished)
+  tab
+}
+
+test "the payer stays if she doesn't know the amount, and goes if there isn't any" {
+  tab = unknown_from_tom()
+  expect verdicts(tab) == ["Undecided", "Undecided", "Undecided"]
+  tab.click("See my results")
+  expect tab.texts(css(".missing p")) == List.filled(3, "Still to find out: your child support.")
+  click_all(tab, ["Your child support: Not known, from Tom", "There isn’t any", "Income"])
+  expect verdicts(tab) == ["Likely", "Likely", "Likely"]
+  expect before_costs(tab) == ["$1,300", "$1,300", "$1,300"]
+  tab.click("Your child support: None")
+  expect tab.value(payer_field) == ""
+}
+
+test "the payer is still named when she comes back to an amount that she didn't know" {
+  tab = unknown_from_tom()
+  click_all(tab, ["See my results", "Answer now for Family Boost", "Child support", "Continue"])
+  give_exactly(tab, "400")
+  expect tab.is_visible(from_tom)
+}
+
+test "any other adult can pay someone's child support, and can be changed without the amount" {
+  set_time_limit(2m)
+  tab = with_mia_and_tom()
+  add(tab, "Bea", "Child or stepchild")
+  add(tab, "Ray", "Housemate or friend", place: "Somewhere else")
+  click_all(tab, ["Income", "Pay from work", "Continue"])
+  give_exactly(tab, "1,300")
+  give_toms_pay(tab)
+  click_all(tab, ["Child support", "Continue"])
+  expect tab.texts(css(".payer option")) == ["Nobody on my list", "You", "Tom", "Ray"]
+  tab.type(payer_field, "Ray")
+  give_exactly(tab, "500")
+  expect before_costs(tab) == ["$1,800", "$1,800", "$1,300"]
+
+  tab.click("Bea’s child support: $500, from Ray")
+  tab.type(payer_field, "Tom")
+  tab.click("Save with the same amount")
+  expect before_costs(tab) == ["$1,800", "$1,800", "$1,300"]
+
+  tab.click("Bea’s child support: $500, from Tom")
+  tab.type(payer_field, "You")
+  tab.click("Save with the same amount")
+  expect tab.is_visible("Bea’s child support: $500, from you")
+  expect before_costs(tab) == ["$1,300", "$1,300", "$1,300"]
+}
+
+test "no payer is asked for if no other adult is listed" {
+  tab = alone_earning("$500–$1,000")
+  tab.click("Your child support: None")
+  expect not tab.is_visible(payer_field)
+}
+
+test "the example names no payer" {
+  tab = open_example()
+  tab.click("Your child support: $250–$500")
+  expect tab.value(payer_field) == ""
+}
