@@ -91,7 +91,10 @@ pub fn show_example() {
 pub fn add_person(details: household.Details) { _ = @saved.change(it => it.home.add(details)) }
 
 pub fn correct_person(id: PersonId, details: household.Details) {
-  @saved.change(it => it.home.correct(id, details))
+  @saved.change(it => {
+    it.home.correct(id, details)
+    it.said.forget_young_payers(it.home)
+  })
 }
 
 pub fn remove_person(id: PersonId) {
@@ -131,6 +134,9 @@ pub fn record(replies: [(Source, Answer)], parties: [(Source, PersonId?)] = []) 
 pub fn take_back() {
   var earlier = copy @said
   if not @history.undo(edit earlier) { return }
+
+  // Someone whom she named back then may have been corrected to under 18 since.
+  earlier.forget_young_payers(@home)
   @saved.change(it => it.said = copy earlier)
   turn_page()
 }

@@ -82,10 +82,19 @@ pub fn remind_about_board(earlier_partner: PersonId?) {
   }
 }
 
-// Meals and support are on other steps, so a toast says if a correction has changed them.
+// Meals, support and money are on other steps, so a toast says if a correction has changed them.
 fn correct(before: Person, details: Details) {
+  named_payers = visit.said.payers.size
   visit.correct_person(before.id, details)
   after = visit.home.find(before.id) else panic("a correction removes nobody")
+  if visit.said.payers.size < named_payers {
+    toasts.show(
+      "{after.name} is under 18, so we’ve erased what you said about child support from them.",
+      kind: :warning,
+      duration: 10s,
+    )
+  }
+
   changes = changed_guesses(before, after)
   if changes.is_empty() { return }
   toasts.show("We’ve guessed again: {after.name} {words.listed(changes)}.", duration: 10s)

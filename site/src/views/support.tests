@@ -155,6 +155,54 @@ test "any other adult can pay someone's child support, and can be changed withou
   expect before_costs(tab) == ["$1,300", "$1,300", "$1,300"]
 }
 
+fn check_asked_again(tab: BrowserTab) {
+  expect heading(tab) == "Do you get any of these?"
+  expect tab.texts(css(".rows b")) == ["Child support"] and tab.is_visible("Your pay: $1,300")
+  expect tab.is_visible("Your child support: Not asked yet")
+}
+
+test "child support is asked about again once its payer is removed, and her pay isn't" {
+  tab = paid_by_tom()
+  click_all(tab, ["People", "Remove Tom"])
+  expect tab.has_text(css("dialog"), "child support that they pay, will be erased too")
+  click_all(tab, ["Remove", "Income"])
+  check_asked_again(tab)
+}
+
+const erased = "Tom is under 18, so we’ve erased what you said about child support from them."
+
+test "child support is asked about again once its payer is corrected to under 18" {
+  tab = paid_by_tom()
+  click_all(tab, ["People", "Edit Tom", each("14 to 17", "Under 14"), "Save"])
+  expect tab.is_visible(erased)
+  click_all(tab, ["Edit Tom", "18 to 64", "Save", "Income"])
+  check_asked_again(tab)
+}
+
+test "any other correction to the payer, or one that's refused, keeps the child support" {
+  tab = paid_by_tom()
+  click_all(tab, ["People", "Edit Tom"])
+  click_all(
+    tab,
+    each("65 or older|Save", "Somewhere else|Save", "Spouse|14 to 17|Save|Cancel")
+      .split('|')
+      .list(),
+  )
+  expect not tab.is_visible(erased)
+  tab.click("Income")
+  expect tab.is_visible(from_tom)
+}
+
+test "Undo doesn't bring back a payer who has since been corrected to under 18" {
+  tab = paid_by_tom()
+  tab.click(from_tom)
+  tab.type(payer_field, "Nobody on my list")
+  click_all(tab, ["Save with the same amount", "People", "Edit Tom", "14 to 17", "Save", "Income"])
+  expect tab.is_visible("Your child support: $400")
+  tab.click("Undo")
+  check_asked_again(tab)
+}
+
 test "no payer is asked for if no other adult is listed" {
   tab = alone_earning("$500–$1,000")
   tab.click("Your child support: None")
