@@ -67,6 +67,22 @@ test "child support from a housemate counts, and a reload keeps his name" {
   }
 }
 
+fn income_rows(tab: BrowserTab) -> List<Text> {
+  tab.texts(css("dialog .cell")).chunks(3).map(row => row.join(" | "))
+}
+
+test "the working shows child support from a housemate as counted" {
+  set_time_limit(2m)
+  tab = paid_by_tom()
+  click_all(tab, ["See my results", "How we counted Family Boost"])
+  expect income_rows(tab) == [
+    "Your pay | $1,300 | Yes",
+    "Your child support, from Tom | $400 | Yes",
+    "Tom’s pay | $1,500 | No, outside this household",
+  ]
+  expect tab.count(css("dialog .note")) == 0
+}
+
 test "child support isn't added again once a program counts its payer" {
   tab = paid_by_tom()
   click_all(tab, ["Meals", "Tom shares your meals", "Income"])
@@ -213,4 +229,53 @@ test "the example names no payer" {
   tab = open_example()
   tab.click("Your child support: $250–$500")
   expect tab.value(payer_field) == ""
+}
+
+fn name_in_example(tab: BrowserTab, payer: Str) {
+  tab.click("Your child support: $250–$500")
+  tab.type(payer_field, payer)
+  tab.click("Save with the same amount")
+}
+
+test "the working says why child support from someone listed isn't added" {
+  set_time_limit(2m)
+  (payer, program, reason, note) = each(
+    (
+      "Theo",
+      "Steady Roof",
+      "No, paid within this household",
+      "Child support from someone in this household comes out of their own income, so it isn’t added again.",
+    ),
+    (
+      "Nina",
+      "Family Boost",
+      "No, this household supports them",
+      "Child support from someone who depends on this household may be its own money coming back, so it isn’t added.",
+    ),
+    ("Sam", "Warm Home", "No, not this kind", ""),
+  )
+  tab = open_example()
+  name_in_example(tab, payer)
+  tab.click("How we counted {program}")
+  expect income_rows(tab).has("Your child support, from {payer} | $250–$500 | {reason}")
+  expect tab.texts(css("dialog .note")).filter(it => it.starts_with("Child")).join("") == note
+}
+
+test "the payer fits a phone, even with a long name" {
+  set_time_limit(2m)
+  name = "Wolfeschlegelsteinhausen"
+  tab = open_example()
+  tab.resize(340, 700)
+  click_all(tab, ["People", "Edit Sam"])
+  tab.type("First name or nickname", name)
+  click_all(tab, ["Save", "Results"])
+  name_in_example(tab, name)
+  expect not tab.overflows_horizontally(css("html"))
+  tab.click("Your child support: $250–$500, from {name}")
+  expect not tab.overflows_horizontally(css("dialog"))
+  click_all(tab, ["Close", "How we counted Family Boost"])
+  expect not tab.overflows_horizontally(css("dialog"))
+  frame = tab.bounding_box(css("dialog"))
+  box = tab.bounding_box(css("dialog .cell", text: "Your child support, from {name}"))
+  expect frame.x <= box.x and box.x + box.width <= frame.x + frame.width
 }

@@ -3,7 +3,7 @@ import fields
 import icons { Icon }
 import extra/data_table
 import widgets/dialog
-import ../rules/income { Source, Treatment }
+import ../rules/income { Kind, Source, Treatment }
 import ../rules/membership
 import ../rules/money
 import ../rules/programs
@@ -60,16 +60,20 @@ view Reasons(found: Screening) {
   </ul>
 }
 
-data Entry { name: Text, amount: Text, treatment: Treatment }
+data Entry { name: Text, amount: Text, kind: Kind, treatment: Treatment }
 pub Entry is fields.Fields
 
 // An income is left off if there's none of it, or if it was neither asked about nor counted.
 fn entry(found: Screening, source: Source) -> Entry? {
-  answer = visit.said.about(source)
+  (answer, payer) = (visit.said.about(source), visit.said.payer(source))
   treatment = income.treatment(found.program, visit.home, found.members, visit.said, source)
-  if answer == :nothing or (answer == :unasked and treatment != :counted) { return none }
+  if answer == :nothing or (answer == :unasked and payer is none and treatment != :counted) {
+    return none
+  }
+
   amount = words.answer_text(answer, visit.is_needed(source))
-  Entry { name: words.source_title(visit.home, source), amount, treatment }
+  name = words.source_title(visit.home, source) + words.party(visit.home, source, payer)
+  Entry { name, amount, kind: source.kind, treatment }
 }
 
 view Ledger(found: Screening) {
@@ -90,15 +94,17 @@ view Ledger(found: Screening) {
       </span>
     }
   </data_table.Table>
-  if @entries.any(it => it.treatment == :passed_within) {
-    <p class="note muted">
-      "Board from someone in this household comes out of their own income, so it isn’t added again."
-    </p>
-  }
-  if @entries.any(it => it.treatment == :passed_back) {
-    <p class="note muted">
-      "Board from someone who depends on this household may be its own money coming back, so it isn’t added."
-    </p>
+  for (kind, name) in [(Kind.board, "Board"), (Kind.support, "Child support")] key kind {
+    if @entries.any(it => it.kind == kind and it.treatment == :passed_within) {
+      <p class="note muted">
+        "{name} from someone in this household comes out of their own income, so it isn’t added again."
+      </p>
+    }
+    if @entries.any(it => it.kind == kind and it.treatment == :passed_back) {
+      <p class="note muted">
+        "{name} from someone who depends on this household may be its own money coming back, so it isn’t added."
+      </p>
+    }
   }
 }
 
