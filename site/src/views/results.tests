@@ -127,6 +127,6 @@ test "Answer now asks again about all that the program is missing" {
 
 test "the results say which incomes are never asked about" {
   expect open_example().texts(css("section[data-group] + .unasked")) == [
-    "We don’t ask about board paid to anyone but you or your spouse or partner at home, child support from someone at home, or child support paid to a parent under 18. Any of those could change a result.",
+    "We don’t ask about board paid to anyone but you or your spouse or partner at home, or child support paid to a parent under 18. Rent or child care that’s paid to someone on your list isn’t added to their income. Any of those could change a result.",
   ]
 }
