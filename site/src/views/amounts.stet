@@ -85,7 +85,7 @@ view PayerField(source: Source, edit payer: PersonId?) {
   <div class="party payer">
     <PersonField label="Who pays this money?" choices={@choices} chosen={edit @payer}/>
     <p class="muted">
-      "If it’s one person on your list, name them, so that their money isn’t counted twice."
+      "If it’s one person on your list, name them, so that their money isn’t counted twice. Anyone who depends on someone here belongs on that list."
     </p>
   </div>
 }

@@ -146,7 +146,7 @@ test "the questions tell the visitor not to enter the same money twice" {
   expect tab.has_text(css(".lead"), "If it’s shared, give just this person’s part.")
   give_exactly(tab, "100")
   expect tab.is_visible(
-    "If it’s one person on your list, name them, so that their money isn’t counted twice."
+    "If it’s one person on your list, name them, so that their money isn’t counted twice. Anyone who depends on someone here belongs on that list."
   )
   expect tab.has_text(css(".lead"), "If several people pay, give the total and name nobody, but")
 }
