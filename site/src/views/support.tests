@@ -1,8 +1,8 @@
 // Whole interviews in which she says who pays child support. The sums were worked out by hand.
 import test_tabs { BrowserTab, css }
 import ./helpers {
-  add, alone_earning, begin, click_all, deny_until, finished, give_exactly, give_figure, heading,
-  open_example, payer_field, standings,
+  about_care, add, alone_earning, begin, click_all, deny_until, finished, give_exactly, give_figure,
+  heading, open_example, payee_field, payer_field, standings,
 }
 
 with test_tabs
@@ -143,6 +143,18 @@ test "the payer is still named when she comes back to an amount that she didn't 
   click_all(tab, ["See my results", "Answer now for Family Boost", "Child support", "Continue"])
   give_exactly(tab, "400")
   expect tab.is_visible(from_tom)
+}
+
+test "who gets a cost stays if she doesn't know the amount" {
+  tab = naming_tom()
+  give_exactly(tab, "400")
+  give_toms_pay(tab)
+  deny_until(tab, about_care)
+  click_all(tab, ["Mia", "Continue"])
+  tab.type(payee_field, "Tom")
+  tab.click("I don’t know")
+  expect tab.is_visible("Mia’s child care: Not known, paid to Tom")
+  expect standings(tab).has("Family Boost: Undecided on $1,300–$1,700")
 }
 
 test "any other adult can pay someone's child support, and can be changed without the amount" {
