@@ -152,6 +152,11 @@ pub fn Answers.set_payer(edit self, support: Source, payer: PersonId?) {
 }
 
 pub fn Answers.set_party(edit self, source: Source, party: PersonId?) {
+  claim identical(@given, old @given)
+  claim every other: Source {
+    @party(other) == if other == source { party } else { (old self).party(other) }
+  }
+
   if source.kind.is_cost { @set_payee(source, party) } else { @set_payer(source, party) }
 }
 

@@ -147,6 +147,41 @@ pub proof fn amounts_leave_the_test_alone(
   }
 }
 
+// Naming a payer has no say in whom a program counts, in its limit, or in any other income.
+pub proof fn payers_leave_the_rest_alone(
+  program: Program,
+  home: Household,
+  said: Answers,
+  later: Answers,
+) {
+  claim if screening.screen(program, home, said) returns found {
+    if screening.screen(program, home, later) returns again {
+      again.members == found.members and again.limit == found.limit and every source: Source {
+        if source.kind != :support or later.payer(source) == said.payer(source) {
+          again.counted.has(source) == found.counted.has(source)
+        }
+      }
+    }
+  }
+}
+
+// Skipped child support may turn out to be the program's own people's money. That leaves the same
+// as if there were none of it, which the range after costs already allows for.
+pub proof fn an_income_left_out_is_as_none(
+  program: Program,
+  counted: [Source],
+  allowed: [Source],
+  amount: pure fn(Source) -> Amount,
+  is_kept: pure fn(Source) -> Bool,
+) {
+  require every source in counted { is_kept(source) or amount(source) == 0 }
+
+  claim tally.published_after_costs(program, counted.filter(is_kept), allowed, amount)
+    == tally.published_after_costs(program, counted, allowed, amount)
+
+  zeros_add_nothing(counted, :pay, amount, is_kept, 0)
+}
+
 // A skipped cost may turn out to be paid to someone whom the program counts. That leaves the same
 // as if there were none of it, which the range after costs already allows for.
 pub proof fn a_cost_left_out_is_as_none(

@@ -174,6 +174,11 @@ pub fn treatment(
 // it would count the same money twice, and so would adding a payment from someone who lives on a
 // counted person's money.
 fn own_money(home: Household, members: [Person], payer: PersonId) -> Treatment? {
+  spec is_member = members.any(it => it.id == payer)
+  spec is_supported = any member in members { home.lives_on(payer, member.id) }
+  claim result
+    == if is_member { :passed_within } else if is_supported { :passed_back } else { none }
+
   if members.any(it => it.id == payer) { return :passed_within }
   providers = home.providers(payer)
   if members.any(it => providers.has(it.id)) { :passed_back } else { none }
@@ -211,8 +216,8 @@ pub fn counted(program: Program, home: Household, said: Answers) -> List<Source>
   sources(home).filter(source => treatment(program, home, members, said, source) == :counted)
 }
 
-// She needn't name a payer who lives elsewhere. That can't count an income twice, so long as a
-// program that counts child support counts nobody elsewhere.
+// A total from several payers names nobody. That can't count an income twice, so long as a program
+// that counts child support counts no adult but family at home and those who share her meals.
 pub proof fn child_support_is_outside_money(
   program: Program,
   home: Household,
@@ -222,4 +227,22 @@ pub proof fn child_support_is_outside_money(
   require source.kind == :support and counted(program, home, said).has(source)
 
   claim every member in membership.members(program, home) { member.lives_here }
+  claim every member in membership.members(program, home) {
+    member.relation != :unrelated or member.shares_meals or member.age is :child | :teen
+  }
+}
+
+// With no payer named, three programs count the child support of each adult whom they count.
+pub proof fn unnamed_support_always_counts(
+  program: Program,
+  home: Household,
+  said: Answers,
+  source: Source,
+) {
+  require source.kind == :support and said.payer(source) is none
+
+  claim counted(program, home, said).has(source)
+    == (program is :pantry | :roof | :boost
+      and membership.members(program, home)
+        .any(it => it.id == source.person and it.age is :adult | :senior))
 }
