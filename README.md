@@ -84,7 +84,7 @@ These hold for every household and every set of answers, of calls that return.
 
 **The brief's three rules**
 
-- **Nobody's income is counted twice within one program,** so long as it's entered once. The program's list of incomes has no repeats, and its total is the sum of that list. Board from someone whom the program also counts is left out, since that's their own income changing hands. So is board from someone who depends on a counted person, directly or through others.
+- **Nobody's income is counted twice within one program,** so long as it's entered once. The program's list of incomes has no repeats, and its total is the sum of that list. Board from someone whom the program also counts is left out, since that's their own income changing hands. So is board from someone who depends on a counted person, directly or through others, and so is child support if she has named either kind of person as its payer.
 - **A program is undecided exactly while the possible income after costs lies on both sides of its limit.** Then some amounts that fit her answers would pass, and others would fail. Otherwise it's likely if they all pass, and unlikely if they all fail.
 - **A question is skipped once every program that needs it is settled.** The interview asks only about incomes that an undecided program counts, and costs that it allows. It doesn't end while one that could change that program's income after costs is still to be asked.
 
@@ -95,7 +95,9 @@ These hold for every household and every set of answers, of calls that return.
 - **Each counts just the incomes that it should,** out of all that those people could have, and has the right reason for each one that it leaves out.
 - **Each allows just the costs that it should,** and has the right reason for each one that it doesn't.
 - **No cost comes off twice within a program, or for more than was paid or the program allows,** so long as it's entered once. Its list of costs has no repeats, and what comes off is just what the table says. Child care never takes off more than the pay, and the income after costs is between zero and the income before.
-- **One that counts child support counts nobody who lives elsewhere,** so it doesn't also count the income of a parent who pays from there.
+- **Child support with no payer named always counts** for Full Pantry, Steady Roof and Family Boost, if they count the adult who gets it, and never for the others.
+- **Naming a payer never changes whom a program counts, or its limit,** or whether any other income counts.
+- **One that counts child support counts nobody who lives elsewhere,** and no adult but family and those who share her meals. So it doesn't also count the income of any other payer, named or not.
 - **Each one's limit and worth are the table's, for as many people as its result lists.**
 
 **The answers**
@@ -103,11 +105,12 @@ These hold for every household and every set of answers, of calls that return.
 - **Every amount is inside one of the ready-made ranges,** and the weekly figures on each range lie inside it. Each answer stands for just the amounts that it could be true of, so "I don't know" stands for any.
 - **A rough answer doesn't mislead.** If the visitor's answers are true, her real income after costs is within a likely program's limit, and over an unlikely one's.
 - **No benefit is overlooked.** A program that counts pensions is never likely until she has given an amount, or None, for each of its people. The question about children under 14 lists every one whom an undecided program is waiting for.
-- **Skipping does no harm.** A settled verdict stays the same whatever the skipped incomes and costs are, and wherever the exact figures fall in their ranges. That's for the same people getting each cost, but one that stops being allowed leaves the same as if it were None. What an undecided program passes over makes no difference to its income after costs.
+- **Skipping does no harm.** A settled verdict stays the same whatever the skipped incomes and costs are, and wherever the exact figures fall in their ranges. That's for the same people getting each cost and paying child support, but an amount that's then left out leaves the same as if it were None. What an undecided program passes over makes no difference to its income after costs.
 - **An exact figure is asked for only to narrow a rough range,** when a program that uses it has its limit inside the ranges given, after costs, and no rough question is left. If figures are passed over because she doesn't have another, they couldn't have settled that program.
 - **The rough questions take incomes first, and then rent, child care and medical bills.** A list of costs is about just one kind.
 - **A question that has an answer isn't chosen again,** and an undecided program always has something to name as missing.
-- **Recording an answer changes no other.** Forgetting someone forgets just their own answers, and the costs that were paid to them. A sum by the week, the two weeks or the year becomes a monthly one to the nearest cent, though how many of each make a year is only tested.
+- **The choices of payer are just the other listed adults,** and recording an amount keeps the name unless it's None. Forgetting payers who are under 18 forgets just the child support that they paid. That this is done after each correction and each Undo is only tested.
+- **Recording an answer changes no other.** Forgetting someone forgets just their own answers, the costs that were paid to them, and the child support that they paid. A sum by the week, the two weeks or the year becomes a monthly one to the nearest cent, though how many of each make a year is only tested.
 
 **The household**
 
@@ -132,11 +135,11 @@ The proofs stop at the values that the rules give to the page.
 - That each cost that's asked about could change what an undecided program takes off. site/src/rules/model.tests has a plain version of the sum to check that against.
 - The amounts that **How we counted** gives for each cost, and when a result shows both incomes.
 - The rest of the questions' order, and that each kind of cost has just one list.
-- That a visit that was saved before there were costs still opens.
+- That a visit that was saved before there were costs, or payers, still opens.
 - That a typed amount is read correctly, and that an amount is shown correctly.
 - That a visit stays in its own tab, and that starting over or removing someone leaves nothing of them in storage.
 
-The page can't tell if one person is entered under two names, or one income or cost under two people. Only its words guard against that, and only they bring in board that's paid to her partner.
+The page can't tell if one person is entered under two names, or one income or cost under two people. Nor can it tell who pays child support if she names nobody. Only its words guard against those, and only they bring in board that's paid to her partner.
 
 ## The code
 
