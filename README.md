@@ -80,11 +80,13 @@ The claims repeat this table too, in `costs.should_treat`, `published_rent` and 
 
 ## What's proved
 
-These hold for every household and every set of answers, of calls that return.
+These hold for every household and every set of answers, though they don't rule out a crash or a hang.
+
+Here, "income" is just what the page asks about and counts. The proofs say nothing of the money that it misses (see [Limits](#limits)), so a program can be wrongly likely even when every answer is true.
 
 **The brief's three rules**
 
-- **Nobody's income is counted twice within one program,** so long as it's entered once. The program's list of incomes has no repeats, and its total is the sum of that list. Board from someone whom the program also counts is left out, since that's their own income changing hands. So is board from someone who depends on a counted person, directly or through others, and so is child support if she has named either kind of person as its payer.
+- **Nobody's income is counted twice within one program,** so long as it's entered once and she names any listed payer of child support. The program's list of incomes has no repeats, and its total is the sum of that list. It leaves out board or child support if it counts the payer, or someone on whom the payer depends, directly or through others.
 - **A program is undecided exactly while the possible income after costs lies on both sides of its limit.** Then some amounts that fit her answers would pass, and others would fail. Otherwise it's likely if they all pass, and unlikely if they all fail.
 - **A question is skipped once every program that needs it is settled.** The interview asks only about incomes that an undecided program counts, and costs that it allows. It doesn't end while one that could change that program's income after costs is still to be asked.
 
@@ -92,34 +94,36 @@ These hold for every household and every set of answers, of calls that return.
 
 - **All six are screened, once each,** on the same household and answers.
 - **Each counts just the people that the table says,** however long a chain of support is. The reason that's chosen for a person being in or out is true of them.
-- **Each counts just the incomes that it should,** out of all that those people could have, and has the right reason for each one that it leaves out.
-- **Each allows just the costs that it should,** and has the right reason for each one that it doesn't.
+- **Each counts just the incomes that the rules above say,** and has the right reason for each one that it leaves out.
+- **Each allows just the costs that the rules above say,** and has the right reason for each one that it doesn't.
 - **No cost comes off twice within a program, or for more than was paid or the program allows,** so long as it's entered once. Its list of costs has no repeats, and what comes off is just what the table says. Child care never takes off more than the pay, and the income after costs is between zero and the income before.
 - **Child support with no payer named always counts** for Full Pantry, Steady Roof and Family Boost, if they count the adult who gets it, and never for the others.
 - **Naming a payer never changes whom a program counts, or its limit,** or whether any other income counts.
-- **One that counts child support counts nobody who lives elsewhere,** and no adult but family and those who share her meals. So it doesn't also count the income of any other payer, named or not.
+- **A program that counts child support counts only people at home.** The adults among them are all family, her partner, or people who share her meals. So if any other adult pays child support, their own income isn't counted as well, whether or not she names them.
 - **Each one's limit and worth are the table's, for as many people as its result lists.**
 
 **The answers**
 
 - **Every amount is inside one of the ready-made ranges,** and the weekly figures on each range lie inside it. Each answer stands for just the amounts that it could be true of, so "I don't know" stands for any.
-- **A rough answer doesn't mislead.** If the visitor's answers are true, her real income after costs is within a likely program's limit, and over an unlikely one's.
-- **No benefit is overlooked.** A program that counts pensions is never likely until she has given an amount, or None, for each of its people. The question about children under 14 lists every one whom an undecided program is waiting for.
-- **Skipping does no harm.** A settled verdict stays the same whatever the skipped incomes and costs are, and wherever the exact figures fall in their ranges. That's for the same people getting each cost and paying child support, but an amount that's then left out leaves the same as if it were None. What an undecided program passes over makes no difference to its income after costs.
-- **An exact figure is asked for only to narrow a rough range,** when a program that uses it has its limit inside the ranges given, after costs, and no rough question is left. If figures are passed over because she doesn't have another, they couldn't have settled that program.
+- **A rough answer doesn't mislead.** Wherever the exact figures fall in her ranges, the income after costs is within a likely program's limit, and over an unlikely one's.
+- **No pension or disability benefit is overlooked.** A program that counts those is never likely until she has given an amount, or None, for each of its people. The question about children under 14 lists every one whom an undecided program is waiting for.
+- **Skipping does no harm.** A settled verdict stays the same whatever the skipped incomes and costs are, and wherever the exact figures fall in their ranges. If naming who pays or gets a skipped amount would leave it out, that's the same as None. Nothing that an undecided program skips could change its income after costs.
+- **An exact figure is asked for only to narrow a rough range,** once no rough question is left, and for a program whose limit is inside her ranges, after costs. If the interview ends with a program undecided, the exact figures that it didn't ask for couldn't have settled it without something that she couldn't say.
 - **The rough questions take incomes first, and then rent, child care and medical bills.** A list of costs is about just one kind.
 - **A question that has an answer isn't chosen again,** and an undecided program always has something to name as missing.
-- **The choices of payer are just the other listed adults,** and recording an amount keeps the name unless it's None. Forgetting payers who are under 18 forgets just the child support that they paid. That this is done after each correction and each Undo is only tested.
-- **Recording an answer changes no other.** Forgetting someone forgets just their own answers, the costs that were paid to them, and the child support that they paid. A sum by the week, the two weeks or the year becomes a monthly one to the nearest cent, though how many of each make a year is only tested.
+- **The choices of who pays child support are just the other listed adults,** and recording an amount keeps the name unless it's None.
+- **When a payer turns out to be under 18, just the child support that they paid is forgotten.** That the page checks for this after each correction and each Undo is only tested.
+- **Recording an answer changes no other.** Forgetting someone forgets just their own answers, the costs that were paid to them, and the child support that they paid.
+- **A weekly, two-weekly or yearly sum becomes a monthly one to the nearest cent.** How many of each make a year is only tested.
 
 **The household**
 
 - **The visitor is always listed, at home and an adult,** with one spouse or partner at most. A person depends only on someone else who's listed. A saved visit is checked for these as it's loaded, and isn't used if it fails.
 - **A person is refused only for a blank or taken name, for being a second partner, or for being too young** to be the visitor, a partner or a parent, and is always refused for those. Which spellings make the same name is only tested.
 - **A new person gets the first guesses, and a correction moves them along.** For meals and for support separately, an answer that equals the guess for the old details becomes the guess for the new ones, and any other stays. A new name or address changes neither.
-- **Adding or changing one person leaves the others as they were.** Removing one also ends the support that they gave.
+- **Adding or changing one person leaves everyone else's details as they were.** When someone is removed, those who depended on them then depend on nobody.
 - **People with different names are given different labels for the picture.** Which spellings look the same, and breaking a label into lines, are only tested.
-- **Starting over, opening the example or removing someone needs a yes first,** except to leave an untouched example, or to open the example over a blank visit. That it's untouched or blank, and which dialog the yes was for, are only tested. This proof relies on Stet's experimental model of a page.
+- **Starting over, opening the example or removing someone needs a yes first,** except to leave an untouched example, or to open the example over a blank visit. Telling that a visit is untouched or blank is only tested, and so is which question the yes was for. This proof relies on Stet's experimental model of a page.
 
 The compiler also refuses any code that makes a request, loads an address or draws a link. It lets only visit.stet use the browser's storage, and only the functions that app.stet lists write to it.
 
