@@ -109,6 +109,15 @@ test "an erased visit doesn't come back for the next visitor, even if nothing ca
   expect tab.is_visible("Describe my home")
 }
 
+test "a notice that names someone doesn't outlast starting over" {
+  tab = begin()
+  add(tab, "Mia", "Child or stepchild", age: "Under 14")
+  click_all(tab, ["Edit Mia", "18 to 64", "Save"])
+  expect tab.screen().contains("Mia no longer depends on you")
+  click_all(tab, ["Start over", "Erase"])
+  expect not tab.screen().contains("Mia")
+}
+
 test "a stray space doesn't let the same person be added twice" {
   tab = begin()
   add(tab, "Mary Ann", "Parent")
