@@ -9,7 +9,7 @@ import ./rules/programs { Program }
 import ./rules/range { Range, Verdict }
 import ./rules/samples
 import ./rules/screening { Screening, screen_all }
-import ./views/helpers { click_all, deny_costs }
+import ./views/helpers { add, click_all, deny_costs, open_example }
 
 with test_tabs
 
@@ -174,6 +174,83 @@ test "whoever is erased is left nowhere in storage, whatever has happened to it"
   expect not traces.any(it => all_that_is_stored(tab).contains(it))
   expect tab.is_visible(still_shown)
   expect tab.stored(:session, "visits elsewhere") == "another page's"
+}
+
+// Each of these leaves a notice, or something to undo.
+type Deed = correct_age | add_spouse | change_answer | remove_person
+
+fn Deed.carry_out(self, tab: BrowserTab) {
+  match self {
+    :correct_age => click_all(tab, ["People", "Edit Lily", "18 to 64", "Save"])
+    :add_spouse => {
+      tab.click("People")
+      add(tab, "Dan", "Spouse")
+    }
+    :change_answer => click_all(tab, ["Income", "Your pay: $1,180", "I don’t know"])
+    :remove_person => click_all(tab, ["People", "Remove Rosa", "Remove"])
+  }
+}
+
+fn every_screen(tab: BrowserTab) -> List<Text> {
+  [tab.screen()] + ["Describe my home", "Meals", "Support", "Income", "Results"].map(target => {
+    tab.click(target)
+    tab.screen()
+  })
+}
+
+test "after starting over, every screen is as it is in a new tab, whatever she did last" {
+  set_time_limit(2m)
+  first = each(0..Deed.all.size)
+  tab = open_example()
+  for at in 0..Deed.all.size { Deed.all[(first + at) % Deed.all.size].carry_out(tab) }
+  click_all(tab, ["Start over", "Erase"])
+  expect every_screen(tab) == every_screen(open_tab("/"))
+}
+
+// Chromium can give a page the tab's storage as it was when an earlier page last had it.
+fn copy_storage(tab: BrowserTab) -> Map<Text, Text?> {
+  Map.of(tab.stored_keys(:session), name => (name, tab.stored(:session, name)))
+}
+
+fn load_with(tab: BrowserTab, old_copy: Map<Text, Text?>) {
+  for name in tab.stored_keys(:session) + old_copy.keys() {
+    tab.store(:session, name, old_copy.get(name) else none, is_heard: false)
+  }
+
+  tab.reload()
+}
+
+test "no old copy of the tab's storage brings back an erased visit" {
+  set_time_limit(2m)
+  tab = open(Visit { step: :people, home: example.family, said: example.replies() })
+  var old_copies = [copy_storage(tab)].list()
+  for deed in Deed.all {
+    deed.carry_out(tab)
+    old_copies.push(copy_storage(tab))
+  }
+
+  click_all(tab, ["Start over", "Erase", "Describe my home"])
+  add(tab, "Jo", "Parent")
+  for old_copy in old_copies {
+    load_with(tab, old_copy)
+    expect tab.is_visible("Describe my home") and not all_that_is_stored(tab).contains("Marco")
+  }
+}
+
+test "an old copy of the tab's storage doesn't pass for her latest answers" {
+  warning = "This is an earlier copy of your visit"
+  tab = open_example()
+  old_copy = copy_storage(tab)
+  tab.click("Meals")
+  load_with(tab, old_copy)
+  expect not tab.screen().contains(warning)
+
+  Deed.all[each(0..4)].carry_out(tab)
+  latest = copy_storage(tab)
+  load_with(tab, old_copy)
+  expect tab.screen().contains(warning)
+  load_with(tab, latest)
+  expect not tab.screen().contains(warning)
 }
 
 test "the example doesn't replace a visit that has anything in it, even from the first screen" {
