@@ -7,9 +7,11 @@ Say who lives with you, who shares meals and who depends on whom, and then answe
 There's no server. An advice center's computer is shared, so a visit is kept only in its own tab, and **Start over** erases it.
 
     stet run --watch    # serves it at http://127.0.0.1:8080, with Node 22.15 or later
-    stet test           # runs the tests, some of which need Chromium
+    stet test           # runs the tests, some of which need Chromium, and with --scripts those in test/
     stet prove          # proves the claims
     stet release        # writes the site to site/dist
+
+The browser's Back and Forward show the tab's visit as it was last left. **Start over** also takes away any notices, and Undo never brings back anything erased. Undo lasts until the page is reloaded or opened again, in any tab.
 
 It's written in Stet, whose pages are experimental. It has only been tried in Chromium.
 

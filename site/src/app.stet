@@ -3,11 +3,16 @@ import icons { Icon }
 import site
 import widgets/dialog
 import widgets/toasts
+import ./frozen { FrozenPages }
 import ./visit
 import ./views/desk { Desk }
 import ./views/welcome { Welcome }
 
 const config = site.Config { base: "./" }
+
+with FrozenPages = frozen.ByMessage {}
+
+task discard_frozen_pages { _ = await FrozenPages.discard_older() }
 
 // Erasing or replacing a visit can't be undone, so the visitor has to agree first, unless she has
 // nothing to lose.

@@ -1,7 +1,8 @@
 import test_tabs { css, open_tab }
+import ./frozen { FrozenPages }
 import ./views/helpers { add, begin, click_all, open_example }
 
-with test_tabs
+with test_tabs, FrozenPages = helpers.NoneFrozen {}
 
 test "the first screen lights up the people whom each program counts" {
   tab = open_tab("/")

@@ -31,7 +31,10 @@ Visit is Json
 
 const storage_key = "visit"
 
-live saved = storage.slot(storage_key, Visit {}, area: :session)
+// Undo is only for what this page did. If another has changed the visit, it may have erased it.
+live saved =
+  storage.slot(storage_key, Visit {}, area: :session, on.outside_change: @history.clear())
+
 var history = undo.History<Answers>.new()
 
 pub live step = @saved.value.step
@@ -74,7 +77,14 @@ fn erase_all_but(kept: Visit) {
 
 pub fn start_over() {
   erase_all_but(Visit {})
+  dismiss_notices()
   turn_page()
+}
+
+// A notice may name someone, and a toast can only be taken away early by its own button.
+fn dismiss_notices() {
+  buttons = ".toast button"
+  for at in reverse 0..Window.find(buttons, "").size { Window.click_match(buttons, at) }
 }
 
 pub fn show_example() {

@@ -1,6 +1,7 @@
 // No claim says what a view draws. So these tests open random visits, and compare the screen with
 // what the proved rules give. They spell out their own words, and don't borrow the views'.
 import test_tabs { BrowserTab, TabStorageArea, css, open_tab }
+import ./frozen { FrozenPages }
 import ./rules/costs
 import ./rules/income
 import ./rules/membership
@@ -11,7 +12,7 @@ import ./rules/samples
 import ./rules/screening { Screening, screen_all }
 import ./views/helpers { add, click_all, deny_costs, open_example }
 
-with test_tabs
+with test_tabs, FrozenPages = helpers.NoneFrozen {}
 
 // A random visit in which this program counts several people, and gives this verdict.
 fn sample(program: Program, verdict: Verdict) -> Visit {

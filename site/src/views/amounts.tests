@@ -1,7 +1,8 @@
 import test_tabs { BrowserTab, css }
+import ../frozen { FrozenPages }
 import ./helpers { add, alone_earning, begin, click_all, deny_costs, give_figure, heading }
 
-with test_tabs
+with test_tabs, FrozenPages = helpers.NoneFrozen {}
 
 fn asked_roughly() -> BrowserTab {
   tab = begin()

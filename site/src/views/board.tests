@@ -1,7 +1,8 @@
 import test_tabs { css }
+import ../frozen { FrozenPages }
 import ./helpers { alone_earning, begin, click_all, deny_costs, give_figure, open_example }
 
-with test_tabs
+with test_tabs, FrozenPages = helpers.NoneFrozen {}
 
 test "nothing is settled before the first answer" {
   tab = begin()

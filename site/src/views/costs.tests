@@ -1,11 +1,12 @@
 // Whole interviews that have costs in them, with sums that were worked out by hand.
 import test_tabs { BrowserTab, css }
+import ../frozen { FrozenPages }
 import ./helpers {
   about_care, about_medical, about_rent, add, begin, click_all, cost_rows, deny_costs, deny_until,
   finished, give_exactly, give_figure, heading, payee_field, standings,
 }
 
-with test_tabs
+with test_tabs, FrozenPages = helpers.NoneFrozen {}
 
 fn with_mia() -> BrowserTab {
   tab = begin()

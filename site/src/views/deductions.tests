@@ -1,10 +1,11 @@
 import json
 import test_tabs { BrowserTab, css, open_tab }
+import ../frozen { FrozenPages }
 import ../rules/answers { Answer }
 import ../rules/example
 import ./helpers { click_all, cost_rows, open_example }
 
-with test_tabs
+with test_tabs, FrozenPages = helpers.NoneFrozen {}
 
 // Opens a program's working, on the example with these answers changed.
 fn working(title: Str, changes: [(Str, Kind, Answer)]) -> BrowserTab {

@@ -1,5 +1,12 @@
 // Steps that the page tests share.
 import test_tabs { BrowserTab, css, open_tab }
+import ../frozen { FrozenPages }
+
+pub data NoneFrozen {}
+
+pub NoneFrozen is FrozenPages {
+  fn discard_older(self) -> FrozenPages.discard_older { :ok }
+}
 
 pub fn begin() -> BrowserTab {
   tab = open_tab("/")

@@ -1,7 +1,8 @@
 import test_tabs { BrowserTab, css, open_tab, role, wait }
+import ../frozen { FrozenPages }
 import ./helpers { add, begin, click_all, click_beside_dialog }
 
-with test_tabs
+with test_tabs, FrozenPages = helpers.NoneFrozen {}
 
 test "people are added, corrected and removed, in the list and in the picture" {
   tab = begin()

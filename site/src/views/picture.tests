@@ -1,7 +1,8 @@
 import test_tabs { BrowserTab, css }
+import ../frozen { FrozenPages }
 import ./helpers { add, begin }
 
-with test_tabs
+with test_tabs, FrozenPages = helpers.NoneFrozen {}
 
 const roof_picture = "article[data-program=roof] .picture"
 

@@ -1,10 +1,11 @@
 import test_tabs { BrowserTab, css }
+import ../frozen { FrozenPages }
 import ./helpers {
   add, alone_earning, begin, click_all, deny_costs, finished, give_exactly, give_figure, heading,
   open_example, standings,
 }
 
-with test_tabs
+with test_tabs, FrozenPages = helpers.NoneFrozen {}
 
 test "a range that's clear of every limit ends the interview" {
   expect heading(alone_earning(each("$500–$1,000", "$5,000 or more"))) == finished
@@ -76,6 +77,14 @@ test "Undo never brings up the last visitor's answers" {
   tab = alone_earning("$500–$1,000")
   click_all(tab, ["Start over", "Erase", "Describe my home", "Income", "Back"])
   expect heading(tab) == "Who depends on whom?"
+}
+
+test "Undo is gone once another page of this tab has changed the visit" {
+  tab = alone_earning("$500–$1,000")
+  expect tab.is_visible("Undo")
+  tab.store(:session, "visit", `{"step":"income"}`)
+  tab.click("Income")
+  expect heading(tab) == "Do you get any of these?" and not tab.is_visible("Undo")
 }
 
 test "the top range leads to an exact figure in a home whose limit is above $5,000" {

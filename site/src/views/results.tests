@@ -1,9 +1,10 @@
 import test_tabs { css }
+import ../frozen { FrozenPages }
 import ./helpers {
   add, alone_earning, begin, click_all, deny_costs, give_figure, heading, open_example,
 }
 
-with test_tabs
+with test_tabs, FrozenPages = helpers.NoneFrozen {}
 
 test "the example's results agree with sums worked out by hand" {
   tab = open_example()

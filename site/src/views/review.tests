@@ -1,10 +1,11 @@
 import test_tabs { BrowserTab, css }
+import ../frozen { FrozenPages }
 import ./helpers {
   add, alone_earning, begin, click_all, click_beside_dialog, give_range, heading, open_example,
   payee_field,
 }
 
-with test_tabs
+with test_tabs, FrozenPages = helpers.NoneFrozen {}
 
 test "a skipped question comes back when a changed answer unsettles its program" {
   tab = open_example()

@@ -1,11 +1,12 @@
 // Whole interviews in which she says who pays child support. The sums were worked out by hand.
 import test_tabs { BrowserTab, css }
+import ../frozen { FrozenPages }
 import ./helpers {
   about_care, add, alone_earning, begin, click_all, deny_until, finished, give_exactly, give_figure,
   heading, open_example, payee_field, payer_field, standings,
 }
 
-with test_tabs
+with test_tabs, FrozenPages = helpers.NoneFrozen {}
 
 fn with_mia_and_tom() -> BrowserTab {
   tab = begin()

@@ -1,7 +1,8 @@
 import test_tabs { css }
+import ../frozen { FrozenPages }
 import ./helpers { add, begin, open_example }
 
-with test_tabs
+with test_tabs, FrozenPages = helpers.NoneFrozen {}
 
 test "ticking who shares meals lays their place, and changes who counts for groceries" {
   tab = begin()

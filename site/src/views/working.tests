@@ -1,7 +1,8 @@
 import test_tabs { css }
+import ../frozen { FrozenPages }
 import ./helpers { add, begin, click_all, open_example }
 
-with test_tabs
+with test_tabs, FrozenPages = helpers.NoneFrozen {}
 
 test "the working says why each person and each income is in or out" {
   tab = open_example()
