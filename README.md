@@ -11,7 +11,9 @@ There's no server. An advice center's computer is shared, so a visit is kept onl
     stet prove          # proves the claims
     stet release        # writes the site to site/dist
 
-The browser's Back and Forward show the tab's visit as it was last left. **Start over** also takes away any notices, and Undo never brings back anything erased. Undo lasts until the page is reloaded or opened again, in any tab.
+The browser's Back and Forward show the tab's visit as it was last left. **Start over** also takes away any notices, and Undo never brings back anything erased. Undo lasts until the page is reloaded, or until she leaves it and it's opened again in any tab.
+
+A browser can hold old copies of a tab's storage. To know them, the device keeps a random id for each of its last 100 visits, with how often it was changed or that it was erased, and nothing that she said. So **Start over** erases a visit from a duplicate of its tab too.
 
 It's written in Stet, whose pages are experimental. It has only been tried in Chromium.
 
@@ -22,6 +24,7 @@ It's written in Stet, whose pages are experimental. It has only been tried in Ch
 - **Each person has one amount of child support, with one payer at most.** If several people pay, she's told to give the total and name nobody. So that nothing is counted twice, that total leaves out any from family at home, from anyone who shares her meals, and from their dependents. A program that doesn't count such a payer misses their part.
 - **Rent or child care that's paid to someone listed isn't added to their income,** and the results say so. She's told to leave it out of their pay. So a program that counts them, but not the payer, misses it, unless it's board to her or her partner.
 - **A visit doesn't expire.** One that's left in an open tab stays until someone starts over.
+- **Back can reach an old copy of a visit,** if she has been to another page of this site as well as another site, and opened the page again since. Chromium then keeps the latest from the page, which could only get round that by saving her answers outside the tab. A copy from before **Start over** is erased unseen, along with any visit that was begun since. Any other is shown under a warning that tells her to go forward again.
 
 Any of the first four can make a program likely when it shouldn't be.
 
@@ -125,9 +128,9 @@ Here, "income" is just what the page asks about and counts. The proofs say nothi
 - **A new person gets the first guesses, and a correction moves them along.** For meals and for support separately, an answer that equals the guess for the old details becomes the guess for the new ones, and any other stays. A new name or address changes neither.
 - **Adding or changing one person leaves everyone else's details as they were.** When someone is removed, those who depended on them then depend on nobody.
 - **People with different names are given different labels for the picture.** Which spellings look the same, and breaking a label into lines, are only tested.
-- **Starting over, opening the example or removing someone needs a yes first,** except to leave an untouched example, or to open the example over a blank visit. Telling that a visit is untouched or blank is only tested, and so is which question the yes was for. This proof relies on Stet's experimental model of a page.
+- **Starting over, opening the example or removing someone needs a yes first,** except to leave an untouched example, to open the example over a blank visit, or to erase a copy of one that has been erased. Telling that a visit is untouched, blank or erased is only tested, and so is which question the yes was for. This proof relies on Stet's experimental model of a page.
 
-The compiler also refuses any code that makes a request, loads an address or draws a link. It lets only visit.stet use the browser's storage, and only the functions that app.stet lists write to it.
+The compiler also refuses any code that makes a request, loads an address or draws a link. It lets only visit.stet and copies.stet use the browser's storage, and only the functions that app.stet lists write to it.
 
 ## What's only tested
 
@@ -144,12 +147,13 @@ The proofs stop at the values that the rules give to the page.
 - That a visit that was saved before there were costs, or payers, still opens.
 - That a typed amount is read correctly, and that an amount is shown correctly.
 - That a visit stays in its own tab, and that starting over or removing someone leaves nothing of them in storage.
+- That Back, Forward, Undo and notices bring up nothing of an erased visit. The scripts in test/ walk through a real Chromium's history.
 
 The page can't tell if one person is entered under two names, or one income or cost under two people. Nor can it tell who pays child support if she names nobody. Only its words guard against those, and only they bring in board that's paid to her partner.
 
 ## The code
 
-site/src/rules has the rules, with no vars or views. There, costs.stet says which costs a program allows, tally.stet takes them off, and guarantees.stet has proofs about what's left. site/src/visit.stet has the state, and site/src/views has the screens.
+site/src/rules has the rules, with no vars or views. There, costs.stet says which costs a program allows, tally.stet takes them off, and guarantees.stet has proofs about what's left. site/src/visit.stet has the state, and site/src/views has the screens. frozen.stet and copies.stet deal with the pages and the storage that the browser keeps for Back.
 
 It uses Stet's look, icons, avatars, tabs, dialogs, toasts, data table and undo. It leaves out these parts:
 

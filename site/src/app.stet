@@ -3,6 +3,7 @@ import icons { Icon }
 import site
 import widgets/dialog
 import widgets/toasts
+import ./copies
 import ./frozen { FrozenPages }
 import ./visit
 import ./views/desk { Desk }
@@ -15,9 +16,11 @@ with FrozenPages = frozen.ByMessage {}
 task discard_frozen_pages { _ = await FrozenPages.discard_older() }
 
 // Erasing or replacing a visit can't be undone, so the visitor has to agree first, unless she has
-// nothing to lose.
+// nothing to lose, or has already erased another copy of it.
 claim before visit.start_over() {
-  dialog.confirm returned true or visit.is_untouched_example returned true
+  dialog.confirm returned true
+    or visit.is_untouched_example returned true
+    or copies.is_erased returned true
 }
 
 claim before visit.show_example() {
@@ -42,6 +45,7 @@ claim never uses Storage.set except [
   visit.set_supporter,
   visit.record,
   visit.take_back,
+  copies.note_change,
 ]
 
 view Page() {
@@ -54,6 +58,11 @@ view Page() {
       }
     </header>
     <main>
+      if copies.is_behind {
+        <p class="alert warning" role="alert">
+          "This is an earlier copy of your visit, without your latest changes. If you came here by the browser’s Back button, go forward again."
+        </p>
+      }
       match visit.step {
         none => <Welcome/>
         some(step) => <Desk step={step}/>

@@ -2,6 +2,7 @@
 import json { Json }
 import storage
 import extra/undo
+import ./copies
 import ./rules/answers { Answer, Answers }
 import ./rules/example
 import ./rules/household { Household }
@@ -53,6 +54,23 @@ pub fn is_untouched_example() -> Bool {
 
 pub fn is_needed(source: Source) -> Bool { @screenings.any(it => interview.needs(it, source)) }
 
+task note_changes {
+  // A visit that was saved before there were ids gets one now.
+  if not is_blank() and not copies.has_id { copies.note_change() }
+  loop {
+    noted = (@home, @said)
+    await until (@home, @said) != noted
+    if not is_blank() { copies.note_change() }
+  }
+}
+
+task erase_old_copy {
+  loop {
+    await until copies.is_erased()
+    if copies.is_erased() { start_over() }
+  }
+}
+
 // Each screen and each question has one heading, where a keyboard or a screen reader starts again.
 fn turn_page() {
   Window.focus("title")
@@ -77,6 +95,7 @@ fn erase_all_but(kept: Visit) {
 
 pub fn start_over() {
   erase_all_but(Visit {})
+  copies.note_erased()
   dismiss_notices()
   turn_page()
 }

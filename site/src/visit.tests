@@ -1,6 +1,6 @@
 // No claim says what a view draws. So these tests open random visits, and compare the screen with
 // what the proved rules give. They spell out their own words, and don't borrow the views'.
-import test_tabs { BrowserTab, TabStorageArea, css, open_tab }
+import test_tabs { BrowserTab, TabStorageArea, css, open_blank_tab, open_tab }
 import ./frozen { FrozenPages }
 import ./rules/costs
 import ./rules/income
@@ -252,6 +252,17 @@ test "an old copy of the tab's storage doesn't pass for her latest answers" {
   expect tab.screen().contains(warning)
   load_with(tab, latest)
   expect not tab.screen().contains(warning)
+}
+
+test "the device keeps nothing that she said, and no more than 100 ids" {
+  earlier = List.filled_by(100, id => "\"{id}\":\"erased\"")
+  tab = open_blank_tab()
+  tab.store(:local, "visit-fates", "\{{earlier.join(",")}}")
+  tab.visit("/")
+  tab.click("See an example")
+  fates = tab.stored(:local, "visit-fates") else ""
+  expect tab.stored_keys(:local) == ["visit-fates"] and fates.ends_with(`":{"changed":1}}`)
+  expect fates.split(',').list().size == 100 and fates.starts_with(`{"1":"erased",`)
 }
 
 test "the example doesn't replace a visit that has anything in it, even from the first screen" {
