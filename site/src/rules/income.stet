@@ -246,3 +246,17 @@ pub proof fn unnamed_support_always_counts(
       and membership.members(program, home)
         .any(it => it.id == source.person and it.age is :adult | :senior))
 }
+
+// Whatever regular money an adult gets, there's a place for it. Besides pay, which child care can
+// cancel, they have a kind of income that no program that counts them leaves out.
+pub proof fn any_money_has_a_place(home: Household, someone: Person) {
+  require home.people.has(someone) and someone.age is :adult | :senior
+
+  claim any kind: Kind {
+    kind != :pay and every program: Program {
+      if membership.belongs(program, home, someone) {
+        counted(program, home, Answers {}).has(Source { person: someone.id, kind })
+      }
+    }
+  }
+}
