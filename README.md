@@ -20,7 +20,7 @@ It's written in Stet, whose pages are experimental. It has only been tried in Ch
 ## Limits
 
 - **Board or child support from someone who depends on a counted person is left out,** even if they pay it from their own earnings. The page can't tell which money pays it, and the brief forbids counting any twice.
-- **Two incomes aren't asked about,** and the results say so: board paid to anyone but the visitor or her spouse or partner at home, and child support paid to a parent under 18.
+- **Three incomes aren't asked about,** and the results say so: board paid to anyone but the visitor or her spouse or partner at home, child support paid to a parent under 18, and the other income of anyone under 18.
 - **Each person has one amount of child support, with one payer at most.** If several people pay, she's told to give the total and name nobody. So that nothing is counted twice, that total leaves out any from family at home, from anyone who shares her meals, and from their dependents. A program that doesn't count such a payer misses their part.
 - **Rent or child care that's paid to someone listed isn't added to their income,** and the results say so. She's told to leave it out of their pay. So a program that counts them, but not the payer, misses it, unless it's board to her or her partner.
 - **A visit doesn't expire.** One that's left in an open tab stays until someone starts over.
@@ -59,6 +59,10 @@ It goes under the adult who gets it, wherever its payer lives. Full Pantry, Stea
 - **A program that counts the payer leaves it out,** as it does board, since it's the payer's own income changing hands and the brief forbids counting that twice. So does one that counts someone on whom the payer depends. With any other payer, or none named, it counts in full.
 - **The name stays if she doesn't know the amount,** and goes if it becomes None.
 - **Removing the payer, or correcting them to under 18, makes it unasked again.** Undo doesn't bring back a payer who is under 18.
+
+## Other income
+
+Each adult's list ends with it. It's for regular money such as alimony, interest or rent from property elsewhere, and she's told that rent, board or child care from someone listed doesn't go there. Every program that counts the person counts it. It isn't pay, so child care doesn't come off it. A visit that was saved earlier opens with it unasked.
 
 ## The costs
 

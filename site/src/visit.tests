@@ -303,7 +303,7 @@ test "a visit that was saved before there were payers opens with none named" {
   expect tab.is_visible("Your rent: Not known, paid to Tom")
 }
 
-test "a visit that was saved before there were costs opens with them unasked" {
+test "a visit that was saved before there were costs or other income opens with them unasked" {
   tab = open_tab("/")
   tab.store(
     :session,
@@ -318,5 +318,8 @@ test "a visit that was saved before there were costs opens with them unasked" {
   )
   tab.reload()
   expect tab.is_visible("Your pay: $2,200") and tab.is_visible("Your rent: Not asked yet")
+  expect tab.is_visible("Your other income: Not asked yet")
+  click_all(tab, ["Income", "None of these", "Results"])
+  expect tab.is_visible("Your other income: None")
   expect tab.texts(css(".missing p")) == ["Still to find out: your rent."]
 }

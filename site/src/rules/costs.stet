@@ -14,7 +14,7 @@ fn may_have(someone: Person, kind: Kind) -> Bool {
     :rent => someone.lives_here and someone.age.is_adult
     :care => someone.age == :child
     :medical => true
-    :pay | :pension | :unemployment | :support | :board => false
+    :pay | :pension | :unemployment | :support | :other | :board => false
   }
 }
 

@@ -12,6 +12,7 @@ pub table Kind | label: Str              | is_cost: Bool | may_name_payee: Bool 
   pension      | "Pension or disability" | false         | false
   unemployment | "Unemployment benefit"  | false         | false
   support      | "Child support"         | false         | false
+  other        | "Other income"          | false         | false
   board        | "Rent or board"         | false         | false
   rent         | "Rent or mortgage"      | true          | true
   care         | "Child care"            | true          | true
@@ -35,7 +36,7 @@ fn may_have(someone: Person, kind: Kind) -> Bool {
   match kind {
     :pension => true
     :pay => someone.age != :child
-    :unemployment | :support => someone.age.is_adult
+    :unemployment | :support | :other => someone.age.is_adult
     :board => someone.age.is_adult and is_lodger
     :rent | :care | :medical => false
   }
@@ -56,7 +57,7 @@ pub spec fn can_exist(home: Household, source: Source) -> Bool {
     someone.id == source.person and match source.kind {
       :pension => true
       :pay => is_adult or someone.age == :teen
-      :unemployment | :support => is_adult
+      :unemployment | :support | :other => is_adult
       :board => is_adult
         and someone.lives_here
         and someone.relation is :child | :parent | :relative | :unrelated

@@ -13,6 +13,7 @@ test "each program counts its own kinds of income" {
   expect counted_by("You", :pension) == [:pantry, :warmth, :clinic, :roof, :fare]
   expect counted_by("You", :unemployment) == [:pantry, :warmth, :clinic, :boost, :fare]
   expect counted_by("You", :support) == [:pantry, :roof, :boost]
+  expect counted_by("You", :other) == Program.all and counted_by("Marco", :other) == []
   expect counted_by("Marco", :pay) == [:warmth, :clinic]
   expect counted_by("Marco", :pension) == [:pantry, :warmth, :clinic, :roof]
   expect counted_by("Lily", :pension) == [:pantry, :warmth, :clinic, :roof]
@@ -20,7 +21,7 @@ test "each program counts its own kinds of income" {
 
 test "a program counts only its own members' income" {
   expect counted_by("Sam", :pay) == [:warmth]
-  expect counted_by("Nina", :pay) == [:clinic]
+  expect counted_by("Nina", :pay) == [:clinic] and counted_by("Nina", :other) == [:clinic]
 }
 
 test "board counts only where the payer's own income doesn't" {
@@ -33,7 +34,7 @@ test "a young child has only a benefit, and no board comes from a partner or fro
   child = home.add(Details { name: "Al", relation: :child, age: :child })
   home.add(Details { name: "Bo", relation: :partner })
   home.add(Details { name: "Cy", relation: :parent, lives_here: false })
-  expect sources(home).size == 13
+  expect sources(home).size == 16
   expect sources(home).filter(it => it.person == child).map(it => it.kind) == [:pension]
   expect sources(home).all(source => source.kind != :board)
 }
@@ -44,7 +45,7 @@ test "someone aged 14 to 17 may have pay or a pension, and only an adult pays bo
   expect sources(home).filter(it => it.person == al).map(it => it.kind) == [:pay, :pension]
   home.correct(al, Details { name: "Al", relation: :unrelated })
   expect sources(home).filter(it => it.person == al).map(it => it.kind)
-    == [:pay, :pension, :unemployment, :support, :board]
+    == [:pay, :pension, :unemployment, :support, :other, :board]
 }
 
 test "board is left out where its payer lives on a counted person, even round a ring of support" {

@@ -238,7 +238,7 @@ spec fn is_childs_benefit(home: Household, source: Source) -> Bool {
 }
 
 spec fn is_own_income(source: Source) -> Bool {
-  source.kind is :pay | :pension | :unemployment | :support
+  source.kind is :pay | :pension | :unemployment | :support | :other
 }
 
 spec fn stage(kind: Kind) -> Int {

@@ -34,7 +34,7 @@ fn earning(home: Household, pay: Range) -> Answers {
 }
 
 test "the interview asks which incomes there are, and then roughly how much" {
-  kinds = [Kind.pay, :pension, :unemployment, :support]
+  kinds = [Kind.pay, :pension, :unemployment, :support, :other]
   var said = Answers {}
   expect ask(with_housemate(), said) == :which(kinds.map(own))
   for kind in kinds {

@@ -1,5 +1,5 @@
 // A slow, plain version of the income after costs, from the words of README.md. It takes from the
-// rules only who is counted, and which incomes other than child support.
+// rules only who is counted, and which incomes besides child support and other income.
 import ./answers { Answers }
 import ./costs
 import ./household { Household }
@@ -50,6 +50,8 @@ pub fn after_costs(found: Screening, home: Household, said: Answers, figures: Fi
   for source, figure in figures {
     if source.kind == :support {
       if counts_support(found, home, said, source) { total += figure }
+    } else if source.kind == :other {
+      if found.members.any(it => it.id == source.person) { total += figure }
     } else if found.counted.has(source) {
       total += figure
       if source.kind == :pay { pay += figure }

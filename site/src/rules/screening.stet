@@ -129,7 +129,7 @@ fn could_narrow(
     :care => may_be_under_cap and pay_may_exceed_care
     :medical => may_be_under_cap
     :pay => pay_may_exceed_care
-    :pension | :unemployment | :support | :board => true
+    :pension | :unemployment | :support | :other | :board => true
   }
 }
 
@@ -228,6 +228,35 @@ pub proof fn no_benefit_is_overlooked(
 
   claim said.about(Source { person: member.id, kind: :pension }) is not :unasked | :something
     | :unknown
+
+  prove found.counted.has(Source { person: member.id, kind: :pension })
+  likely_means_measured(program, home, said)
+}
+
+// Nor is any program likely until she has said that of each of its adults' other income.
+pub proof fn no_other_income_is_overlooked(
+  program: Program,
+  home: Household,
+  said: Answers,
+  member: Person,
+) {
+  spec found = screen(program, home, said)
+  spec other = Source { person: member.id, kind: :other }
+
+  require found.verdict == :likely and found.members.has(member) and member.age is :adult | :senior
+
+  claim said.about(other) is not :unasked | :something | :unknown
+
+  prove found.counted.has(other)
+  likely_means_measured(program, home, said)
+}
+
+proof fn likely_means_measured(program: Program, home: Household, said: Answers) {
+  spec found = screen(program, home, said)
+
+  require found.verdict == :likely
+
+  claim every source in found.counted { said.about(source).is_measured() }
 }
 
 // Skipping does no harm. Once a program is settled, its verdict stays the same whatever is said
@@ -291,7 +320,7 @@ pub fn Screening.taken_off(self, kind: Kind) -> Range {
       high: tally.at_most(@richest.pay, @poorest.care),
     }
     :medical => Range { low: @richest.medical, high: @poorest.medical }
-    :pay | :pension | :unemployment | :support | :board => Range.exactly(0)
+    :pay | :pension | :unemployment | :support | :other | :board => Range.exactly(0)
   }
 }
 

@@ -59,7 +59,7 @@ pub fn Tally.off(self, kind: Kind) -> Cents {
     :rent => @rent
     :care => at_most(@pay, @care)
     :medical => @medical
-    :pay | :pension | :unemployment | :support | :board => 0
+    :pay | :pension | :unemployment | :support | :other | :board => 0
   }
 }
 

@@ -80,6 +80,10 @@ test "wherever an amount can be given, the page says which money belongs in it" 
     ),
     ("Unemployment benefit", "Paid while looking for work"),
     ("Child support", "For a child in the home, even if whoever pays it lives here too"),
+    (
+      "Other income",
+      "Regular money such as alimony, interest or rent from property elsewhere. Rent, board or child care from someone listed doesn’t go here",
+    ),
     ("Sam", "Money that they hand you for their keep"),
   )
   tab = begin()

@@ -38,7 +38,7 @@ test "a housemate is asked only about what an undecided program counts" {
   tab.click("None of these")
   expect heading(tab) == "Does Sam get any of these?" and not tab.is_checked("Pay from work")
   expect tab.texts(css(".who b"))
-    == ["Pay from work", "Pension or disability", "Unemployment benefit"]
+    == ["Pay from work", "Pension or disability", "Unemployment benefit", "Other income"]
   expect tab.is_visible("We’re asking for Warm Home.")
   click_all(tab, ["Undo", "Undo", "$3,500–$5,000 a month"])
   expect heading(tab) == finished

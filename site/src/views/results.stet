@@ -32,7 +32,7 @@ pub view Results() {
       </section>
     }
     <p class="unasked muted">
-      "We don’t ask about board paid to anyone but you or your spouse or partner at home, or child support paid to a parent under 18. Rent or child care that’s paid to someone on your list isn’t added to their income. Any of those could change a result."
+      "We don’t ask about board paid to anyone but you or your spouse or partner at home, child support paid to a parent under 18, or the “other income” of anyone under 18. Rent or child care that’s paid to someone on your list isn’t added to their income. Any of those could change a result."
     </p>
     <Review/>
   </div>

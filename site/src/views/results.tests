@@ -102,18 +102,18 @@ test "a long list of what's missing says how many more there are" {
   tab.click("Results")
   missing = css("[data-program=pantry] .missing p")
   start = "Still to find out: Al’s pay, Al’s pension or disability pay, Al’s unemployment benefit"
-  expect tab.texts(missing) == ["{start} and 5 more."]
+  expect tab.texts(missing) == ["{start} and 6 more."]
   tab.click("People")
   add(tab, "Bo", "Parent")
   tab.click("Results")
-  expect tab.texts(missing) == ["{start} and 10 more."]
+  expect tab.texts(missing) == ["{start} and 12 more."]
 }
 
 test "four things that are missing are all named" {
   tab = begin()
   tab.click("Results")
-  expect tab.texts(css("[data-program=clinic] .missing p")) == [
-    "Still to find out: your pay, your pension or disability pay, your unemployment benefit and your medical bills.",
+  expect tab.texts(css("[data-program=fare] .missing p")) == [
+    "Still to find out: your pay, your pension or disability pay, your unemployment benefit and your other income.",
   ]
 }
 
@@ -123,11 +123,11 @@ test "Answer now asks again about all that the program is missing" {
   deny_costs(tab)
   click_all(tab, ["See my results", "Answer now for Fair Fare"])
   expect tab.texts(css(".rows b"))
-    == ["Pay from work", "Pension or disability", "Unemployment benefit"]
+    == ["Pay from work", "Pension or disability", "Unemployment benefit", "Other income"]
 }
 
 test "the results say which incomes are never asked about" {
   expect open_example().texts(css("section[data-group] + .unasked")) == [
-    "We don’t ask about board paid to anyone but you or your spouse or partner at home, or child support paid to a parent under 18. Rent or child care that’s paid to someone on your list isn’t added to their income. Any of those could change a result.",
+    "We don’t ask about board paid to anyone but you or your spouse or partner at home, child support paid to a parent under 18, or the “other income” of anyone under 18. Rent or child care that’s paid to someone on your list isn’t added to their income. Any of those could change a result.",
   ]
 }

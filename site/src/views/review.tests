@@ -76,8 +76,14 @@ test "board stops counting when its payer moves out, or turns out to be under 18
 
 test "each payment of board is labeled with who pays it" {
   expect open_example().texts(css(".incomes li:first-child small")) == [
-    "Pay from work", "Pension or disability", "Unemployment benefit", "Child support",
-    "Rent or board from Rosa", "Rent or board from Theo", "Rent or board from Sam",
+    "Pay from work",
+    "Pension or disability",
+    "Unemployment benefit",
+    "Child support",
+    "Other income",
+    "Rent or board from Rosa",
+    "Rent or board from Theo",
+    "Rent or board from Sam",
   ]
 }
 

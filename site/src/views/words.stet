@@ -22,6 +22,7 @@ table noun(kind: Kind) -> Str {
   :pension      => "pension or disability pay"
   :unemployment => "unemployment benefit"
   :support      => "child support"
+  :other        => "other income"
   :board        => "rent or board"
   :rent         => "rent"
   :care         => "child care"
@@ -39,6 +40,7 @@ pub fn hint(home: Household, kind: Kind) -> Text {
     :pension => "From the state, an employer or an insurer. A benefit in a child’s name goes under that child alone"
     :unemployment => "Paid while looking for work"
     :support => "For a child in the home, even if whoever pays it lives here too"
+    :other => "Regular money such as alimony, interest or rent from property elsewhere. Rent, board or child care from someone listed doesn’t go here"
     :board => "Money that they hand {payees(home)} for their keep"
     :rent => "Just this person’s own share of the rent or mortgage"
     :care => "What’s paid for someone to look after this child. If one bill covers several children, give just this child’s part"
