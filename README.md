@@ -19,14 +19,15 @@ It's written in Stet, whose pages are experimental. It has only been tried in Ch
 
 ## Limits
 
-- **Board or child support from someone who depends on a counted person is left out,** even if they pay it from their own earnings. The page can't tell which money pays it, and the brief forbids counting any twice.
+- **Board, child support or other income from someone who depends on a counted person is left out,** even if they pay it from their own earnings. The page can't tell which money pays it, and the brief forbids counting any twice.
 - **Three incomes aren't asked about,** and the results say so: board paid to anyone but the visitor or her spouse or partner at home, child support paid to a parent under 18, and the other income of anyone under 18.
 - **Each person has one amount of child support, with one payer at most.** If several people pay, she's told to give the total and name nobody. So that nothing is counted twice, that total leaves out any from family at home, from anyone who shares her meals, and from their dependents. A program that doesn't count such a payer misses their part.
+- **Each adult has one amount of other income too, with one payer at most.** If several people pay, she's told to give the total, name nobody, and leave out any from people on her list. A program that doesn't count such a payer misses their part.
 - **Rent or child care that's paid to someone listed isn't added to their income,** and the results say so. She's told to leave it out of their pay. So a program that counts them, but not the payer, misses it, unless it's board to her or her partner.
 - **A visit doesn't expire.** One that's left in an open tab stays until someone starts over.
 - **Back can reach an old copy of a visit,** if she has been to another page of this site as well as another site, and opened the page again since. Chromium then keeps the latest from the page, which could only get round that by saving her answers outside the tab. A copy from before **Start over** is erased unseen, along with any visit that was begun since. Any other is shown under a warning that tells her to go forward again.
 
-Any of the first four can make a program likely when it shouldn't be.
+Any of the first five can make a program likely when it shouldn't be.
 
 ## Where the brief was open
 
@@ -63,6 +64,8 @@ It goes under the adult who gets it, wherever its payer lives. Full Pantry, Stea
 ## Other income
 
 Each adult's list ends with it. It's for regular money such as alimony, interest or rent from property elsewhere, and she's told that rent, board or child care from someone listed doesn't go there. Every program that counts the person counts it. It isn't pay, so child care doesn't come off it. A visit that was saved earlier opens with it unasked.
+
+**She may name its payer,** under all the same rules as for child support.
 
 ## The costs
 

@@ -17,7 +17,7 @@ pub type Answer =
 pub data Answers {
   given: Map<Source, Answer> = Map(),
   payees: Map<Source, PersonId> = Map(),  // Who gets each cost that goes to someone listed.
-  payers: Map<Source, PersonId> = Map(),  // Who pays child support, if it's someone listed.
+  payers: Map<Source, PersonId> = Map(),  // Who pays each income that someone listed pays.
 }
 
 pub Answer is Json
@@ -93,7 +93,7 @@ pub fn Answers.at_richest(self, source: Source) -> Cents? {
 
 pub fn Answers.payee(self, cost: Source) -> PersonId? { @payees.get(cost) }
 
-pub fn Answers.payer(self, support: Source) -> PersonId? { @payers.get(support) }
+pub fn Answers.payer(self, source: Source) -> PersonId? { @payers.get(source) }
 
 // Whoever she has named at the other end of a payment, whichever way it goes.
 pub fn Answers.party(self, source: Source) -> PersonId? {
@@ -105,7 +105,7 @@ pub fn Answers.set(edit self, source: Source, answer: Answer) {
     @about(other) == if other == source { answer } else { (old self).about(other) }
   }
 
-  // Nobody gets a cost, or pays child support, that there's none of.
+  // Nobody gets a cost, or pays an income, that there's none of.
   claim every other: Source {
     @payee(other)
       == if other == source and answer == :nothing { none } else { (old self).payee(other) }
@@ -137,17 +137,17 @@ pub fn Answers.set_payee(edit self, cost: Source, payee: PersonId?) {
   }
 }
 
-pub fn Answers.set_payer(edit self, support: Source, payer: PersonId?) {
-  require payer is none or (support.kind == :support and payer != support.person)
+pub fn Answers.set_payer(edit self, source: Source, payer: PersonId?) {
+  require payer is none or (source.kind.may_name_payer and payer != source.person)
 
   claim identical(@given, old @given) and identical(@payees, old @payees)
   claim every other: Source {
-    @payer(other) == if other == support { payer } else { (old self).payer(other) }
+    @payer(other) == if other == source { payer } else { (old self).payer(other) }
   }
 
   match payer {
-    some(id) => @payers[support] = id
-    none => _ = @payers.swap_remove(support)
+    some(id) => @payers[source] = id
+    none => _ = @payers.swap_remove(source)
   }
 }
 
@@ -160,8 +160,8 @@ pub fn Answers.set_party(edit self, source: Source, party: PersonId?) {
   if source.kind.is_cost { @set_payee(source, party) } else { @set_payer(source, party) }
 }
 
-// Forgets this person's incomes and costs, any cost that was paid to them, and any child support
-// that they paid.
+// Forgets this person's incomes and costs, any cost that was paid to them, and any income
+// that they were named as paying.
 pub fn Answers.forget(edit self, id: PersonId) {
   claim every source: Source {
     (payee, payer) = ((old self).payee(source), (old self).payer(source))
@@ -177,10 +177,10 @@ pub fn Answers.forget(edit self, id: PersonId) {
   })
 
   @payees.retain((cost, payee) => cost.person != id and payee != id)
-  @payers.retain((support, payer) => support.person != id and payer != id)
+  @payers.retain((source, payer) => source.person != id and payer != id)
 }
 
-// Only an adult can be named as paying child support, so any from someone younger is unasked again.
+// Only an adult can be named as a payer, so any income from someone younger is unasked again.
 pub fn Answers.forget_young_payers(edit self, home: Household) {
   claim identical(@payees, old @payees)
   claim every source: Source {

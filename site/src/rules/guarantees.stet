@@ -147,7 +147,7 @@ pub proof fn amounts_leave_the_test_alone(
   }
 }
 
-// Naming a payer has no say in whom a program counts, in its limit, or in any other income.
+// Naming a payer has no say in whom a program counts, in its limit, or in any income but that.
 pub proof fn payers_leave_the_rest_alone(
   program: Program,
   home: Household,
@@ -157,7 +157,7 @@ pub proof fn payers_leave_the_rest_alone(
   claim if screening.screen(program, home, said) returns found {
     if screening.screen(program, home, later) returns again {
       again.members == found.members and again.limit == found.limit and every source: Source {
-        if source.kind != :support or later.payer(source) == said.payer(source) {
+        if source.kind is not :support | :other or later.payer(source) == said.payer(source) {
           again.counted.has(source) == found.counted.has(source)
         }
       }
@@ -165,7 +165,7 @@ pub proof fn payers_leave_the_rest_alone(
   }
 }
 
-// Skipped child support may turn out to be the program's own people's money. That leaves the same
+// A skipped income may turn out to be the program's own people's money. That leaves the same
 // as if there were none of it, which the range after costs already allows for.
 pub proof fn an_income_left_out_is_as_none(
   program: Program,
@@ -180,6 +180,38 @@ pub proof fn an_income_left_out_is_as_none(
     == tally.published_after_costs(program, counted, allowed, amount)
 
   zeros_add_nothing(counted, :pay, amount, is_kept, 0)
+}
+
+// With all other income as None, a program leaves what it would if there were no such kind.
+pub proof fn no_other_income_changes_nothing(
+  program: Program,
+  counted: [Source],
+  allowed: [Source],
+  said: Answers,
+) {
+  spec rest = counted.filter(it => it.kind != :other)
+
+  require every source in counted { source.kind != :other or said.about(source) == :nothing }
+
+  claim tally.published_after_costs(program, rest, allowed, it => said.at_poorest(it))
+    == tally.published_after_costs(program, counted, allowed, it => said.at_poorest(it))
+  claim tally.published_after_costs(program, rest, allowed, it => said.at_richest(it))
+    == tally.published_after_costs(program, counted, allowed, it => said.at_richest(it))
+
+  an_income_left_out_is_as_none(
+    program,
+    counted,
+    allowed,
+    it => said.at_poorest(it),
+    it => it.kind != :other,
+  )
+  an_income_left_out_is_as_none(
+    program,
+    counted,
+    allowed,
+    it => said.at_richest(it),
+    it => it.kind != :other,
+  )
 }
 
 // A skipped cost may turn out to be paid to someone whom the program counts. That leaves the same

@@ -7,16 +7,16 @@ import ./person { Person, PersonId, visitor_id }
 import ./programs { Program }
 
 // The kinds of money that are asked about. costs.stet has the rules for those that go out.
-pub table Kind | label: Str              | is_cost: Bool | may_name_payee: Bool {
-  pay          | "Pay from work"         | false         | false
-  pension      | "Pension or disability" | false         | false
-  unemployment | "Unemployment benefit"  | false         | false
-  support      | "Child support"         | false         | false
-  other        | "Other income"          | false         | false
-  board        | "Rent or board"         | false         | false
-  rent         | "Rent or mortgage"      | true          | true
-  care         | "Child care"            | true          | true
-  medical      | "Medical bills"         | true          | false
+pub table Kind | label: Str              | is_cost: Bool | may_name_payee: Bool | may_name_payer: Bool {
+  pay          | "Pay from work"         | false         | false                | false
+  pension      | "Pension or disability" | false         | false                | false
+  unemployment | "Unemployment benefit"  | false         | false                | false
+  support      | "Child support"         | false         | false                | true
+  other        | "Other income"          | false         | false                | true
+  board        | "Rent or board"         | false         | false                | false
+  rent         | "Rent or mortgage"      | true          | true                 | false
+  care         | "Child care"            | true          | true                 | false
+  medical      | "Medical bills"         | true          | false                | false
 }
 
 // One person's income or cost of one kind. For board, `person` is who pays it, and the visitor
@@ -94,8 +94,8 @@ pub spec fn should_treat(
   if source.kind != :board and not is_member { return :outsider }
   match (program, source.kind) {
     (:warmth | :clinic | :fare, :support) => :exempt_kind
-    (_, :support) if is_payer_a_member => :passed_within
-    (_, :support) if is_payer_supported => :passed_back
+    (_, :support | :other) if is_payer_a_member => :passed_within
+    (_, :support | :other) if is_payer_supported => :passed_back
     (:roof, :unemployment) | (:boost, :pension) | (:fare, :board) => :exempt_kind
     (:pantry | :roof | :boost, :pay) if is_under_18 => :teen_pay
     else => :counted
@@ -117,11 +117,11 @@ pub fn sources(home: Household) -> List<Source> {
   found
 }
 
-// Those whom she may name as paying this child support.
-pub fn possible_payers(home: Household, support: Source) -> List<Person> {
-  claim result == home.people.filter(it => it.id != support.person and it.age is :adult | :senior)
+// Those whom she may name as paying this child support or other income.
+pub fn possible_payers(home: Household, source: Source) -> List<Person> {
+  claim result == home.people.filter(it => it.id != source.person and it.age is :adult | :senior)
 
-  home.people.filter(it => it.id != support.person and it.age.is_adult)
+  home.people.filter(it => it.id != source.person and it.age.is_adult)
 }
 
 pub table counts_kind(program: Program, kind: Kind) -> Bool {
@@ -160,7 +160,7 @@ pub fn treatment(
   }
 
   if not counts_kind(program, source.kind) { return :exempt_kind }
-  if source.kind == :support and said.payer(source) is some(payer) {
+  if source.kind.may_name_payer and said.payer(source) is some(payer) {
     return own_money(home, members, payer) else :counted
   }
 
@@ -246,6 +246,19 @@ pub proof fn unnamed_support_always_counts(
     == (program is :pantry | :roof | :boost
       and membership.members(program, home)
         .any(it => it.id == source.person and it.age is :adult | :senior))
+}
+
+// With no payer named, every program counts the other income of each adult whom it counts.
+pub proof fn unnamed_other_income_always_counts(
+  program: Program,
+  home: Household,
+  said: Answers,
+  source: Source,
+) {
+  require source.kind == :other and said.payer(source) is none
+
+  claim counted(program, home, said).has(source) == membership.members(program, home)
+    .any(it => it.id == source.person and it.age is :adult | :senior)
 }
 
 // Whatever regular money an adult gets, there's a place for it. Besides pay, which child care can

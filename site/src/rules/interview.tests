@@ -107,7 +107,7 @@ test "a rough interview ends with the verdicts that every exact figure would giv
     }
 
     payer = example.family.find(rng.below(example.family.people.size + 2)) else continue
-    if source.kind == :support and payer.age.is_adult and payer.id != source.person {
+    if source.kind is :support | :other and payer.age.is_adult and payer.id != source.person {
       truth.set_payer(source, payer.id)
     }
   }

@@ -34,24 +34,24 @@ table dollars_allowed(program: Program, kind: Kind, is_senior: Bool) -> Int {
   _       | _        | _    => 0
 }
 
-fn counts_support(found: Screening, home: Household, said: Answers, support: Source) -> Bool {
+// For child support or other income.
+fn counts_payment(found: Screening, home: Household, said: Answers, payment: Source) -> Bool {
   // This starts as the payer, and moves on to whoever they depend on.
-  var provider = said.payers.get(support)
+  var provider = said.payers.get(payment)
   for _ in home.people {
     if found.members.any(it => provider == it.id) { return false }
     provider = home.people.first_where(it => provider == it.id)?.depends_on
   }
 
-  found.program is :pantry | :roof | :boost and found.members.any(it => it.id == support.person)
+  is_its_kind = payment.kind == :other or found.program is :pantry | :roof | :boost
+  is_its_kind and found.members.any(it => it.id == payment.person)
 }
 
 pub fn after_costs(found: Screening, home: Household, said: Answers, figures: Figures) -> Int {
   var total = 0, pay = 0, rent = 0, care = 0, medical = 0
   for source, figure in figures {
-    if source.kind == :support {
-      if counts_support(found, home, said, source) { total += figure }
-    } else if source.kind == :other {
-      if found.members.any(it => it.id == source.person) { total += figure }
+    if source.kind is :support | :other {
+      if counts_payment(found, home, said, source) { total += figure }
     } else if found.counted.has(source) {
       total += figure
       if source.kind == :pay { pay += figure }

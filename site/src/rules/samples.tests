@@ -58,10 +58,10 @@ pub fn answers_from(seed: Int, home: Household) -> Answers {
     })
   }
 
-  for support in income.sources(home).filter(it => it.kind == :support) {
+  for source in income.sources(home).filter(it => it.kind is :support | :other) {
     payer = home.people[rng.below(home.people.size)]
-    if payer.age.is_adult and payer.id != support.person and said.about(support) != :nothing {
-      said.set_payer(support, payer.id)
+    if payer.age.is_adult and payer.id != source.person and said.about(source) != :nothing {
+      said.set_payer(source, payer.id)
     }
   }
 

@@ -41,9 +41,9 @@ pub fn screen(program: Program, home: Household, said: Answers) -> Screening {
       or every member in result.members { not home.lives_on(source.person, member.id) }
   }
 
-  // Nor does it come back as child support, if she has said who pays that.
+  // Nor does it come back as child support or other income, if she has said who pays that.
   claim every source in result.counted {
-    if source.kind == :support and said.payer(source) is some(payer) {
+    if source.kind is :support | :other and said.payer(source) is some(payer) {
       every member in result.members { member.id != payer and not home.lives_on(payer, member.id) }
     }
   }
@@ -166,7 +166,7 @@ pub spec fn Screening.follows_from(self, said: Answers) -> Bool {
 }
 
 // Two results for one program and one household are so, unless she has changed who gets a cost or
-// who pays child support.
+// who pays an income.
 pub spec fn Screening.is_same_test_as(self, other: Screening) -> Bool {
   @program == other.program
     and @counted == other.counted
@@ -233,7 +233,8 @@ pub proof fn no_benefit_is_overlooked(
   likely_means_measured(program, home, said)
 }
 
-// Nor is any program likely until she has said that of each of its adults' other income.
+// Nor is any program likely until she has said that of each of its adults' other income, unless
+// it's that program's own people's money.
 pub proof fn no_other_income_is_overlooked(
   program: Program,
   home: Household,
@@ -244,6 +245,7 @@ pub proof fn no_other_income_is_overlooked(
   spec other = Source { person: member.id, kind: :other }
 
   require found.verdict == :likely and found.members.has(member) and member.age is :adult | :senior
+  require income.should_treat(program, home, said, other) is not :passed_within | :passed_back
 
   claim said.about(other) is not :unasked | :something | :unknown
 

@@ -69,9 +69,9 @@ pub view PeriodField(edit period: Period) {
   </label>
 }
 
-// This draws nothing unless someone listed could get this cost, or pay this child support.
+// This draws nothing unless someone listed could get this cost, or pay this income.
 pub view PartyField(source: Source, edit party: PersonId?) {
-  if source.kind == :support {
+  if source.kind.may_name_payer {
     <PayerField source={source} payer={edit @party}/>
   } else if source.kind.may_name_payee {
     <PayeeField source={source} payee={edit @party}/>

@@ -2,8 +2,8 @@
 import test_tabs { BrowserTab, css }
 import ../frozen { FrozenPages }
 import ./helpers {
-  about_care, add, begin, click_all, deny_costs, finished, give_exactly, give_figure, heading,
-  standings,
+  about_care, add, begin, click_all, deny_costs, deny_until, finished, give_exactly, give_figure,
+  heading, payer_field, standings,
 }
 
 with test_tabs, FrozenPages = helpers.NoneFrozen {}
@@ -47,4 +47,73 @@ test "other income isn't pay, so child care doesn't come off it, and isn't asked
 
   expect standings(tab).has("Family Boost: Unlikely on $1,600")
   expect tab.texts(css(".board [data-program=boost] .limit")) == ["$1,530"]
+}
+
+const from_ray = "Your other income: $1,200, from Ray"
+
+// She depends on Ray, who lives somewhere else, earns $2,400 and gives her $1,200 of it.
+fn kept_by_ray() -> BrowserTab {
+  tab = begin()
+  add(tab, "Ray", "Housemate or friend", place: "Somewhere else")
+  tab.click("Support")
+  tab.type("You depend on", "Ray")
+  tick_other(tab)
+  expect tab.has_text(
+    css(".lead"),
+    "If several people pay, give the total and name nobody, but leave out any from people on your list.",
+  )
+  tab.type(payer_field, "Ray")
+  give_exactly(tab, "1,200")
+  expect tab.texts(css(".rows b")).last() == "Other income"
+  click_all(tab, ["Pay from work", "Continue"])
+  give_exactly(tab, "2,400")
+  deny_until(tab, finished)
+  tab
+}
+
+test "other income isn't added again by a program that counts its payer, which says why" {
+  set_time_limit(2m)
+  tab = kept_by_ray()
+  expect tab.is_visible(from_ray)
+  expect tab.texts(css(".board .income"))
+    == ["$1,200", "$1,200", "$2,400", "$1,200", "$1,200", "$1,200"]
+  expect tab.texts(css(".board .verdict"))
+    == ["Likely", "Likely", "Likely", "Likely", "Unlikely", "Likely"]
+  click_all(tab, ["See my results", "How we counted Clinic Card"])
+  expect tab.texts(css(".reasons .member b")) == ["You", "Ray"]
+  expect tab.texts(css("dialog .cell")).chunks(3).map(row => row.join(" | ")) == [
+    "Ray’s pay | $2,400 | Yes",
+    "Your other income, from Ray | $1,200 | No, paid within this household",
+  ]
+  expect tab.texts(css("dialog .note")) == [
+    "Other income from someone in this household comes out of their own income, so it isn’t added again.",
+  ]
+}
+
+fn check_asked_again(tab: BrowserTab) {
+  tab.click("Income")
+  expect heading(tab) == "Do you get any of these?"
+    and tab.texts(css(".rows b")) == ["Other income"]
+}
+
+test "other income is asked about again once its payer is removed" {
+  tab = kept_by_ray()
+  click_all(tab, ["People", "Remove Ray", "Remove"])
+  check_asked_again(tab)
+}
+
+test "other income is asked about again once its payer is corrected to under 18" {
+  tab = kept_by_ray()
+  click_all(tab, ["People", "Edit Ray", "14 to 17", "Save"])
+  expect tab.is_visible(
+    "Ray is under 18, so we’ve erased what you said about other income from them."
+  )
+  check_asked_again(tab)
+}
+
+test "the payer of other income stays if she doesn't know the amount, and goes if there's none" {
+  tab = kept_by_ray()
+  click_all(tab, [from_ray, "I don’t know", "Your other income: Not known, from Ray"])
+  click_all(tab, ["There isn’t any", "Your other income: None"])
+  expect tab.value(payer_field) == ""
 }

@@ -43,7 +43,7 @@ view PersonRow(someone: Person) {
 action remove(someone: Person) {
   skip if running
 
-  detail = "Anything that you’ve said about their money, a cost that’s paid to them, or child support that they pay, will be erased too."
+  detail = "Anything that you’ve said about their money, a cost that’s paid to them, or child support or other income that they pay, will be erased too."
   if await dialog.confirm(
     "Remove {someone.name}?",
     detail: detail,

@@ -2,7 +2,7 @@
 import widgets/dialog
 import widgets/toasts
 import ../rules/household { Details, Refusal }
-import ../rules/income
+import ../rules/income { Kind }
 import ../rules/person { Age, Person, PersonId, Relation }
 import ../visit
 import ./words
@@ -84,12 +84,12 @@ pub fn remind_about_board(earlier_partner: PersonId?) {
 
 // Meals, support and money are on other steps, so a toast says if a correction has changed them.
 fn correct(before: Person, details: Details) {
-  named_payers = visit.said.payers.size
+  paid = kinds_paid_by(before.id)
   visit.correct_person(before.id, details)
   after = visit.home.find(before.id) else panic("a correction removes nobody")
-  if visit.said.payers.size < named_payers {
+  if kinds_paid_by(before.id) != paid {
     toasts.show(
-      "{after.name} is under 18, so we’ve erased what you said about child support from them.",
+      "{after.name} is under 18, so we’ve erased what you said about {words.listed(paid)} from them.",
       kind: :warning,
       duration: 10s,
     )
@@ -98,6 +98,12 @@ fn correct(before: Person, details: Details) {
   changes = changed_guesses(before, after)
   if changes.is_empty() { return }
   toasts.show("We’ve guessed again: {after.name} {words.listed(changes)}.", duration: 10s)
+}
+
+fn kinds_paid_by(id: PersonId) -> List<Text> {
+  Kind.all
+    .filter(kind => visit.said.payers.any((source, payer) => source.kind == kind and payer == id))
+    .map(kind => words.noun(kind))
 }
 
 fn changed_guesses(before: Person, after: Person) -> List<Text> {

@@ -193,7 +193,10 @@ fn check_asked_again(tab: BrowserTab) {
 test "child support is asked about again once its payer is removed, and her pay isn't" {
   tab = paid_by_tom()
   click_all(tab, ["People", "Remove Tom"])
-  expect tab.has_text(css("dialog"), "child support that they pay, will be erased too")
+  expect tab.has_text(
+    css("dialog"),
+    "child support or other income that they pay, will be erased too",
+  )
   click_all(tab, ["Remove", "Income"])
   check_asked_again(tab)
 }

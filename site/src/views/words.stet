@@ -17,7 +17,7 @@ pub fn names(people: [Person]) -> Text {
 
 pub fn head_count(size: Int) -> Text { size.with_noun("person", "people") }
 
-table noun(kind: Kind) -> Str {
+pub table noun(kind: Kind) -> Str {
   :pay          => "pay"
   :pension      => "pension or disability pay"
   :unemployment => "unemployment benefit"
@@ -58,12 +58,16 @@ pub fn guidance(home: Household, source: Source) -> Text {
   }
 
   usual = "{hint(home, source.kind)}. Give the usual amount, before tax. {share}"
-  if source.kind == :support { "{usual} {several_payers}" } else { usual }
+  if not source.kind.may_name_payer { return usual }
+  "{usual} If several people pay, give the total and name nobody, but leave out any from {counted_payers(source.kind)}."
 }
 
-// With no payer named, every program that counts child support adds all of it. So the total can't
-// have any from someone whose own money one of them may count.
-const several_payers = "If several people pay, give the total and name nobody, but leave out any from family at home, anyone who shares your meals, or their dependents."
+// With no payer named, every program that counts this kind adds all of it. So the total can't have
+// any from someone whose own money one of them may count.
+table counted_payers(kind: Kind) -> Str {
+  :support => "family at home, anyone who shares your meals, or their dependents"
+  else     => "people on your list"
+}
 
 fn from_payer(home: Household, payer: PersonId) -> Text {
   from = "from {home.name_of(payer)}"

@@ -94,7 +94,8 @@ view Ledger(found: Screening) {
       </span>
     }
   </data_table.Table>
-  for (kind, name) in [(Kind.board, "Board"), (Kind.support, "Child support")] key kind {
+  for (kind, name) in [(Kind.board, "Board"), (:support, "Child support"), (:other, "Other income")]
+      key kind {
     if @entries.any(it => it.kind == kind and it.treatment == :passed_within) {
       <p class="note muted">
         "{name} from someone in this household comes out of their own income, so it isn’t added again."
