@@ -235,3 +235,22 @@ test "two children's care, all together, takes off no more than the pay" {
     "All child care | $650 | $500, as the pay that’s counted is $500",
   ]
 }
+
+const pay_advice = "Leave out rent or child care that’s paid by someone on your list"
+
+test "she's told not to give the child care that she pays her mother as her mother's pay" {
+  tab = with_mia()
+  add(tab, "Rosa", "Parent")
+  earn(tab, "3,100")
+  deny_until(tab, "Does Rosa get any of these?")
+  expect tab.has_text(css(".rows label", showing: "Pay from work"), pay_advice)
+  click_all(tab, ["Pay from work", "Continue"])
+  expect tab.has_text(css(".lead"), pay_advice)
+  tab.click("$0–$250 a month")
+  deny_until(tab, "Exactly how much is Rosa’s pay?")
+  expect tab.has_text(css(".lead"), pay_advice)
+  tab.click("Rosa’s pay: $0–$250")
+  expect tab.has_text(css("dialog"), pay_advice)
+  tab.click("There isn’t any")
+  expect standings(tab).has("Warm Home: Likely on $3,100")
+}
