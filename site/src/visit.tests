@@ -6,11 +6,12 @@ import ./rules/costs
 import ./rules/income
 import ./rules/membership
 import ./rules/money
+import ./rules/person { visitor_id }
 import ./rules/programs { Program }
-import ./rules/range { Range, Verdict }
+import ./rules/range { Cents, Range, Verdict }
 import ./rules/samples
 import ./rules/screening { Screening, screen_all }
-import ./views/helpers { add, click_all, deny_costs, open_example }
+import ./views/helpers { add, click_all, deny_costs, heading, open_example }
 
 with test_tabs, FrozenPages = helpers.NoneFrozen {}
 
@@ -138,6 +139,41 @@ test "the working lists just the people and the incomes behind the figures" {
   cells = tab.texts(css("dialog .cell"))
   expect cells.chunks(3).filter(row => row[2] == "Yes").map(row => row[1])
     == added.map(it => visit.answer_words(it))
+}
+
+// A visit in which all else is None, but for `pay` of her own, so that only `source` is left to
+// ask.
+fn asking_about(home: Household, source: Source, given: Answer, pay: Cents) -> Visit {
+  var replies = Answers {}
+  for other in income.sources(home) + costs.sources(home) { replies.set(other, :nothing) }
+  replies.set(Source { person: visitor_id, kind: :pay }, :exact(pay))
+  replies.set(source, given)
+  Visit { step: :income, home, said: replies }
+}
+
+// What the page says where this is ticked, given roughly, given exactly and changed.
+fn words_about(home: Household, source: Source, pay: Cents = 0) -> List<Text> {
+  any_amount = Answer.rough(Range.dollars(0, 9999))
+  list = open(asking_about(home, source, :unasked, pay))
+  rough = open(asking_about(home, source, :something, pay))
+  exact = open(asking_about(home, source, any_amount, pay))
+  expect heading(rough).starts_with("Roughly") and heading(exact).starts_with("Exactly")
+  questions = [list, rough, exact].map(tab => tab.texts(css(".interview")).join(""))
+  exact.click(css(".answer", showing: "$0–$9,999"))
+  questions + exact.texts(css("dialog"))
+}
+
+// Anyone listed, wherever they live and whatever their age, may pay someone rent or child care.
+test "wherever anyone's pay is asked for, she's told to leave out money from her list" {
+  set_time_limit(2m)
+  family = samples.household_from(each(1..6))
+  counted = Set.of(screen_all(family, Answers {}).flat_map(it => it.counted)).keys()
+  for pay in counted.filter(it => it.kind == :pay) {
+    for shown in words_about(family, pay) {
+      expect shown.contains("Leave out rent or child care that’s paid by someone on your list")
+        == (family.people.size > 1)
+    }
+  }
 }
 
 fn all_that_is_stored(tab: BrowserTab) -> Text {
