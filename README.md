@@ -23,7 +23,7 @@ It's written in Stet, whose pages are experimental. It has only been tried in Ch
 - **Three incomes aren't asked about,** and the results say so: board paid to anyone but the visitor or her spouse or partner at home, child support paid to a parent under 18, and the other income of anyone under 18.
 - **Each person has one amount of child support, with one payer at most.** If several people pay, she's told to give the total and name nobody. So that nothing is counted twice, that total leaves out any from family at home, from anyone who shares her meals, and from their dependents. A program that doesn't count such a payer misses their part.
 - **Each adult has one amount of other income too, with one payer at most.** If several people pay, she's told to give the total, name nobody, and leave out any from people on her list. A program that doesn't count such a payer misses their part.
-- **Rent or child care that's paid to someone listed isn't added to their income,** and the results say so. She's told to leave it out of their pay. So a program that counts them, but not the payer, misses it, unless it's board to her or her partner.
+- **Rent or child care that's paid to someone listed isn't added to their income,** and the results say so. She's told to leave it out wherever pay is ticked, given or changed, if anyone else is listed. So a program that counts them, but not the payer, misses it, unless it's board to her or her partner.
 - **A visit doesn't expire.** One that's left in an open tab stays until someone starts over.
 - **Back can reach an old copy of a visit,** if she has been to another page of this site as well as another site, and opened the page again since. Chromium then keeps the latest from the page, which could only get round that by saving her answers outside the tab. A copy from before **Start over** is erased unseen, along with any visit that was begun since. Any other is shown under a warning that tells her to go forward again.
 

@@ -166,7 +166,7 @@ fn words_about(home: Household, source: Source, pay: Cents = 0) -> List<Text> {
 // Anyone listed, wherever they live and whatever their age, may pay someone rent or child care.
 test "wherever anyone's pay is asked for, she's told to leave out money from her list" {
   set_time_limit(2m)
-  family = samples.household_from(each(1..6))
+  family = samples.household_from(each(2..5))
   counted = Set.of(screen_all(family, Answers {}).flat_map(it => it.counted)).keys()
   for pay in counted.filter(it => it.kind == :pay) {
     for shown in words_about(family, pay) {

@@ -179,7 +179,7 @@ test "she isn't told to leave out child support from a spouse who lives elsewher
   add(tab, "Al", "Spouse", place: "Somewhere else")
   add(tab, "Bo", "Child or stepchild", age: "Under 14")
   tab.click("Income")
-  expect not tab.has_text(css(".rows"), "Leave out")
+  expect not tab.has_text(css(".rows label", showing: "Child support"), "Leave out")
   click_all(tab, ["Child support", "Continue", "$3,500–$5,000 a month"])
   expect tab.texts(css(".board li:has([data-verdict=unlikely]) > p b"))
     == ["Full Pantry", "Steady Roof", "Family Boost"]

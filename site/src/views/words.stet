@@ -36,7 +36,8 @@ pub fn payees(home: Household) -> Text {
 
 pub fn hint(home: Household, kind: Kind) -> Text {
   match kind {
-    :pay => "Wages, tips, or profit from self-employment"
+    :pay if home.others().is_empty() => "Wages, tips, or profit from self-employment"
+    :pay => "Wages, tips, or profit from self-employment. Leave out rent or child care that’s paid by someone on your list"
     :pension => "From the state, an employer or an insurer. A benefit in a child’s name goes under that child alone"
     :unemployment => "Paid while looking for work"
     :support => "For a child in the home, even if whoever pays it lives here too"
