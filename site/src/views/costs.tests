@@ -254,3 +254,27 @@ test "she's told not to give the child care that she pays her mother as her moth
   tab.click("There isn’t any")
   expect standings(tab).has("Warm Home: Likely on $3,100")
 }
+
+const all_she_pays =
+  "All that you pay for rent or the mortgage, including what others at home hand you toward it"
+
+test "the rent that a housemate hands her comes off with her own" {
+  tab = begin()
+  add(tab, "Tom", "Housemate or friend")
+  click_all(tab, ["Meals", "Tom shares your meals"])
+  earn(tab, "1,500")
+  report(tab, "Tom", "400")
+  report(tab, "Pay from work", "1,000")
+  check_list(tab, about_rent, "You, Tom", "Full Pantry and Steady Roof")
+  expect tab.texts(css(".rows small"))
+    == [all_she_pays, "Just this person’s own share of the rent or mortgage"]
+  click_all(tab, ["You", "Tom", "Continue"])
+  expect tab.has_text(css(".lead"), all_she_pays)
+  give_exactly(tab, "1,100")
+  expect standings(tab).has("Full Pantry: Likely on $2,100")
+  expect tab.is_visible("Tom’s rent: Amount skipped")
+
+  click_all(tab, ["Meals", "Tom shares your meals", "Income"])
+  expect standings(tab).has("Full Pantry: Likely on $1,500")
+  expect tab.texts(css(".board [data-program=pantry] .limit")) == ["$1,680"]
+}
