@@ -3,10 +3,11 @@
 import test_tabs { BrowserTab, TabStorageArea, css, open_blank_tab, open_tab }
 import ./frozen { FrozenPages }
 import ./rules/costs
+import ./rules/household { Details }
 import ./rules/income
 import ./rules/membership
 import ./rules/money
-import ./rules/person { visitor_id }
+import ./rules/person { Relation, visitor_id }
 import ./rules/programs { Program }
 import ./rules/range { Cents, Range, Verdict }
 import ./rules/samples
@@ -174,6 +175,31 @@ test "wherever anyone's pay is asked for, she's told to leave out money from her
         == (family.people.size > 1)
     }
   }
+}
+
+// Tom hands $300 of rent to her or her partner, who pays the landlord $750. She does just what
+// the page says, and $150 of the $750 should then be over Full Pantry's floor.
+test "all the rent comes off, and just once, whoever in the couple it passes through" {
+  set_time_limit(2m)
+  (relation, is_hers) =
+    each((Relation.spouse, true), (Relation.spouse, false), (Relation.partner, false))
+  var family = Household()
+  dan = family.add(Details { name: "Dan", relation })
+  tom = family.add(Details { name: "Tom", relation: :relative })
+  tenant = if is_hers { visitor_id } else { dan }
+  (lease, share) = (Source { person: tenant, kind: :rent }, Source { person: tom, kind: :rent })
+  pay = 286_100  // This is a dollar over the limit.
+  (to_tenant, to_tom) = (words_about(family, lease, pay: pay), words_about(family, share, pay: pay))
+  asks_for_all = to_tenant.all(it => it.contains("including what others at home hand"))
+  expect to_tom.all(it => it.contains("own share") and not it.contains("including"))
+
+  var visit = asking_about(family, share, :exact(30_000), pay)
+  visit.said.set(lease, :exact(if asks_for_all { 75_000 } else { 45_000 }))
+  visit.said.set_payee(share, tenant)
+  expect visit.results()[Int(Program.pantry)].taken_off(:rent) == Range.exactly(15_000)
+
+  // It would come off twice if she didn't say who gets his share.
+  expect to_tom[1..].all(it => it.contains("name them, so that it doesn’t come off twice"))
 }
 
 fn all_that_is_stored(tab: BrowserTab) -> Text {
