@@ -24,6 +24,7 @@ It's written in Stet, whose pages are experimental. It has only been tried in Ch
 - **Each person has one amount of child support, with one payer at most.** If several people pay, she's told to give the total and name nobody. So that nothing is counted twice, that total leaves out any from family at home, from anyone who shares her meals, and from their dependents. A program that doesn't count such a payer misses their part.
 - **Each adult has one amount of other income too, with one payer at most.** If several people pay, she's told to give the total, name nobody, and leave out any from people on her list. A program that doesn't count such a payer misses their part.
 - **Rent or child care that's paid to someone listed isn't added to their income,** and the results say so. She's told to leave it out wherever pay is ticked, given or changed, if anyone else is listed. So a program that counts them, but not the payer, misses it, unless it's board to her or her partner.
+- **Rent that passes through anyone but her or her spouse or partner at home can be missed.** That person is asked for just their own share, and a share that's handed to them doesn't come off for a program that counts them. That can make a program unlikely when it shouldn't be. And a share that's handed to her or her partner comes off twice if she doesn't name them.
 - **A visit doesn't expire.** One that's left in an open tab stays until someone starts over.
 - **Back can reach an old copy of a visit,** if she has been to another page of this site as well as another site, and opened the page again since. Chromium then keeps the latest from the page, which could only get round that by saving her answers outside the tab. A copy from before **Start over** is erased unseen, along with any visit that was begun since. Any other is shown under a warning that tells her to go forward again.
 
@@ -69,7 +70,7 @@ Each adult's list ends with it. It's for regular money such as alimony, interest
 
 ## The costs
 
-Each program compares its limit with the income **after costs**. There are three, all monthly: each adult at home's own share of the **rent** or mortgage, **child care** for each child under 14, and each person's **medical bills** that insurance doesn't cover. A program takes off only the costs of people whom it counts.
+Each program compares its limit with the income **after costs**. There are three, all monthly: what each adult at home pays of the **rent** or mortgage, **child care** for each child under 14, and each person's **medical bills** that insurance doesn't cover. A program takes off only the costs of people whom it counts.
 
 | Program | Rent, all shares together | Child care, each child | Medical bills, each person |
 |-|-|-|-|
@@ -80,6 +81,7 @@ Each program compares its limit with the income **after costs**. There are three
 | Family Boost | No | Up to $400 | No |
 | Fair Fare | No | No | No |
 
+- **For her and her spouse or partner at home, rent is all that they pay,** including what others at home hand them toward it. For anyone else it's their own share. She's told to name whoever a share is handed to, so that it doesn't come off twice. An amount that she has given stays if her partner changes.
 - **Child care, all together, never takes off more than the pay** that the program counts, and the income after costs is never below zero.
 - **She may name who gets a share of rent, or a child's care.** That can be anyone listed but the person whose cost it is. A program that counts them takes none of it off, and she's told to leave it out of their pay. The name stands even if she doesn't know the amount, and goes if the cost becomes None.
 - **A cost that's unasked or not known could be anything,** and is never taken for zero. A visit that was saved before there were costs opens with them unasked.

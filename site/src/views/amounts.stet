@@ -96,6 +96,11 @@ view PayeeField(source: Source, edit payee: PersonId?) {
   if @choices.is_empty() { return }
   <div class="party payee">
     <PersonField label="Who gets this money?" choices={@choices} chosen={edit @payee}/>
+    if source.kind == :rent {
+      <p class="muted">
+        "If this share is handed to someone on your list, name them, so that it doesn’t come off twice."
+      </p>
+    }
     <p class="muted" role="status">
       if @payee is some(person) {
         pay = words.source_name(visit.home, Source { person, kind: :pay })

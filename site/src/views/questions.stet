@@ -101,7 +101,7 @@ view Which(topic: Topic, sources: List<Source>) {
       }
       <Line
         label={label}
-        hint={words.hint(visit.home, source.kind)}
+        hint={words.hint(visit.home, source)}
         mark={mark}
         on.mark={@marks[source] = value}
       />

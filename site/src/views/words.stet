@@ -34,8 +34,8 @@ pub fn payees(home: Household) -> Text {
   if home.partner_at_home() is some(partner) { "you or {partner.name}" } else { "you" }
 }
 
-pub fn hint(home: Household, kind: Kind) -> Text {
-  match kind {
+pub fn hint(home: Household, source: Source) -> Text {
+  match source.kind {
     :pay if home.others().is_empty() => "Wages, tips, or profit from self-employment"
     :pay => "Wages, tips, or profit from self-employment. Leave out rent or child care that’s paid by someone on your list"
     :pension => "From the state, an employer or an insurer. A benefit in a child’s name goes under that child alone"
@@ -43,6 +43,9 @@ pub fn hint(home: Household, kind: Kind) -> Text {
     :support => "For a child in the home, even if whoever pays it lives here too"
     :other => "Regular money such as alimony, interest or rent from property elsewhere. Rent, board or child care from someone listed doesn’t go here"
     :board => "Money that they hand {payees(home)} for their keep"
+    :rent if source.person == visitor_id =>
+      "All that you pay for rent or the mortgage, including what others at home hand you toward it"
+    :rent if source.person == home.partner_at_home()?.id => "All that {home.name_of(source.person)} pays for rent or the mortgage, including what others at home hand them toward it"
     :rent => "Just this person’s own share of the rent or mortgage"
     :care => "What’s paid for someone to look after this child. If one bill covers several children, give just this child’s part"
     :medical => "This person’s bills that insurance doesn’t cover"
@@ -51,14 +54,14 @@ pub fn hint(home: Household, kind: Kind) -> Text {
 
 // This goes wherever an amount is given, since the page can't tell if money is entered twice.
 pub fn guidance(home: Household, source: Source) -> Text {
-  if source.kind.is_cost { return "{hint(home, source.kind)}. Give the usual amount." }
+  if source.kind.is_cost { return "{hint(home, source)}. Give the usual amount." }
   share: Text = if source.kind == :board and home.partner_at_home() is not none {
     "Add up all that {home.name_of(source.person)} pays the two of you."
   } else {
     "If it’s shared, give just this person’s part."
   }
 
-  usual = "{hint(home, source.kind)}. Give the usual amount, before tax. {share}"
+  usual = "{hint(home, source)}. Give the usual amount, before tax. {share}"
   if not source.kind.may_name_payer { return usual }
   "{usual} If several people pay, give the total and name nobody, but leave out any from {counted_payers(source.kind)}."
 }
