@@ -1,6 +1,6 @@
 import test_tabs { BrowserTab, css, open_tab, role, wait }
 import ../frozen { FrozenPages }
-import ./helpers { add, begin, click_all, click_beside_dialog }
+import ./helpers { add, begin, click_all, click_beside_dialog, deny_until, finished, give_exactly }
 
 with test_tabs, FrozenPages = helpers.NoneFrozen {}
 
@@ -212,4 +212,24 @@ test "she's told to check the board that she gave, whenever her partner at home 
 
   click_all(tab, ["Remove Dan", "Remove"])
   expect news(tab) == without_dan
+}
+
+test "her child depends on her again once her husband is removed, and she's told" {
+  tab = begin()
+  add(tab, "Dan", "Spouse")
+  add(tab, "Mia", "Child or stepchild", age: "Under 14")
+  add(tab, "Rosa", "Parent")
+  tab.click("Support")
+  for name in ["Mia", "Rosa"] { tab.type("{name} depends on", "Dan") }
+  click_all(tab, ["People", "Remove Dan", "Remove"])
+  told = news(tab)
+  click_all(tab, ["Income", "Pay from work", "Continue"])
+  give_exactly(tab, "2,200")
+  deny_until(tab, finished)
+  expect tab.texts(css(".board [data-program=clinic] :is(small, .verdict, .income, .limit)"))
+    == ["You, Mia", "Likely", "$2,200", "$2,430"]
+  expect told
+    == "We’ve guessed again: Mia now depends on you, and Rosa now depends on nobody listed."
+  tab.click("Support")
+  expect tab.value("Mia depends on") == "0" and tab.value("Rosa depends on") == ""
 }
