@@ -202,6 +202,28 @@ test "all the rent comes off, and just once, whoever in the couple it passes thr
   expect to_tom[1..].all(it => it.contains("name them, so that it doesn’t come off twice"))
 }
 
+test "a removal changes nobody's meals, and nobody's support without saying so" {
+  set_time_limit(2m)
+  var family = example.family
+  gone = family.people[each(1, 4, 6)]
+  for someone in example.family.people.filter(it => it.id % 3 != 1 or it.id < gone.id) {
+    family.set_supporter(someone.id, gone.id)
+  }
+
+  tab = open(Visit { step: :people, home: family })
+  click_all(tab, ["Remove {gone.name}", "Remove"])
+  saved_now = json.decode<Visit>(tab.stored(:session, "visit") else "")
+  clauses = tab.texts(css(".toast")).join("").split_text(", and ").list()
+  for after in saved_now.home.people {
+    before = family.find(after.id) else panic("a removal adds nobody")
+    name = after.name.replace("You", "you")
+    told = clauses.filter(it => it.cut_text(" now ").0.contains(name))
+    supporter = if after.depends_on is none { "on nobody listed" } else { "on you" }
+    expect after.shares_meals == before.shares_meals
+    expect told.map(it => it.contains(supporter)) == List.filled(Int(after != before), true)
+  }
+}
+
 fn all_that_is_stored(tab: BrowserTab) -> Text {
   TabStorageArea.all
     .flat_map(area => tab.stored_keys(area).filter_map(name => tab.stored(area, name)))

@@ -290,6 +290,15 @@ pub fn Household.remove(edit self, id: PersonId) {
     }
   }
 
+  // No child of hers under 18 who had someone to depend on is left with nobody.
+  claim every before in old @people {
+    if before.relation == :child
+        and before.age is :child | :teen
+        and before.depends_on is not none {
+      every after in @people { after.id != before.id or after.depends_on is not none }
+    }
+  }
+
   if id == visitor_id { return }
   _ = @people.remove(@position_of(id) else return)
   for edit listed in @people {
