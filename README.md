@@ -37,7 +37,7 @@ Any of the first five can make a program likely when it shouldn't be.
 - **"I don't know" is never taken for zero.** That income could be anything, so the programs that count it can't be likely. **Not sure** says it of one line in a list, in place of a tick, and no amount is asked. A line with neither mark is None.
 - **Board is asked about as income when it's paid to the visitor,** or to her spouse or partner at home. It's all treated as paid to her, with one amount for each payer, even by a program that doesn't count the partner. Only an adult at home who isn't her spouse or partner can pay it. If her partner at home changes later, her answers about board stay, and she's told to check them.
 - **A child under 14 can have only a pension or disability benefit,** and someone aged 14 to 17 can have pay too. A benefit in a child's name goes under that child alone, and counts as any other pension does. One question, after the one about board, covers the children under 14.
-- **The first guesses** are that all but a housemate or friend share her meals, and that just her children under 18 depend on her. She needn't confirm them, and she's told if a correction changes one.
+- **The first guesses** are that all but a housemate or friend share her meals, and that just her children under 18 depend on her. She needn't confirm them, and she's told if a correction changes one. Whoever depended on a removed person gets the first guess about support again, and a notice says on whom each now depends.
 - **The visitor is an adult,** with one spouse or partner at most. Each person depends on one other at most.
 
 ## The programs
@@ -135,7 +135,7 @@ Here, "income" is just what the page asks about and counts. The proofs say nothi
 - **The visitor is always listed, at home and an adult,** with one spouse or partner at most. A person depends only on someone else who's listed. A saved visit is checked for these as it's loaded, and isn't used if it fails.
 - **A person is refused only for a blank or taken name, for being a second partner, or for being too young** to be the visitor, a partner or a parent, and is always refused for those. Which spellings make the same name is only tested.
 - **A new person gets the first guesses, and a correction moves them along.** For meals and for support separately, an answer that equals the guess for the old details becomes the guess for the new ones, and any other stays. A new name or address changes neither.
-- **Adding or changing one person leaves everyone else's details as they were.** When someone is removed, those who depended on them then depend on nobody.
+- **Adding or changing one person leaves everyone else's details as they were.** When someone is removed, those who depended on them get the first guess about support, so none of her children under 18 is left with nobody, and nothing else about anyone changes. The notice is only tested.
 - **People with different names are given different labels for the picture.** Which spellings look the same, and breaking a label into lines, are only tested.
 - **Starting over, opening the example or removing someone needs a yes first,** except to leave an untouched example, to open the example over a blank visit, or to erase a copy of one that has been erased. Telling that a visit is untouched, blank or erased is only tested, and so is which question the yes was for. This proof relies on Stet's experimental model of a page.
 

@@ -275,7 +275,7 @@ pub fn Household.set_supporter(edit self, id: PersonId, supporter: PersonId?) {
   @people[@position_of(id) else return].depends_on = supporter
 }
 
-// The visitor can't be removed. Those who depended on this person then depend on nobody.
+// The visitor can't be removed. Those who depended on this person get the first guess again.
 pub fn Household.remove(edit self, id: PersonId) {
   spec is_removed = id != visitor_id and old @people.any(it => it.id == id)
   claim if not is_removed { identical(self, old self) }
@@ -285,7 +285,7 @@ pub fn Household.remove(edit self, id: PersonId) {
 
   claim if is_removed {
     every before in old @people {
-      depends_on = if before.depends_on == id { none } else { before.depends_on }
+      depends_on = if before.depends_on == id { usual_supporter(before) } else { before.depends_on }
       @people.has(Person { ..before, depends_on }) == (before.id != id)
     }
   }
@@ -301,8 +301,21 @@ pub fn Household.remove(edit self, id: PersonId) {
 
   if id == visitor_id { return }
   _ = @people.remove(@position_of(id) else return)
-  for edit listed in @people {
-    if listed.depends_on == id { listed.depends_on = none }
+  spec rest = @people
+  for at, edit listed in @people {
+    invariant every i, before in rest {
+      is_guessed = i < at and before.depends_on == id
+      @people[i]
+        == if is_guessed {
+          Person { ..before, depends_on: usual_supporter(before) }
+        } else {
+          before
+        }
+    }
+
+    if listed.depends_on == id {
+      listed.depends_on = guess_supporter(listed.relation, listed.age)
+    }
   }
 }
 

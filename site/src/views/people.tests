@@ -233,3 +233,13 @@ test "her child depends on her again once her husband is removed, and she's told
   tab.click("Support")
   expect tab.value("Mia depends on") == "0" and tab.value("Rosa depends on") == ""
 }
+
+test "she's told if she and others depended on the person removed" {
+  (others, told) = each((0, "you now depend"), (1, "you and Al now depend"))
+  tab = begin()
+  for name in ["Ray", "Al"] { add(tab, name, "Housemate or friend") }
+  tab.click("Support")
+  for field in ["You depend on", "Al depends on"][..=others] { tab.type(field, "Ray") }
+  click_all(tab, ["People", "Remove Ray", "Remove"])
+  expect news(tab) == "We’ve guessed again: {told} on nobody listed."
+}
