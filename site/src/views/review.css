@@ -25,3 +25,8 @@ li + li { border-top: 1px solid var(--border) }
   li { grid-template-columns: 6rem 1fr }
   .answers { grid-template-columns: repeat(4, minmax(0, 1fr)) }
 }
+
+/* An adult's five incomes fit on one row. */
+@media (min-width: 60rem) {
+  .answers { grid-template-columns: repeat(5, minmax(0, 1fr)) }
+}
