@@ -11,7 +11,7 @@ There's no server. An advice center's computer is shared, so a visit is kept onl
     stet prove          # proves the claims
     stet release        # writes the site to site/dist
 
-The browser's Back and Forward show the tab's visit as it was last left. **Start over** also takes away any notices, and Undo never brings back anything erased. Undo lasts until the page is reloaded, or until she leaves it and it's opened again in any tab.
+The browser's Back and Forward show the tab's visit as it was last left, but for one path under [Limits](#limits). **Start over** also takes away any notices, and Undo never brings back anything erased. Undo lasts until the page is reloaded, or until she leaves it and it's opened again in any tab.
 
 A browser can hold old copies of a tab's storage. To know them, the device keeps a random id for each of its last 100 visits, with how often it was changed or that it was erased, and nothing that she said. So **Start over** erases a visit from a duplicate of its tab too.
 
@@ -26,7 +26,7 @@ It's written in Stet, whose pages are experimental. It has only been tried in Ch
 - **Rent or child care that's paid to someone listed isn't added to their income,** and the results say so. She's told to leave it out wherever pay is ticked, given or changed, if anyone else is listed. So a program that counts them, but not the payer, misses it, unless it's board to her or her partner.
 - **Rent that passes through anyone but her or her spouse or partner at home can be missed.** That person is asked for just their own share, and a share that's handed to them doesn't come off for a program that counts them. That can make a program unlikely when it shouldn't be. And a share that's handed to her or her partner comes off twice if she doesn't name them.
 - **A visit doesn't expire.** One that's left in an open tab stays until someone starts over.
-- **Back can reach an old copy of a visit,** if she has been to another page of this site as well as another site, and opened the page again since. Chromium then keeps the latest from the page, which could only get round that by saving her answers outside the tab. A copy from before **Start over** is erased unseen, along with any visit that was begun since. Any other is shown under a warning that tells her to go forward again.
+- **Back can reach an old copy of a visit,** if she has been to another page of this site as well as another site, and opened the page again since. Chromium then gives the page an old copy of the tab's storage, and the latest could only be reached by saving her answers outside the tab. A copy from before **Start over** is erased unseen, along with any visit that was begun since. Any other that has answers in it is shown under a warning that tells her to go forward again.
 
 Any of the first five can make a program likely when it shouldn't be.
 
@@ -100,7 +100,7 @@ Here, "income" is just what the page asks about and counts. The proofs say nothi
 
 **The brief's three rules**
 
-- **Nobody's income is counted twice within one program,** so long as it's entered once and she names any listed payer of child support. The program's list of incomes has no repeats, and its total is the sum of that list. It leaves out board or child support if it counts the payer, or someone on whom the payer depends, directly or through others.
+- **Nobody's income is counted twice within one program,** so long as it's entered once and she names any listed payer of child support or other income. The program's list of incomes has no repeats, and its total is the sum of that list. It leaves out board, child support or other income if it counts the payer, or someone on whom the payer depends, directly or through others.
 - **A program is undecided exactly while the possible income after costs lies on both sides of its limit.** Then some amounts that fit her answers would pass, and others would fail. Otherwise it's likely if they all pass, and unlikely if they all fail.
 - **A question is skipped once every program that needs it is settled.** The interview asks only about incomes that an undecided program counts, and costs that it allows. It doesn't end while one that could change that program's income after costs is still to be asked.
 
@@ -112,7 +112,8 @@ Here, "income" is just what the page asks about and counts. The proofs say nothi
 - **Each allows just the costs that the rules above say,** and has the right reason for each one that it doesn't.
 - **No cost comes off twice within a program, or for more than was paid or the program allows,** so long as it's entered once. Its list of costs has no repeats, and what comes off is just what the table says. Child care never takes off more than the pay, and the income after costs is between zero and the income before.
 - **Child support with no payer named always counts** for Full Pantry, Steady Roof and Family Boost, if they count the adult who gets it, and never for the others.
-- **Naming a payer never changes whom a program counts, or its limit,** or whether any other income counts.
+- **Other income with no payer named always counts** for every program that counts the adult who gets it. If it's all None, the income after costs is what it would be without that kind.
+- **Naming a payer never changes whom a program counts, or its limit,** or whether any income but that one counts.
 - **A program that counts child support counts only people at home.** The adults among them are all family, her partner, or people who share her meals. So if any other adult pays child support, their own income isn't counted as well, whether or not she names them.
 - **Each one's limit and worth are the table's, for as many people as its result lists.**
 
@@ -121,13 +122,14 @@ Here, "income" is just what the page asks about and counts. The proofs say nothi
 - **Every amount is inside one of the ready-made ranges,** and the weekly figures on each range lie inside it. Each answer stands for just the amounts that it could be true of, so "I don't know" stands for any.
 - **A rough answer doesn't mislead.** Wherever the exact figures fall in her ranges, the income after costs is within a likely program's limit, and over an unlikely one's.
 - **No pension or disability benefit is overlooked.** A program that counts those is never likely until she has given an amount, or None, for each of its people. The question about children under 14 lists every one whom an undecided program is waiting for.
+- **No adult's other income is overlooked.** No program is likely until she has given an amount, or None, for each adult whom it counts, unless it leaves that out because of who pays it.
 - **Skipping does no harm.** A settled verdict stays the same whatever the skipped incomes and costs are, and wherever the exact figures fall in their ranges. If naming who pays or gets a skipped amount would leave it out, that's the same as None. Nothing that an undecided program skips could change its income after costs.
 - **An exact figure is asked for only to narrow a rough range,** once no rough question is left, and for a program whose limit is inside her ranges, after costs. If the interview ends with a program undecided, the exact figures that it didn't ask for couldn't have settled it without something that she couldn't say.
 - **The rough questions take incomes first, and then rent, child care and medical bills.** A list of costs is about just one kind.
 - **A question that has an answer isn't chosen again,** and an undecided program always has something to name as missing.
-- **The choices of who pays child support are just the other listed adults,** and recording an amount keeps the name unless it's None.
-- **When a payer turns out to be under 18, just the child support that they paid is forgotten.** That the page checks for this after each correction and each Undo is only tested.
-- **Recording an answer changes no other.** Forgetting someone forgets just their own answers, the costs that were paid to them, and the child support that they paid.
+- **The choices of who pays child support or other income are just the other listed adults,** and recording an amount keeps the name unless it's None.
+- **When a payer turns out to be under 18, just the incomes that they were named as paying are forgotten.** That the page checks for this after each correction and each Undo is only tested.
+- **Recording an answer changes no other.** Forgetting someone forgets just their own answers, the costs that were paid to them, and the incomes that they were named as paying.
 - **A weekly, two-weekly or yearly sum becomes a monthly one to the nearest cent.** How many of each make a year is only tested.
 
 **The household**
@@ -153,12 +155,12 @@ The proofs stop at the values that the rules give to the page.
 - That each cost that's asked about could change what an undecided program takes off. site/src/rules/model.tests has a plain version of the sum to check that against.
 - The amounts that **How we counted** gives for each cost, and when a result shows both incomes.
 - The rest of the questions' order, and that each kind of cost has just one list.
-- That a visit that was saved before there were costs, or payers, still opens.
+- That a visit that was saved before there were costs, payers or other income still opens.
 - That a typed amount is read correctly, and that an amount is shown correctly.
 - That a visit stays in its own tab, and that starting over or removing someone leaves nothing of them in storage.
 - That Back, Forward, Undo and notices bring up nothing of an erased visit. The scripts in test/ walk through a real Chromium's history.
 
-The page can't tell if one person is entered under two names, or one income or cost under two people. Nor can it tell who pays child support if she names nobody. Only its words guard against those, and only they bring in board that's paid to her partner.
+The page can't tell if one person is entered under two names, or one income or cost under two people. Nor can it tell who pays child support or other income, or who is handed a share of rent, if she names nobody. Only its words guard against those. Only they keep rent or child care from someone listed out of pay and other income, and bring in board that's paid to her partner and rent that passes through either of them.
 
 ## The code
 
