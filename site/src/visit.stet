@@ -64,6 +64,7 @@ task note_changes {
   }
 }
 
+// The claim on `start_over` can't see what was waited for, so this asks again.
 task erase_old_copy {
   loop {
     await until copies.is_erased()
