@@ -20,15 +20,18 @@ It's written in Stet, whose pages are experimental. It has only been tried in Ch
 ## Limits
 
 - **Board, child support or other income from someone who depends on a counted person is left out,** even if they pay it from their own earnings. The page can't tell which money pays it, and the brief forbids counting any twice.
+- **A payment is left out whenever its payer is counted,** even if the program doesn't count the income that it's paid from, as Family Boost doesn't count a pension.
 - **Three incomes aren't asked about,** and the results say so: board paid to anyone but the visitor or her spouse or partner at home, child support paid to a parent under 18, and the other income of anyone under 18.
 - **Each person has one amount of child support, with one payer at most.** If several people pay, she's told to give the total and name nobody. So that nothing is counted twice, that total leaves out any from family at home, from anyone who shares her meals, and from their dependents. A program that doesn't count such a payer misses their part.
 - **Each adult has one amount of other income too, with one payer at most.** If several people pay, she's told to give the total, name nobody, and leave out any from people on her list. A program that doesn't count such a payer misses their part.
 - **Rent or child care that's paid to someone listed isn't added to their income,** and the results say so. She's told to leave it out wherever pay is ticked, given or changed, if anyone else is listed. So a program that counts them, but not the payer, misses it, unless it's board to her or her partner.
 - **Rent that passes through anyone but her or her spouse or partner at home can be missed.** That person is asked for just their own share, and a share that's handed to them doesn't come off for a program that counts them. That can make a program unlikely when it shouldn't be. And a share that's handed to her or her partner comes off twice if she doesn't name them.
-- **A visit doesn't expire.** One that's left in an open tab stays until someone starts over.
-- **Back can reach an old copy of a visit,** if she has been to another page of this site as well as another site, and opened the page again since. Chromium then gives the page an old copy of the tab's storage, and the latest could only be reached by saving her answers outside the tab. A copy from before **Start over** is erased unseen, along with any visit that was begun since. Any other that has answers in it is shown under a warning that tells her to go forward again.
+- **She needn't name a listed payer.** If she doesn't, a program that counts them counts that money twice, which can make it unlikely when it shouldn't be.
+- **A name of 24 very wide letters,** such as W, makes the results scroll sideways on a narrow phone.
+- **A visit doesn't expire.** One that's left in an open tab stays until someone starts over, and it comes back if the browser is closed and then restores its tabs.
+- **Back can reach an old copy of a visit,** if she has been to another page of this site as well as another site, and opened the page again since. Chromium then gives the page an old copy of the tab's storage, and the latest is out of reach, since no copy of her answers is kept outside the tab, even an encrypted one. A copy from before **Start over** is erased unseen, along with any visit that was begun since. Any other that has answers in it is shown under a warning that tells her to go forward again.
 
-Any of the first five can make a program likely when it shouldn't be.
+Any of the first six can make a program likely when it shouldn't be.
 
 ## Where the brief was open
 
