@@ -20,15 +20,15 @@ pub table Step | label: Str {
 }
 
 // There's no step until the visitor has left the first screen.
-data Visit {
+pub data Visit {
   step: Step? = none,
   home: Household = Household(),
   said: Answers = Answers {},
   is_example: Bool = false,
 }
 
-Step is Json
-Visit is Json
+pub Step is Json
+pub Visit is Json
 
 const storage_key = "visit"
 

@@ -12,7 +12,7 @@ import ./rules/programs { Program }
 import ./rules/range { Cents, Range, Verdict }
 import ./rules/samples
 import ./rules/screening { Screening, screen_all }
-import ./views/helpers { add, click_all, deny_costs, heading, open_example }
+import ./views/helpers { add, click_all, deny_costs, heading, open_example, open_saved, open_visit }
 
 with test_tabs, FrozenPages = helpers.NoneFrozen {}
 
@@ -27,13 +27,6 @@ fn sample(program: Program, verdict: Verdict) -> Visit {
   }
 
   panic("no sample has that verdict")
-}
-
-fn open(visit: Visit) -> BrowserTab {
-  tab = open_tab("/")
-  tab.store(:session, "visit", json.encode(visit))
-  tab.reload()
-  tab
 }
 
 fn Visit.results(self) -> List<Screening> { screen_all(@home, @said) }
@@ -116,7 +109,7 @@ fn check_answers(tab: BrowserTab, visit: Visit) {
 
 test "the results, the board and the answers show what the rules give" {
   visit = sample(Program.all[each(0..6)], each(Verdict.likely, :undecided, :unlikely))
-  tab = open(visit)
+  tab = open_visit(visit)
   check_results(tab, visit)
   tab.click("Income")
   check_board(tab, visit)
@@ -128,7 +121,7 @@ test "the working lists just the people and the incomes behind the figures" {
   program = Program.all[each(0..6)]
   visit = sample(program, :undecided)
   found = visit.results()[Int(program)]
-  tab = open(visit)
+  tab = open_visit(visit)
   tab.click("How we counted {program.title}")
   check_gauge(tab, "dialog", found)
   expect tab.texts(css(".reasons .member b")) == names(found)
@@ -155,9 +148,9 @@ fn asking_about(home: Household, source: Source, given: Answer, pay: Cents) -> V
 // What the page says where this is ticked, given roughly, given exactly and changed.
 fn words_about(home: Household, source: Source, pay: Cents = 0) -> List<Text> {
   any_amount = Answer.rough(Range.dollars(0, 9999))
-  list = open(asking_about(home, source, :unasked, pay))
-  rough = open(asking_about(home, source, :something, pay))
-  exact = open(asking_about(home, source, any_amount, pay))
+  list = open_visit(asking_about(home, source, :unasked, pay))
+  rough = open_visit(asking_about(home, source, :something, pay))
+  exact = open_visit(asking_about(home, source, any_amount, pay))
   expect heading(rough).starts_with("Roughly") and heading(exact).starts_with("Exactly")
   questions = [list, rough, exact].map(tab => tab.texts(css(".interview")).join(""))
   exact.click(css(".answer", showing: "$0–$9,999"))
@@ -210,7 +203,7 @@ test "a removal changes nobody's meals, and nobody's support without saying so" 
     family.set_supporter(someone.id, gone.id)
   }
 
-  tab = open(Visit { step: :people, home: family })
+  tab = open_visit(Visit { step: :people, home: family })
   click_all(tab, ["Remove {gone.name}", "Remove"])
   saved_now = json.decode<Visit>(tab.stored(:session, "visit") else "")
   clauses = tab.texts(css(".toast")).join("").split_text(", and ").list()
@@ -307,7 +300,7 @@ fn load_with(tab: BrowserTab, old_copy: Map<Text, Text?>) {
 
 test "no old copy of the tab's storage brings back an erased visit" {
   set_time_limit(2m)
-  tab = open(Visit { step: :people, home: example.family, said: example.replies() })
+  tab = open_visit(Visit { step: :people, home: example.family, said: example.replies() })
   var old_copies = [copy_storage(tab)].list()
   for deed in Deed.all {
     deed.carry_out(tab)
@@ -351,7 +344,7 @@ test "the device keeps nothing that she said, and no more than 100 ids" {
 
 test "the example doesn't replace a visit that has anything in it, even from the first screen" {
   visit = each(Visit { home: example.family }, Visit { said: example.replies() })
-  tab = open(visit)
+  tab = open_visit(visit)
   tab.click("See an example")
   expect tab.stored(:session, "visit") == json.encode(visit)
 }
@@ -359,7 +352,7 @@ test "the example doesn't replace a visit that has anything in it, even from the
 test "a finished visit that has no answer for a young child opens, and asks for it" {
   var earlier = example.replies()
   earlier.forget(example.family.people[1].id)
-  tab = open(Visit { step: :results, home: example.family, said: earlier })
+  tab = open_visit(Visit { step: :results, home: example.family, said: earlier })
   expect tab.texts(css("[data-program=pantry] .missing p")) == [
     "Still to find out: Lily’s pension or disability pay, your rent, Lily’s child care and 2 more.",
   ]
@@ -370,37 +363,29 @@ test "a finished visit that has no answer for a young child opens, and asks for 
 }
 
 test "a visit that was saved before there were payers opens with none named" {
-  tab = open_tab("/")
-  tab.store(
-    :session,
-    "visit",
+  tab = open_saved(
     [
       `{"step":"results","home":{"people":[{"id":0,"name":"You","relation":"visitor","age":"adult",`,
       `"lives_here":true,"shares_meals":false},{"id":1,"name":"Tom","relation":"unrelated",`,
       `"age":"adult","lives_here":true,"shares_meals":false}],"next_id":2},"said":{"given":[`,
       `[{"person":0,"kind":"support"},{"exact":40000}],[{"person":0,"kind":"rent"},"unknown"]],`,
       `"payees":[[{"person":0,"kind":"rent"},1]]},"is_example":false}`,
-    ].join(""),
+    ].join("")
   )
-  tab.reload()
   expect tab.is_visible("Your child support: $400")
   expect tab.is_visible("Your rent: Not known, paid to Tom")
 }
 
 test "a visit that was saved before there were costs or other income opens with them unasked" {
-  tab = open_tab("/")
-  tab.store(
-    :session,
-    "visit",
+  tab = open_saved(
     [
       `{"step":"results","home":{"people":[{"id":0,"name":"You","relation":"visitor","age":"adult",`,
       `"lives_here":true,"shares_meals":false}],"next_id":1},"said":{"given":[`,
       `[{"person":0,"kind":"pay"},{"exact":220000}],[{"person":0,"kind":"pension"},"nothing"],`,
       `[{"person":0,"kind":"unemployment"},"nothing"],[{"person":0,"kind":"support"},"nothing"]]},`,
       `"is_example":false}`,
-    ].join(""),
+    ].join("")
   )
-  tab.reload()
   expect tab.is_visible("Your pay: $2,200") and tab.is_visible("Your rent: Not asked yet")
   expect tab.is_visible("Your other income: Not asked yet")
   click_all(tab, ["Income", "None of these", "Results"])

@@ -3,28 +3,10 @@ import test_tabs { BrowserTab, css }
 import ../frozen { FrozenPages }
 import ./helpers {
   about_care, about_medical, about_rent, add, begin, click_all, cost_rows, deny_costs, deny_until,
-  finished, give_exactly, give_figure, heading, payee_field, standings,
+  earn, finished, give_exactly, give_figure, heading, payee_field, report, standings, with_mia,
 }
 
 with test_tabs, FrozenPages = helpers.NoneFrozen {}
-
-fn with_mia() -> BrowserTab {
-  tab = begin()
-  add(tab, "Mia", "Child or stepchild", age: "Under 14")
-  tab
-}
-
-// Ticks one line of a list, and gives its amount, which is either a band or an exact figure.
-fn report(tab: BrowserTab, line: Str, amount: Str, paid_to: Str? = none) {
-  click_all(tab, [line, "Continue"])
-  if paid_to is some(name) { tab.type(payee_field, name) }
-  if amount.contains("–") { tab.click("{amount} a month") } else { give_exactly(tab, amount) }
-}
-
-fn earn(tab: BrowserTab, amount: Str) {
-  tab.click("Income")
-  report(tab, "Pay from work", amount)
-}
 
 fn check_list(tab: BrowserTab, title: Str, people: Str, asked_for: Str) {
   expect heading(tab) == title and tab.texts(css(".rows b")).join(", ") == people

@@ -1,9 +1,9 @@
-import json
 import test_tabs { BrowserTab, css, open_tab }
 import ../frozen { FrozenPages }
 import ../rules/answers { Answer }
 import ../rules/example
-import ./helpers { click_all, cost_rows, open_example }
+import ../visit { Visit }
+import ./helpers { click_all, cost_rows, open_example, open_visit }
 
 with test_tabs, FrozenPages = helpers.NoneFrozen {}
 
@@ -14,17 +14,7 @@ fn working(title: Str, changes: [(Str, Kind, Answer)]) -> BrowserTab {
     said.set(Source { person: example.id_of(name), kind }, answer)
   }
 
-  tab = open_tab("/")
-  tab.store(
-    :session,
-    "visit",
-    `{"step":"results","home":`
-      + json.encode(example.family)
-      + `,"said":`
-      + json.encode(said)
-      + "}",
-  )
-  tab.reload()
+  tab = open_visit(Visit { step: :results, home: example.family, said })
   tab.click("How we counted {title}")
   tab
 }

@@ -1,6 +1,12 @@
-// Steps that the page tests share.
+// What the page tests share: ways to open a visit, steps to take in it, and ways to read it back.
+//
+// Each file of page tests needs the line `with test_tabs, FrozenPages = helpers.NoneFrozen {}`.
+// Without that fake its tests still pass, but they all move to Chromium, which is much slower.
+// test/fake_in_page_tests.sh checks for it.
+import json
 import test_tabs { BrowserTab, css, open_tab }
 import ../frozen { FrozenPages }
+import ../visit { Visit }
 
 pub data NoneFrozen {}
 
@@ -8,10 +14,62 @@ pub NoneFrozen is FrozenPages {
   fn discard_older(self) -> FrozenPages.discard_older { :ok }
 }
 
+pub const finished = "That’s all we need to ask."
+pub const about_rent = "Who pays rent or a mortgage?"
+pub const about_care = "Does any child under 14 have paid child care?"
+pub const about_medical = "Who has medical bills that insurance doesn’t cover?"
+
+pub const payee_field = "Who gets this money?"
+pub const payer_field = "Who pays this money?"
+
+// Opening a visit.
+
 pub fn begin() -> BrowserTab {
   tab = open_tab("/")
   tab.click("Describe my home")
   tab
+}
+
+pub fn with_mia() -> BrowserTab {
+  tab = begin()
+  add(tab, "Mia", "Child or stepchild", age: "Under 14")
+  tab
+}
+
+// A visitor who lives alone with no costs, and whose only income is pay in this band.
+pub fn alone_earning(band: Str) -> BrowserTab {
+  tab = begin()
+  earn(tab, band)
+  deny_costs(tab)
+  tab
+}
+
+pub fn open_example() -> BrowserTab {
+  tab = open_tab("/")
+  tab.click("See an example")
+  tab
+}
+
+pub fn open_visit(saved: Visit) -> BrowserTab { open_saved(json.encode(saved)) }
+
+// Opens a tab whose storage has this text for its visit.
+pub fn open_saved(text: Str) -> BrowserTab {
+  tab = open_tab("/")
+  tab.store(:session, "visit", text)
+  tab.reload()
+  tab
+}
+
+// Taking steps.
+
+pub fn click_all(tab: BrowserTab, targets: [Str]) {
+  for target in targets { tab.click(target) }
+}
+
+pub fn click_beside_dialog(tab: BrowserTab) {
+  tab.point_at(css("dialog"), -40.0, 20.0)
+  tab.pointer_down()
+  tab.pointer_up()
 }
 
 pub fn add(
@@ -23,35 +81,25 @@ pub fn add(
 ) {
   tab.click("Add someone")
   tab.type("First name or nickname", name)
-  for choice in [relation, age, place, "Save"] { tab.click(choice) }
+  click_all(tab, [relation, age, place, "Save"])
 }
 
-pub fn click_all(tab: BrowserTab, targets: [Str]) {
-  for target in targets { tab.click(target) }
+// Goes to the questions, and gives her own pay as `report` does.
+pub fn earn(tab: BrowserTab, amount: Str) {
+  tab.click("Income")
+  report(tab, "Pay from work", amount)
 }
 
-pub fn heading(tab: BrowserTab) -> Text { tab.texts(css("h1")).join("") }
-
-pub const finished = "That’s all we need to ask."
-pub const about_rent = "Who pays rent or a mortgage?"
-pub const about_care = "Does any child under 14 have paid child care?"
-pub const about_medical = "Who has medical bills that insurance doesn’t cover?"
-
-// Answers None to each list of costs that comes up next.
-pub fn deny_costs(tab: BrowserTab) {
-  for title in [about_rent, about_care, about_medical] {
-    if heading(tab) == title { tab.click("None of these") }
-  }
+// Ticks one line of a list, and gives its amount. That's either a band, such as "$0–$250", or an
+// exact figure with no dollar sign, such as "1,300".
+pub fn report(tab: BrowserTab, line: Str, amount: Str, paid_to: Str? = none, from: Str? = none) {
+  click_all(tab, [line, "Continue"])
+  if paid_to is some(name) { tab.type(payee_field, name) }
+  if from is some(name) { tab.type(payer_field, name) }
+  if amount.starts_with("$") { tab.click("{amount} a month") } else { give_exactly(tab, amount) }
 }
 
-// A visitor who lives alone with no costs, and whose only income is pay in this band.
-pub fn alone_earning(band: Str) -> BrowserTab {
-  tab = begin()
-  click_all(tab, ["Income", "Pay from work", "Continue", "{band} a month"])
-  deny_costs(tab)
-  tab
-}
-
+// Answers an exact question.
 pub fn give_figure(tab: BrowserTab, amount: Str) {
   tab.type("Amount", amount)
   tab.click("Continue")
@@ -67,13 +115,21 @@ pub fn give_range(tab: BrowserTab, from: Str, to: Str) {
 // Answers a rough question with an exact figure.
 pub fn give_exactly(tab: BrowserTab, amount: Str) { give_range(tab, amount, amount) }
 
-pub const payee_field = "Who gets this money?"
-pub const payer_field = "Who pays this money?"
+// Answers None to each list of costs that comes up next.
+pub fn deny_costs(tab: BrowserTab) {
+  for title in [about_rent, about_care, about_medical] {
+    if heading(tab) == title { tab.click("None of these") }
+  }
+}
 
 // Says None to each list until this question comes up.
 pub fn deny_until(tab: BrowserTab, title: Str) {
   while heading(tab) != title { tab.click("None of these") }
 }
+
+// Reading the page.
+
+pub fn heading(tab: BrowserTab) -> Text { tab.texts(css("h1")).join("") }
 
 // Each program's verdict and income after costs, from the board beside the questions.
 pub fn standings(tab: BrowserTab) -> List<Text> {
@@ -82,19 +138,18 @@ pub fn standings(tab: BrowserTab) -> List<Text> {
     .map(row => "{row[0]}: {row[1]} on {row[2]}")
 }
 
-// The rows of the table of costs in "How we counted".
-pub fn cost_rows(tab: BrowserTab) -> List<Text> {
-  tab.texts(css(".cost-cell")).chunks(3).map(row => row.join(" | "))
+// These two give the rows of the tables in "How we counted".
+pub fn income_rows(tab: BrowserTab) -> List<Text> { rows(tab, "dialog .cell") }
+
+pub fn cost_rows(tab: BrowserTab) -> List<Text> { rows(tab, ".cost-cell") }
+
+fn rows(tab: BrowserTab, cells: Str) -> List<Text> {
+  tab.texts(css(cells)).chunks(3).map(row => row.join(" | "))
 }
 
-pub fn open_example() -> BrowserTab {
-  tab = open_tab("/")
-  tab.click("See an example")
-  tab
-}
-
-pub fn click_beside_dialog(tab: BrowserTab) {
-  tab.point_at(css("dialog"), -40.0, 20.0)
-  tab.pointer_down()
-  tab.pointer_up()
+// Her own list has come back with just these lines, and her pay is still as she gave it.
+pub fn check_asked_again(tab: BrowserTab, lines: [Text], pay: Str) {
+  expect heading(tab) == "Do you get any of these?" and tab.texts(css(".rows b")) == lines
+  expect lines.all(it => tab.is_visible("Your {it.lower_ascii()}: Not asked yet"))
+  expect tab.is_visible("Your pay: {pay}")
 }

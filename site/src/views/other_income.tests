@@ -2,8 +2,8 @@
 import test_tabs { BrowserTab, css }
 import ../frozen { FrozenPages }
 import ./helpers {
-  about_care, add, begin, click_all, deny_costs, deny_until, finished, give_exactly, give_figure,
-  heading, payer_field, standings,
+  about_care, add, begin, check_asked_again, click_all, deny_costs, deny_until, finished,
+  give_exactly, give_figure, heading, income_rows, payer_field, report, standings, with_mia,
 }
 
 with test_tabs, FrozenPages = helpers.NoneFrozen {}
@@ -36,8 +36,7 @@ test "other income that she isn't sure of leaves every program undecided" {
 }
 
 test "other income isn't pay, so child care doesn't come off it, and isn't asked about" {
-  tab = begin()
-  add(tab, "Mia", "Child or stepchild", age: "Under 14")
+  tab = with_mia()
   tick_other(tab)
   give_exactly(tab, "1,600")
   while heading(tab) != finished {
@@ -65,8 +64,7 @@ fn kept_by_ray() -> BrowserTab {
   tab.type(payer_field, "Ray")
   give_exactly(tab, "1,200")
   expect tab.texts(css(".rows b")).last() == "Other income"
-  click_all(tab, ["Pay from work", "Continue"])
-  give_exactly(tab, "2,400")
+  report(tab, "Pay from work", "2,400")
   deny_until(tab, finished)
   tab
 }
@@ -81,7 +79,7 @@ test "other income isn't added again by a program that counts its payer, which s
     == ["Likely", "Likely", "Likely", "Likely", "Unlikely", "Likely"]
   click_all(tab, ["See my results", "How we counted Clinic Card"])
   expect tab.texts(css(".reasons .member b")) == ["You", "Ray"]
-  expect tab.texts(css("dialog .cell")).chunks(3).map(row => row.join(" | ")) == [
+  expect income_rows(tab) == [
     "Ray’s pay | $2,400 | Yes",
     "Your other income, from Ray | $1,200 | No, paid within this household",
   ]
@@ -90,16 +88,10 @@ test "other income isn't added again by a program that counts its payer, which s
   ]
 }
 
-fn check_asked_again(tab: BrowserTab) {
-  tab.click("Income")
-  expect heading(tab) == "Do you get any of these?"
-    and tab.texts(css(".rows b")) == ["Other income"]
-}
-
 test "other income is asked about again once its payer is removed" {
   tab = kept_by_ray()
-  click_all(tab, ["People", "Remove Ray", "Remove"])
-  check_asked_again(tab)
+  click_all(tab, ["People", "Remove Ray", "Remove", "Income"])
+  check_asked_again(tab, ["Other income"], "None")
 }
 
 test "other income is asked about again once its payer is corrected to under 18" {
@@ -108,7 +100,8 @@ test "other income is asked about again once its payer is corrected to under 18"
   expect tab.is_visible(
     "Ray is under 18, so we’ve erased what you said about other income from them."
   )
-  check_asked_again(tab)
+  tab.click("Income")
+  check_asked_again(tab, ["Other income"], "None")
 }
 
 test "the payer of other income stays if she doesn't know the amount, and goes if there's none" {

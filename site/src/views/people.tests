@@ -1,6 +1,8 @@
 import test_tabs { BrowserTab, css, open_tab, role, wait }
 import ../frozen { FrozenPages }
-import ./helpers { add, begin, click_all, click_beside_dialog, deny_until, finished, give_exactly }
+import ./helpers {
+  add, begin, click_all, click_beside_dialog, deny_until, earn, finished, with_mia,
+}
 
 with test_tabs, FrozenPages = helpers.NoneFrozen {}
 
@@ -10,19 +12,19 @@ test "people are added, corrected and removed, in the list and in the picture" {
   add(tab, "Sam", "Housemate or friend")
   expect tab.texts(css(".who small"))[1] == "Child or stepchild · 18 to 64 · lives elsewhere"
   expect tab.texts(css(".someone")) == ["You", "Sam", "Nina"]
-  for target in ["Edit Nina", "With you", "Save"] { tab.click(target) }
+  click_all(tab, ["Edit Nina", "With you", "Save"])
   expect tab.texts(css(".someone")) == ["You", "Nina", "Sam"]
-  for target in ["Remove Sam", "Cancel", "Remove Nina", "Remove"] { tab.click(target) }
+  click_all(tab, ["Remove Sam", "Cancel", "Remove Nina", "Remove"])
   expect tab.texts(css(".who b")) == ["You", "Sam"]
 }
 
 test "a half-filled form says what's missing, and adds nobody if it's left" {
   tab = begin()
-  for target in ["Add someone", "Save"] { tab.click(target) }
+  click_all(tab, ["Add someone", "Save"])
   expect tab.is_visible("Choose who they are to you.")
-  for target in ["Parent", "Save"] { tab.click(target) }
+  click_all(tab, ["Parent", "Save"])
   expect tab.is_visible("Choose their age.")
-  for target in ["65 or older", "Save"] { tab.click(target) }
+  click_all(tab, ["65 or older", "Save"])
   expect tab.is_visible("Give a first name or a nickname.")
   tab.press("escape")
   expect tab.texts(css(".who b")) == ["You"]
@@ -46,7 +48,7 @@ test "a visit outlasts a reload, stays in its own tab, and is erased by starting
   expect tab.texts(css(".who b")) == ["You", "Rosa"]
   expect open_tab("/").is_visible("Describe my home")
   expect (tab.stored(:session, "visit") else "").contains("Rosa")
-  for target in ["Start over", "Erase", "Describe my home"] { tab.click(target) }
+  click_all(tab, ["Start over", "Erase", "Describe my home"])
   expect tab.texts(css(".who b")) == ["You"]
   expect not (tab.stored(:session, "visit") else "").contains("Rosa")
 }
@@ -111,8 +113,7 @@ test "an erased visit doesn't come back for the next visitor, even if nothing ca
 }
 
 test "a notice that names someone doesn't outlast starting over" {
-  tab = begin()
-  add(tab, "Mia", "Child or stepchild", age: "Under 14")
+  tab = with_mia()
   click_all(tab, ["Edit Mia", "18 to 64", "Save"])
   expect tab.screen().contains("Mia no longer depends on you")
   click_all(tab, ["Start over", "Erase"])
@@ -223,8 +224,7 @@ test "her child depends on her again once her husband is removed, and she's told
   for name in ["Mia", "Rosa"] { tab.type("{name} depends on", "Dan") }
   click_all(tab, ["People", "Remove Dan", "Remove"])
   told = news(tab)
-  click_all(tab, ["Income", "Pay from work", "Continue"])
-  give_exactly(tab, "2,200")
+  earn(tab, "2,200")
   deny_until(tab, finished)
   expect tab.texts(css(".board [data-program=clinic] :is(small, .verdict, .income, .limit)"))
     == ["You, Mia", "Likely", "$2,200", "$2,430"]

@@ -1,8 +1,8 @@
 import test_tabs { BrowserTab, css }
 import ../frozen { FrozenPages }
 import ./helpers {
-  add, alone_earning, begin, click_all, deny_costs, finished, give_exactly, give_figure, heading,
-  open_example, standings,
+  add, alone_earning, begin, click_all, deny_costs, deny_until, earn, finished, give_exactly,
+  give_figure, heading, open_example, report, standings, with_mia,
 }
 
 with test_tabs, FrozenPages = helpers.NoneFrozen {}
@@ -33,7 +33,7 @@ test "a figure that can't be read isn't taken" {
 test "a housemate is asked only about what an undecided program counts" {
   tab = begin()
   add(tab, "Sam", "Housemate or friend")
-  click_all(tab, ["Income", "Pay from work", "Continue", "$500–$1,000 a month"])
+  earn(tab, "$500–$1,000")
   expect heading(tab) == "Does anyone here pay you rent or board?"
   tab.click("None of these")
   expect heading(tab) == "Does Sam get any of these?" and not tab.is_checked("Pay from work")
@@ -93,7 +93,8 @@ test "the top range leads to an exact figure in a home whose limit is above $5,0
     add(tab, name, "Housemate or friend", age: "Under 14")
   }
 
-  click_all(tab, ["Income", "Pay from work", "Continue", "$5,000 or more a month", "None of these"])
+  earn(tab, "$5,000 or more")
+  tab.click("None of these")
   expect tab.is_visible("We’re asking because it’s too close to call for Warm Home.")
   give_figure(tab, "5,010")
   expect tab.texts(css("[data-program=warmth] .verdict")) == ["Likely"]
@@ -180,7 +181,7 @@ test "she isn't told to leave out child support from a spouse who lives elsewher
   add(tab, "Bo", "Child or stepchild", age: "Under 14")
   tab.click("Income")
   expect not tab.has_text(css(".rows label", showing: "Child support"), "Leave out")
-  click_all(tab, ["Child support", "Continue", "$3,500–$5,000 a month"])
+  report(tab, "Child support", "$3,500–$5,000")
   expect tab.texts(css(".board li:has([data-verdict=unlikely]) > p b"))
     == ["Full Pantry", "Steady Roof", "Family Boost"]
 }
@@ -188,10 +189,8 @@ test "she isn't told to leave out child support from a spouse who lives elsewher
 const about_children = "Does any child under 14 get a pension or disability benefit?"
 
 test "a young child's benefit is asked about, and counts as any other pension does" {
-  tab = begin()
-  add(tab, "Mia", "Child or stepchild", age: "Under 14")
-  click_all(tab, ["Income", "Pay from work", "Continue"])
-  give_exactly(tab, "1,400")
+  tab = with_mia()
+  earn(tab, "1,400")
   expect heading(tab) == about_children
   click_all(tab, ["Mia", "Continue"])
   expect heading(tab) == "Roughly how much is Mia’s pension or disability pay each month?"
@@ -212,7 +211,7 @@ test "a young child's benefit is asked about, and counts as any other pension do
 test "one question lists all the young children, and is skipped if nothing depends on it" {
   tab = begin()
   for name in ["Mia", "Ben"] { add(tab, name, "Child or stepchild", age: "Under 14") }
-  click_all(tab, ["Income", "Pay from work", "Continue", "$1,000–$1,500 a month"])
+  earn(tab, "$1,000–$1,500")
   expect heading(tab) == about_children and tab.texts(css(".rows b")) == ["Mia", "Ben"]
   expect tab.has_text(css(".rows"), "A benefit in a child’s name goes under that child alone")
   expect tab.is_visible("We’re asking for Full Pantry, Warm Home, Clinic Card and Steady Roof.")
@@ -225,12 +224,11 @@ test "one question lists all the young children, and is skipped if nothing depen
 
 // Only Warm Home counts Kim, and its limit for three is $3,180. Clinic Card's, for four, is $3,710.
 test "a young child gets a tick only if an undecided program counts them, wherever they live" {
-  tab = begin()
-  add(tab, "Mia", "Child or stepchild", age: "Under 14")
+  tab = with_mia()
   add(tab, "Kim", "Housemate or friend", age: "Under 14")
   add(tab, "Leo", "Child or stepchild", age: "14 to 17", place: "Somewhere else")
   add(tab, "Ben", "Child or stepchild", age: "Under 14", place: "Somewhere else")
-  click_all(tab, ["Income", "Pay from work", "Continue", "$3,500–$5,000 a month"])
+  earn(tab, "$3,500–$5,000")
   expect tab.texts(css(".rows b")) == ["Mia", "Ben"]
   expect tab.is_visible("We’re asking for Clinic Card.")
   tab.click("None of these")
@@ -241,13 +239,11 @@ test "board that's paid to her spouse is asked about, and counts as hers" {
   tab = begin()
   add(tab, "Dan", "Spouse")
   add(tab, "Kit", "Housemate or friend")
-  click_all(tab, ["Income", "Pay from work", "Continue"])
-  give_exactly(tab, "1,800")
+  earn(tab, "1,800")
   expect heading(tab) == "Does anyone here pay you or Dan rent or board?"
-  click_all(tab, ["Kit", "Continue"])
-  give_exactly(tab, "600")
-  click_all(tab, ["None of these", "Pay from work", "Continue"])
-  give_exactly(tab, "1,300")
+  report(tab, "Kit", "600")
+  tab.click("None of these")
+  report(tab, "Pay from work", "1,300")
   deny_costs(tab)
   expect heading(tab) == finished and tab.is_visible("Kit’s pay: $1,300")
   expect standings(tab) == [
@@ -284,7 +280,7 @@ fn at_list(title: Str) -> BrowserTab {
   for name in ["Kit", "Sam"] { add(tab, name, "Housemate or friend") }
   for name in ["Mia", "Ben"] { add(tab, name, "Child or stepchild", age: "Under 14") }
   tab.click("Income")
-  while heading(tab) != title { tab.click("None of these") }
+  deny_until(tab, title)
   tab
 }
 

@@ -2,7 +2,7 @@ import test_tabs { BrowserTab, css }
 import ../frozen { FrozenPages }
 import ./helpers {
   add, alone_earning, begin, click_all, click_beside_dialog, give_range, heading, open_example,
-  payee_field,
+  payee_field, report,
 }
 
 with test_tabs, FrozenPages = helpers.NoneFrozen {}
@@ -37,7 +37,7 @@ test "a lodger who joins the table has his own income counted, in place of his b
   tab = open_example()
   click_all(tab, ["Meals", "Sam shares your meals", "Income"])
   expect tab.is_visible("We’re asking for Full Pantry.")
-  click_all(tab, ["Pay from work", "Continue", "$2,000–$2,500 a month"])
+  report(tab, "Pay from work", "$2,000–$2,500")
   expect tab.texts(css("[data-program=pantry] .gauge b"))
     == ["$4,520–$5,270", "$3,920–$5,270", "$4,040"]
 }

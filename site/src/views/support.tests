@@ -2,15 +2,15 @@
 import test_tabs { BrowserTab, css }
 import ../frozen { FrozenPages }
 import ./helpers {
-  about_care, add, alone_earning, begin, click_all, deny_until, finished, give_exactly, give_figure,
-  heading, open_example, payee_field, payer_field, standings,
+  about_care, add, alone_earning, check_asked_again, click_all, deny_until, earn, finished,
+  give_exactly, give_figure, heading, income_rows, open_example, payee_field, payer_field, report,
+  standings, with_mia,
 }
 
 with test_tabs, FrozenPages = helpers.NoneFrozen {}
 
 fn with_mia_and_tom() -> BrowserTab {
-  tab = begin()
-  add(tab, "Mia", "Child or stepchild", age: "Under 14")
+  tab = with_mia()
   add(tab, "Tom", "Housemate or friend")
   tab
 }
@@ -28,8 +28,7 @@ fn naming_tom() -> BrowserTab {
 
 fn give_toms_pay(tab: BrowserTab) {
   deny_until(tab, "Does Tom get any of these?")
-  click_all(tab, ["Pay from work", "Continue"])
-  give_exactly(tab, "1,500")
+  report(tab, "Pay from work", "1,500")
 }
 
 const from_tom = "Your child support: $400, from Tom"
@@ -66,10 +65,6 @@ test "child support from a housemate counts, and a reload keeps his name" {
   ] {
     expect standings(tab).has(standing)
   }
-}
-
-fn income_rows(tab: BrowserTab) -> List<Text> {
-  tab.texts(css("dialog .cell")).chunks(3).map(row => row.join(" | "))
 }
 
 test "the working shows child support from a housemate as counted" {
@@ -163,8 +158,7 @@ test "any other adult can pay someone's child support, and can be changed withou
   tab = with_mia_and_tom()
   add(tab, "Bea", "Child or stepchild")
   add(tab, "Ray", "Housemate or friend", place: "Somewhere else")
-  click_all(tab, ["Income", "Pay from work", "Continue"])
-  give_exactly(tab, "1,300")
+  earn(tab, "1,300")
   give_toms_pay(tab)
   click_all(tab, ["Child support", "Continue"])
   expect tab.texts(css(".payer option")) == ["Nobody on my list", "You", "Tom", "Ray"]
@@ -184,12 +178,6 @@ test "any other adult can pay someone's child support, and can be changed withou
   expect before_costs(tab) == ["$1,300", "$1,300", "$1,300"]
 }
 
-fn check_asked_again(tab: BrowserTab) {
-  expect heading(tab) == "Do you get any of these?"
-  expect tab.texts(css(".rows b")) == ["Child support"] and tab.is_visible("Your pay: $1,300")
-  expect tab.is_visible("Your child support: Not asked yet")
-}
-
 test "child support is asked about again once its payer is removed, and her pay isn't" {
   tab = paid_by_tom()
   click_all(tab, ["People", "Remove Tom"])
@@ -198,7 +186,7 @@ test "child support is asked about again once its payer is removed, and her pay 
     "child support or other income that they pay, will be erased too",
   )
   click_all(tab, ["Remove", "Income"])
-  check_asked_again(tab)
+  check_asked_again(tab, ["Child support"], "$1,300")
 }
 
 const erased = "Tom is under 18, so we’ve erased what you said about child support from them."
@@ -208,7 +196,7 @@ test "child support is asked about again once its payer is corrected to under 18
   click_all(tab, ["People", "Edit Tom", each("14 to 17", "Under 14"), "Save"])
   expect tab.is_visible(erased)
   click_all(tab, ["Edit Tom", "18 to 64", "Save", "Income"])
-  check_asked_again(tab)
+  check_asked_again(tab, ["Child support"], "$1,300")
 }
 
 test "any other correction to the payer, or one that's refused, keeps the child support" {
@@ -232,7 +220,7 @@ test "Undo doesn't bring back a payer who has since been corrected to under 18" 
   click_all(tab, ["Save with the same amount", "People", "Edit Tom", "14 to 17", "Save", "Income"])
   expect tab.is_visible("Your child support: $400")
   tab.click("Undo")
-  check_asked_again(tab)
+  check_asked_again(tab, ["Child support"], "$1,300")
 }
 
 test "no payer is asked for if no other adult is listed" {

@@ -1,6 +1,6 @@
 import test_tabs { css }
 import ../frozen { FrozenPages }
-import ./helpers { add, begin, open_example }
+import ./helpers { add, begin, click_all, open_example }
 
 with test_tabs, FrozenPages = helpers.NoneFrozen {}
 
@@ -29,7 +29,7 @@ test "saying who depends on whom draws an arrow, and changes who counts for heal
 
 test "someone on her own is told that there's nothing to answer" {
   tab = begin()
-  for target in ["Continue", "Continue"] { tab.click(target) }
+  click_all(tab, ["Continue", "Continue"])
   expect tab.is_visible("You haven’t listed anyone else, so there’s nothing to answer here.")
   tab.click("Back")
   expect tab.is_visible("You live alone, so there’s nothing to answer here.")
@@ -38,7 +38,7 @@ test "someone on her own is told that there's nothing to answer" {
 
 test "someone who leaves the table stands beyond those who are at it" {
   tab = open_example()
-  for target in ["Meals", "Lily shares your meals"] { tab.click(target) }
+  click_all(tab, ["Meals", "Lily shares your meals"])
   expect tab.texts(css(".someone")) == ["You", "Marco", "Rosa", "Lily", "Theo", "Sam", "Nina"]
 }
 

@@ -1,6 +1,6 @@
 import test_tabs { css }
 import ../frozen { FrozenPages }
-import ./helpers { add, begin, click_all, open_example }
+import ./helpers { add, begin, click_all, income_rows, open_example }
 
 with test_tabs, FrozenPages = helpers.NoneFrozen {}
 
@@ -10,7 +10,7 @@ test "the working says why each person and each income is in or out" {
   expect tab.texts(css(".reasons .member b")) == ["You", "Lily", "Marco", "Rosa"]
   expect tab.texts(css(".reasons li:not(.member) small"))
     == ["Eats separately", "Eats separately", "Lives elsewhere"]
-  expect tab.texts(css("dialog .cell")).chunks(3).map(row => row.join(" | ")) == [
+  expect income_rows(tab) == [
     "Your pay | $1,180 | Yes",
     "Your child support | $250–$500 | Yes",
     "Rosa’s pension or disability pay | $1,090 | Yes",
@@ -55,8 +55,7 @@ test "the working says why board from a dependent isn't added" {
   tab.click("Support")
   tab.type("Sam depends on", "Rosa")
   click_all(tab, ["Results", "How we counted Full Pantry"])
-  rows = tab.texts(css("dialog .cell")).chunks(3).map(row => row.join(" | "))
-  expect rows.has("Rent or board from Sam | $300 | No, this household supports them")
+  expect income_rows(tab).has("Rent or board from Sam | $300 | No, this household supports them")
   expect tab.has_text(css("dialog .note"), "may be its own money coming back")
   expect tab.texts(css("dialog .income")) == ["$2,520–$2,770"]
 }
