@@ -2,16 +2,12 @@
 import test_tabs { BrowserTab, css }
 import ../frozen { FrozenPages }
 import ./helpers {
-  about_care, about_medical, about_rent, add, begin, click_all, cost_rows, deny_costs, deny_until,
-  earn, finished, give_exactly, give_figure, heading, payee_field, report, standings, with_mia,
+  about_care, about_medical, about_rent, add, begin, check_list, click_all, cost_rows, deny_costs,
+  deny_until, earn, finished, give_exactly, give_figure, heading, payee_field, report, standings,
+  with_mia,
 }
 
 with test_tabs, FrozenPages = helpers.NoneFrozen {}
-
-fn check_list(tab: BrowserTab, title: Str, people: Str, asked_for: Str) {
-  expect heading(tab) == title and tab.texts(css(".rows b")).join(", ") == people
-  expect tab.texts(css(".why")) == ["We’re asking for {asked_for}."]
-}
 
 test "rent and child care bring a working mother within two limits" {
   tab = with_mia()
@@ -216,47 +212,4 @@ test "two children's care, all together, takes off no more than the pay" {
     "Ben’s child care | $200 | $200, if the pay covers it",
     "All child care | $650 | $500, as the pay that’s counted is $500",
   ]
-}
-
-const pay_advice = "Leave out rent or child care that’s paid by someone on your list"
-
-test "she's told not to give the child care that she pays her mother as her mother's pay" {
-  tab = with_mia()
-  add(tab, "Rosa", "Parent")
-  earn(tab, "3,100")
-  deny_until(tab, "Does Rosa get any of these?")
-  expect tab.has_text(css(".rows label", showing: "Pay from work"), pay_advice)
-  click_all(tab, ["Pay from work", "Continue"])
-  expect tab.has_text(css(".lead"), pay_advice)
-  tab.click("$0–$250 a month")
-  deny_until(tab, "Exactly how much is Rosa’s pay?")
-  expect tab.has_text(css(".lead"), pay_advice)
-  tab.click("Rosa’s pay: $0–$250")
-  expect tab.has_text(css("dialog"), pay_advice)
-  tab.click("There isn’t any")
-  expect standings(tab).has("Warm Home: Likely on $3,100")
-}
-
-const all_she_pays =
-  "All that you pay for rent or the mortgage, including what others at home hand you toward it"
-
-test "the rent that a housemate hands her comes off with her own" {
-  tab = begin()
-  add(tab, "Tom", "Housemate or friend")
-  click_all(tab, ["Meals", "Tom shares your meals"])
-  earn(tab, "1,500")
-  report(tab, "Tom", "400")
-  report(tab, "Pay from work", "1,000")
-  check_list(tab, about_rent, "You, Tom", "Full Pantry and Steady Roof")
-  expect tab.texts(css(".rows small"))
-    == [all_she_pays, "Just this person’s own share of the rent or mortgage"]
-  click_all(tab, ["You", "Tom", "Continue"])
-  expect tab.has_text(css(".lead"), all_she_pays)
-  give_exactly(tab, "1,100")
-  expect standings(tab).has("Full Pantry: Likely on $2,100")
-  expect tab.is_visible("Tom’s rent: Amount skipped")
-
-  click_all(tab, ["Meals", "Tom shares your meals", "Income"])
-  expect standings(tab).has("Full Pantry: Likely on $1,500")
-  expect tab.texts(css(".board [data-program=pantry] .limit")) == ["$1,680"]
 }

@@ -1,4 +1,4 @@
-import test_tabs { BrowserTab, css, open_tab }
+import test_tabs { BrowserTab, css }
 import ../frozen { FrozenPages }
 import ../rules/answers { Answer }
 import ../rules/example

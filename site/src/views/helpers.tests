@@ -153,3 +153,9 @@ pub fn check_asked_again(tab: BrowserTab, lines: [Text], pay: Str) {
   expect lines.all(it => tab.is_visible("Your {it.lower_ascii()}: Not asked yet"))
   expect tab.is_visible("Your pay: {pay}")
 }
+
+// The question is this list of people, and is asked for these programs.
+pub fn check_list(tab: BrowserTab, title: Str, people: Str, asked_for: Str) {
+  expect heading(tab) == title and tab.texts(css(".rows b")).join(", ") == people
+  expect tab.texts(css(".why")) == ["We’re asking for {asked_for}."]
+}

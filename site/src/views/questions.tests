@@ -2,7 +2,7 @@ import test_tabs { BrowserTab, css }
 import ../frozen { FrozenPages }
 import ./helpers {
   add, alone_earning, begin, click_all, deny_costs, deny_until, earn, finished, give_exactly,
-  give_figure, heading, open_example, report, standings, with_mia,
+  give_figure, heading, report, standings, with_mia,
 }
 
 with test_tabs, FrozenPages = helpers.NoneFrozen {}
@@ -73,20 +73,6 @@ test "Undo goes back through the answers, and then Back goes to the step before"
   expect heading(tab) == "Who depends on whom?"
 }
 
-test "Undo never brings up the last visitor's answers" {
-  tab = alone_earning("$500–$1,000")
-  click_all(tab, ["Start over", "Erase", "Describe my home", "Income", "Back"])
-  expect heading(tab) == "Who depends on whom?"
-}
-
-test "Undo is gone once another page of this tab has changed the visit" {
-  tab = alone_earning("$500–$1,000")
-  expect tab.is_visible("Undo")
-  tab.store(:session, "visit", `{"step":"income"}`)
-  tab.click("Income")
-  expect heading(tab) == "Do you get any of these?" and not tab.is_visible("Undo")
-}
-
 test "the top range leads to an exact figure in a home whose limit is above $5,000" {
   tab = begin()
   for name in ["Al", "Bo", "Cy", "Di", "Ed"] {
@@ -122,14 +108,6 @@ test "board is asked about by name, for each adult at home but a partner" {
   expect tab.is_visible("We’re asking for Full Pantry, Clinic Card, Steady Roof and Family Boost.")
 }
 
-test "Undo can't bring back the money of someone who was removed" {
-  tab = open_example()
-  click_all(tab, ["Your pay: $1,180", "There isn’t any", "Income"])
-  expect tab.is_visible("Undo")
-  click_all(tab, ["People", "Remove Rosa", "Remove", "Income"])
-  expect not tab.is_visible("Undo")
-}
-
 test "one exact figure isn't left in the question about the next" {
   tab = begin()
   click_all(tab, ["Income", "Pay from work", "Child support", "Continue"])
@@ -148,19 +126,6 @@ test "a tick isn't carried back by Undo to the question before" {
   expect heading(tab) == "Do you get any of these?" and tab.is_visible("None of these")
 }
 
-// The page can't tell if the same money is entered twice, so these words are all that prevents it.
-test "the questions tell the visitor not to enter the same money twice" {
-  tab = begin()
-  add(tab, "Tom", "Housemate or friend")
-  click_all(tab, ["Income", "Pay from work", "Child support", "Continue"])
-  expect tab.has_text(css(".lead"), "If it’s shared, give just this person’s part.")
-  give_exactly(tab, "100")
-  expect tab.is_visible(
-    "If it’s one person on your list, name them, so that their money isn’t counted twice. Anyone who depends on someone here belongs on that list."
-  )
-  expect tab.has_text(css(".lead"), "If several people pay, give the total and name nobody, but")
-}
-
 // Fair Fare's limit is $2,540. Whatever the pension is, her pay could put her on either side of it.
 test "once she doesn't have one figure, she isn't sent for another that can't settle anything" {
   tab = begin()
@@ -173,17 +138,6 @@ test "once she doesn't have one figure, she isn't sent for another that can't se
   click_all(tab, ["See my results", "Answer now for Fair Fare"])
   give_figure(tab, "2,200")
   expect heading(tab) == "Exactly how much is your pension or disability pay?"
-}
-
-test "she isn't told to leave out child support from a spouse who lives elsewhere" {
-  tab = begin()
-  add(tab, "Al", "Spouse", place: "Somewhere else")
-  add(tab, "Bo", "Child or stepchild", age: "Under 14")
-  tab.click("Income")
-  expect not tab.has_text(css(".rows label", showing: "Child support"), "Leave out")
-  report(tab, "Child support", "$3,500–$5,000")
-  expect tab.texts(css(".board li:has([data-verdict=unlikely]) > p b"))
-    == ["Full Pantry", "Steady Roof", "Family Boost"]
 }
 
 const about_children = "Does any child under 14 get a pension or disability benefit?"

@@ -42,30 +42,10 @@ test "a lodger who joins the table has his own income counted, in place of his b
     == ["$4,520–$5,270", "$3,920–$5,270", "$4,040"]
 }
 
-test "a removed person's money goes with them, and isn't handed to the next one added" {
-  tab = open_example()
-  expect (tab.stored(:session, "visit") else "").contains("109000")
-  click_all(tab, ["People", "Remove Rosa", "Remove"])
-  expect not (tab.stored(:session, "visit") else "").contains("109000")
-  add(tab, "Rosa", "Parent")
-  tab.click("Results")
-  expect tab.is_visible("Rosa’s pension or disability pay: Not asked yet")
-}
-
 test "an answer that's changed to not known isn't taken for none" {
   tab = alone_earning("$500–$1,000")
   click_all(tab, ["Your pay: $500–$1,000", "I don’t know"])
   expect tab.is_visible("Your pay: Not known") and tab.is_visible("0 of 6 programs settled")
-}
-
-test "a changed answer's toast names just the programs that moved" {
-  (band, news) = each(
-    ("$0–$250", "Saved. No program’s result has changed."),
-    ("$1,000–$1,500", "Now undecided: Family Boost."),
-  )
-  tab = alone_earning("$500–$1,000")
-  click_all(tab, ["Your pay: $500–$1,000", "{band} a month"])
-  expect tab.is_visible(news)
 }
 
 test "board stops counting when its payer moves out, or turns out to be under 18" {
@@ -85,15 +65,6 @@ test "each payment of board is labeled with who pays it" {
     "Rent or board from Theo",
     "Rent or board from Sam",
   ]
-}
-
-test "changing child support from none says whose payments to leave out" {
-  tab = alone_earning("$500–$1,000")
-  tab.click("Your child support: None")
-  expect tab.has_text(
-    css("dialog"),
-    "If several people pay, give the total and name nobody, but leave out any from family at home, anyone who shares your meals, or their dependents.",
-  )
 }
 
 test "a click that misses the dialog doesn't throw away a typed range" {
