@@ -1,6 +1,5 @@
 // A page that's frozen in the back/forward cache keeps all that it last showed, and its Undo.
 // That's out of date once the page has been opened again, and may have been erased since.
-
 import browser
 
 // The simulated browser has no BroadcastChannel, so tests put a fake in this port's place.

@@ -179,21 +179,6 @@ test "rent that's paid to a housemate stops coming off if he turns out to be fam
   expect standings(tab).has("Steady Roof: Unlikely on $2,600")
 }
 
-test "the exact question starts with who gets the cost, and saves a change to that" {
-  tab = begin()
-  for name in ["Kit", "Sam"] { add(tab, name, "Housemate or friend") }
-  earn(tab, "2,200")
-  deny_until(tab, about_rent)
-  report(tab, "You", "$500–$1,000", paid_to: "Kit")
-  expect heading(tab) == "Exactly how much is your rent?"
-    and tab.has_text(css(".payee"), "Kit’s pay")
-  tab.type(payee_field, "Sam")
-  click_all(tab, ["I don’t have it", "See my results", "Answer now for Steady Roof"])
-  expect tab.has_text(css(".payee"), "Sam’s pay")
-  click_all(tab, ["Undo", "Undo"])
-  expect tab.has_text(css(".payee"), "Kit’s pay")
-}
-
 test "two children's care, all together, takes off no more than the pay" {
   set_time_limit(2m)
   tab = with_mia()

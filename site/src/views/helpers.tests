@@ -15,6 +15,7 @@ pub NoneFrozen is FrozenPages {
 }
 
 pub const finished = "That’s all we need to ask."
+pub const about_children = "Does any child under 14 get a pension or disability benefit?"
 pub const about_rent = "Who pays rent or a mortgage?"
 pub const about_care = "Does any child under 14 have paid child care?"
 pub const about_medical = "Who has medical bills that insurance doesn’t cover?"

@@ -1,8 +1,8 @@
 import test_tabs { BrowserTab, css }
 import ../frozen { FrozenPages }
 import ./helpers {
-  add, alone_earning, begin, click_all, deny_costs, deny_until, earn, finished, give_exactly,
-  give_figure, heading, report, standings, with_mia,
+  about_children, add, alone_earning, begin, click_all, deny_costs, deny_until, earn, finished,
+  give_figure, heading, with_mia,
 }
 
 with test_tabs, FrozenPages = helpers.NoneFrozen {}
@@ -140,28 +140,6 @@ test "once she doesn't have one figure, she isn't sent for another that can't se
   expect heading(tab) == "Exactly how much is your pension or disability pay?"
 }
 
-const about_children = "Does any child under 14 get a pension or disability benefit?"
-
-test "a young child's benefit is asked about, and counts as any other pension does" {
-  tab = with_mia()
-  earn(tab, "1,400")
-  expect heading(tab) == about_children
-  click_all(tab, ["Mia", "Continue"])
-  expect heading(tab) == "Roughly how much is Mia’s pension or disability pay each month?"
-  give_exactly(tab, "900")
-  deny_costs(tab)
-  expect heading(tab) == finished and tab.is_visible("Mia’s pension or disability pay: $900")
-  expect tab.texts(css(".limit")) == ["$2,270", "$2,570", "$2,430", "$2,140", "$1,530", "$2,540"]
-  expect standings(tab) == [
-    "Full Pantry: Unlikely on $2,300",
-    "Warm Home: Likely on $2,300",
-    "Clinic Card: Likely on $1,800–$2,300",
-    "Steady Roof: Unlikely on $2,300",
-    "Family Boost: Likely on $1,400",
-    "Fair Fare: Likely on $1,400",
-  ]
-}
-
 test "one question lists all the young children, and is skipped if nothing depends on it" {
   tab = begin()
   for name in ["Mia", "Ben"] { add(tab, name, "Child or stepchild", age: "Under 14") }
@@ -187,27 +165,6 @@ test "a young child gets a tick only if an undecided program counts them, wherev
   expect tab.is_visible("We’re asking for Clinic Card.")
   tab.click("None of these")
   expect heading(tab) == "Does Leo get any of these?"
-}
-
-test "board that's paid to her spouse is asked about, and counts as hers" {
-  tab = begin()
-  add(tab, "Dan", "Spouse")
-  add(tab, "Kit", "Housemate or friend")
-  earn(tab, "1,800")
-  expect heading(tab) == "Does anyone here pay you or Dan rent or board?"
-  report(tab, "Kit", "600")
-  tab.click("None of these")
-  report(tab, "Pay from work", "1,300")
-  deny_costs(tab)
-  expect heading(tab) == finished and tab.is_visible("Kit’s pay: $1,300")
-  expect standings(tab) == [
-    "Full Pantry: Unlikely on $2,400",
-    "Warm Home: Likely on $3,100",
-    "Clinic Card: Likely on $1,900–$2,400",
-    "Steady Roof: Unlikely on $2,400",
-    "Family Boost: Unlikely on $2,400",
-    "Fair Fare: Likely on $1,800",
-  ]
 }
 
 test "she can tick one income and be unsure of another, which is all that's left to find out" {

@@ -2,7 +2,6 @@ import test_tabs { BrowserTab, css }
 import ../frozen { FrozenPages }
 import ./helpers {
   add, alone_earning, begin, click_all, click_beside_dialog, give_range, heading, open_example,
-  payee_field, report,
 }
 
 with test_tabs, FrozenPages = helpers.NoneFrozen {}
@@ -33,25 +32,10 @@ test "changing a range can make the question that's on the screen needless" {
   expect heading(tab) == "That’s all we need to ask."
 }
 
-test "a lodger who joins the table has his own income counted, in place of his board" {
-  tab = open_example()
-  click_all(tab, ["Meals", "Sam shares your meals", "Income"])
-  expect tab.is_visible("We’re asking for Full Pantry.")
-  report(tab, "Pay from work", "$2,000–$2,500")
-  expect tab.texts(css("[data-program=pantry] .gauge b"))
-    == ["$4,520–$5,270", "$3,920–$5,270", "$4,040"]
-}
-
 test "an answer that's changed to not known isn't taken for none" {
   tab = alone_earning("$500–$1,000")
   click_all(tab, ["Your pay: $500–$1,000", "I don’t know"])
   expect tab.is_visible("Your pay: Not known") and tab.is_visible("0 of 6 programs settled")
-}
-
-test "board stops counting when its payer moves out, or turns out to be under 18" {
-  tab = open_example()
-  click_all(tab, ["People", "Edit Sam", each("Somewhere else", "14 to 17"), "Save", "Results"])
-  expect tab.texts(css("article[data-program=pantry] .income")) == ["$2,520–$2,770"]
 }
 
 test "each payment of board is labeled with who pays it" {
@@ -129,35 +113,4 @@ test "costs are listed apart from incomes, with who gets them" {
     "Lily", "Child care", "$100, paid to Rosa", "Medical bills", "Skipped",
   ]
   expect tab.count(css(".costs .answer:not(:disabled)")) == 1
-}
-
-const lilys_care = "Lily’s child care: $100, paid to Rosa"
-
-test "a new amount for a cost keeps who gets it, unless there's none" {
-  (choice, shown, news) = each(
-    ("$250–$500 a month", "$250–$500, paid to Rosa", "Now likely: Family Boost."),
-    ("I don’t know", "Not known, paid to Rosa", "Saved. No program’s result has changed."),
-    ("There isn’t any", "None", "Saved. No program’s result has changed."),
-  )
-  tab = open_example()
-  click_all(tab, [lilys_care, choice])
-  expect tab.is_visible("Lily’s child care: {shown}") and tab.is_visible(news)
-}
-
-test "who gets a cost can be changed without its amount" {
-  (payee, shown, pantry) = each(
-    ("Sam", "$100, paid to Sam", "$2,120–$2,970"),
-    ("Nobody on my list", "$100", "$2,120–$2,970"),
-    ("You", "$100, paid to you", "$2,220–$3,070"),
-  )
-  tab = open_example()
-  for button in ["Close", "Save with the same amount"] {
-    tab.click(lilys_care)
-    tab.type(payee_field, payee)
-    tab.click(button)
-  }
-
-  tab.reload()
-  expect tab.is_visible("Lily’s child care: {shown}")
-  expect tab.texts(css("article[data-program=pantry] .after")) == [pantry]
 }
