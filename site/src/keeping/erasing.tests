@@ -170,6 +170,15 @@ test "no old copy of the tab's storage brings back an erased visit" {
   }
 }
 
+test "starting over in a duplicate of the tab erases the first tab too, without a reload" {
+  first = with_mia()
+  duplicate = open_tab("/")
+  load_with(duplicate, copy_storage(first))
+  expect duplicate.is_visible("Edit Mia") and all_that_is_stored(first).contains("Mia")
+  click_all(duplicate, ["Start over", "Erase"])
+  expect first.is_visible("Describe my home") and not all_that_is_stored(first).contains("Mia")
+}
+
 test "an old copy of the tab's storage doesn't pass for her latest answers" {
   warning = "This is an earlier copy of your visit"
   tab = open_example()

@@ -175,6 +175,20 @@ fn check_receivers(tab: BrowserTab, inside: Str, receivers: Str) {
 const all_she_pays =
   "All that you pay for rent or the mortgage, including what others at home hand you toward it"
 
+test "her partner is asked for all the rent that he pays, and her mother for just a share" {
+  tab = begin()
+  add(tab, "Dan", "Unmarried partner")
+  add(tab, "Rosa", "Parent")
+  earn(tab, "3,000")
+  deny_until(tab, about_rent)
+  expect tab.texts(css(".rows b")) == ["You", "Dan", "Rosa"]
+  expect tab.texts(css(".rows small")) == [
+    all_she_pays,
+    "All that Dan pays for rent or the mortgage, including what others at home hand them toward it",
+    "Just this person’s own share of the rent or mortgage",
+  ]
+}
+
 test "the rent that a housemate hands her comes off with her own" {
   tab = begin()
   add(tab, "Tom", "Housemate or friend")

@@ -93,10 +93,9 @@ pub fn earn(tab: BrowserTab, amount: Str) {
 
 // Ticks one line of a list, and gives its amount. That's either a band, such as "$0–$250", or an
 // exact figure with no dollar sign, such as "1,300".
-pub fn report(tab: BrowserTab, line: Str, amount: Str, paid_to: Str? = none, from: Str? = none) {
+pub fn report(tab: BrowserTab, line: Str, amount: Str, paid_to: Str? = none) {
   click_all(tab, [line, "Continue"])
   if paid_to is some(name) { tab.type(payee_field, name) }
-  if from is some(name) { tab.type(payer_field, name) }
   if amount.starts_with("$") { tab.click("{amount} a month") } else { give_exactly(tab, amount) }
 }
 
@@ -131,6 +130,11 @@ pub fn deny_until(tab: BrowserTab, title: Str) {
 // Reading the page.
 
 pub fn heading(tab: BrowserTab) -> Text { tab.texts(css("h1")).join("") }
+
+// The text of each notice, newest first, without its close button.
+pub fn notice_texts(tab: BrowserTab) -> List<Text> {
+  tab.texts(css(".toast")).map(it => it.replace(" ×", ""))
+}
 
 // Each program's verdict and income after costs, from the board beside the questions.
 pub fn standings(tab: BrowserTab) -> List<Text> {

@@ -3,13 +3,16 @@ import test_tabs { BrowserTab, css, wait }
 import ../frozen { FrozenPages }
 import ../rules/example
 import ../visit { Visit }
-import ./helpers { add, alone_earning, begin, click_all, deny_until, earn, finished, open_visit }
+import ./helpers {
+  add, alone_earning, begin, click_all, deny_until, earn, finished, notice_texts, open_visit,
+  report, with_mia,
+}
 
 with test_tabs, FrozenPages = helpers.NoneFrozen {}
 
-// Reads the toasts without their close buttons, and waits for them to go.
+// Reads the notices, and waits for them to go.
 fn news(tab: BrowserTab) -> Text {
-  text = tab.texts(css(".toast")).join(" ").replace(" ×", "")
+  text = notice_texts(tab).join(" ")
   wait(1m)
   text
 }
@@ -143,4 +146,22 @@ test "a changed answer's toast names just the programs that moved" {
   tab = alone_earning("$500–$1,000")
   click_all(tab, ["Your pay: $500–$1,000", "{band} a month"])
   expect tab.is_visible(told)
+}
+
+test "one removal can leave two notices, and starting over takes both away" {
+  tab = with_mia()
+  add(tab, "Dan", "Spouse")
+  add(tab, "Kit", "Housemate or friend")
+  tab.click("Support")
+  tab.type("Mia depends on", "Dan")
+  click_all(tab, ["Income", "None of these"])
+  report(tab, "Kit", "400")
+  click_all(tab, ["People", "Remove Dan", "Remove", "Income"])
+  expect notice_texts(tab) == [
+    "Rent or board now means what’s paid to you. Check it in Your answers, under Income.",
+    "We’ve guessed again: Mia now depends on you.",
+  ]
+  expect tab.is_visible("Rent or board from Kit: $400")
+  click_all(tab, ["Start over", "Erase"])
+  expect notice_texts(tab).is_empty()
 }

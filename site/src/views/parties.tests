@@ -4,8 +4,8 @@ import test_tabs { BrowserTab, css }
 import ../frozen { FrozenPages }
 import ./helpers {
   about_care, about_rent, add, alone_earning, begin, check_asked_again, click_all, deny_until, earn,
-  finished, give_exactly, give_figure, heading, income_rows, open_example, payee_field, payer_field,
-  report, standings, with_mia,
+  finished, give_exactly, give_figure, heading, income_rows, notice_texts, open_example, open_saved,
+  payee_field, payer_field, report, standings, with_mia,
 }
 
 with test_tabs, FrozenPages = helpers.NoneFrozen {}
@@ -54,6 +54,23 @@ fn unknown_from_tom() -> BrowserTab {
   tab = naming_tom()
   tab.click("I don’t know")
   give_toms_pay(tab)
+  deny_until(tab, finished)
+  tab
+}
+
+// She earns $2,000. Tom pays her $300 of child support and $200 of other income, and she pays him
+// $900 of rent.
+fn paying_both_ways() -> BrowserTab {
+  tab = with_mia_and_tom()
+  click_all(tab, ["Income", "Child support", "Other income"])
+  report(tab, "Pay from work", "2,000")
+  for amount in ["300", "200"] {
+    tab.type(payer_field, "Tom")
+    give_exactly(tab, amount)
+  }
+
+  deny_until(tab, about_rent)
+  report(tab, "You", "900", paid_to: "Tom")
   deny_until(tab, finished)
   tab
 }
@@ -206,6 +223,20 @@ test "the payer fits a phone, even with a long name" {
   expect frame.x <= box.x and box.x + box.width <= frame.x + frame.width
 }
 
+test "naming her spouse as the payer of an income that she isn't sure of settles every program" {
+  tab = begin()
+  add(tab, "Dan", "Spouse")
+  click_all(tab, ["Income", "Not sure: Other income"])
+  report(tab, "Pay from work", "1,000")
+  deny_until(tab, finished)
+  expect tab.count(css(".verdict", text: "Undecided")) == 6
+  tab.click("Your other income: Not known")
+  tab.type(payer_field, "Dan")
+  tab.click("Save with the same amount")
+  expect tab.is_visible("Your other income: Not known, from Dan")
+  expect standings(tab).count(it => it.ends_with(": Likely on $1,000")) == 6
+}
+
 // What a program makes of a named payer. costs.tests has the sums for who gets a cost.
 
 test "child support from a housemate counts, and a reload keeps his name" {
@@ -288,7 +319,81 @@ test "other income isn't added again by a program that counts its payer, which s
   ]
 }
 
+test "other income from a dependent who lives elsewhere isn't added, and the working says why" {
+  set_time_limit(2m)
+  tab = begin()
+  add(tab, "Nina", "Child or stepchild", place: "Somewhere else")
+  tab.click("Support")
+  tab.type("Nina depends on", "You")
+  click_all(tab, ["Income", "Other income"])
+  report(tab, "Pay from work", "1,000")
+  tab.type(payer_field, "Nina")
+  give_exactly(tab, "300")
+  deny_until(tab, finished)
+  expect tab.count(css(".verdict", text: "Likely")) == 6
+  expect tab.texts(css(".board .income")) == List.filled(6, "$1,000")
+  click_all(tab, ["See my results", "How we counted Family Boost"])
+  expect income_rows(tab)
+    .has("Your other income, from Nina | $300 | No, this household supports them")
+  expect tab.texts(css("dialog .note")) == [
+    "Other income from someone who depends on this household may be its own money coming back, so it isn’t added.",
+  ]
+}
+
+test "one housemate can pay her two incomes and get her rent" {
+  check_paying_both_ways(paying_both_ways())
+}
+
+test "a visit that was saved with payers and payees apart opens with them all named" {
+  check_paying_both_ways(
+    open_saved(
+      [
+        `{"step":"income","home":{"people":[{"id":0,"name":"You","relation":"visitor","age":"adult",`,
+        `"lives_here":true,"shares_meals":false},{"id":1,"name":"Mia","relation":"child",`,
+        `"age":"child","lives_here":true,"shares_meals":true,"depends_on":0},{"id":2,"name":"Tom",`,
+        `"relation":"unrelated","age":"adult","lives_here":true,"shares_meals":false}],"next_id":3},`,
+        `"said":{"given":[[{"person":0,"kind":"pay"},{"exact":200000}],`,
+        `[{"person":0,"kind":"pension"},"nothing"],[{"person":0,"kind":"unemployment"},"nothing"],`,
+        `[{"person":0,"kind":"support"},{"exact":30000}],`,
+        `[{"person":0,"kind":"other"},{"exact":20000}],[{"person":2,"kind":"board"},"nothing"],`,
+        `[{"person":1,"kind":"pension"},"nothing"],[{"person":2,"kind":"pay"},"nothing"],`,
+        `[{"person":2,"kind":"pension"},"nothing"],[{"person":2,"kind":"unemployment"},"nothing"],`,
+        `[{"person":2,"kind":"other"},"nothing"],[{"person":0,"kind":"rent"},{"exact":90000}]],`,
+        `"payees":[[{"person":0,"kind":"rent"},2]],`,
+        `"payers":[[{"person":0,"kind":"support"},2],[{"person":0,"kind":"other"},2]]},`,
+        `"is_example":false}`,
+      ].join("")
+    )
+  )
+}
+
+fn check_paying_both_ways(tab: BrowserTab) {
+  expect tab.texts(css(".board .income"))
+    == ["$2,500", "$2,000", "$2,200", "$2,500", "$2,500", "$2,200"]
+  expect tab.texts(css(".board .verdict"))
+    == ["Likely", "Likely", "Likely", "Likely", "Unlikely", "Likely"]
+  expect tab.is_visible("Your child support: $300, from Tom")
+  expect tab.is_visible("Your other income: $200, from Tom")
+  expect tab.is_visible("Your rent: $900, paid to Tom")
+}
+
 // The name stays until the amount is None.
+
+test "the payer stays if she doesn't have the exact figure" {
+  tab = with_mia_and_tom()
+  click_all(tab, ["Meals", "Tom shares your meals", "Income", "Child support"])
+  report(tab, "Pay from work", "1,300")
+  tab.type(payer_field, "Tom")
+  tab.click("$0–$250 a month")
+  give_toms_pay(tab)
+  deny_until(tab, "Exactly how much is your child support?")
+  tab.click("I don’t have it")
+  expect tab.is_visible("Your child support: $0–$250, from Tom")
+  expect tab.texts(css(".board [data-program=pantry] :is(.verdict, .income, .limit)"))
+    == ["Likely", "$2,800", "$2,860"]
+  expect tab.texts(css(".board [data-program=boost] :is(.verdict, .after, .limit)"))
+    == ["Undecided", "$1,300–$1,550", "$1,530"]
+}
 
 test "the payer stays if she doesn't know the amount, and goes if there isn't any" {
   tab = unknown_from_tom()
@@ -376,6 +481,17 @@ test "other income is asked about again once its payer is corrected to under 18"
   )
   tab.click("Income")
   check_asked_again(tab, ["Other income"], "None")
+}
+
+test "a payer who is corrected to under 18 pays no income, but still gets her rent" {
+  tab = paying_both_ways()
+  click_all(tab, ["People", "Edit Tom", "14 to 17", "Save"])
+  expect notice_texts(tab) == [
+    "Tom is under 18, so we’ve erased what you said about child support and other income from them.",
+  ]
+  tab.click("Income")
+  check_asked_again(tab, ["Child support", "Other income"], "$2,000")
+  expect tab.is_visible("Your rent: $900, paid to Tom")
 }
 
 test "any other correction to the payer, or one that's refused, keeps the child support" {

@@ -1,6 +1,8 @@
 import test_tabs { css }
 import ../frozen { FrozenPages }
-import ./helpers { add, begin, click_all, income_rows, open_example }
+import ../rules/example
+import ../visit { Visit }
+import ./helpers { add, begin, click_all, income_rows, open_example, open_visit }
 
 with test_tabs, FrozenPages = helpers.NoneFrozen {}
 
@@ -58,6 +60,24 @@ test "the working says why board from a dependent isn't added" {
   expect income_rows(tab).has("Rent or board from Sam | $300 | No, this household supports them")
   expect tab.has_text(css("dialog .note"), "may be its own money coming back")
   expect tab.texts(css("dialog .income")) == ["$2,520–$2,770"]
+}
+
+test "the notes on money that isn't added are about board, child support and other income, in turn" {
+  var said = example.replies()
+  for kind in [Kind.other, :support] {
+    paid = Source { person: example.id_of("You"), kind }
+    said.set(paid, :exact(10_000))
+    said.set_party(paid, example.id_of("Rosa"))
+  }
+
+  var home = example.family
+  home.set_supporter(example.id_of("Sam"), example.id_of("Rosa"))
+  tab = open_visit(Visit { step: :results, home, said })
+  tab.click("How we counted Full Pantry")
+  expect tab.texts(css("dialog .note")).map(it => it.cut_text(" this household").0) == [
+    "Board from someone in", "Board from someone who depends on",
+    "Child support from someone in", "Other income from someone in",
+  ]
 }
 
 test "each reason sits just under its name, however long the reasons beside it are" {
