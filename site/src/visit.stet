@@ -6,10 +6,10 @@ import ./copies
 import ./rules/answers { Answer, Answers }
 import ./rules/example
 import ./rules/household { Household }
-import ./rules/income { Source }
 import ./rules/interview
 import ./rules/person { PersonId }
 import ./rules/screening
+import ./rules/sources { Source }
 
 pub table Step | label: Str {
   people       | "People"

@@ -1,9 +1,9 @@
 // What the visitor has said about each income and each cost, as a sum a month.
 import json { Json }
 import ./household { Household }
-import ./income { Source }
 import ./person { PersonId }
 import ./range { Cents, Range }
+import ./sources { Source }
 
 pub type Answer =
   | unasked

@@ -1,37 +1,13 @@
-// The costs that a household may have, and which of them each program takes off the income.
+// Which of a household's costs each program takes off the income.
 import ./answers { Answers }
 import ./household { Household }
-import ./income { Kind, Source }
 import ./membership
 import ./person { Person }
 import ./programs { Program }
 import ./range { Cents }
+import ./sources { Kind, Source }
 
 pub const kinds = [Kind.rent, :care, :medical]
-
-fn may_have(someone: Person, kind: Kind) -> Bool {
-  match kind {
-    :rent => someone.lives_here and someone.age.is_adult
-    :care => someone.age == :child
-    :medical => true
-    :pay | :pension | :unemployment | :support | :other | :board => false
-  }
-}
-
-// Every cost that the interview could ask about.
-pub fn sources(home: Household) -> List<Source> {
-  claim income.has_no_repeats(result)
-  claim every cost: Source { result.has(cost) == can_exist(home, cost) }
-
-  var found = List<Source>()
-  for someone in home.people {
-    for kind in Kind.all {
-      if may_have(someone, kind) { found.push(Source { person: someone.id, kind }) }
-    }
-  }
-
-  found
-}
 
 // The most that comes off for all of the rent, for one child's care, or for one person's bills.
 pub table cap(program: Program, kind: Kind) -> Cents {
@@ -67,20 +43,7 @@ pub fn treatment(program: Program, members: [Person], said: Answers, cost: Sourc
   if members.any(it => said.payee(cost) == it.id) { :paid_within } else { :allowed }
 }
 
-// The next two say what README.md does. The code is checked against them, so they share none of it.
-
-// Whether there can be such a cost in this household.
-pub spec fn can_exist(home: Household, cost: Source) -> Bool {
-  any someone in home.people {
-    someone.id == cost.person and match cost.kind {
-      :rent => someone.lives_here and someone.age is :adult | :senior
-      :care => someone.age == :child
-      :medical => true
-      else => false
-    }
-  }
-}
-
+// This says what README.md does. The code is checked against it, so it shares none of that.
 pub spec fn should_treat(
   program: Program,
   home: Household,
@@ -115,7 +78,7 @@ pub proof fn treatment_is_right(
   cost: Source,
 ) {
   require members == home.people.filter(someone => membership.belongs(program, home, someone))
-  require can_exist(home, cost)
+  require sources.cost_can_exist(home, cost)
 
   claim treatment(program, members, said, cost) == should_treat(program, home, said, cost)
 }
@@ -123,12 +86,13 @@ pub proof fn treatment_is_right(
 pub fn allowed(program: Program, home: Household, said: Answers) -> List<Source> {
   // It allows every cost that it should, once, and no other.
   claim result.all(it => it.kind.is_cost)
-  claim income.has_no_repeats(result)
+  claim sources.has_no_repeats(result)
   claim every cost: Source {
     result.has(cost)
-      == (can_exist(home, cost) and should_treat(program, home, said, cost) == :allowed)
+      == (sources.cost_can_exist(home, cost)
+        and should_treat(program, home, said, cost) == :allowed)
   }
 
   members = membership.members(program, home)
-  sources(home).filter(cost => treatment(program, members, said, cost) == :allowed)
+  sources.costs(home).filter(cost => treatment(program, members, said, cost) == :allowed)
 }

@@ -9,16 +9,6 @@ fn allowed_by(name: Str, kind: Kind, paid_to: Str? = none) -> List<Program> {
   Program.all.filter(it => allowed(it, example.family, said).has(cost_of(name, kind)))
 }
 
-fn who_may_have(kind: Kind) -> List<Text> {
-  sources(example.family).filter(it => it.kind == kind).map(it => example.family.name_of(it.person))
-}
-
-test "rent is for adults at home, child care for the under 14s, and medical bills for anyone" {
-  expect who_may_have(:rent) == ["You", "Rosa", "Theo", "Sam"]
-  expect who_may_have(:care) == ["Lily"]
-  expect who_may_have(:medical) == ["You", "Lily", "Marco", "Rosa", "Theo", "Sam", "Nina"]
-}
-
 test "each program allows its own kinds of cost, for its own people" {
   expect allowed_by("You", :rent) == [:pantry, :roof]
   expect allowed_by("Theo", :rent) == [:roof]

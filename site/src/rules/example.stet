@@ -1,9 +1,9 @@
 // A made-up visitor, whose six programs draw six different households.
 import ./answers { Answer, Answers }
 import ./household { Details, Household }
-import ./income { Kind, Source }
 import ./person { PersonId, visitor_id }
 import ./range { Range }
+import ./sources { Kind, Source }
 
 pub const family = describe_family() catch _ { panic("the example breaks a household's rules") }
 
@@ -37,7 +37,7 @@ table reply(name: Str, kind: Kind) -> Answer {
 
 pub fn replies() -> Answers {
   var said = Answers {
-    given: Map.of(income.sources(family), it => (it, reply(family.name_of(it.person), it.kind))),
+    given: Map.of(sources.incomes(family), it => (it, reply(family.name_of(it.person), it.kind))),
   }
 
   // The other costs are skipped, since Family Boost alone is undecided.

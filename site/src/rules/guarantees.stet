@@ -2,10 +2,10 @@
 // answers, so these hold for every result. Nothing here runs.
 import ./answers { Answers }
 import ./household { Household }
-import ./income { Kind, Source }
 import ./programs { Program }
 import ./range { Cents }
 import ./screening { Screening }
+import ./sources { Kind, Source }
 import ./tally { Amount, Tally, each_up_to, is_at_most, only, sum_of, up_to }
 
 // No cost comes off for more than was paid. Costs never add to the income, and never take it below

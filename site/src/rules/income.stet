@@ -1,71 +1,12 @@
-// The incomes that a household may have, and which of them each program counts.
-import json { Json }
+// Which of a household's incomes each program counts.
 import ./answers { Answers }
 import ./household { Household }
 import ./membership
-import ./person { Person, PersonId, visitor_id }
+import ./person { Person, PersonId }
 import ./programs { Program }
+import ./sources { Kind, Source }
 
-// The kinds of money that are asked about. costs.stet has the rules for those that go out.
-pub table Kind | label: Str              | is_cost: Bool | may_name_payee: Bool | may_name_payer: Bool {
-  pay          | "Pay from work"         | false         | false                | false
-  pension      | "Pension or disability" | false         | false                | false
-  unemployment | "Unemployment benefit"  | false         | false                | false
-  support      | "Child support"         | false         | false                | true
-  other        | "Other income"          | false         | false                | true
-  board        | "Rent or board"         | false         | false                | false
-  rent         | "Rent or mortgage"      | true          | true                 | false
-  care         | "Child care"            | true          | true                 | false
-  medical      | "Medical bills"         | true          | false                | false
-}
-
-// One person's income or cost of one kind. For board, `person` is who pays it, and the visitor
-// receives it. Any that they pay to her partner at home is treated as paid to her.
-pub data Source { person: PersonId, kind: Kind }
-
-pub Kind is Json
-pub Source is Json
-
-pub fn Source.owner(self) -> PersonId {
-  if @kind == :board { visitor_id } else { @person }
-}
-
-// Child support goes under the adult who receives it, but a benefit is the child's own.
-fn may_have(someone: Person, kind: Kind) -> Bool {
-  is_lodger = someone.lives_here and not someone.is_visitor() and not someone.relation.is_partner
-  match kind {
-    :pension => true
-    :pay => someone.age != :child
-    :unemployment | :support | :other => someone.age.is_adult
-    :board => someone.age.is_adult and is_lodger
-    :rent | :care | :medical => false
-  }
-}
-
-pub spec fn has_no_repeats(sources: [Source]) -> Bool {
-  every later in 0..sources.size {
-    every earlier in 0..later { sources[earlier] != sources[later] }
-  }
-}
-
-// The next two say what README.md does. The code is checked against them, so they share none of it.
-
-// Whether there can be such an income in this household.
-pub spec fn can_exist(home: Household, source: Source) -> Bool {
-  any someone in home.people {
-    is_adult = someone.age is :adult | :senior
-    someone.id == source.person and match source.kind {
-      :pension => true
-      :pay => is_adult or someone.age == :teen
-      :unemployment | :support | :other => is_adult
-      :board => is_adult
-        and someone.lives_here
-        and someone.relation is :child | :parent | :relative | :unrelated
-      :rent | :care | :medical => false
-    }
-  }
-}
-
+// This says what README.md does. The code is checked against it, so it shares none of that.
 pub spec fn should_treat(
   program: Program,
   home: Household,
@@ -100,21 +41,6 @@ pub spec fn should_treat(
     (:pantry | :roof | :boost, :pay) if is_under_18 => :teen_pay
     else => :counted
   }
-}
-
-// Every income that the interview could ask about.
-pub fn sources(home: Household) -> List<Source> {
-  claim has_no_repeats(result)
-  claim every source: Source { result.has(source) == can_exist(home, source) }
-
-  var found = List<Source>()
-  for someone in home.people {
-    for kind in Kind.all {
-      if may_have(someone, kind) { found.push(Source { person: someone.id, kind }) }
-    }
-  }
-
-  found
 }
 
 // Those whom she may name as paying this child support or other income.
@@ -194,27 +120,30 @@ pub proof fn treatment_is_right(
   source: Source,
 ) {
   require members == home.people.filter(someone => membership.belongs(program, home, someone))
-  require can_exist(home, source)
+  require sources.income_can_exist(home, source)
 
   claim treatment(program, home, members, said, source) == should_treat(program, home, said, source)
 }
 
 pub fn counted(program: Program, home: Household, said: Answers) -> List<Source> {
-  // Nobody's income is counted twice, whether by being listed again or by being passed on as board.
-  claim has_no_repeats(result)
+  // No income is listed twice. Each is a member's own, or else board from someone who isn't one.
+  claim sources.has_no_repeats(result)
   claim every source in result {
     membership.members(program, home).any(it => it.id == source.person) == (source.kind != :board)
   }
 
-  // It counts every income that it should, and no other.
+  // It counts every income that it should, and no other. That leaves out the members' own money,
+  // whether it's passed on as board, child support or other income.
   claim result.all(it => not it.kind.is_cost)
   claim every source: Source {
     result.has(source)
-      == (can_exist(home, source) and should_treat(program, home, said, source) == :counted)
+      == (sources.income_can_exist(home, source)
+        and should_treat(program, home, said, source) == :counted)
   }
 
   members = membership.members(program, home)
-  sources(home).filter(source => treatment(program, home, members, said, source) == :counted)
+  sources.incomes(home)
+    .filter(source => treatment(program, home, members, said, source) == :counted)
 }
 
 // A total from several payers names nobody. That can't count an income twice, so long as a program

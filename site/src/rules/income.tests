@@ -29,25 +29,6 @@ test "board counts only where the payer's own income doesn't" {
   expect counted_by("Rosa", :board) == [:clinic, :boost]
 }
 
-test "a young child has only a benefit, and no board comes from a partner or from far away" {
-  var home = Household()
-  child = home.add(Details { name: "Al", relation: :child, age: :child })
-  home.add(Details { name: "Bo", relation: :partner })
-  home.add(Details { name: "Cy", relation: :parent, lives_here: false })
-  expect sources(home).size == 16
-  expect sources(home).filter(it => it.person == child).map(it => it.kind) == [:pension]
-  expect sources(home).all(source => source.kind != :board)
-}
-
-test "someone aged 14 to 17 may have pay or a pension, and only an adult pays board" {
-  var home = Household()
-  al = home.add(Details { name: "Al", relation: :unrelated, age: :teen })
-  expect sources(home).filter(it => it.person == al).map(it => it.kind) == [:pay, :pension]
-  home.correct(al, Details { name: "Al", relation: :unrelated })
-  expect sources(home).filter(it => it.person == al).map(it => it.kind)
-    == [:pay, :pension, :unemployment, :support, :other, :board]
-}
-
 test "board is left out where its payer lives on a counted person, even round a ring of support" {
   var home = Household()
   rosa = home.add(Details { name: "Rosa", relation: :parent })

@@ -3,10 +3,10 @@
 import ./answers { Answer, Answers }
 import ./guarantees
 import ./household { Household }
-import ./income { Kind, Source }
 import ./person { PersonId, visitor_id }
 import ./range { Range }
 import ./screening { Screening }
+import ./sources { Kind, Source }
 import ./tally { Amount }
 
 pub type Question =
@@ -139,7 +139,7 @@ pub proof fn figures_not_asked_for_are_useless(
 
 // Each income and then each cost that an undecided program needs, once, in the household's order.
 fn needed_sources(screenings: [Screening]) -> List<Source> {
-  claim income.has_no_repeats(result)
+  claim sources.has_no_repeats(result)
   claim every source in result {
     any found in screenings { needs(found, source) }
   }
@@ -173,7 +173,7 @@ pub fn next_question(home: Household, screenings: [Screening], said: Answers) ->
   // children under 14 or one other person, since its heading is taken from the first of them.
   claim if result is some(:rough(source)) { said.about(source) == :something }
   claim if result is some(:which(offered)) {
-    income.has_no_repeats(offered) and every source in offered {
+    sources.has_no_repeats(offered) and every source in offered {
       said.about(source) == :unasked
         and if offered[0].kind is :board | :rent | :care | :medical {
           source.kind == offered[0].kind

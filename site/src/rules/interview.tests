@@ -1,5 +1,4 @@
 import random
-import ./costs
 import ./example
 import ./household { Details }
 import ./model
@@ -13,7 +12,7 @@ fn ask(home: Household, said: Answers) -> Question? {
 
 fn own(kind: Kind) -> Source { Source { person: visitor_id, kind } }
 
-fn all_sources(home: Household) -> List<Source> { income.sources(home) + costs.sources(home) }
+fn all_sources(home: Household) -> List<Source> { sources.incomes(home) + sources.costs(home) }
 
 fn with_housemate() -> Household {
   var home = Household()
@@ -214,7 +213,7 @@ fn family_of_four(pay: Answer, pension: Answer) -> (Household, Answers) {
   var home = Household(), said = Answers {}
   home.add(Details { name: "Dan", relation: :spouse })
   for name in ["Mia", "Ben"] { home.add(Details { name, relation: :child, age: :child }) }
-  for source in income.sources(home) { said.set(source, :nothing) }
+  for source in sources.incomes(home) { said.set(source, :nothing) }
   said.set(own(:pay), pay)
   said.set(own(:pension), pension)
   (home, said)
@@ -257,7 +256,7 @@ test "child care is skipped when there's no pay for it to come off" {
 test "pay that child care cancels is neither narrowed nor missed, though its range is the widest" {
   (home, given) = family_of_four(:rough(Range.dollars(0, 250)), :rough(Range.dollars(2700, 2800)))
   var said = copy given
-  for cost in costs.sources(home) {
+  for cost in sources.costs(home) {
     said.set(cost, if cost.kind == :care { :exact(12_500) } else { :nothing })
   }
 

@@ -1,11 +1,10 @@
 // A slow, plain version of the income after costs, from the words of README.md. It takes from the
 // rules only who is counted, and which incomes besides child support and other income.
 import ./answers { Answers }
-import ./costs
 import ./household { Household }
-import ./income { Kind, Source }
 import ./programs { Program }
 import ./screening { Screening }
+import ./sources { Kind, Source }
 
 // One exact figure, in cents, for each income and each cost.
 pub type Figures = Map<Source, Int>
@@ -15,7 +14,7 @@ pub const plenty = 100_000_000
 
 // The figures that fit her answers and leave her the most, or else the least.
 pub fn extreme(home: Household, said: Answers, is_rich: Bool) -> Figures {
-  Map.of(income.sources(home) + costs.sources(home), source => {
+  Map.of(sources.incomes(home) + sources.costs(home), source => {
     given = said.about(source).possible()
     is_cost = source.kind is :rent | :care | :medical
     (source, if is_cost == is_rich { Int(given.low) } else { given.high else plenty })

@@ -1,11 +1,10 @@
 // Random households and answers, for the tests of the rules and of the page.
 import random
 import ./answers { Answers }
-import ./costs
 import ./household { Details, Household }
-import ./income
 import ./person { Age, Relation }
 import ./range { Range }
+import ./sources
 
 pub fn household_from(seed: Int) -> Household {
   var rng = random.new(seed), home = Household()
@@ -24,7 +23,7 @@ pub fn household_from(seed: Int) -> Household {
 // Every kind of answer turns up, but most are measured, so that each verdict does too.
 pub fn answers_from(seed: Int, home: Household) -> Answers {
   var rng = random.new(seed), said = Answers {}
-  for source in income.sources(home) {
+  for source in sources.incomes(home) {
     low = rng.below(120_000)
     said.set(source, match rng.below(24) {
       0 => :unasked
@@ -39,7 +38,7 @@ pub fn answers_from(seed: Int, home: Household) -> Answers {
   }
 
   // Costs are in steps of $50, so that many ranges end right on a floor or a cap.
-  for cost in costs.sources(home) {
+  for cost in sources.costs(home) {
     (low, width) = (rng.below(14) * 5000, (1 + rng.below(10)) * 5000)
     payee = home.people[rng.below(home.people.size)].id
     if cost.kind.may_name_payee and payee != cost.person and rng.below(3) == 0 {
@@ -58,7 +57,7 @@ pub fn answers_from(seed: Int, home: Household) -> Answers {
     })
   }
 
-  for source in income.sources(home).filter(it => it.kind is :support | :other) {
+  for source in sources.incomes(home).filter(it => it.kind is :support | :other) {
     payer = home.people[rng.below(home.people.size)]
     if payer.age.is_adult and payer.id != source.person and said.about(source) != :nothing {
       said.set_payer(source, payer.id)

@@ -2,11 +2,12 @@
 import ./answers { Answers }
 import ./costs
 import ./household { Household }
-import ./income { Kind, Source }
+import ./income
 import ./membership
 import ./person { Person }
 import ./programs { Program }
 import ./range { Cents, Range, Verdict }
+import ./sources { Kind, Source }
 import ./tally { Amount, Tally, is_at_most }
 
 pub data Screening {
@@ -50,7 +51,7 @@ pub fn screen(program: Program, home: Household, said: Answers) -> Screening {
 
   // Each counted income is added just once.
   claim result.counted == income.counted(program, home, said)
-    and income.has_no_repeats(result.counted)
+    and sources.has_no_repeats(result.counted)
   claim result.income.low == result.counted.sum(source => said.about(source).possible().low)
   claim if result.income.high is some(high) {
     high == result.counted.sum(source => said.about(source).possible().high else 0)
@@ -61,7 +62,7 @@ pub fn screen(program: Program, home: Household, said: Answers) -> Screening {
 
   // Each cost that it allows comes off just once, and as README.md says.
   claim result.allowed == costs.allowed(program, home, said)
-    and income.has_no_repeats(result.allowed)
+    and sources.has_no_repeats(result.allowed)
   claim result.follows_from(said)
 
   // No cost is a reason to pass over an income that she hasn't put a size on.

@@ -8,7 +8,7 @@ const own_pay = Source { person: visitor_id, kind: :pay }
 
 fn no_income(home: Household) -> Answers {
   var said = Answers {}
-  for source in income.sources(home) { said.set(source, :nothing) }
+  for source in sources.incomes(home) { said.set(source, :nothing) }
   said
 }
 

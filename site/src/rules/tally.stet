@@ -1,8 +1,8 @@
 // One program's sum, from the income to what's left after costs, for one choice of amounts.
 import ./costs
-import ./income { Kind, Source }
 import ./programs { Program }
 import ./range { Cents }
+import ./sources { Kind, Source }
 
 // An amount that's none is without bound, as the top of "$5,000 or more" is.
 pub type Amount = Cents?

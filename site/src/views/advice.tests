@@ -2,13 +2,12 @@
 import test_tabs { BrowserTab, css }
 import ../frozen { FrozenPages }
 import ../rules/answers { Answer, Answers }
-import ../rules/costs
 import ../rules/household { Details, Household }
-import ../rules/income { Source }
 import ../rules/person { Relation, visitor_id }
 import ../rules/range { Cents, Range }
 import ../rules/samples
 import ../rules/screening { screen, screen_all }
+import ../rules/sources { Source }
 import ../visit { Visit }
 import ./helpers {
   about_rent, add, alone_earning, begin, check_list, click_all, deny_until, earn, give_exactly,
@@ -21,7 +20,7 @@ with test_tabs, FrozenPages = helpers.NoneFrozen {}
 // ask.
 fn asking_about(home: Household, source: Source, given: Answer, pay: Cents) -> Visit {
   var replies = Answers {}
-  for other in income.sources(home) + costs.sources(home) { replies.set(other, :nothing) }
+  for other in sources.incomes(home) + sources.costs(home) { replies.set(other, :nothing) }
   replies.set(Source { person: visitor_id, kind: :pay }, :exact(pay))
   replies.set(source, given)
   Visit { step: :income, home, said: replies }

@@ -2,14 +2,13 @@
 // what the proved rules give. They spell out their own words, and don't borrow the views'.
 import test_tabs { BrowserTab, css }
 import ../frozen { FrozenPages }
-import ../rules/costs
-import ../rules/income { Source }
 import ../rules/membership
 import ../rules/money
 import ../rules/programs { Program }
 import ../rules/range { Range, Verdict }
 import ../rules/samples
 import ../rules/screening { Screening, screen_all }
+import ../rules/sources { Source }
 import ../visit { Visit }
 import ./helpers { open_visit }
 
@@ -87,7 +86,7 @@ fn Visit.answer_words(self, source: Source) -> Text {
 fn check_answers(tab: BrowserTab, saved: Visit) {
   var receivers = List<Text>(), expected = List<Text>()
   for someone in saved.home.people {
-    received = income.sources(saved.home).filter(it => {
+    received = sources.incomes(saved.home).filter(it => {
       if it.kind == :board { someone.is_visitor() } else { it.person == someone.id }
     })
 
@@ -100,7 +99,7 @@ fn check_answers(tab: BrowserTab, saved: Visit) {
 
   expect tab.texts(css(".incomes h4")) == receivers
   expect tab.texts(css(".incomes .answer span")) == expected
-  expect tab.texts(css(".costs .answer span")) == costs.sources(saved.home).map(cost => {
+  expect tab.texts(css(".costs .answer span")) == sources.costs(saved.home).map(cost => {
     payee = saved.said.payee(cost) else return saved.answer_words(cost)
     "{saved.answer_words(cost)}, paid to {saved.home.name_of(payee).replace("You", "you")}"
   })

@@ -1,9 +1,10 @@
 // The controls for saying how much an income or a cost is.
 import ../rules/answers { Answer }
 import ../rules/bands
-import ../rules/income { Source }
+import ../rules/income
 import ../rules/money { Period }
 import ../rules/person { Person, PersonId }
+import ../rules/sources { Source }
 import ../visit
 import ./words
 

@@ -2,11 +2,11 @@
 import fields
 import extra/data_table
 import ../rules/costs
-import ../rules/income { Kind, Source }
 import ../rules/money
 import ../rules/programs { Program }
 import ../rules/range { Range }
 import ../rules/screening { Screening }
+import ../rules/sources { Kind, Source }
 import ../rules/tally { Amount, Tally }
 import ../visit
 import ./words
@@ -55,7 +55,7 @@ fn explain_rules(program: Program) -> Text {
 // Costs that are limited all together get one more row, for their total.
 fn entries_for(found: Screening, kind: Kind) -> List<Entry> {
   listed =
-    tally.of_kind(costs.sources(visit.home), kind).filter(it => visit.said.about(it) != :nothing)
+    tally.of_kind(sources.costs(visit.home), kind).filter(it => visit.said.about(it) != :nothing)
   parts = listed.filter(it => found.allowed.has(it))
   has_total = parts.size > 1 and is_limited_together(found, kind)
   var entries = listed.filter_map(cost => entry(found, cost, has_total))

@@ -2,8 +2,8 @@
 import widgets/dialog
 import widgets/toasts
 import ../rules/household { Details, Refusal }
-import ../rules/income { Kind }
 import ../rules/person { Age, Person, PersonId, Relation }
+import ../rules/sources { Kind }
 import ../visit
 import ./words
 
@@ -72,7 +72,7 @@ fn keep(editing: Person?, details: Details) {
 // An answer about board covers whoever was her partner at home when she gave it.
 pub fn remind_about_board(earlier_partner: PersonId?) {
   if visit.home.partner_at_home()?.id == earlier_partner { return }
-  if income.sources(visit.home)
+  if sources.incomes(visit.home)
       .any(it => it.kind == :board and visit.said.about(it).is_measured()) {
     toasts.show(
       "Rent or board now means what’s paid to {words.payees(visit.home)}. Check it in Your answers, under Income.",

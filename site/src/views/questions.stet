@@ -1,9 +1,9 @@
 // The step that asks about money, one question at a time.
 import ../rules/answers { Answer }
-import ../rules/income { Source }
 import ../rules/interview { Question, Topic }
 import ../rules/money { Period }
 import ../rules/person { visitor_id }
+import ../rules/sources { Source }
 import ../visit
 import ./amounts { Dollars, PartyField, PeriodField, RangePicker }
 import ./words

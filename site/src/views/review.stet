@@ -4,18 +4,17 @@ import icons { Icon }
 import widgets/dialog
 import widgets/toasts
 import ../rules/answers { Answer }
-import ../rules/costs
-import ../rules/income { Source }
 import ../rules/person { PersonId }
 import ../rules/range { Verdict }
 import ../rules/screening { Screening }
+import ../rules/sources { Source }
 import ../visit
 import ./amounts { PartyField, RangePicker }
 import ./words
 
 pub view Review() {
-  live incomes = income.sources(visit.home)
-  live outgoings = costs.sources(visit.home)
+  live incomes = sources.incomes(visit.home)
+  live outgoings = sources.costs(visit.home)
 
   if (@incomes + @outgoings).all(it => visit.said.about(it) == :unasked) { return }
   <section class="review">

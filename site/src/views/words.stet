@@ -1,10 +1,10 @@
 // Phrases that several views share.
 import ../rules/answers { Answer }
 import ../rules/household { Household }
-import ../rules/income { Kind, Source }
 import ../rules/money
 import ../rules/person { Person, PersonId, visitor_id }
 import ../rules/screening { Screening }
+import ../rules/sources { Kind, Source }
 
 pub fn listed(items: [Text]) -> Text {
   last = items.last() else return ""

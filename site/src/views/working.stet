@@ -3,11 +3,12 @@ import fields
 import icons { Icon }
 import extra/data_table
 import widgets/dialog
-import ../rules/income { Kind, Source, Treatment }
+import ../rules/income { Treatment }
 import ../rules/membership
 import ../rules/money
 import ../rules/programs
 import ../rules/screening { Screening }
+import ../rules/sources { Kind, Source }
 import ../visit
 import ./deductions { Deductions, Sum }
 import ./emblem { Emblem }
@@ -77,7 +78,7 @@ fn entry(found: Screening, source: Source) -> Entry? {
 }
 
 view Ledger(found: Screening) {
-  live entries = income.sources(visit.home)
+  live entries = sources.incomes(visit.home)
     .filter_map(source => entry(found, source))
     .sorted_by(it => it.treatment != :counted)
   live columns = [
