@@ -16,12 +16,10 @@ pub type Answer =
 
 pub data Answers {
   given: Map<Source, Answer> = Map(),
-  payees: Map<Source, PersonId> = Map(),  // Who gets each cost that goes to someone listed.
-  payers: Map<Source, PersonId> = Map(),  // Who pays each income that someone listed pays.
+  parties: Map<Source, PersonId> = Map(),  // Who pays an income or gets a cost, if she named them.
 }
 
 pub Answer is Json
-pub Answers is Json
 
 // Whether a visitor could truthfully give this answer about this amount.
 pub spec fn Answer.is_true_of(self, amount: Int) -> Bool {
@@ -91,14 +89,8 @@ pub fn Answers.at_richest(self, source: Source) -> Cents? {
   if source.kind.is_cost { given.low } else { given.high }
 }
 
-pub fn Answers.payee(self, cost: Source) -> PersonId? { @payees.get(cost) }
-
-pub fn Answers.payer(self, source: Source) -> PersonId? { @payers.get(source) }
-
-// Whoever she has named at the other end of a payment, whichever way it goes.
-pub fn Answers.party(self, source: Source) -> PersonId? {
-  if source.kind.is_cost { @payee(source) } else { @payer(source) }
-}
+// Whoever she has named as paying this income, or as getting this cost.
+pub fn Answers.party(self, source: Source) -> PersonId? { @parties.get(source) }
 
 pub fn Answers.set(edit self, source: Source, answer: Answer) {
   claim every other: Source {
@@ -107,91 +99,85 @@ pub fn Answers.set(edit self, source: Source, answer: Answer) {
 
   // Nobody gets a cost, or pays an income, that there's none of.
   claim every other: Source {
-    @payee(other)
-      == if other == source and answer == :nothing { none } else { (old self).payee(other) }
-  }
-
-  claim every other: Source {
-    @payer(other)
-      == if other == source and answer == :nothing { none } else { (old self).payer(other) }
+    @party(other)
+      == if other == source and answer == :nothing { none } else { (old self).party(other) }
   }
 
   @given[source] = answer
-  if answer == :nothing {
-    @set_payee(source, none)
-    @set_payer(source, none)
-  }
-}
-
-pub fn Answers.set_payee(edit self, cost: Source, payee: PersonId?) {
-  require payee is none or (cost.kind.may_name_payee and payee != cost.person)
-
-  claim identical(@given, old @given) and identical(@payers, old @payers)
-  claim every other: Source {
-    @payee(other) == if other == cost { payee } else { (old self).payee(other) }
-  }
-
-  match payee {
-    some(id) => @payees[cost] = id
-    none => _ = @payees.swap_remove(cost)
-  }
-}
-
-pub fn Answers.set_payer(edit self, source: Source, payer: PersonId?) {
-  require payer is none or (source.kind.may_name_payer and payer != source.person)
-
-  claim identical(@given, old @given) and identical(@payees, old @payees)
-  claim every other: Source {
-    @payer(other) == if other == source { payer } else { (old self).payer(other) }
-  }
-
-  match payer {
-    some(id) => @payers[source] = id
-    none => _ = @payers.swap_remove(source)
-  }
+  if answer == :nothing { @set_party(source, none) }
 }
 
 pub fn Answers.set_party(edit self, source: Source, party: PersonId?) {
+  require party is none or (source.kind.may_name_party and party != source.person)
+
   claim identical(@given, old @given)
   claim every other: Source {
     @party(other) == if other == source { party } else { (old self).party(other) }
   }
 
-  if source.kind.is_cost { @set_payee(source, party) } else { @set_payer(source, party) }
+  match party {
+    some(id) => @parties[source] = id
+    none => _ = @parties.swap_remove(source)
+  }
 }
 
-// Forgets this person's incomes and costs, any cost that was paid to them, and any income
-// that they were named as paying.
+// Forgets this person's own incomes and costs, and any that they were named as paying or getting.
 pub fn Answers.forget(edit self, id: PersonId) {
   claim every source: Source {
-    (payee, payer) = ((old self).payee(source), (old self).payer(source))
-    is_theirs = source.person == id
-    is_forgotten = is_theirs or payee == id or payer == id
-    @about(source) == (if is_forgotten { :unasked } else { (old self).about(source) })
-      and @payee(source) == (if is_theirs or payee == id { none } else { payee })
-      and @payer(source) == (if is_theirs or payer == id { none } else { payer })
+    if source.person == id or (old self).party(source) == id {
+      @about(source) == :unasked and @party(source) is none
+    } else {
+      @about(source) == (old self).about(source) and @party(source) == (old self).party(source)
+    }
   }
 
-  @given.retain((source, _) => {
-    source.person != id and @payees.get(source) != id and @payers.get(source) != id
-  })
-
-  @payees.retain((cost, payee) => cost.person != id and payee != id)
-  @payers.retain((source, payer) => source.person != id and payer != id)
+  @given.retain((source, _) => source.person != id and @parties.get(source) != id)
+  @parties.retain((source, party) => source.person != id and party != id)
 }
 
-// Only an adult can be named as a payer, so any income from someone younger is unasked again.
+// Only an adult can be named as paying an income, so one from someone younger is unasked again.
+// A cost that they get stays as it is.
 pub fn Answers.forget_young_payers(edit self, home: Household) {
-  claim identical(@payees, old @payees)
   claim every source: Source {
-    if home.people.any(it => (old self).payer(source) == it.id and it.age is :child | :teen) {
-      @about(source) == :unasked and @payer(source) is none
+    is_young = home.people.any(it => (old self).party(source) == it.id and it.age is :child | :teen)
+    if is_young and source.kind is not :rent | :care | :medical {
+      @about(source) == :unasked and @party(source) is none
     } else {
-      @about(source) == (old self).about(source) and @payer(source) == (old self).payer(source)
+      @about(source) == (old self).about(source) and @party(source) == (old self).party(source)
     }
   }
 
   young = home.people.filter(it => not it.age.is_adult)
-  @given.retain((source, _) => not young.any(it => @payers.get(source) == it.id))
-  @payers.retain((_, payer) => not young.any(it => payer == it.id))
+  @given.retain((source, _) => {
+    source.kind.is_cost or not young.any(it => @parties.get(source) == it.id)
+  })
+
+  @parties.retain((source, party) => source.kind.is_cost or not young.any(it => party == it.id))
+}
+
+// A saved visit keeps who gets each cost apart from who pays each income. Changing that would make
+// storage keep a spare copy of her old answers, and a rollback would lose the names.
+pub data SavedAnswers {
+  given: Map<Source, Answer> = Map(),
+  payees: Map<Source, PersonId> = Map(),
+  payers: Map<Source, PersonId> = Map(),
+}
+
+pub SavedAnswers is Json
+
+pub Answers is StandIn {
+  fn stand_in(self) -> SavedAnswers {
+    var saved = SavedAnswers { given: @given }
+    for source, party in @parties {
+      if source.kind.is_cost { saved.payees[source] = party } else { saved.payers[source] = party }
+    }
+
+    saved
+  }
+
+  fn from_stand_in(take saved: SavedAnswers) -> Answers? {
+    var parties = saved.payees
+    for source, payer in saved.payers { parties[source] = payer }
+    Answers { given: saved.given, parties }
+  }
 }

@@ -40,7 +40,7 @@ pub fn treatment(program: Program, members: [Person], said: Answers, cost: Sourc
   if cap(program, cost.kind) == 0 { return :exempt_kind }
   owner = members.first_where(it => it.id == cost.person) else return :outsider
   if is_for_seniors(program, cost.kind) and owner.age != :senior { return :under_65 }
-  if members.any(it => said.payee(cost) == it.id) { :paid_within } else { :allowed }
+  if members.any(it => said.party(cost) == it.id) { :paid_within } else { :allowed }
 }
 
 // This says what README.md does. The code is checked against it, so it shares none of that.
@@ -55,7 +55,7 @@ pub spec fn should_treat(
   }
 
   is_paid_to_member = any someone in home.people {
-    said.payee(cost) == someone.id and membership.belongs(program, home, someone)
+    said.party(cost) == someone.id and membership.belongs(program, home, someone)
   }
 
   is_senior = home.people.any(it => it.id == cost.person and it.age == :senior)

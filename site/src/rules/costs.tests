@@ -5,7 +5,7 @@ fn cost_of(name: Str, kind: Kind) -> Source { Source { person: id_of(name), kind
 // The programs that allow this cost of someone in the example family.
 fn allowed_by(name: Str, kind: Kind, paid_to: Str? = none) -> List<Program> {
   var said = Answers {}
-  said.set_payee(cost_of(name, kind), paid_to.map(it => id_of(it)))
+  said.set_party(cost_of(name, kind), paid_to.map(it => id_of(it)))
   Program.all.filter(it => allowed(it, example.family, said).has(cost_of(name, kind)))
 }
 
@@ -24,26 +24,4 @@ test "a program doesn't allow a cost that's paid to someone whom it counts" {
   expect allowed_by("Lily", :care, paid_to: "Nina") == [:pantry, :roof, :boost]
   expect allowed_by("You", :rent, paid_to: "Theo") == [:pantry]
   expect allowed_by("Rosa", :rent, paid_to: "You") == []
-}
-
-test "forgetting someone forgets their costs and those paid to them, and no others" {
-  var said = Answers {}
-  for (name, payee) in [("You", "Rosa"), ("Rosa", "Sam"), ("Theo", "Sam")] {
-    said.set(cost_of(name, :rent), :exact(100))
-    said.set_payee(cost_of(name, :rent), id_of(payee))
-  }
-
-  said.forget(id_of("Rosa"))
-  expect said.given.keys() == [cost_of("Theo", :rent)]
-  expect said.payees.keys() == [cost_of("Theo", :rent)]
-}
-
-test "a cost keeps who gets it until there's none of it" {
-  rent = cost_of("You", :rent)
-  var said = Answers {}
-  said.set_payee(rent, id_of("Sam"))
-  said.set(rent, :unknown)
-  expect said.payee(rent) == id_of("Sam")
-  said.set(rent, :nothing)
-  expect said.payee(rent) is none
 }

@@ -43,7 +43,7 @@ pub fn replies() -> Answers {
   // The other costs are skipped, since Family Boost alone is undecided.
   care = Source { person: id_of("Lily"), kind: :care }
   said.set(care, :exact(10_000))
-  said.set_payee(care, id_of("Rosa"))
+  said.set_party(care, id_of("Rosa"))
   said
 }
 

@@ -140,7 +140,7 @@ pub proof fn amounts_leave_the_test_alone(
   said: Answers,
   later: Answers,
 ) {
-  require identical(later.payees, said.payees) and identical(later.payers, said.payers)
+  require identical(later.parties, said.parties)
 
   claim if screening.screen(program, home, said) returns found {
     if screening.screen(program, home, later) returns again { again.is_same_test_as(found) }
@@ -157,7 +157,7 @@ pub proof fn payers_leave_the_rest_alone(
   claim if screening.screen(program, home, said) returns found {
     if screening.screen(program, home, later) returns again {
       again.members == found.members and again.limit == found.limit and every source: Source {
-        if source.kind is not :support | :other or later.payer(source) == said.payer(source) {
+        if source.kind is not :support | :other or later.party(source) == said.party(source) {
           again.counted.has(source) == found.counted.has(source)
         }
       }

@@ -22,10 +22,10 @@ pub spec fn should_treat(
   }
 
   is_payer_a_member = any someone in home.people {
-    said.payer(source) == someone.id and membership.belongs(program, home, someone)
+    said.party(source) == someone.id and membership.belongs(program, home, someone)
   }
 
-  is_payer_supported = said.payer(source) is some(payer) and any someone in home.people {
+  is_payer_supported = said.party(source) is some(payer) and any someone in home.people {
     membership.belongs(program, home, someone) and home.lives_on(payer, someone.id)
   }
 
@@ -41,13 +41,6 @@ pub spec fn should_treat(
     (:pantry | :roof | :boost, :pay) if is_under_18 => :teen_pay
     else => :counted
   }
-}
-
-// Those whom she may name as paying this child support or other income.
-pub fn possible_payers(home: Household, source: Source) -> List<Person> {
-  claim result == home.people.filter(it => it.id != source.person and it.age is :adult | :senior)
-
-  home.people.filter(it => it.id != source.person and it.age.is_adult)
 }
 
 pub table counts_kind(program: Program, kind: Kind) -> Bool {
@@ -86,7 +79,7 @@ pub fn treatment(
   }
 
   if not counts_kind(program, source.kind) { return :exempt_kind }
-  if source.kind.may_name_payer and said.payer(source) is some(payer) {
+  if source.kind.may_name_party and said.party(source) is some(payer) {
     return own_money(home, members, payer) else :counted
   }
 
@@ -169,7 +162,7 @@ pub proof fn unnamed_support_always_counts(
   said: Answers,
   source: Source,
 ) {
-  require source.kind == :support and said.payer(source) is none
+  require source.kind == :support and said.party(source) is none
 
   claim counted(program, home, said).has(source)
     == (program is :pantry | :roof | :boost
@@ -184,7 +177,7 @@ pub proof fn unnamed_other_income_always_counts(
   said: Answers,
   source: Source,
 ) {
-  require source.kind == :other and said.payer(source) is none
+  require source.kind == :other and said.party(source) is none
 
   claim counted(program, home, said).has(source) == membership.members(program, home)
     .any(it => it.id == source.person and it.age is :adult | :senior)

@@ -47,7 +47,7 @@ test "board is left out where its payer lives on a counted person, even round a 
 fn counted_from(home: Household, payer: Str, receiver: Str) -> List<Program> {
   support = Source { person: id_of(receiver), kind: :support }
   var said = Answers {}
-  said.set_payer(support, id_of(payer))
+  said.set_party(support, id_of(payer))
   Program.all.filter(it => counted(it, home, said).has(support))
 }
 

@@ -101,13 +101,13 @@ test "a rough interview ends with the verdicts that every exact figure would giv
   for source in all_sources(example.family) {
     truth.set(source, :exact(if rng.below(3) == 0 { rng.below(150_000) } else { 0 }))
     payee = rng.below(2 * example.family.people.size)
-    if source.kind.may_name_payee and payee != source.person {
-      truth.set_payee(source, example.family.find(payee)?.id)
+    if source.kind is :rent | :care and payee != source.person {
+      truth.set_party(source, example.family.find(payee)?.id)
     }
 
     payer = example.family.find(rng.below(example.family.people.size + 2)) else continue
     if source.kind is :support | :other and payer.age.is_adult and payer.id != source.person {
-      truth.set_payer(source, payer.id)
+      truth.set_party(source, payer.id)
     }
   }
 
@@ -115,11 +115,7 @@ test "a rough interview ends with the verdicts that every exact figure would giv
     for source in question.sources() {
       amount = truth.about(source).possible().low
       low = amount / 50_000 * 50_000
-      if question is :rough(_) {
-        said.set_payee(source, truth.payee(source))
-        said.set_payer(source, truth.payer(source))
-      }
-
+      if question is :rough(_) { said.set_party(source, truth.party(source)) }
       said.set(source, match question {
         :which(_) => if amount == 0 { :nothing } else { :something }
         :rough(_) => :rough(Range { low, high: low + 50_000 })

@@ -36,7 +36,7 @@ table dollars_allowed(program: Program, kind: Kind, is_senior: Bool) -> Int {
 // For child support or other income.
 fn counts_payment(found: Screening, home: Household, said: Answers, payment: Source) -> Bool {
   // This starts as the payer, and moves on to whoever they depend on.
-  var provider = said.payers.get(payment)
+  var provider = said.parties.get(payment)
   for _ in home.people {
     if found.members.any(it => provider == it.id) { return false }
     provider = home.people.first_where(it => provider == it.id)?.depends_on
@@ -57,7 +57,7 @@ pub fn after_costs(found: Screening, home: Household, said: Answers, figures: Fi
     }
 
     owner = found.members.first_where(it => it.id == source.person) else continue
-    if found.members.any(it => said.payees.get(source) == it.id) { continue }
+    if found.members.any(it => said.parties.get(source) == it.id) { continue }
     capped = min(figure, 100 * dollars_allowed(found.program, source.kind, owner.age == :senior))
     if source.kind == :rent { rent += figure }
     if source.kind == :care { care += capped }

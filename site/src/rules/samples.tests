@@ -41,8 +41,8 @@ pub fn answers_from(seed: Int, home: Household) -> Answers {
   for cost in sources.costs(home) {
     (low, width) = (rng.below(14) * 5000, (1 + rng.below(10)) * 5000)
     payee = home.people[rng.below(home.people.size)].id
-    if cost.kind.may_name_payee and payee != cost.person and rng.below(3) == 0 {
-      said.set_payee(cost, payee)
+    if cost.kind.may_name_party and payee != cost.person and rng.below(3) == 0 {
+      said.set_party(cost, payee)
     }
 
     said.set(cost, match rng.below(16) {
@@ -60,7 +60,7 @@ pub fn answers_from(seed: Int, home: Household) -> Answers {
   for source in sources.incomes(home).filter(it => it.kind is :support | :other) {
     payer = home.people[rng.below(home.people.size)]
     if payer.age.is_adult and payer.id != source.person and said.about(source) != :nothing {
-      said.set_payer(source, payer.id)
+      said.set_party(source, payer.id)
     }
   }
 

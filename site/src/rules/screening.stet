@@ -44,7 +44,7 @@ pub fn screen(program: Program, home: Household, said: Answers) -> Screening {
 
   // Nor does it come back as child support or other income, if she has said who pays that.
   claim every source in result.counted {
-    if source.kind is :support | :other and said.payer(source) is some(payer) {
+    if source.kind is :support | :other and said.party(source) is some(payer) {
       every member in result.members { member.id != payer and not home.lives_on(payer, member.id) }
     }
   }

@@ -4,17 +4,18 @@ import json { Json }
 import ./household { Household }
 import ./person { Person, PersonId, visitor_id }
 
-// The kinds of money that are asked about.
-pub table Kind | label: Str              | is_cost: Bool | may_name_payee: Bool | may_name_payer: Bool {
-  pay          | "Pay from work"         | false         | false                | false
-  pension      | "Pension or disability" | false         | false                | false
-  unemployment | "Unemployment benefit"  | false         | false                | false
-  support      | "Child support"         | false         | false                | true
-  other        | "Other income"          | false         | false                | true
-  board        | "Rent or board"         | false         | false                | false
-  rent         | "Rent or mortgage"      | true          | true                 | false
-  care         | "Child care"            | true          | true                 | false
-  medical      | "Medical bills"         | true          | false                | false
+// The kinds of money that are asked about. A payment's party is whoever is at its other end, who
+// pays an income or gets a cost. For some kinds, she may name someone listed as that.
+pub table Kind | label: Str              | is_cost: Bool | may_name_party: Bool {
+  pay          | "Pay from work"         | false         | false
+  pension      | "Pension or disability" | false         | false
+  unemployment | "Unemployment benefit"  | false         | false
+  support      | "Child support"         | false         | true
+  other        | "Other income"          | false         | true
+  board        | "Rent or board"         | false         | false
+  rent         | "Rent or mortgage"      | true          | true
+  care         | "Child care"            | true          | true
+  medical      | "Medical bills"         | true          | false
 }
 
 // One person's income or cost of one kind. For board, `person` is who pays it, and the visitor
@@ -68,6 +69,21 @@ fn may_have(someone: Person, kind: Kind) -> Bool {
     :rent => someone.lives_here and someone.age.is_adult
     :care => someone.age == :child
   }
+}
+
+// Those whom she may name as this payment's party. Anyone can get a cost, but only an adult can pay
+// an income.
+pub fn possible_parties(home: Household, source: Source) -> List<Person> {
+  claim result == home.people.filter(
+    it => it.id != source.person and match source.kind {
+      :support | :other => it.age is :adult | :senior
+      :rent | :care => true
+      else => false
+    }
+  )
+
+  if not source.kind.may_name_party { return [] }
+  home.people.filter(it => it.id != source.person and (source.kind.is_cost or it.age.is_adult))
 }
 
 pub spec fn has_no_repeats(sources: [Source]) -> Bool {

@@ -227,7 +227,7 @@ test "all the rent comes off, and just once, whoever in the couple it passes thr
 
   var answered = asking_about(family, share, :exact(30_000), pay)
   answered.said.set(lease, :exact(if asks_for_all { 75_000 } else { 45_000 }))
-  answered.said.set_payee(share, tenant)
+  answered.said.set_party(share, tenant)
   expect screen(:pantry, family, answered.said).taken_off(:rent) == Range.exactly(15_000)
 
   // It would come off twice if she didn't say who gets his share.

@@ -92,7 +92,7 @@ fn check_answers(tab: BrowserTab, saved: Visit) {
 
     if not received.is_empty() { receivers.push(someone.name) }
     expected += received.map(source => {
-      payer = saved.said.payer(source) else return saved.answer_words(source)
+      payer = saved.said.party(source) else return saved.answer_words(source)
       "{saved.answer_words(source)}, from {saved.home.name_of(payer).replace("You", "you")}"
     })
   }
@@ -100,7 +100,7 @@ fn check_answers(tab: BrowserTab, saved: Visit) {
   expect tab.texts(css(".incomes h4")) == receivers
   expect tab.texts(css(".incomes .answer span")) == expected
   expect tab.texts(css(".costs .answer span")) == sources.costs(saved.home).map(cost => {
-    payee = saved.said.payee(cost) else return saved.answer_words(cost)
+    payee = saved.said.party(cost) else return saved.answer_words(cost)
     "{saved.answer_words(cost)}, paid to {saved.home.name_of(payee).replace("You", "you")}"
   })
 }

@@ -1,9 +1,8 @@
 // The controls for saying how much an income or a cost is.
 import ../rules/answers { Answer }
 import ../rules/bands
-import ../rules/income
 import ../rules/money { Period }
-import ../rules/person { Person, PersonId }
+import ../rules/person { PersonId }
 import ../rules/sources { Source }
 import ../visit
 import ./words
@@ -72,53 +71,36 @@ pub view PeriodField(edit period: Period) {
 
 // This draws nothing unless someone listed could get this cost, or pay this income.
 pub view PartyField(source: Source, edit party: PersonId?) {
-  if source.kind.may_name_payer {
-    <PayerField source={source} payer={edit @party}/>
-  } else if source.kind.may_name_payee {
-    <PayeeField source={source} payee={edit @party}/>
-  }
-}
-
-view PayerField(source: Source, edit payer: PersonId?) {
-  live choices = income.possible_payers(visit.home, source)
+  live choices = sources.possible_parties(visit.home, source)
 
   if @choices.is_empty() { return }
-  <div class="party payer">
-    <PersonField label="Who pays this money?" choices={@choices} chosen={edit @payer}/>
-    <p class="muted">
-      "If it’s one person on your list, name them, so that their money isn’t counted twice. Anyone who depends on someone here belongs on that list."
-    </p>
-  </div>
-}
-
-view PayeeField(source: Source, edit payee: PersonId?) {
-  live choices = visit.home.people.filter(it => it.id != source.person)
-
-  if @choices.is_empty() { return }
-  <div class="party payee">
-    <PersonField label="Who gets this money?" choices={@choices} chosen={edit @payee}/>
+  <div class="party" class.payee={source.kind.is_cost} class.payer={not source.kind.is_cost}>
+    <label>
+      if source.kind.is_cost { "Who gets this money?" } else { "Who pays this money?" }
+      <select value={edit @party}>
+        <option value="">"Nobody on my list"</option>
+        for someone in @choices { <option value={someone.id}>{someone.name}</option> }
+      </select>
+    </label>
+    if not source.kind.is_cost {
+      <p class="muted">
+        "If it’s one person on your list, name them, so that their money isn’t counted twice. Anyone who depends on someone here belongs on that list."
+      </p>
+    }
     if source.kind == :rent {
       <p class="muted">
         "If this share is handed to someone on your list, name them, so that it doesn’t come off twice."
       </p>
     }
-    <p class="muted" role="status">
-      if @payee is some(person) {
-        pay = words.source_name(visit.home, Source { person, kind: :pay })
-        "Leave this money out of {pay}. If you’ve already put it in, change that in Your answers."
-      } else {
-        "If it’s someone on your list, leave this money out of their pay."
-      }
-    </p>
+    if source.kind.is_cost {
+      <p class="muted" role="status">
+        if @party is some(person) {
+          pay = words.source_name(visit.home, Source { person, kind: :pay })
+          "Leave this money out of {pay}. If you’ve already put it in, change that in Your answers."
+        } else {
+          "If it’s someone on your list, leave this money out of their pay."
+        }
+      </p>
+    }
   </div>
-}
-
-view PersonField(label: Str, choices: List<Person>, edit chosen: PersonId?) {
-  <label>
-    {label}
-    <select value={edit @chosen}>
-      <option value="">"Nobody on my list"</option>
-      for someone in choices { <option value={someone.id}>{someone.name}</option> }
-    </select>
-  </label>
 }

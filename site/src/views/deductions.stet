@@ -76,14 +76,14 @@ fn is_limited_together(found: Screening, kind: Kind) -> Bool {
 
 // A cost is left off if it was neither asked about nor allowed.
 fn entry(found: Screening, cost: Source, has_total: Bool) -> Entry? {
-  (answer, payee) = (visit.said.about(cost), visit.said.payee(cost))
+  (answer, payee) = (visit.said.about(cost), visit.said.party(cost))
   treatment = costs.treatment(found.program, found.members, visit.said, cost)
   if answer == :unasked and payee is none and treatment != :allowed { return none }
   outcome: Text = match treatment {
     :exempt_kind => "Nothing, not this kind"
     :outsider => "Nothing, outside this household"
     :under_65 => "Nothing, under 65"
-    :paid_within => "Nothing{words.paid_to(visit.home, payee)} within this household"
+    :paid_within => "Nothing{words.party(visit.home, cost, payee)} within this household"
     :allowed if not is_limited_together(found, cost.kind) => outcome_alone(found, cost)
     :allowed if not has_total => outcome_together(found, cost.kind)
     :allowed if cost.kind == :rent => "Added to the other shares"

@@ -344,27 +344,29 @@ test "one housemate can pay her two incomes and get her rent" {
   check_paying_both_ways(paying_both_ways())
 }
 
-test "a visit that was saved with payers and payees apart opens with them all named" {
-  check_paying_both_ways(
-    open_saved(
-      [
-        `{"step":"income","home":{"people":[{"id":0,"name":"You","relation":"visitor","age":"adult",`,
-        `"lives_here":true,"shares_meals":false},{"id":1,"name":"Mia","relation":"child",`,
-        `"age":"child","lives_here":true,"shares_meals":true,"depends_on":0},{"id":2,"name":"Tom",`,
-        `"relation":"unrelated","age":"adult","lives_here":true,"shares_meals":false}],"next_id":3},`,
-        `"said":{"given":[[{"person":0,"kind":"pay"},{"exact":200000}],`,
-        `[{"person":0,"kind":"pension"},"nothing"],[{"person":0,"kind":"unemployment"},"nothing"],`,
-        `[{"person":0,"kind":"support"},{"exact":30000}],`,
-        `[{"person":0,"kind":"other"},{"exact":20000}],[{"person":2,"kind":"board"},"nothing"],`,
-        `[{"person":1,"kind":"pension"},"nothing"],[{"person":2,"kind":"pay"},"nothing"],`,
-        `[{"person":2,"kind":"pension"},"nothing"],[{"person":2,"kind":"unemployment"},"nothing"],`,
-        `[{"person":2,"kind":"other"},"nothing"],[{"person":0,"kind":"rent"},{"exact":90000}]],`,
-        `"payees":[[{"person":0,"kind":"rent"},2]],`,
-        `"payers":[[{"person":0,"kind":"support"},2],[{"person":0,"kind":"other"},2]]},`,
-        `"is_example":false}`,
-      ].join("")
-    )
-  )
+test "a visit that an earlier version saved opens with its names, and is saved as the same text" {
+  text = [
+    `{"step":"income","home":{"people":[{"id":0,"name":"You","relation":"visitor","age":"adult",`,
+    `"lives_here":true,"shares_meals":false},{"id":1,"name":"Mia","relation":"child",`,
+    `"age":"child","lives_here":true,"shares_meals":true,"depends_on":0},{"id":2,"name":"Tom",`,
+    `"relation":"unrelated","age":"adult","lives_here":true,"shares_meals":false}],"next_id":3},`,
+    `"said":{"given":[[{"person":0,"kind":"pay"},{"exact":200000}],`,
+    `[{"person":0,"kind":"pension"},"nothing"],[{"person":0,"kind":"unemployment"},"nothing"],`,
+    `[{"person":0,"kind":"support"},{"exact":30000}],`,
+    `[{"person":0,"kind":"other"},{"exact":20000}],[{"person":2,"kind":"board"},"nothing"],`,
+    `[{"person":1,"kind":"pension"},"nothing"],[{"person":2,"kind":"pay"},"nothing"],`,
+    `[{"person":2,"kind":"pension"},"nothing"],[{"person":2,"kind":"unemployment"},"nothing"],`,
+    `[{"person":2,"kind":"other"},"nothing"],[{"person":0,"kind":"rent"},{"exact":90000}]],`,
+    `"payees":[[{"person":0,"kind":"rent"},2]],`,
+    `"payers":[[{"person":0,"kind":"support"},2],[{"person":0,"kind":"other"},2]]},`,
+    `"is_example":false}`,
+  ].join("")
+
+  tab = open_saved(text)
+  check_paying_both_ways(tab)
+  click_all(tab, ["Results", "Income"])
+  expect tab.stored(:session, "visit") == text
+  expect tab.stored_keys(:session).sorted() == ["visit", "visit-version"]
 }
 
 fn check_paying_both_ways(tab: BrowserTab) {

@@ -75,7 +75,7 @@ pub fn remind_about_board(earlier_partner: PersonId?) {
   if sources.incomes(visit.home)
       .any(it => it.kind == :board and visit.said.about(it).is_measured()) {
     toasts.show(
-      "Rent or board now means what’s paid to {words.payees(visit.home)}. Check it in Your answers, under Income.",
+      "Rent or board now means what’s paid to {words.board_receivers(visit.home)}. Check it in Your answers, under Income.",
       kind: :warning,
       duration: 10s,
     )
@@ -102,7 +102,8 @@ fn correct(before: Person, details: Details) {
 
 fn kinds_paid_by(id: PersonId) -> List<Text> {
   Kind.all
-    .filter(kind => visit.said.payers.any((source, payer) => source.kind == kind and payer == id))
+    .filter(kind => not kind.is_cost)
+    .filter(kind => visit.said.parties.any((source, payer) => source.kind == kind and payer == id))
     .map(kind => words.noun(kind))
 }
 

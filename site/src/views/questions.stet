@@ -63,7 +63,7 @@ fn which_title(topic: Topic) -> Text {
   match topic {
     :person(id) if id == visitor_id => "Do you get any of these?"
     :person(id) => "Does {visit.home.name_of(id)} get any of these?"
-    :board => "Does anyone here pay {words.payees(visit.home)} rent or board?"
+    :board => "Does anyone here pay {words.board_receivers(visit.home)} rent or board?"
     :young_children => "Does any child under 14 get a pension or disability benefit?"
     :cost(:rent) => "Who pays rent or a mortgage?"
     :cost(:care) => "Does any child under 14 have paid child care?"

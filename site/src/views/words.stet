@@ -30,7 +30,7 @@ pub table noun(kind: Kind) -> Str {
 }
 
 // Whom board may be paid to.
-pub fn payees(home: Household) -> Text {
+pub fn board_receivers(home: Household) -> Text {
   if home.partner_at_home() is some(partner) { "you or {partner.name}" } else { "you" }
 }
 
@@ -42,7 +42,7 @@ pub fn hint(home: Household, source: Source) -> Text {
     :unemployment => "Paid while looking for work"
     :support => "For a child in the home, even if whoever pays it lives here too"
     :other => "Regular money such as alimony, interest or rent from property elsewhere. Rent, board or child care from someone listed doesn’t go here"
-    :board => "Money that they hand {payees(home)} for their keep"
+    :board => "Money that they hand {board_receivers(home)} for their keep"
     :rent if source.person == visitor_id =>
       "All that you pay for rent or the mortgage, including what others at home hand you toward it"
     :rent if source.person == home.partner_at_home()?.id => "All that {home.name_of(source.person)} pays for rent or the mortgage, including what others at home hand them toward it"
@@ -62,7 +62,7 @@ pub fn guidance(home: Household, source: Source) -> Text {
   }
 
   usual = "{hint(home, source)}. Give the usual amount, before tax. {share}"
-  if not source.kind.may_name_payer { return usual }
+  if not source.kind.may_name_party { return usual }
   "{usual} If several people pay, give the total and name nobody, but leave out any from {counted_payers(source.kind)}."
 }
 
@@ -73,15 +73,15 @@ table counted_payers(kind: Kind) -> Str {
   else     => "people on your list"
 }
 
-fn from_payer(home: Household, payer: PersonId) -> Text {
-  from = "from {home.name_of(payer)}"
-  if home.partner_at_home() is none { from } else { "{from} to {payees(home)}" }
+fn board_from(home: Household, lodger: PersonId) -> Text {
+  from = "from {home.name_of(lodger)}"
+  if home.partner_at_home() is none { from } else { "{from} to {board_receivers(home)}" }
 }
 
 // Names an income or a cost in the middle of a sentence, as in "your pay" or "Rosa’s pay".
 pub fn source_name(home: Household, source: Source) -> Text {
   if source.kind == :board {
-    return "the {noun(source.kind)} {from_payer(home, source.person)}"
+    return "the {noun(source.kind)} {board_from(home, source.person)}"
   }
 
   name = home.name_of(source.person)
@@ -95,7 +95,7 @@ pub fn how_much(home: Household, source: Source) -> Text {
 // Names an income or a cost at the start of a line.
 pub fn source_title(home: Household, source: Source) -> Text {
   if source.kind == :board {
-    return "{source.kind.label} {from_payer(home, source.person)}"
+    return "{source.kind.label} {board_from(home, source.person)}"
   }
 
   if source.person == visitor_id { "Your {noun(source.kind)}" } else { source_name(home, source) }
@@ -111,19 +111,11 @@ pub fn answer_text(answer: Answer, is_needed: Bool) -> Text {
   }
 }
 
-// This follows a cost's amount, and is empty unless someone listed gets it.
-pub fn paid_to(home: Household, payee: PersonId?) -> Text {
-  if payee is some(id) { ", paid to {object_name(home, id)}" } else { "" }
-}
-
 // This follows any amount, and is empty unless she has named who gets it or who pays it.
 pub fn party(home: Household, source: Source, named: PersonId?) -> Text {
-  if source.kind.is_cost { return paid_to(home, named) }
-  if named is some(id) { ", from {object_name(home, id)}" } else { "" }
-}
-
-pub fn object_name(home: Household, id: PersonId) -> Text {
-  if id == visitor_id { "you" } else { home.name_of(id) }
+  id = named else return ""
+  name: Text = if id == visitor_id { "you" } else { home.name_of(id) }
+  if source.kind.is_cost { ", paid to {name}" } else { ", from {name}" }
 }
 
 pub fn titles(screenings: [Screening]) -> Text { listed(screenings.map(it => it.program.title)) }

@@ -66,7 +66,7 @@ pub Entry is fields.Fields
 
 // An income is left off if there's none of it, or if it was neither asked about nor counted.
 fn entry(found: Screening, source: Source) -> Entry? {
-  (answer, payer) = (visit.said.about(source), visit.said.payer(source))
+  (answer, payer) = (visit.said.about(source), visit.said.party(source))
   treatment = income.treatment(found.program, visit.home, found.members, visit.said, source)
   if answer == :nothing or (answer == :unasked and payer is none and treatment != :counted) {
     return none
