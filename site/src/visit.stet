@@ -10,6 +10,7 @@ import ./rules/interview
 import ./rules/person { PersonId }
 import ./rules/screening
 import ./rules/sources { Source }
+import ./views/notices
 
 pub table Step | label: Str {
   people       | "People"
@@ -38,6 +39,7 @@ live saved =
 
 var history = undo.History<Answers>.new()
 
+pub live current = @saved.value
 pub live step = @saved.value.step
 pub live home = @saved.value.home
 pub live said = @saved.value.said
@@ -97,14 +99,8 @@ fn erase_all_but(kept: Visit) {
 pub fn start_over() {
   erase_all_but(Visit {})
   copies.note_erased()
-  dismiss_notices()
+  notices.dismiss_all()
   turn_page()
-}
-
-// A notice may name someone, and a toast can only be taken away early by its own button.
-fn dismiss_notices() {
-  buttons = ".toast button"
-  for at in reverse 0..Window.find(buttons, "").size { Window.click_match(buttons, at) }
 }
 
 pub fn show_example() {

@@ -2,11 +2,10 @@
 import avatar { Avatar }
 import icons { Icon }
 import widgets/dialog
-import widgets/toasts
-import ../rules/person { Person, PersonId, visitor_id }
+import ../rules/person { Person }
 import ../visit
-import ./person_form { PersonForm, remind_about_board }
-import ./words
+import ./notices
+import ./person_form { PersonForm }
 
 pub view People() {
   var is_adding = false
@@ -52,25 +51,10 @@ action remove(someone: Person) {
     accept: "Remove",
     is_destructive: true,
   ) {
-    partner = visit.home.partner_at_home()?.id
-    dependents = visit.home.people.filter(it => it.depends_on == someone.id).map(it => it.id)
+    before = visit.current
     visit.remove_person(someone.id)
-    tell_of_new_support(dependents)
-    remind_about_board(partner)
+    notices.after_removing(someone, before)
   }
-}
-
-// Support is on another step, so a toast says on whom each of these people now depends.
-fn tell_of_new_support(ids: [PersonId]) {
-  news = [(some(visitor_id), "you"), (none, "nobody listed")].filter_map(((supporter, name)) => {
-    group = visit.home.people.filter(it => ids.has(it.id) and it.depends_on == supporter)
-    first = try group.first()
-    verb = if group.size > 1 or first.is_visitor() { "depend" } else { "depends" }
-    "{words.names(group)} now {verb} on {name}"
-  })
-
-  if news.is_empty() { return }
-  toasts.show("We’ve guessed again: {news.join(", and ")}.", duration: 10s)
 }
 
 pub fn describe(someone: Person) -> Text {

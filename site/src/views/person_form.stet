@@ -1,11 +1,9 @@
 // The dialog that adds a person, or corrects one.
 import widgets/dialog
-import widgets/toasts
 import ../rules/household { Details, Refusal }
-import ../rules/person { Age, Person, PersonId, Relation }
-import ../rules/sources { Kind }
+import ../rules/person { Age, Person, Relation }
 import ../visit
-import ./words
+import ./notices
 
 table explain(refusal: Refusal) -> Str {
   :no_name        => "Give a first name or a nickname."
@@ -60,70 +58,17 @@ pub view PersonForm(editing: Person? = none, on.close) {
 }
 
 fn keep(editing: Person?, details: Details) {
-  partner = visit.home.partner_at_home()?.id
+  before = visit.current
   match editing {
-    some(someone) => correct(someone, details)
-    none => visit.add_person(details)
+    some(someone) => {
+      visit.correct_person(someone.id, details)
+      notices.after_correcting(someone, before)
+    }
+    none => {
+      visit.add_person(details)
+      notices.after_adding(before)
+    }
   }
-
-  remind_about_board(partner)
-}
-
-// An answer about board covers whoever was her partner at home when she gave it.
-pub fn remind_about_board(earlier_partner: PersonId?) {
-  if visit.home.partner_at_home()?.id == earlier_partner { return }
-  if sources.incomes(visit.home)
-      .any(it => it.kind == :board and visit.said.about(it).is_measured()) {
-    toasts.show(
-      "Rent or board now means what’s paid to {words.board_receivers(visit.home)}. Check it in Your answers, under Income.",
-      kind: :warning,
-      duration: 10s,
-    )
-  }
-}
-
-// Meals, support and money are on other steps, so a toast says if a correction has changed them.
-fn correct(before: Person, details: Details) {
-  paid = kinds_paid_by(before.id)
-  visit.correct_person(before.id, details)
-  after = visit.home.find(before.id) else panic("a correction removes nobody")
-  if kinds_paid_by(before.id) != paid {
-    toasts.show(
-      "{after.name} is under 18, so we’ve erased what you said about {words.listed(paid)} from them.",
-      kind: :warning,
-      duration: 10s,
-    )
-  }
-
-  changes = changed_guesses(before, after)
-  if changes.is_empty() { return }
-  toasts.show("We’ve guessed again: {after.name} {words.listed(changes)}.", duration: 10s)
-}
-
-fn kinds_paid_by(id: PersonId) -> List<Text> {
-  Kind.all
-    .filter(kind => not kind.is_cost)
-    .filter(kind => visit.said.parties.any((source, payer) => source.kind == kind and payer == id))
-    .map(kind => words.noun(kind))
-}
-
-fn changed_guesses(before: Person, after: Person) -> List<Text> {
-  var changes = List<Text>()
-
-  // She's never shown a guess that someone who lives elsewhere shares her meals.
-  if after.shares_meals != before.shares_meals and (after.lives_here or before.is_at_table()) {
-    changes.push(
-      if after.shares_meals { "now shares your meals" } else { "no longer shares your meals" }
-    )
-  }
-
-  if after.depends_on != before.depends_on {
-    changes.push(
-      if after.depends_on is none { "no longer depends on you" } else { "now depends on you" }
-    )
-  }
-
-  changes
 }
 
 view RelationField(edit relation: Relation?) {

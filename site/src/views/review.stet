@@ -2,14 +2,11 @@
 // changed.
 import icons { Icon }
 import widgets/dialog
-import widgets/toasts
 import ../rules/answers { Answer }
-import ../rules/person { PersonId }
-import ../rules/range { Verdict }
-import ../rules/screening { Screening }
 import ../rules/sources { Source }
 import ../visit
 import ./amounts { PartyField, RangePicker }
+import ./notices
 import ./words
 
 pub view Review() {
@@ -73,7 +70,9 @@ view Change(source: Source, title: Str, text: Str, on.close) {
   var party = visit.said.party(source)
 
   fn choose(answer: Answer) {
-    change(source, answer, @party)
+    before = visit.screenings
+    visit.record([(source, answer)], parties: [(source, @party)])
+    notices.after_changing_answer(before)
     on.close()
   }
 
@@ -98,20 +97,4 @@ view Change(source: Source, title: Str, text: Str, on.close) {
       <button on.click={choose(:unknown)}>"I don’t know"</button>
     </div>
   </dialog.AlertDialog>
-}
-
-// The verdicts are likely to be scrolled out of sight, so a toast says which of them moved.
-fn change(source: Source, answer: Answer, party: PersonId?) {
-  before = visit.screenings.map(it => (it.program, it.verdict))
-  visit.record([(source, answer)], parties: [(source, party)])
-  moved = visit.screenings.filter(it => not before.has((it.program, it.verdict)))
-  news = Verdict.all.filter_map(verdict => describe_move(moved, verdict))
-  toasts.show(
-    if moved.is_empty() { "Saved. No program’s result has changed." } else { news.join(" ") }
-  )
-}
-
-fn describe_move(moved: [Screening], verdict: Verdict) -> Text? {
-  group = moved.filter(it => it.verdict == verdict)
-  if group.is_empty() { none } else { "Now {verdict.name}: {words.titles(group)}." }
 }
