@@ -5,6 +5,6 @@ limits site
   may connect to self
   // The first screen promises that nothing is sent anywhere, and that answers stay in the tab.
   nobody may use Http, Nav, Dom.load, Dom.link
-  only site/src/visit, site/src/copies may use Storage
+  only site/src/visit, site/src/keeping/copies may use Storage
 
 ui site/

@@ -1,11 +1,13 @@
-// A benefits screener. Its rules are in rules/, and its screens are in views/.
+// A benefits screener. Its rules are in rules/, its state is in visit.stet and keeping/, and its
+// screens are in views/.
 import icons { Icon }
 import site
 import widgets/dialog
 import widgets/toasts
-import ./copies
-import ./frozen { FrozenPages }
 import ./visit
+import ./keeping/copies
+import ./keeping/erasing
+import ./keeping/frozen { FrozenPages }
 import ./views/desk { Desk }
 import ./views/welcome { Welcome }
 
@@ -13,11 +15,9 @@ const config = site.Config { base: "./" }
 
 with FrozenPages = frozen.ByMessage {}
 
-task discard_frozen_pages { _ = await FrozenPages.discard_older() }
-
 // Erasing or replacing a visit can't be undone, so the visitor has to agree first, unless she has
 // nothing to lose, or has already erased another copy of it.
-claim before visit.start_over() {
+claim before erasing.start_over() {
   dialog.confirm returned true
     or visit.is_untouched_example returned true
     or copies.is_erased returned true
@@ -29,15 +29,16 @@ claim before visit.show_example() {
     or visit.is_blank returned true
 }
 
-claim before visit.remove_person(_) { dialog.confirm returned true }
+claim before erasing.remove_person(_) { dialog.confirm returned true }
 
 // Nothing else may write a visit. If a new writer could lose one, give it a claim like those above.
-claim never uses visit.erase_all_but except [visit.start_over, visit.remove_person]
+claim never uses erasing.erase_all_but except [erasing.start_over, erasing.remove_person]
+claim never uses visit.replace_with except [erasing.erase_all_but]
 
 claim never uses Storage.set except [
-  visit.start_over,
+  erasing.start_over,
   visit.show_example,
-  visit.remove_person,
+  erasing.remove_person,
   visit.go_to,
   visit.add_person,
   visit.correct_person,
@@ -79,9 +80,9 @@ view Page() {
 action start_over() {
   skip if running
 
-  if visit.is_untouched_example() { return visit.start_over() }
+  if visit.is_untouched_example() { return erasing.start_over() }
   detail = "This erases everyone that you’ve listed, and all of your answers."
   if await dialog.confirm("Start over?", detail: detail, accept: "Erase", is_destructive: true) {
-    visit.start_over()
+    erasing.start_over()
   }
 }

@@ -1,5 +1,5 @@
 import test_tabs { css, open_tab }
-import ./frozen { FrozenPages }
+import ./keeping/frozen { FrozenPages }
 import ./views/helpers { add, begin, click_all, open_example }
 
 with test_tabs, FrozenPages = helpers.NoneFrozen {}

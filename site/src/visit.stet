@@ -1,8 +1,8 @@
-// The state of one visit. An advice center's computer is shared, so it's kept for this tab only.
+// The state of one visit, and the changes that she can make to it. An advice center's computer is
+// shared, so it's kept for this tab only. keeping/erasing.stet tells how it's erased.
 import json { Json }
 import storage
 import extra/undo
-import ./copies
 import ./rules/answers { Answer, Answers }
 import ./rules/example
 import ./rules/household { Household }
@@ -10,7 +10,6 @@ import ./rules/interview
 import ./rules/person { PersonId }
 import ./rules/screening
 import ./rules/sources { Source }
-import ./views/notices
 
 pub table Step | label: Str {
   people       | "People"
@@ -31,7 +30,7 @@ pub data Visit {
 pub Step is Json
 pub Visit is Json
 
-const storage_key = "visit"
+pub const storage_key = "visit"
 
 // Undo is only for what this page did. If another has changed the visit, it may have erased it.
 live saved =
@@ -56,26 +55,8 @@ pub fn is_untouched_example() -> Bool {
 
 pub fn is_needed(source: Source) -> Bool { @screenings.any(it => interview.needs(it, source)) }
 
-task note_changes {
-  // A visit that was saved before there were ids gets one now.
-  if not is_blank() and not copies.has_id { copies.note_change() }
-  loop {
-    noted = (@home, @said)
-    await until (@home, @said) != noted
-    if not is_blank() { copies.note_change() }
-  }
-}
-
-// The claim on `start_over` can't see what was waited for, so this asks again.
-task erase_old_copy {
-  loop {
-    await until copies.is_erased()
-    if copies.is_erased() { start_over() }
-  }
-}
-
 // Each screen and each question has one heading, where a keyboard or a screen reader starts again.
-fn turn_page() {
+pub fn turn_page() {
   Window.focus("title")
   Window.scroll("html", 0, 0)
 }
@@ -85,22 +66,10 @@ pub fn go_to(next: Step) {
   turn_page()
 }
 
-// Saving over a visit isn't enough to erase it, since the browser may refuse the save, and a slot
-// keeps spare copies under keys such as "visit.unread".
-fn erase_all_but(kept: Visit) {
-  for name in Storage.keys(:session) {
-    if name.cut('.').0 == storage_key { _ = Storage.set(:session, name, none) }
-  }
-
+// Puts this in the visit's place, with nothing to undo.
+pub fn replace_with(next: Visit) {
   @history.clear()
-  @saved.set(kept)
-}
-
-pub fn start_over() {
-  erase_all_but(Visit {})
-  copies.note_erased()
-  notices.dismiss_all()
-  turn_page()
+  @saved.set(next)
 }
 
 pub fn show_example() {
@@ -121,13 +90,6 @@ pub fn correct_person(id: PersonId, details: household.Details) {
     it.home.correct(id, details)
     it.said.forget_young_payers(it.home)
   })
-}
-
-pub fn remove_person(id: PersonId) {
-  var kept = copy @saved.value
-  kept.home.remove(id)
-  kept.said.forget(id)
-  erase_all_but(kept)
 }
 
 pub fn set_shares_meals(id: PersonId, shares_meals: Bool) {

@@ -1,6 +1,6 @@
 // How a saved visit opens, including one that an earlier version of the page saved.
 import test_tabs { css }
-import ./frozen { FrozenPages }
+import ./keeping/frozen { FrozenPages }
 import ./views/helpers { add, begin, click_all, deny_costs, open_saved, open_visit }
 
 with test_tabs, FrozenPages = helpers.NoneFrozen {}

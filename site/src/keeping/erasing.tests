@@ -2,7 +2,7 @@
 // The scripts in test/ try the same with a real Chromium's Back and Forward.
 import json
 import test_tabs { BrowserTab, TabStorageArea, css, open_blank_tab, open_tab }
-import ../frozen { FrozenPages }
+import ./frozen { FrozenPages }
 import ../rules/example
 import ../views/helpers {
   add, alone_earning, begin, click_all, heading, open_example, open_visit, with_mia,

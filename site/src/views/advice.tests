@@ -1,6 +1,6 @@
 // The page can't tell if the same money is entered twice, so these words are all that prevents it.
 import test_tabs { BrowserTab, css }
-import ../frozen { FrozenPages }
+import ../keeping/frozen { FrozenPages }
 import ../rules/answers { Answer, Answers }
 import ../rules/household { Details, Household }
 import ../rules/person { Relation, visitor_id }

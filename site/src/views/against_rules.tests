@@ -1,7 +1,7 @@
 // No claim says what a view draws. So these tests open random visits, and compare the screen with
 // what the proved rules give. They spell out their own words, and don't borrow the views'.
 import test_tabs { BrowserTab, css }
-import ../frozen { FrozenPages }
+import ../keeping/frozen { FrozenPages }
 import ../rules/membership
 import ../rules/money
 import ../rules/programs { Program }

@@ -1,5 +1,5 @@
 import test_tabs { css }
-import ../frozen { FrozenPages }
+import ../keeping/frozen { FrozenPages }
 import ./helpers { alone_earning, begin, click_all, deny_costs, give_figure, open_example }
 
 with test_tabs, FrozenPages = helpers.NoneFrozen {}

@@ -1,6 +1,6 @@
 // Whole interviews that have costs in them, with sums that were worked out by hand.
 import test_tabs { BrowserTab, css }
-import ../frozen { FrozenPages }
+import ../keeping/frozen { FrozenPages }
 import ./helpers {
   about_care, about_medical, about_rent, add, begin, check_list, click_all, cost_rows, deny_costs,
   deny_until, earn, finished, give_exactly, give_figure, heading, payee_field, report, standings,

@@ -1,5 +1,5 @@
 import test_tabs { BrowserTab, css }
-import ../frozen { FrozenPages }
+import ../keeping/frozen { FrozenPages }
 import ../rules/answers { Answer }
 import ../rules/example
 import ../visit { Visit }

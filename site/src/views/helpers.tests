@@ -5,7 +5,7 @@
 // test/fake_in_page_tests.sh checks for it.
 import json
 import test_tabs { BrowserTab, css, open_tab }
-import ../frozen { FrozenPages }
+import ../keeping/frozen { FrozenPages }
 import ../visit { Visit }
 
 pub data NoneFrozen {}

@@ -1,7 +1,7 @@
 // Whole interviews about each kind of income, with sums that were worked out by hand. Those in
 // which she names a payer are in parties.tests.
 import test_tabs { BrowserTab, css }
-import ../frozen { FrozenPages }
+import ../keeping/frozen { FrozenPages }
 import ./helpers {
   about_care, about_children, add, begin, click_all, deny_costs, earn, finished, give_exactly,
   give_figure, heading, open_example, report, standings, with_mia,

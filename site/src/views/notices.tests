@@ -1,6 +1,6 @@
 import json
 import test_tabs { BrowserTab, css, wait }
-import ../frozen { FrozenPages }
+import ../keeping/frozen { FrozenPages }
 import ../rules/example
 import ../visit { Visit }
 import ./helpers {

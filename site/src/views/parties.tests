@@ -1,7 +1,7 @@
 // Interviews in which she names who pays an income, or who gets a cost. The sums were worked out by
 // hand.
 import test_tabs { BrowserTab, css }
-import ../frozen { FrozenPages }
+import ../keeping/frozen { FrozenPages }
 import ./helpers {
   about_care, about_rent, add, alone_earning, begin, check_asked_again, click_all, deny_until, earn,
   finished, give_exactly, give_figure, heading, income_rows, notice_texts, open_example, open_saved,

@@ -2,6 +2,7 @@
 import avatar { Avatar }
 import icons { Icon }
 import widgets/dialog
+import ../keeping/erasing
 import ../rules/person { Person }
 import ../visit
 import ./notices
@@ -52,7 +53,7 @@ action remove(someone: Person) {
     is_destructive: true,
   ) {
     before = visit.current
-    visit.remove_person(someone.id)
+    erasing.remove_person(someone.id)
     notices.after_removing(someone, before)
   }
 }

@@ -1,5 +1,5 @@
 import test_tabs { css, role }
-import ../frozen { FrozenPages }
+import ../keeping/frozen { FrozenPages }
 import ./helpers { add, begin, click_all, click_beside_dialog }
 
 with test_tabs, FrozenPages = helpers.NoneFrozen {}

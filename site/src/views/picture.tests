@@ -1,5 +1,5 @@
 import test_tabs { BrowserTab, css }
-import ../frozen { FrozenPages }
+import ../keeping/frozen { FrozenPages }
 import ./helpers { add, begin }
 
 with test_tabs, FrozenPages = helpers.NoneFrozen {}

@@ -1,5 +1,5 @@
 import test_tabs { BrowserTab, css }
-import ../frozen { FrozenPages }
+import ../keeping/frozen { FrozenPages }
 import ./helpers {
   about_children, add, alone_earning, begin, click_all, deny_costs, deny_until, earn, finished,
   give_figure, heading, with_mia,

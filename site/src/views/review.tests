@@ -1,5 +1,5 @@
 import test_tabs { BrowserTab, css }
-import ../frozen { FrozenPages }
+import ../keeping/frozen { FrozenPages }
 import ./helpers {
   add, alone_earning, begin, click_all, click_beside_dialog, give_range, heading, open_example,
 }

@@ -1,5 +1,5 @@
 import test_tabs { css }
-import ../frozen { FrozenPages }
+import ../keeping/frozen { FrozenPages }
 import ./helpers { add, begin, click_all, open_example }
 
 with test_tabs, FrozenPages = helpers.NoneFrozen {}

@@ -1,5 +1,5 @@
 import test_tabs { css }
-import ../frozen { FrozenPages }
+import ../keeping/frozen { FrozenPages }
 import ../rules/example
 import ../visit { Visit }
 import ./helpers { add, begin, click_all, income_rows, open_example, open_visit }
