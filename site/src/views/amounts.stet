@@ -5,7 +5,7 @@ import ../rules/money { Period }
 import ../rules/person { PersonId }
 import ../rules/sources { Source }
 import ../visit
-import ./words
+import ./advice
 
 pub view RangePicker(on.pick: Answer) {
   <div class="bands" role="group" aria-label="Dollars a month">
@@ -82,25 +82,9 @@ pub view PartyField(source: Source, edit party: PersonId?) {
         for someone in @choices { <option value={someone.id}>{someone.name}</option> }
       </select>
     </label>
-    if not source.kind.is_cost {
-      <p class="muted">
-        "If it’s one person on your list, name them, so that their money isn’t counted twice. Anyone who depends on someone here belongs on that list."
-      </p>
-    }
-    if source.kind == :rent {
-      <p class="muted">
-        "If this share is handed to someone on your list, name them, so that it doesn’t come off twice."
-      </p>
-    }
+    if advice.why_name_party(source.kind) is some(reason) { <p class="muted">{reason}</p> }
     if source.kind.is_cost {
-      <p class="muted" role="status">
-        if @party is some(person) {
-          pay = words.source_name(visit.home, Source { person, kind: :pay })
-          "Leave this money out of {pay}. If you’ve already put it in, change that in Your answers."
-        } else {
-          "If it’s someone on your list, leave this money out of their pay."
-        }
-      </p>
+      <p class="muted" role="status">{advice.keep_out_of_pay(visit.home, @party)}</p>
     }
   </div>
 }

@@ -5,6 +5,7 @@ import ../rules/money { Period }
 import ../rules/person { visitor_id }
 import ../rules/sources { Source }
 import ../visit
+import ./advice
 import ./amounts { Dollars, PartyField, PeriodField, RangePicker }
 import ./words
 
@@ -101,7 +102,7 @@ view Which(topic: Topic, sources: List<Source>) {
       }
       <Line
         label={label}
-        hint={words.hint(visit.home, source)}
+        hint={advice.what_belongs(visit.home, source)}
         mark={mark}
         on.mark={@marks[source] = value}
       />
@@ -149,7 +150,7 @@ view Rough(source: Source) {
   var party = visit.said.party(source)
 
   <h1 id="title" tabindex="-1">"Roughly {words.how_much(visit.home, source)} each month?"</h1>
-  <p class="lead">{words.guidance(visit.home, source)}</p>
+  <p class="lead">{advice.how_to_give(visit.home, source)}</p>
   <PartyField source={source} party={edit @party}/>
   <RangePicker on.pick={visit.answer(source, value, @party)}/>
   <div class="row actions">
@@ -179,7 +180,7 @@ view Exact(source: Source) {
   <p class="lead">
     "You said {money.show_range(@guess)} a month. {papers} or a bank statement may have the figure."
   </p>
-  <p class="lead">{words.guidance(visit.home, source)}</p>
+  <p class="lead">{advice.how_to_give(visit.home, source)}</p>
   <PartyField source={source} party={edit @party}/>
   <form on.submit={submit()} on.input={@is_refused = false}>
     <div class="fields">

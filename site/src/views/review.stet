@@ -5,6 +5,7 @@ import widgets/dialog
 import ../rules/answers { Answer }
 import ../rules/sources { Source }
 import ../visit
+import ./advice
 import ./amounts { PartyField, RangePicker }
 import ./notices
 import ./words
@@ -84,7 +85,7 @@ view Change(source: Source, title: Str, text: Str, on.close) {
       </button>
     </header>
     <p class="muted">"Now: {text}. Choose a new amount for a month."</p>
-    <p class="muted">{words.guidance(visit.home, source)}</p>
+    <p class="muted">{advice.how_to_give(visit.home, source)}</p>
     <PartyField source={source} party={edit @party}/>
     if @party != visit.said.party(source) and visit.said.about(source) != :nothing {
       <button class="primary same-amount" on.click={choose(visit.said.about(source))}>

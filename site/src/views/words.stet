@@ -1,4 +1,4 @@
-// Phrases that several views share.
+// Names and phrases that several views share. What she's told to enter is in advice.stet.
 import ../rules/answers { Answer }
 import ../rules/household { Household }
 import ../rules/money
@@ -29,48 +29,11 @@ pub table noun(kind: Kind) -> Str {
   :medical      => "medical bills"
 }
 
+pub fn short_label(kind: Kind) -> Str { if kind == :board { "Board" } else { kind.label } }
+
 // Whom board may be paid to.
 pub fn board_receivers(home: Household) -> Text {
   if home.partner_at_home() is some(partner) { "you or {partner.name}" } else { "you" }
-}
-
-pub fn hint(home: Household, source: Source) -> Text {
-  match source.kind {
-    :pay if home.others().is_empty() => "Wages, tips, or profit from self-employment"
-    :pay => "Wages, tips, or profit from self-employment. Leave out rent or child care that’s paid by someone on your list"
-    :pension => "From the state, an employer or an insurer. A benefit in a child’s name goes under that child alone"
-    :unemployment => "Paid while looking for work"
-    :support => "For a child in the home, even if whoever pays it lives here too"
-    :other => "Regular money such as alimony, interest or rent from property elsewhere. Rent, board or child care from someone listed doesn’t go here"
-    :board => "Money that they hand {board_receivers(home)} for their keep"
-    :rent if source.person == visitor_id =>
-      "All that you pay for rent or the mortgage, including what others at home hand you toward it"
-    :rent if source.person == home.partner_at_home()?.id => "All that {home.name_of(source.person)} pays for rent or the mortgage, including what others at home hand them toward it"
-    :rent => "Just this person’s own share of the rent or mortgage"
-    :care => "What’s paid for someone to look after this child. If one bill covers several children, give just this child’s part"
-    :medical => "This person’s bills that insurance doesn’t cover"
-  }
-}
-
-// This goes wherever an amount is given, since the page can't tell if money is entered twice.
-pub fn guidance(home: Household, source: Source) -> Text {
-  if source.kind.is_cost { return "{hint(home, source)}. Give the usual amount." }
-  share: Text = if source.kind == :board and home.partner_at_home() is not none {
-    "Add up all that {home.name_of(source.person)} pays the two of you."
-  } else {
-    "If it’s shared, give just this person’s part."
-  }
-
-  usual = "{hint(home, source)}. Give the usual amount, before tax. {share}"
-  if not source.kind.may_name_party { return usual }
-  "{usual} If several people pay, give the total and name nobody, but leave out any from {counted_payers(source.kind)}."
-}
-
-// With no payer named, every program that counts this kind adds all of it. So the total can't have
-// any from someone whose own money one of them may count.
-table counted_payers(kind: Kind) -> Str {
-  :support => "family at home, anyone who shares your meals, or their dependents"
-  else     => "people on your list"
 }
 
 fn board_from(home: Household, lodger: PersonId) -> Text {

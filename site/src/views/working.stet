@@ -95,19 +95,24 @@ view Ledger(found: Screening) {
       </span>
     }
   </data_table.Table>
-  for (kind, name) in [(Kind.board, "Board"), (:support, "Child support"), (:other, "Other income")]
-      key kind {
-    if @entries.any(it => it.kind == kind and it.treatment == :passed_within) {
-      <p class="note muted">
-        "{name} from someone in this household comes out of their own income, so it isn’t added again."
-      </p>
-    }
-    if @entries.any(it => it.kind == kind and it.treatment == :passed_back) {
-      <p class="note muted">
-        "{name} from someone who depends on this household may be its own money coming back, so it isn’t added."
-      </p>
-    }
-  }
+  for note in notes(@entries) { <p class="note muted">{note}</p> }
+}
+
+// Each kind of income that's left out as the household's own money gets a note, with board first.
+fn notes(entries: [Entry]) -> List<Text> {
+  Kind.all.sorted_by(kind => kind != :board).flat_map(kind => {
+    Treatment.all.filter_map(treatment => {
+      reason = try why_not_added(treatment)
+      if not entries.any(it => it.kind == kind and it.treatment == treatment) { return none }
+      "{words.short_label(kind)} {reason}"
+    })
+  })
+}
+
+table why_not_added(treatment: Treatment) -> Str? {
+  :passed_within => "from someone in this household comes out of their own income, so it isn’t added again."
+  :passed_back   => "from someone who depends on this household may be its own money coming back, so it isn’t added."
+  else           => none
 }
 
 fn explain_limit(found: Screening) -> Text {
