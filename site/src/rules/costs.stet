@@ -37,10 +37,32 @@ pub fn is_for_seniors(program: Program, kind: Kind) -> Bool {
 pub type Treatment = allowed | exempt_kind | outsider | under_65 | paid_within
 
 pub fn treatment(program: Program, members: [Person], said: Answers, cost: Source) -> Treatment {
+  // "How we counted" gives the right reason for each cost that a program doesn't allow.
+  claim every home: Household {
+    if members == home.people.filter(someone => membership.belongs(program, home, someone))
+        and sources.cost_can_exist(home, cost) {
+      result == should_treat(program, home, said, cost)
+    }
+  }
+
   if cap(program, cost.kind) == 0 { return :exempt_kind }
   owner = members.first_where(it => it.id == cost.person) else return :outsider
   if is_for_seniors(program, cost.kind) and owner.age != :senior { return :under_65 }
   if members.any(it => said.party(cost) == it.id) { :paid_within } else { :allowed }
+}
+
+pub fn allowed(program: Program, home: Household, said: Answers) -> List<Source> {
+  // It allows every cost that it should, once, and no other.
+  claim result.all(it => it.kind.is_cost)
+  claim sources.has_no_repeats(result)
+  claim every cost: Source {
+    result.has(cost)
+      == (sources.cost_can_exist(home, cost)
+        and should_treat(program, home, said, cost) == :allowed)
+  }
+
+  members = membership.members(program, home)
+  sources.costs(home).filter(cost => treatment(program, members, said, cost) == :allowed)
 }
 
 // This says what README.md does. The code is checked against it, so it shares none of that.
@@ -67,32 +89,4 @@ pub spec fn should_treat(
     _ if is_paid_to_member => :paid_within
     else => :allowed
   }
-}
-
-// "How we counted" gives the right reason for each cost that a program doesn't allow.
-pub proof fn treatment_is_right(
-  program: Program,
-  home: Household,
-  members: [Person],
-  said: Answers,
-  cost: Source,
-) {
-  require members == home.people.filter(someone => membership.belongs(program, home, someone))
-  require sources.cost_can_exist(home, cost)
-
-  claim treatment(program, members, said, cost) == should_treat(program, home, said, cost)
-}
-
-pub fn allowed(program: Program, home: Household, said: Answers) -> List<Source> {
-  // It allows every cost that it should, once, and no other.
-  claim result.all(it => it.kind.is_cost)
-  claim sources.has_no_repeats(result)
-  claim every cost: Source {
-    result.has(cost)
-      == (sources.cost_can_exist(home, cost)
-        and should_treat(program, home, said, cost) == :allowed)
-  }
-
-  members = membership.members(program, home)
-  sources.costs(home).filter(cost => treatment(program, members, said, cost) == :allowed)
 }

@@ -1,7 +1,6 @@
 // Chooses the next question. It's worked out afresh from the answers each time, so a correction to
 // the household or to an earlier answer brings back whatever is needed again.
 import ./answers { Answer, Answers }
-import ./guarantees
 import ./household { Household }
 import ./person { PersonId, visitor_id }
 import ./range { Range }
@@ -34,13 +33,6 @@ table covers(ranges: Ranges, answer: Answer) -> Bool {
   _          | _              => false
 }
 
-// Whether exact figures for these ranges could settle a program, if all else that she couldn't say
-// stays as wide as it is.
-spec fn figures_could_settle(found: Screening, said: Answers, ranges: Ranges) -> Bool {
-  found.passes(it => lowest_top(said, ranges, it))
-    or not found.passes(it => highest_bottom(said, ranges, it))
-}
-
 fn could_settle(found: Screening, said: Answers, ranges: Ranges) -> Bool {
   claim result == figures_could_settle(found, said, ranges)
 
@@ -60,81 +52,12 @@ fn could_settle(found: Screening, said: Answers, ranges: Ranges) -> Bool {
 }
 
 // These two give the amounts that would move each end of the income after costs the furthest.
-fn lowest_top(said: Answers, ranges: Ranges, source: Source) -> Amount {
+internal fn lowest_top(said: Answers, ranges: Ranges, source: Source) -> Amount {
   if covers(ranges, said.about(source)) { said.at_poorest(source) } else { said.at_richest(source) }
 }
 
-fn highest_bottom(said: Answers, ranges: Ranges, source: Source) -> Amount {
+internal fn highest_bottom(said: Answers, ranges: Ranges, source: Source) -> Amount {
   if covers(ranges, said.about(source)) { said.at_richest(source) } else { said.at_poorest(source) }
-}
-
-// Figures can settle a program only if its limit falls inside the ranges that she has given. An
-// income that she couldn't say is left out, or else every limit would seem to.
-pub proof fn the_limit_falls_inside(found: Screening, said: Answers, ranges: Ranges) {
-  require found.follows_from(said) and found.verdict == :undecided
-  require figures_could_settle(found, said, ranges)
-
-  claim found.after_costs.low <= found.limit and not found.passes(it => stated_top(said, it))
-
-  (program, counted, allowed) = (found.program, found.counted, found.allowed)
-  if found.passes(it => lowest_top(said, ranges, it)) {
-    tally.is_in_order(
-      program,
-      counted,
-      allowed,
-      it => said.at_richest(it),
-      it => stated_top(said, it),
-    )
-  } else {
-    tally.is_in_order(
-      program,
-      counted,
-      allowed,
-      it => highest_bottom(said, ranges, it),
-      it => stated_top(said, it),
-    )
-  }
-}
-
-fn stated_top(said: Answers, source: Source) -> Amount {
-  if said.about(source).is_measured() { said.at_richest(source) } else { 0 }
-}
-
-// Giving up costs her nothing. Where no figures could settle a program, it would stay undecided
-// wherever they fell in their ranges.
-pub proof fn figures_not_asked_for_are_useless(
-  found: Screening,
-  said: Answers,
-  again: Screening,
-  later: Answers,
-) {
-  require found.follows_from(said) and again.follows_from(later) and again.is_same_test_as(found)
-  require found.verdict == :undecided and not figures_could_settle(found, said, :still_to_ask)
-  require every source in found.counted + found.allowed {
-    if said.about(source) is :rough(_) {
-      later.about(source) is :exact(figure) and said.about(source).is_true_of(figure)
-    } else {
-      later.about(source) == said.about(source)
-    }
-  }
-
-  claim again.verdict == :undecided
-
-  // The lower end can't rise past the limit, and the upper end can't fall to it.
-  tally.is_in_order(
-    found.program,
-    found.counted,
-    found.allowed,
-    it => later.at_poorest(it),
-    it => highest_bottom(said, :still_to_ask, it),
-  )
-  tally.is_in_order(
-    found.program,
-    found.counted,
-    found.allowed,
-    it => lowest_top(said, :still_to_ask, it),
-    it => later.at_richest(it),
-  )
 }
 
 // Each income and then each cost that an undecided program needs, once, in the household's order.
@@ -229,35 +152,6 @@ pub fn next_question(home: Household, screenings: [Screening], said: Answers) ->
   opening_question(home, needed, said) else exact_question(screenings, needed, said)
 }
 
-spec fn is_under_14(home: Household, id: PersonId) -> Bool {
-  any someone in home.people { someone.id == id and someone.age == :child }
-}
-
-spec fn is_childs_benefit(home: Household, source: Source) -> Bool {
-  source.kind == :pension and is_under_14(home, source.person)
-}
-
-spec fn is_own_income(source: Source) -> Bool {
-  source.kind is :pay | :pension | :unemployment | :support | :other
-}
-
-spec fn stage(kind: Kind) -> Int {
-  match kind {
-    :rent => 1
-    :care => 2
-    :medical => 3
-    else => 0
-  }
-}
-
-spec fn is_done(found: Screening, said: Answers, source: Source) -> Bool {
-  match said.about(source) {
-    :unasked | :something => false
-    :rough(_) => not figures_could_settle(found, said, :still_to_ask)
-    :nothing | :unknown | :only_rough(_) | :exact(_) => true
-  }
-}
-
 // What one list of incomes or costs is about.
 pub type Topic = person(PersonId) | board | young_children | cost(Kind)
 
@@ -316,46 +210,6 @@ pub fn Question.asked_for(self, screenings: [Screening], said: Answers) -> List<
   screenings.filter(it => @sources().any(source => needs(it, source)))
 }
 
-spec fn is_open(found: Screening, said: Answers, source: Source) -> Bool {
-  said.about(source) is :unasked | :something | :unknown
-    or figures_could_settle(found, said, :all_given)
-}
-
-// An undecided program is never a dead end. It always names something that's still to find out.
-pub proof fn undecided_says_why(found: Screening, said: Answers) {
-  require found.follows_from(said)
-
-  claim missing(found, said).is_empty() == (found.verdict != :undecided)
-
-  if found.verdict == :undecided { something_is_open(found, said) }
-}
-
-proof fn something_is_open(found: Screening, said: Answers) {
-  require found.follows_from(said) and found.verdict == :undecided
-
-  claim found.uncertain.any(it => is_open(found, said, it))
-
-  // If nothing were uncertain, both ends would be the same.
-  if found.uncertain.is_empty() {
-    guarantees.only_the_uncertain_matter(
-      found,
-      said,
-      it => said.at_poorest(it),
-      it => said.at_richest(it),
-    )
-  }
-
-  // If just her ranges are, exact figures could bring the upper end right down to the lower.
-  if found.uncertain.all(it => said.about(it).is_measured()) {
-    guarantees.only_the_uncertain_matter(
-      found,
-      said,
-      it => said.at_poorest(it),
-      it => lowest_top(said, :all_given, it),
-    )
-  }
-}
-
 // What keeps a program undecided, whether or not it has been asked about. A range is left out while
 // no exact figures could settle the program without something that she couldn't say.
 pub fn missing(found: Screening, said: Answers) -> List<Source> {
@@ -369,4 +223,47 @@ pub fn missing(found: Screening, said: Answers) -> List<Source> {
   if found.verdict != :undecided { return [] }
   wants_figures = could_settle(found, said, :all_given)
   found.uncertain.filter(source => wants_figures or not said.about(source).is_measured())
+}
+
+// The claims here and in promises.stet are written in these terms.
+
+// Whether exact figures for these ranges could settle a program, if all else that she couldn't say
+// stays as wide as it is.
+internal spec fn figures_could_settle(found: Screening, said: Answers, ranges: Ranges) -> Bool {
+  found.passes(it => lowest_top(said, ranges, it))
+    or not found.passes(it => highest_bottom(said, ranges, it))
+}
+
+internal spec fn is_open(found: Screening, said: Answers, source: Source) -> Bool {
+  said.about(source) is :unasked | :something | :unknown
+    or figures_could_settle(found, said, :all_given)
+}
+
+spec fn is_done(found: Screening, said: Answers, source: Source) -> Bool {
+  match said.about(source) {
+    :unasked | :something => false
+    :rough(_) => not figures_could_settle(found, said, :still_to_ask)
+    :nothing | :unknown | :only_rough(_) | :exact(_) => true
+  }
+}
+
+spec fn stage(kind: Kind) -> Int {
+  match kind {
+    :rent => 1
+    :care => 2
+    :medical => 3
+    else => 0
+  }
+}
+
+spec fn is_under_14(home: Household, id: PersonId) -> Bool {
+  any someone in home.people { someone.id == id and someone.age == :child }
+}
+
+spec fn is_childs_benefit(home: Household, source: Source) -> Bool {
+  source.kind == :pension and is_under_14(home, source.person)
+}
+
+spec fn is_own_income(source: Source) -> Bool {
+  source.kind is :pay | :pension | :unemployment | :support | :other
 }

@@ -134,174 +134,6 @@ fn could_narrow(
   }
 }
 
-// What README.md says that this program leaves of these amounts.
-pub spec fn Screening.leaves(self, amount: pure fn(Source) -> Amount) -> Int? {
-  tally.published_after_costs(@program, @counted, @allowed, amount)
-}
-
-pub spec fn Screening.passes(self, amount: pure fn(Source) -> Amount) -> Bool {
-  is_at_most(@leaves(amount), @limit)
-}
-
-// Whether these are exact amounts, of which all the answers that this program uses are true.
-pub spec fn Screening.fits(self, said: Answers, real: pure fn(Source) -> Amount) -> Bool {
-  every source in @counted + @allowed {
-    real(source) is some(amount) and said.about(source).is_true_of(amount)
-  }
-}
-
-// Whether a result's figures and verdict are those for these answers.
-pub spec fn Screening.follows_from(self, said: Answers) -> Bool {
-  @counted.all(it => not it.kind.is_cost)
-    and @allowed.all(it => it.kind.is_cost)
-    and tally.is_as_published(@poorest, @program, @counted, @allowed, it => said.at_poorest(it))
-    and tally.is_as_published(@richest, @program, @counted, @allowed, it => said.at_richest(it))
-    and @leaves(it => said.at_poorest(it)) == @after_costs.low
-    and @leaves(it => said.at_richest(it)) == @after_costs.high
-    and @verdict == @after_costs.against(@limit)
-    and every source: Source {
-      @uncertain.has(source)
-        == ((@counted.has(source) or @allowed.has(source))
-          and could_narrow(@program, @poorest, @richest, said, source))
-    }
-}
-
-// Two results for one program and one household are so, unless she has changed who gets a cost or
-// who pays an income.
-pub spec fn Screening.is_same_test_as(self, other: Screening) -> Bool {
-  @program == other.program
-    and @counted == other.counted
-    and @allowed == other.allowed
-    and @limit == other.limit
-}
-
-// A rough answer never misleads. Whatever the real amounts are, so long as they agree with what the
-// visitor said, she passes a likely program's test and fails an unlikely one's.
-pub proof fn verdict_is_safe(
-  program: Program,
-  home: Household,
-  said: Answers,
-  real: pure fn(Source) -> Amount,
-) {
-  spec found = screen(program, home, said)
-
-  require found.fits(said, real)
-
-  claim if found.verdict == :likely { found.passes(real) }
-  claim if found.verdict == :unlikely { not found.passes(real) }
-
-  tally.is_in_order(program, found.counted, found.allowed, it => said.at_poorest(it), real)
-  tally.is_in_order(program, found.counted, found.allowed, real, it => said.at_richest(it))
-}
-
-// The same, ending at the limit that README.md gives.
-pub proof fn true_answers_never_mislead(
-  program: Program,
-  home: Household,
-  said: Answers,
-  real: pure fn(Source) -> Amount,
-) {
-  spec found = screen(program, home, said)
-  spec limit = programs.published_limit(
-    program,
-    home.people.count(someone => membership.belongs(program, home, someone)),
-  )
-
-  require found.fits(said, real)
-
-  claim if found.verdict == :likely { found.leaves(real) is some(left) and left <= limit }
-  claim if found.verdict == :unlikely { found.leaves(real) is some(left) and left > limit }
-
-  verdict_is_safe(program, home, said, real)
-}
-
-// Anyone may have a pension or a disability benefit, whatever their age. So a program that counts
-// those is never likely until she has said how much each of its people gets, or that it's none.
-pub proof fn no_benefit_is_overlooked(
-  program: Program,
-  home: Household,
-  said: Answers,
-  member: Person,
-) {
-  spec found = screen(program, home, said)
-
-  require program != :boost and found.verdict == :likely and found.members.has(member)
-
-  claim said.about(Source { person: member.id, kind: :pension }) is not :unasked | :something
-    | :unknown
-
-  prove found.counted.has(Source { person: member.id, kind: :pension })
-  likely_means_measured(program, home, said)
-}
-
-// Nor is any program likely until she has said that of each of its adults' other income, unless
-// it's that program's own people's money.
-pub proof fn no_other_income_is_overlooked(
-  program: Program,
-  home: Household,
-  said: Answers,
-  member: Person,
-) {
-  spec found = screen(program, home, said)
-  spec other = Source { person: member.id, kind: :other }
-
-  require found.verdict == :likely and found.members.has(member) and member.age is :adult | :senior
-  require income.should_treat(program, home, said, other) is not :passed_within | :passed_back
-
-  claim said.about(other) is not :unasked | :something | :unknown
-
-  prove found.counted.has(other)
-  likely_means_measured(program, home, said)
-}
-
-proof fn likely_means_measured(program: Program, home: Household, said: Answers) {
-  spec found = screen(program, home, said)
-
-  require found.verdict == :likely
-
-  claim every source in found.counted { said.about(source).is_measured() }
-}
-
-// Skipping does no harm. Once a program is settled, its verdict stays the same whatever is said
-// later about the amounts that were skipped, and wherever the exact figures fall in her ranges.
-pub proof fn settled_stays_settled(
-  program: Program,
-  home: Household,
-  said: Answers,
-  later: Answers,
-) {
-  spec found = screen(program, home, said)
-  spec again = screen(program, home, later)
-
-  require again.counted == found.counted and again.allowed == found.allowed
-  require every source in found.counted + found.allowed {
-    is_inside(later.about(source).possible(), said.about(source).possible())
-  }
-
-  claim if found.verdict != :undecided { again.verdict == found.verdict }
-
-  // The lower end can only rise, and the upper end can only fall.
-  prove again.limit == found.limit
-  tally.is_in_order(
-    program,
-    found.counted,
-    found.allowed,
-    it => said.at_poorest(it),
-    it => later.at_poorest(it),
-  )
-  tally.is_in_order(
-    program,
-    found.counted,
-    found.allowed,
-    it => later.at_richest(it),
-    it => said.at_richest(it),
-  )
-}
-
-spec fn is_inside(inner: Range, outer: Range) -> Bool {
-  outer.low <= inner.low and is_at_most(inner.high, outer.high)
-}
-
 pub fn screen_all(home: Household, said: Answers) -> List<Screening> {
   // Each of the six programs is there once, and is screened on this household and these answers.
   claim result.map(it => it.program) == [Program.pantry, :warmth, :clinic, :roof, :boost, :fare]
@@ -345,4 +177,47 @@ pub fn total_worth(screenings: [Screening], verdict: Verdict) -> Int {
   }
 
   screenings.filter(it => it.verdict == verdict).sum(it => it.worth())
+}
+
+// The claims here and in promises.stet are written in these terms.
+
+// What README.md says that this program leaves of these amounts.
+pub spec fn Screening.leaves(self, amount: pure fn(Source) -> Amount) -> Int? {
+  tally.published_after_costs(@program, @counted, @allowed, amount)
+}
+
+pub spec fn Screening.passes(self, amount: pure fn(Source) -> Amount) -> Bool {
+  is_at_most(@leaves(amount), @limit)
+}
+
+// Whether these are exact amounts, of which all the answers that this program uses are true.
+pub spec fn Screening.fits(self, said: Answers, real: pure fn(Source) -> Amount) -> Bool {
+  every source in @counted + @allowed {
+    real(source) is some(amount) and said.about(source).is_true_of(amount)
+  }
+}
+
+// Whether a result's figures and verdict are those for these answers.
+pub spec fn Screening.follows_from(self, said: Answers) -> Bool {
+  @counted.all(it => not it.kind.is_cost)
+    and @allowed.all(it => it.kind.is_cost)
+    and tally.is_as_published(@poorest, @program, @counted, @allowed, it => said.at_poorest(it))
+    and tally.is_as_published(@richest, @program, @counted, @allowed, it => said.at_richest(it))
+    and @leaves(it => said.at_poorest(it)) == @after_costs.low
+    and @leaves(it => said.at_richest(it)) == @after_costs.high
+    and @verdict == @after_costs.against(@limit)
+    and every source: Source {
+      @uncertain.has(source)
+        == ((@counted.has(source) or @allowed.has(source))
+          and could_narrow(@program, @poorest, @richest, said, source))
+    }
+}
+
+// Two results for one program and one household are so, unless she has changed who gets a cost or
+// who pays an income.
+pub spec fn Screening.is_same_test_as(self, other: Screening) -> Bool {
+  @program == other.program
+    and @counted == other.counted
+    and @allowed == other.allowed
+    and @limit == other.limit
 }

@@ -145,73 +145,3 @@ pub spec fn what_is_left(amount: Int?, off: Int) -> Int? {
 pub spec fn is_at_most(one: Int?, other: Int?) -> Bool {
   other is none or (one is some(amount) and amount <= (other else 0))
 }
-
-// More income never leaves less after costs, and more of a cost never leaves more.
-pub proof fn is_in_order(
-  program: Program,
-  counted: [Source],
-  allowed: [Source],
-  poorer: pure fn(Source) -> Amount,
-  richer: pure fn(Source) -> Amount,
-) {
-  require every it in counted { is_at_most(poorer(it), richer(it)) }
-  require every it in allowed { is_at_most(richer(it), poorer(it)) }
-
-  claim is_at_most(
-    published_after_costs(program, counted, allowed, poorer),
-    published_after_costs(program, counted, allowed, richer),
-  )
-
-  sums_are_in_order(counted, poorer, richer, 0)
-  sums_are_in_order(only(counted, :pay), poorer, richer, 0)
-  sums_are_in_order(counted.filter(it => it.kind != :pay), poorer, richer, 0)
-  pay_is_part_of_income(counted, poorer)
-  pay_is_part_of_income(counted, richer)
-  sums_are_in_order(only(allowed, :rent), richer, poorer, 0)
-  sums_are_in_order(only(allowed, :care), richer, poorer, published_cap(program, :care))
-  sums_are_in_order(only(allowed, :medical), richer, poorer, published_cap(program, :medical))
-}
-
-pub proof fn sums_are_in_order(
-  sources: [Source],
-  less: pure fn(Source) -> Amount,
-  more: pure fn(Source) -> Amount,
-  cap: Int,
-) {
-  require every it in sources { is_at_most(less(it), more(it)) }
-
-  claim is_at_most(sum_of(sources, less), sum_of(sources, more))
-  claim each_up_to(sources, less, cap) <= each_up_to(sources, more, cap)
-}
-
-pub proof fn sums_agree(
-  sources: [Source],
-  one: pure fn(Source) -> Amount,
-  other: pure fn(Source) -> Amount,
-) {
-  require every it in sources { one(it) == other(it) }
-
-  claim sum_of(sources, one) == sum_of(sources, other)
-}
-
-pub proof fn capped_sums_agree(
-  sources: [Source],
-  one: pure fn(Source) -> Amount,
-  other: pure fn(Source) -> Amount,
-  cap: Int,
-) {
-  require every it in sources { up_to(one(it), cap) == up_to(other(it), cap) }
-
-  claim each_up_to(sources, one, cap) == each_up_to(sources, other, cap)
-}
-
-pub proof fn pay_is_part_of_income(counted: [Source], amount: pure fn(Source) -> Amount) {
-  spec parts =
-    (sum_of(only(counted, :pay), amount), sum_of(counted.filter(it => it.kind != :pay), amount))
-
-  claim if parts is (some(pay), some(rest)) {
-    sum_of(counted, amount) == pay + rest
-  } else {
-    sum_of(counted, amount) is none
-  }
-}

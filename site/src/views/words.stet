@@ -29,7 +29,9 @@ pub table noun(kind: Kind) -> Str {
   :medical      => "medical bills"
 }
 
-pub fn short_label(kind: Kind) -> Str { if kind == :board { "Board" } else { kind.label } }
+pub fn short_label(kind: Kind) -> Str {
+  if kind == :board { "Board" } else { kind.label }
+}
 
 // Whom board may be paid to.
 pub fn board_receivers(home: Household) -> Text {
