@@ -90,6 +90,7 @@ pub fn Household.providers(self, id: PersonId) -> Set<PersonId> {
 
   var found = Set<PersonId>(), next: PersonId? = id
   while next is some(provider) and not found.has(provider) {
+    // Everyone found so far is a provider, and so is the next.
     invariant every other in found { @lives_on(id, other) }
     invariant if next is some(other) { @lives_on(id, other) }
     invariant found.has(id) or next == id
