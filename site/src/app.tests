@@ -1,6 +1,9 @@
 import test_tabs { css, open_tab }
 import ./keeping/frozen { FrozenPages }
-import ./views/helpers { add, begin, click_all, open_example }
+import ./views/helpers {
+  about_care, about_children, add, begin, click_all, earn, give_figure, heading, open_example,
+  with_mia,
+}
 
 with test_tabs, FrozenPages = helpers.NoneFrozen {}
 
@@ -31,6 +34,22 @@ test "the first screen says whom each program counts" {
     "You, your partner at home, and anyone under 18 at home who is your child or depends on either of you.",
     "Just you, and a spouse who lives with you.",
   ]
+}
+
+test "the example in README.md runs as it's shown" {
+  tab = with_mia()
+  earn(tab, "$1,500–$2,000")
+  for title in [about_children, about_care] {
+    expect heading(tab) == title
+    tab.click("None of these")
+  }
+
+  expect tab.is_visible("We’re asking because it’s too close to call for Family Boost.")
+  give_figure(tab, "1,800")
+  tab.click("See my results")
+  expect heading(tab) == "You could get about $923 a month in help."
+  expect tab.texts(css("[data-group=unlikely] :is(h3, .limit)")) == ["Family Boost", "$1,530"]
+  expect tab.count(css("[data-group=likely] h3")) == 5
 }
 
 test "leaving the example asks first only if it was changed" {
